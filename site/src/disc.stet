@@ -1,0 +1,82 @@
+// All of the galaxy's matter. Other modules decide when things happen, but they can only change the
+// cells through these methods, so the rules here hold whatever they do.
+import ./cell { Cell, enough_cold_gas }
+import ./matter { Mass, Matter, Share }
+import ./rings { CellId, cell_count }
+
+pub type Disc { pub readonly cells: List<Cell>, pub readonly supplied: Int }
+  where cells.size == cell_count
+  // Gas, stars and remnants always add up to the mass supplied.
+  claim @cells.sum(cell => cell.mass()) == @supplied
+  claim every pub method except [supply] { @supplied == old @supplied }
+  // A cell never gains stars unless it had enough cold gas.
+  claim every pub method {
+    every id in 0..cell_count {
+      spec before = (old @cells)[id]
+      @cells[id].stars() <= before.stars() or before.cold.mass() >= enough_cold_gas
+    }
+  }
+  // The galaxy never loses any ash.
+  claim every pub method {
+    @cells.sum(cell => cell.ash()) >= (old @cells).sum(cell => cell.ash())
+  }
+
+pub fn Disc.new() -> Disc {
+  claim result.supplied == 0
+
+  Disc { cells: List.filled(cell_count, Cell()), supplied: 0 }
+}
+
+pub type Temperature = cold | hot
+
+// Brings fresh hydrogen from outside the galaxy.
+pub fn Disc.supply(edit self, id: CellId, hydrogen: Mass, temperature: Temperature) {
+  claim @supplied == old @supplied + hydrogen
+  claim @cells[id].gas() == (old @cells)[id].gas() + hydrogen
+  claim @cells[id].ash() == (old @cells)[id].ash()
+
+  match temperature {
+    :cold => @cells[id].add_cold_gas(Matter { hydrogen })
+    :hot => @cells[id].add_hot_gas(Matter { hydrogen })
+  }
+
+  @supplied += hydrogen
+}
+
+pub fn Disc.form_stars(edit self, id: CellId) -> Bool {
+  claim result == (old @cells)[id].can_form_stars()
+
+  @cells[id].form_stars()
+}
+
+pub fn Disc.explode(edit self, id: CellId) { @cells[id].explode() }
+
+pub fn Disc.age(edit self, id: CellId) { @cells[id].age() }
+
+// Moves a share of one cell's hot gas, with its ash, to another.
+pub fn Disc.blow(edit self, from: CellId, to: CellId, share: Share) {
+  gas = @cells[from].blow_out(share)
+  @cells[to].add_hot_gas(gas)
+}
+
+// The figures that the viewer is shown.
+pub data Ledger { gas: Int = 0, stars: Int = 0, remnants: Int = 0, supplied: Int = 0 }
+
+pub fn Disc.ledger(self) -> Ledger {
+  claim result.gas == @cells.sum(cell => cell.gas())
+  claim result.stars == @cells.sum(cell => cell.stars())
+  claim result.supplied == @supplied
+  claim result.gas + result.stars + result.remnants == result.supplied
+
+  var ledger = Ledger { supplied: @supplied }
+  for at, cell in @cells {
+    invariant ledger.supplied == @supplied
+    invariant ledger.gas + ledger.stars + ledger.remnants == @cells[..at].sum(done => done.mass())
+
+    ledger.gas += cell.gas()
+    ledger.stars += cell.stars()
+    ledger.remnants += cell.remnants.mass()
+  }
+
+  ledger
+}

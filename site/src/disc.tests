@@ -1,0 +1,43 @@
+// There are few places, so that steps often meet in the same cell.
+type Place = Int where 0 <= it < 3
+type Millions = Int where 0 <= it <= 5
+
+type Step =
+  | supply(Place, Millions, Temperature)
+  | form_stars(Place)
+  | explode(Place)
+  | age(Place)
+  | blow(Place, Place, Share)
+
+test "the ledger accounts for all that was supplied, after any steps" (steps: List<Step>) {
+  var disc = Disc(), supplied = 0
+  for step in steps {
+    match step {
+      :supply(id, millions, temperature) => {
+        disc.supply(id, millions * 1_000_000, temperature)
+        supplied += millions * 1_000_000
+      }
+      :form_stars(id) => _ = disc.form_stars(id)
+      :explode(id) => disc.explode(id)
+      :age(id) => disc.age(id)
+      :blow(from, to, share) => disc.blow(from, to, share)
+    }
+  }
+
+  ledger = disc.ledger()
+  expect ledger.supplied == supplied and ledger.gas + ledger.stars + ledger.remnants == supplied
+}
+
+test "a blast carries hot gas and its ash to another cell" {
+  var disc = Disc()
+  disc.supply(7, 2_000_000, :cold)
+  expect disc.form_stars(7)
+  disc.explode(7)
+  before = copy disc.cells[7].hot
+
+  disc.blow(7, 8, 500)
+  expect disc.cells[8].hot == Matter { hydrogen: before.hydrogen / 2, oxygen: before.oxygen / 2 }
+  expect disc.cells[8].hot.oxygen > 0
+  expect disc.ledger()
+    == Ledger { gas: 1_868_000, stars: 120_000, remnants: 12_000, supplied: 2_000_000 }
+}
