@@ -1,0 +1,141 @@
+// The galaxy's life: when clouds collapse, when giants explode, and where fresh gas arrives.
+// Time goes in ticks of a million years.
+import random
+import ./cell { enough_cold_gas }
+import ./disc { Disc }
+import ./matter { Mass, Share }
+import ./rings { CellId, Point, Ring, Rotation, cell_count, ring_count }
+
+// How many ring widths a cell travels along its orbit in a tick.
+const orbit_speed = 1.2
+
+// Aging is slow, so the cells take turns at it.
+const ticks_between_agings = 8
+
+const shortest_giant_life = 6
+const longest_giant_life = 13
+
+// Each neighbor gets this share of an exploding cell's hot gas.
+const blast_share: Share = 45
+
+// How many clouds are picked in each tick, for a chance to collapse under their own weight.
+const clouds_tried = 32
+
+// A cell where giants are alive.
+pub data Nursery { id: CellId, born_at: Int, explodes_at: Int }
+
+pub type Galaxy {
+  pub readonly disc: Disc = Disc(),
+  pub readonly rotation: Rotation = Rotation {},
+  pub readonly age: Int = 0,
+  pub readonly nurseries: List<Nursery> = [],
+  rng: random.Rng,
+}
+
+// A galaxy with no matter in it.
+pub fn Galaxy.empty(seed: Int) -> Galaxy { Galaxy { rng: random.new(seed) } }
+
+// A disc of hydrogen that hasn't yet had any stars. Some cells are warmer than others.
+pub fn Galaxy.new(seed: Int) -> Galaxy {
+  var galaxy = Galaxy.empty(seed)
+  for id in 0..cell_count {
+    gas = starting_gas(rings.ring_of(id))
+    hot = gas * galaxy.rng.between(20, 60) / 100
+    galaxy.disc.supply(id, gas - hot, :cold)
+    galaxy.disc.supply(id, hot, :hot)
+  }
+
+  galaxy
+}
+
+// These two are thickest in the core, and thin out to nothing at the rim.
+fn starting_gas(ring: Ring) -> Mass {
+  outward = F64(ring) / F64(ring_count)
+  suns(1_650_000.0 * (1.0 - outward.powi(6)) + 6_000_000.0 * (outward * -13.0).exp())
+}
+
+fn infall(ring: Ring) -> Mass {
+  outward = F64(ring) / F64(ring_count)
+  suns(5_500.0 * (1.0 - outward * outward).powi(3) + 10_000.0 * (outward * -13.0).exp())
+}
+
+fn suns(amount: F64) -> Mass { amount.to_int_clamped(0, 1_000_000_000) }
+
+// ## Time passing
+
+pub fn Galaxy.tick(edit self) {
+  @age += 1
+  @rotation.traveled += orbit_speed
+  @age_cells()
+  @explode_giants()
+  @collapse_clouds()
+}
+
+fn Galaxy.age_cells(edit self) {
+  for ring in 0..ring_count {
+    (first, fresh_gas) = (rings.first_cell(ring), infall(ring))
+    for slot in @age % ticks_between_agings..rings.cells_in(ring) by ticks_between_agings {
+      @disc.age(first + slot)
+      @disc.supply(first + slot, fresh_gas, :cold)
+    }
+  }
+}
+
+fn Galaxy.explode_giants(edit self) {
+  now = @age
+  due = @nurseries.filter(nursery => nursery.explodes_at <= now)
+  @nurseries.retain(nursery => nursery.explodes_at > now)
+  for nursery in due {
+    @disc.explode(nursery.id)
+    for neighbor in @rotation.neighbors(nursery.id) {
+      @disc.blow(nursery.id, neighbor, blast_share)
+      @squeeze(neighbor)
+    }
+  }
+}
+
+// The heavier a cloud is, the likelier a blast is to set it off.
+fn Galaxy.squeeze(edit self, id: CellId) {
+  if @rng.chance(0.12 + 0.3 * @heaviness(id)) { @give_birth(id) }
+}
+
+fn Galaxy.collapse_clouds(edit self) {
+  for _ in 0..clouds_tried {
+    id = @rng.below(cell_count)
+    if @rng.chance(0.004 * @heaviness(id).powi(2)) { @give_birth(id) }
+  }
+}
+
+// This is 1.0 for a cloud that has just enough cold gas to form stars.
+fn Galaxy.heaviness(self, id: CellId) -> F64 {
+  F64(@disc.cells[id].cold.mass()) / F64(enough_cold_gas)
+}
+
+fn Galaxy.give_birth(edit self, id: CellId) {
+  if not @disc.form_stars(id) { return }
+  life = @rng.between(shortest_giant_life, longest_giant_life)
+  @nurseries.push(Nursery { id, born_at: @age, explodes_at: @age + life })
+}
+
+// ## What the viewer can do
+
+// Drops about this much cold hydrogen around a point, with most of it in the middle. Any that would
+// land beyond the rim isn't supplied at all.
+pub fn Galaxy.pour(edit self, at: Point, reach: F64, amount: F64) {
+  // A bell of this shape has a third of the volume of the cylinder around it.
+  peak = amount * 3.0 / (reach * reach * cells_per_square_reach)
+  for id in @rotation.cells_near(at, reach) {
+    nearness = 1.0 - (@rotation.center_of(id) - at).length_squared() / (reach * reach)
+    @disc.supply(id, suns(peak * nearness * nearness), :cold)
+  }
+}
+
+// A circle holds this many cells for each square of its radius.
+const cells_per_square_reach = 3.0
+
+// Squeezes every cloud around a point, and returns how many of them formed stars.
+pub fn Galaxy.spark(edit self, at: Point, reach: F64) -> Int {
+  before = @nurseries.size
+  for id in @rotation.cells_near(at, reach) { @give_birth(id) }
+  @nurseries.size - before
+}

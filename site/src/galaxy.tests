@@ -1,0 +1,70 @@
+import vectors { vec2 }
+
+fn run(edit galaxy: Galaxy, ticks: Int) {
+  for _ in 0..ticks { galaxy.tick() }
+}
+
+fn cell_under(galaxy: Galaxy, at: Point) -> cell.Cell {
+  galaxy.disc.cells[galaxy.rotation.cell_at(at) else panic("that's beyond the rim")]
+}
+
+test "a new galaxy is all hydrogen gas" {
+  galaxy = Galaxy.new(1)
+  expect galaxy.disc.ledger().gas == galaxy.disc.supplied > 10_000_000_000
+  expect galaxy.disc.cells.all(cell => cell.ash() == 0)
+}
+
+test "poured gas lands under the pointer, and nowhere else" {
+  var galaxy = Galaxy.empty(1)
+  galaxy.pour(vec2(20.0, -10.0), 4.0, 50_000_000.0)
+  expect 48_000_000 < galaxy.disc.supplied < 52_000_000
+  expect cell_under(galaxy, vec2(20.0, -10.0)).cold.hydrogen > 2_500_000
+  expect cell_under(galaxy, vec2(20.0, -15.0)).mass() == 0
+  expect cell_under(galaxy, vec2(20.0, 10.0)).mass() == 0
+}
+
+test "gas that's poured beyond the rim isn't counted" {
+  var galaxy = Galaxy.empty(1)
+  galaxy.pour(vec2(70.0, 0.0), 4.0, 50_000_000.0)
+  expect galaxy.disc.supplied == 0
+}
+
+test "a spark lights a thick cloud, but not a thin one" {
+  var galaxy = Galaxy.empty(1)
+  at = vec2(30.0, 0.0)
+  galaxy.pour(at, 4.0, 10_000_000.0)
+  expect galaxy.spark(at, 2.0) == 0 and galaxy.disc.ledger().stars == 0
+
+  galaxy.pour(at, 4.0, 40_000_000.0)
+  expect galaxy.spark(at, 2.0) > 8 and cell_under(galaxy, at).giants.mass() > 0
+}
+
+test "dying giants set off births in the cells around them, and enrich those born later" {
+  var galaxy = Galaxy.empty(1)
+  at = vec2(30.0, 0.0)
+  galaxy.pour(at, 8.0, 400_000_000.0)
+  sparked = galaxy.spark(at, 0.8)
+  run(edit galaxy, shortest_giant_life - 1)
+  expect galaxy.nurseries.size == sparked == 4
+
+  run(edit galaxy, 45)
+  expect galaxy.disc.cells.count(cell => cell.stars() > 0) > 40
+  expect galaxy.disc.cells.any(cell => cell.young.oxygen > 0)
+}
+
+test "left alone, the galaxy lights itself and keeps on forming stars" {
+  var galaxy = Galaxy.new(each(1, 2, 3))
+  run(edit galaxy, 200)
+  for _ in 0..20 {
+    run(edit galaxy, 100)
+    expect 50 < galaxy.nurseries.size < 1500
+  }
+}
+
+test "every cell that has giants has one nursery, so none is left to live forever" {
+  var galaxy = Galaxy.new(1)
+  run(edit galaxy, 300)
+  expect galaxy.nurseries.size == galaxy.disc.cells.count(cell => cell.giants.mass() > 0) > 0
+  expect galaxy.nurseries.all(nursery => galaxy.disc.cells[nursery.id].giants.mass() > 0)
+  expect galaxy.nurseries.all(nursery => galaxy.age - nursery.born_at < longest_giant_life)
+}
