@@ -7,7 +7,7 @@ import ./matter { Mass, Share }
 import ./rings { CellId, Point, Ring, Rotation, cell_count, ring_count }
 
 // How many ring widths a cell travels along its orbit in a tick.
-const orbit_speed = 1.2
+pub const orbit_speed = 1.2
 
 // Aging is slow, so the cells take turns at it.
 const ticks_between_agings = 8

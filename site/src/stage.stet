@@ -1,0 +1,35 @@
+// What every shader needs to know about a frame: where the galaxy is, and how far it has turned.
+// Places in the galaxy are in ring widths, and places on the screen are in CSS pixels.
+import gpu
+import math { tau }
+import shading { Camera2d, Quad, Vec2, direction, vec2 }
+import ./rings { Rotation, ring_count }
+
+// The galaxy's center is at `origin` on the screen, and a ring is `scale` pixels wide.
+pub data Stage { size: Vec2, origin: Vec2, scale: F32 }
+
+pub fn Stage.camera(self) -> Camera2d { Camera2d { top_left: Vec2.zero(), size: @size } }
+
+pub fn Stage.to_screen(self, at: Vec2) -> Vec2 { @origin + at * @scale }
+
+pub fn Stage.to_galaxy(self, on_screen: Vec2) -> Vec2 { (on_screen - @origin) / @scale }
+
+// A place that's carried around by one ring. `start` is where it was before that began to turn.
+pub data Orbit { ring: u32, start: Vec2 }
+
+pub fn Orbit.of(id: rings.CellId) -> Orbit {
+  ring = rings.ring_of(id)
+  start = Rotation {}.center_of(id).to_f32()
+  Orbit { ring: u32(ring), start }
+}
+
+pub fn Orbit.place(self, turns: gpu.Buffer<Vec2>) -> Vec2 { @start.rotate(turns.items()[@ring]) }
+
+// The direction that each ring has turned to. These are worked out on the CPU, whose numbers stay
+// precise however long the galaxy has been turning.
+pub fn ring_turns(rotation: Rotation) -> gpu.Buffer<Vec2> {
+  gpu.Buffer.of(List.filled_by(ring_count, ring => {
+    angle = rotation.turns_at(rings.radius_of(ring)) * tau
+    vec2(F32(angle.cos()), F32(angle.sin()))
+  }))
+}
