@@ -17,9 +17,10 @@ fn color(tab: BrowserTab, x: F64, y: F64) -> TestColor { tab.color_at(css("canva
 
 fn brightness(color: TestColor) -> Int { color.r + color.g + color.b }
 
-test "the first screen has a bright core, in a dark sky" {
+test "the first screen has a bright golden core, in a dark sky" {
   tab = open_galaxy()
-  expect brightness(color(tab, 240.0, 160.0)) > 500
+  core = color(tab, 240.0, 160.0)
+  expect brightness(core) > 500 and core.r > core.g > core.b
   expect brightness(color(tab, 10.0, 10.0)) < 90
 }
 

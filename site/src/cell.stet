@@ -14,7 +14,7 @@ const heated_share: Share = 750
 const core_share: Share = 150
 
 // These shares move on to their next stage each time that a cell ages.
-const cooling_share: Share = 43
+const cooling_share: Share = 30
 const maturing_share: Share = 150
 const swelling_share: Share = 20
 const dying_share: Share = 6

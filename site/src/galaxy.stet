@@ -7,19 +7,19 @@ import ./matter { Mass, Share }
 import ./rings { CellId, Point, Ring, Rotation, cell_count, ring_count }
 
 // How many ring widths a cell travels along its orbit in a tick.
-pub const orbit_speed = 1.2
+pub const orbit_speed = 1.5
 
 // Aging is slow, so the cells take turns at it.
 const ticks_between_agings = 8
 
-const shortest_giant_life = 6
-const longest_giant_life = 13
+const shortest_giant_life = 8
+const longest_giant_life = 17
 
 // Each neighbor gets this share of an exploding cell's hot gas.
 const blast_share: Share = 45
 
 // How many clouds are picked in each tick, for a chance to collapse under their own weight.
-const clouds_tried = 32
+const clouds_tried = 48
 
 // A cell where giants are alive.
 pub data Nursery { id: CellId, born_at: Int, explodes_at: Int }
@@ -40,7 +40,7 @@ pub fn Galaxy.new(seed: Int) -> Galaxy {
   var galaxy = Galaxy.empty(seed)
   for id in 0..cell_count {
     gas = starting_gas(rings.ring_of(id))
-    hot = gas * galaxy.rng.between(20, 60) / 100
+    hot = gas * galaxy.rng.between(15, 55) / 100
     galaxy.disc.supply(id, gas - hot, :cold)
     galaxy.disc.supply(id, hot, :hot)
   }
@@ -51,12 +51,12 @@ pub fn Galaxy.new(seed: Int) -> Galaxy {
 // These two are thickest in the core, and thin out to nothing at the rim.
 fn starting_gas(ring: Ring) -> Mass {
   outward = F64(ring) / F64(ring_count)
-  suns(1_650_000.0 * (1.0 - outward.powi(6)) + 6_000_000.0 * (outward * -13.0).exp())
+  suns(1_550_000.0 * (1.0 - outward.powi(6)) + 12_000_000.0 * (outward * -14.0).exp())
 }
 
 fn infall(ring: Ring) -> Mass {
   outward = F64(ring) / F64(ring_count)
-  suns(5_500.0 * (1.0 - outward * outward).powi(3) + 10_000.0 * (outward * -13.0).exp())
+  suns(4_300.0 * (1.0 - outward * outward).powi(3) + 12_000.0 * (outward * -14.0).exp())
 }
 
 fn suns(amount: F64) -> Mass { amount.to_int_clamped(0, 1_000_000_000) }
@@ -96,7 +96,7 @@ fn Galaxy.explode_giants(edit self) {
 
 // The heavier a cloud is, the likelier a blast is to set it off.
 fn Galaxy.squeeze(edit self, id: CellId) {
-  if @rng.chance(0.12 + 0.3 * @heaviness(id)) { @give_birth(id) }
+  if @rng.chance(0.21 + 0.2 * @heaviness(id)) { @give_birth(id) }
 }
 
 fn Galaxy.collapse_clouds(edit self) {

@@ -25,7 +25,7 @@ test "poured gas lands under the pointer, and nowhere else" {
 
 test "gas that's poured beyond the rim isn't counted" {
   var galaxy = Galaxy.empty(1)
-  galaxy.pour(vec2(70.0, 0.0), 4.0, 50_000_000.0)
+  galaxy.pour(vec2(85.0, 0.0), 4.0, 50_000_000.0)
   expect galaxy.disc.supplied == 0
 }
 

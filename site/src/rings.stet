@@ -3,11 +3,11 @@
 import math { tau }
 import vectors { vec2 }
 
-pub const ring_count = 64
+pub const ring_count = 80
 pub const cell_count = 3 * ring_count * ring_count
 
 // Inside this radius the galaxy turns almost as one piece.
-const core_radius = 10.0
+pub const core_radius = 12.0
 
 pub type Ring = Int where 0 <= it < ring_count
 pub type CellId = Int where 0 <= it < cell_count

@@ -16,8 +16,8 @@ test "every cell is found at its own center" {
   for id in 0..cell_count { expect rotation.cell_at(rotation.center_of(id)) == id }
 }
 
-expect Rotation {}.cell_at(vec2(63.9, 0.0)) is not none
-expect Rotation {}.cell_at(vec2(0.0, -64.0)) is none
+expect Rotation {}.cell_at(vec2(79.9, 0.0)) is not none
+expect Rotation {}.cell_at(vec2(0.0, -80.0)) is none
 
 test "each ring turns more slowly than the one inside it" {
   rotation = Rotation { traveled: 100.0 }
@@ -40,7 +40,7 @@ test "a cell's neighbors are six other cells close by, or four at the center and
 }
 
 test "the cells near a point are those that a search of them all finds" {
-  (rotation, point) = (rotations[1], vec2(each(0.0, 20.3, -62.0, 500.0), 1.5))
+  (rotation, point) = (rotations[1], vec2(each(0.0, 20.3, -78.0, 500.0), 1.5))
   var expected = List<CellId>()
   for id in 0..cell_count {
     if (rotation.center_of(id) - point).length() <= 4.0 { expected.push(id) }

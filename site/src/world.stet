@@ -5,7 +5,7 @@ import ./rings { Rotation }
 const ticks_a_second = 6.0
 
 // The galaxy on the first screen has had this many ticks to grow its arms.
-const head_start = 600
+const head_start = 1100
 
 // `progress` is how much of the next tick has gone by, from 0.0 to 1.0.
 pub type World { pub readonly galaxy: Galaxy, progress: F64 = 0.0 }

@@ -10,6 +10,6 @@ test "the rings glide on between ticks, and never jump" {
   for _ in 0..60 {
     before = world.rotation().traveled
     world.step(1.0 / 60.0)
-    expect 0.119 < world.rotation().traveled - before < 0.121
+    expect 0.149 < world.rotation().traveled - before < 0.151
   }
 }
