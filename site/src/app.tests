@@ -1,27 +1,99 @@
+import math
 import test_tabs { BrowserTab, TestColor, css, open_blank_tab, open_tab, wait }
+import ./cell { Cell }
+import ./flares { Flare }
+import ./patches
+import ./rings { CellId, Point }
+import ./stars
+import ./world { World }
 
 with test_tabs
 
-// The galaxy's center is in the middle of this window.
+// In this window, a ring is four pixels wide, and the galaxy's center is at (400, 304).
 fn open_galaxy() -> BrowserTab {
   tab = open_blank_tab()
   tab.add_gpu()
-  tab.resize(480, 320)
+  tab.resize(800, 608)
   tab.set_frame_rate(4)
   tab.visit("/")
-  wait(500ms)
+  wait(100ms)
   tab
 }
 
-fn color(tab: BrowserTab, x: F64, y: F64) -> TestColor { tab.color_at(css("canvas"), x, y) }
+// The world on the first screen. Tests look in it to learn where things should be drawn.
+fn first_world() -> World {
+  var world = World.new(1)
+  world.step(0.1)
+  world
+}
+
+fn color_at(tab: BrowserTab, at: Point) -> TestColor {
+  tab.color_at(css("canvas"), 400.0 + at.x * 4.0, 304.0 + at.y * 4.0)
+}
 
 fn brightness(color: TestColor) -> Int { color.r + color.g + color.b }
 
-test "the first screen has a bright golden core, in a dark sky" {
-  tab = open_galaxy()
-  core = color(tab, 240.0, 160.0)
-  expect brightness(core) > 500 and core.r > core.g > core.b
-  expect brightness(color(tab, 10.0, 10.0)) < 90
+// The place, outside the crowded core, whose cell and its neighbors score the most.
+fn best_place(world: World, score: fn(Cell) -> Int) -> Point {
+  (rotation, cells) = (world.rotation(), world.galaxy.disc.cells)
+  var best = Point.zero(), most = Int.min_value()
+  for id in rings.first_cell(25)..rings.first_cell(65) {
+    total = score(cells[id]) + rotation.neighbors(id).sum(other => score(cells[other]))
+    if total > most { (best, most) = (rotation.center_of(id), total) }
+  }
+
+  best
+}
+
+// The mean color of a few pixels around a place, which evens out the wisps and single stars.
+fn color_around(tab: BrowserTab, at: Point) -> TestColor {
+  var sum = TestColor {}
+  for (x, y) in [(0.0, 0.0), (0.5, 0.0), (-0.5, 0.0), (0.0, 0.5), (0.0, -0.5)] {
+    color = color_at(tab, at + Point { x, y })
+    sum = TestColor { r: sum.r + color.r, g: sum.g + color.g, b: sum.b + color.b }
+  }
+
+  TestColor { r: sum.r / 5, g: sum.g / 5, b: sum.b / 5 }
+}
+
+// The place of the luckiest flare that fits, outside the crowded core.
+fn brightest_flare(world: World, fits: fn(Flare) -> Bool) -> Point {
+  found = flares.all_in(world).filter(flare => flare.at.length() > 25 and fits(flare))
+  (found.max_by(flare => flare.luck) else panic("no flare fits")).at.to_f64()
+}
+
+// The place of the brightest star of this age that's lit, out where the sky behind it is dark.
+fn brightest_star(world: World, age: stars.Age) -> Point {
+  lit = stars.scatter().filter(star => {
+    patch = patches.Patch.of(world.galaxy.disc.cells[star.cell])
+    star.age == age and star.orbit.ring > 30 and star.presence(patch) > 0.5
+  })
+
+  star = lit.max_by(star => star.light.g) else panic("no such star is lit")
+  turns = world.rotation().turns_at(rings.radius_of(star.orbit.ring)) * math.tau
+  star.orbit.start.to_f64().rotate(Point { x: turns.cos(), y: turns.sin() })
+}
+
+test "the first screen has a golden core, blue arms, nebulas, explosions and single stars" {
+  set_time_limit(3m)
+  (tab, world) = (open_galaxy(), first_world())
+  core = color_around(tab, Point.zero())
+  expect brightness(core) > 600 and core.r > core.g > core.b
+  expect brightness(color_around(tab, Point { x: -90.0, y: -70.0 })) < 90
+
+  arm = color_around(tab, best_place(world, cell => cell.young.mass() - 9 * cell.giants.mass()))
+  expect arm.b > 140 and arm.b > arm.r + 40
+  expect brightness(color_around(tab, best_place(world, cell => -cell.stars()))) < 130
+
+  glowing = brightest_flare(world, flare => flare.since_birth > 3 and flare.since_explosion < -1)
+  nebula = color_around(tab, glowing)
+  expect nebula.r > 170 and nebula.r > nebula.g + 25
+
+  flash = color_at(tab, brightest_flare(world, flare => 0.5 < flare.since_explosion < 1.5))
+  expect brightness(flash) > 720
+
+  elder = brightest_star(world, :elder)
+  expect color_at(tab, elder).r > color_around(tab, elder + Point { x: 1.2, y: 0.0 }).r + 50
 }
 
 test "a browser that has no GPU is told so" {

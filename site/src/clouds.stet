@@ -18,9 +18,9 @@ pub fn light_at(at: Vec2, matter: Texture, wisps: Wisps) -> Rgb {
   wisp = wisps.at(at)
   here = read_map(matter, at + wisp * 1.1)
   (cold, young, old) = (here.r, here.b, here.a)
-  young_glow = young / (1 + young * 3 + old) * 4.5 * (1 + wisp.y * 0.7)
-  old_color = thin_light.mix(old_light, smoothstep(0.1, 1.3, old))
-  old_glow = old * old * 0.7 / (1 + old * 0.1)
+  young_glow = young / (1 + young * 3 + old * 2) * 6.5 * (1 + wisp.y * 0.7)
+  old_color = thin_light.mix(old_light, smoothstep(0.1, 0.9, old))
+  old_glow = old * old * 1.1 / (1 + old * 0.1)
   dust = min(cold * cold, 1.5) * smoothstep(-0.3, 0.8, wisp.x) * 1.7 / (1 + old * old * 0.08)
   (young_light * young_glow + old_color * old_glow) * (dust_color * -dust).map(exp)
 }

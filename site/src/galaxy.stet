@@ -18,6 +18,9 @@ const longest_giant_life = 17
 // Each neighbor gets this share of an exploding cell's hot gas.
 const blast_share: Share = 45
 
+// An explosion is remembered for this long, so that it can be shown.
+pub const blast_ticks = 10
+
 // How many clouds are picked in each tick, for a chance to collapse under their own weight.
 const clouds_tried = 48
 
@@ -29,6 +32,7 @@ pub type Galaxy {
   pub readonly rotation: Rotation = Rotation {},
   pub readonly age: Int = 0,
   pub readonly nurseries: List<Nursery> = [],
+  pub readonly exploded: List<Nursery> = [],
   rng: random.Rng,
 }
 
@@ -85,7 +89,9 @@ fn Galaxy.explode_giants(edit self) {
   now = @age
   due = @nurseries.filter(nursery => nursery.explodes_at <= now)
   @nurseries.retain(nursery => nursery.explodes_at > now)
+  @exploded.retain(nursery => nursery.explodes_at + blast_ticks > now)
   for nursery in due {
+    @exploded.push(nursery)
     @disc.explode(nursery.id)
     for neighbor in @rotation.neighbors(nursery.id) {
       @disc.blow(nursery.id, neighbor, blast_share)

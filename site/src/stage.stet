@@ -2,7 +2,7 @@
 // Places in the galaxy are in ring widths, and places on the screen are in CSS pixels.
 import gpu
 import math { tau }
-import shading { Camera2d, Quad, Vec2, direction, vec2 }
+import shading { Camera2d, Quad, Vec2, direction, random, vec2 }
 import ./rings { Rotation, ring_count }
 
 // The galaxy's center is at `origin` on the screen, and a ring is `scale` pixels wide.
@@ -21,6 +21,15 @@ pub fn Orbit.of(id: rings.CellId) -> Orbit {
   ring = rings.ring_of(id)
   start = Rotation {}.center_of(id).to_f32()
   Orbit { ring: u32(ring), start }
+}
+
+pub fn Orbit.nudged(self, seed: Int, farthest: F32) -> Orbit {
+  Orbit { ..self, start: @start + nudge(seed) * farthest }
+}
+
+// A random offset that's no longer than 1.0. Moving things by one hides the rows of cells.
+pub fn nudge(seed: Int) -> Vec2 {
+  direction(random(-2 * seed - 1) * F32(tau)) * random(-2 * seed - 2).sqrt()
 }
 
 pub fn Orbit.place(self, turns: gpu.Buffer<Vec2>) -> Vec2 { @start.rotate(turns.items()[@ring]) }

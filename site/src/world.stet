@@ -24,6 +24,9 @@ pub fn World.step(edit self, seconds: F64) {
   }
 }
 
+// The galaxy's age, with the part of a tick that has gone by.
+pub fn World.now(self) -> F64 { F64(@galaxy.age) + @progress }
+
 // The rings move in jumps, one for each tick, but they're shown gliding from one to the next.
 pub fn World.rotation(self) -> Rotation {
   Rotation { traveled: @galaxy.rotation.traveled + @progress * galaxy.orbit_speed }

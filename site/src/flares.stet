@@ -1,0 +1,70 @@
+// The life of a cell's giants, as it's seen: a pink nebula, a flash, and a spreading shell of ash.
+import gpu
+import graphics { RenderPass }
+import shading { Quad, Rgb, Vec2, abs, exp, noise, random, rgb, smoothstep, sqrt }
+import ./galaxy { Nursery }
+import ./stage { Orbit, Stage }
+import ./world { World }
+import ./rings
+
+const nebula_light: Rgb = rgb(1, 0.1, 0.26)
+const giant_light: Rgb = rgb(0.75, 0.85, 1)
+const shell_light: Rgb = rgb(0.05, 0.8, 0.7)
+
+// How far a flare's light reaches, in ring widths.
+const reach: F32 = 2.6
+
+// The times are in ticks, and `since_explosion` is negative until then. `luck` is from 0.0 to 1.0,
+// and a few lucky flares are far brighter than the rest.
+pub data Flare { at: Vec2, since_birth: F32, since_explosion: F32, luck: F32 }
+
+fn Flare.new(nursery: Nursery, world: World) -> Flare {
+  seed = nursery.id + nursery.born_at * rings.cell_count
+  Flare {
+    at: world.rotation().center_of(nursery.id).to_f32() + stage.nudge(seed) * 0.6,
+    since_birth: F32(world.now() - F64(nursery.born_at)),
+    since_explosion: F32(world.now() - F64(nursery.explodes_at)),
+    luck: random(seed),
+  }
+}
+
+pub fn all_in(world: World) -> List<Flare> {
+  (world.galaxy.nurseries + world.galaxy.exploded).map(nursery => Flare(nursery, world))
+}
+
+pub fn draw(edit pass: RenderPass, world: World, stage: Stage) {
+  pass.draw_quads(
+    gpu.Buffer.of(all_in(world)),
+    :add,
+    flare => Quad.square(stage.to_screen(flare.at), reach * stage.scale),
+    (pixel, flare) => {
+      offset = stage.to_galaxy(pixel.position_2d()) - flare.at
+      rough =
+        noise(offset * 1.5 + flare.luck * 300) * 0.65 + noise(offset * 4 + flare.luck * 500) * 0.35
+      light = flare.nebula(offset, rough) + flare.flash(offset) + flare.shell(offset, rough)
+      light.with_alpha(smoothstep(reach, reach * 0.7, offset.length()))
+    },
+  )
+}
+
+fn Flare.nebula(self, offset: Vec2, rough: F32) -> Rgb {
+  life = smoothstep(-1, 3, @since_birth) * smoothstep(3, -1, @since_explosion)
+  size = 0.4 + @luck * @luck * 0.55 + @since_birth * 0.012
+  gas = exp(-offset.length_squared() / (size * size)) * (0.12 + rough * rough)
+    * (0.4 + @luck * @luck * 2)
+  giants = exp(offset.length_squared() * -26) * (0.3 + @luck * @luck * 1.6)
+  (nebula_light * gas + giant_light * giants) * life
+}
+
+fn Flare.flash(self, offset: Vec2) -> Rgb {
+  fading = smoothstep(0, 0.4, @since_explosion) * exp(max(@since_explosion, 0) * -0.8)
+  core = 1 / (1 + offset.length_squared() * 22).powi(2)
+  giant_light * (core * fading * (1.5 + @luck.powi(24) * 50))
+}
+
+fn Flare.shell(self, offset: Vec2, rough: F32) -> Rgb {
+  through = max(@since_explosion, 0) / F32(galaxy.blast_ticks)
+  from_rim = offset.length() - sqrt(through) * (1.1 + @luck * 0.6) + (rough - 0.5) * 0.5
+  fading = smoothstep(0, 0.1, through) * smoothstep(1, 0.1, through)
+  shell_light * (exp(from_rim * from_rim * -40) * fading * rough * rough * 0.55)
+}

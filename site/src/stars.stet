@@ -1,0 +1,69 @@
+// Single stars. Each cell has a few, which light up as it comes to hold enough of their age.
+import gpu
+import graphics { RenderPass }
+import shading { Quad, Rgb, Vec2, black, random, rgb, smoothstep }
+import ./patches { Patch, Tile }
+import ./rings { cell_count }
+import ./sky { spot }
+import ./stage { Orbit, Stage }
+
+pub type Age = young | sun | elder
+
+const ages_in_a_cell: [Age; 6] = [:young, :young, :young, :sun, :sun, :elder]
+
+// Stars of a low `rank`, which is from 0.0 to 1.0, are the first to light up.
+pub data Star { cell: u32, orbit: Orbit, age: Age, rank: F32, light: Rgb }
+
+pub fn scatter() -> List<Star> {
+  List.filled_by(cell_count * ages_in_a_cell.size, k => {
+    (id, age) = (k / ages_in_a_cell.size, ages_in_a_cell[k % ages_in_a_cell.size])
+    brightness = 0.12 + random(3 * k).powi(4) * 0.5 + random(3 * k).powi(60) * 3
+    Star {
+      cell: u32(id),
+      orbit: Orbit.of(id).nudged(k, 1.3),
+      age,
+      rank: random(3 * k + 1),
+      light: color_of(age) * brightness,
+    }
+  })
+}
+
+table color_of(age: Age) -> Rgb {
+  :young => rgb(0.7, 1.1, 2)
+  :sun   => rgb(0.8, 0.66, 0.42)
+  :elder => rgb(0.9, 0.36, 0.16)
+}
+
+// How far the star has lit up, from 0.0 to 1.0.
+pub fn Star.presence(self, patch: Patch) -> F32 {
+  plenty = match @age {
+    :young => patch.young * 16
+    :sun => patch.suns * 3
+    :elder => patch.elders * 3
+  }
+
+  smoothstep(0.02, 0.3, plenty - @rank)
+}
+
+pub fn draw(
+  edit pass: RenderPass,
+  stars: gpu.Buffer<Star>,
+  tiles: gpu.Buffer<Tile>,
+  turns: gpu.Buffer<Vec2>,
+  stage: Stage,
+) {
+  // In a small picture the stars crowd together, so each has to be fainter.
+  radius = 1.2 + stage.scale * 0.09
+  exposure = min(stage.scale * stage.scale * 0.045, 1.8)
+  pass.draw_quads(
+    stars,
+    :add,
+    star => {
+      is_lit = star.presence(tiles.items()[star.cell].shown) > 0
+      Quad.square(stage.to_screen(star.orbit.place(turns)), if is_lit { radius } else { 0 })
+    },
+    (pixel, star) => star.light.with_alpha(
+      spot(pixel.uv) * star.presence(tiles.items()[star.cell].shown) * exposure
+    ),
+  )
+}
