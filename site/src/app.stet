@@ -1,14 +1,17 @@
-// The page: it steps the world, and draws it on each frame.
+// The page: it passes the pointer to the world, steps it, and draws it on each frame.
 import browser
 import gpu
 import graphics
+import shading { Vec2, vec2 }
+import ./controls
+import ./pointer
 import ./scene { Scene }
-import ./world { World }
+import ./stage { Stage }
+import ./world { Brush, World }
 
 // A hidden tab gets no frames, so no more time than this passes from one to the next.
 const longest_frame_seconds = 0.25
 
-var screen: HTMLCanvasElement? = none
 var has_gpu: Bool? = none
 
 // A browser may take its GPU away, as after a long sleep, and then have none for a while.
@@ -26,30 +29,45 @@ task find_gpu {
 
 // The world outlives the GPU. It waits while there's none, and then gets a new scene.
 task play {
-  run while @screen is some(canvas)
+  run while pointer.canvas is some(canvas)
 
-  var world = World.new(1)
+  var world = World.new(1), scene: Scene? = none, last_frame: F64? = none
   loop {
-    var last_frame = await Window.next_frame()
-    if @has_gpu != true { continue }
-    var scene = Scene(world)
-    while @has_gpu == true {
-      graphics.resize_to_display(canvas)
-      scene.draw(world, canvas)
+    now = await Window.next_frame()
+    seconds = min((now - (last_frame else now)) / 1000.0, longest_frame_seconds)
+    last_frame = now
+    if @has_gpu != true {
+      scene = none
+      continue
+    }
 
-      now = await Window.next_frame()
-      if @has_gpu != true { break }
-      seconds = min((now - last_frame) / 1000.0, longest_frame_seconds)
-      last_frame = now
-      world.step(seconds)
-      scene.follow(world, F32(seconds))
+    graphics.resize_to_display(canvas)
+    stage = Stage.fitting(vec2(F32(canvas.client_width), F32(canvas.client_height)))
+    brush = pointer.at.map(at => brush_at(at, stage))
+    world.step(seconds)
+    for at in pointer.take_taps() { world.tap(brush_at(at, stage)) }
+    if pointer.is_held and brush is some(held) { world.hold(held, seconds) }
+
+    if scene is none { scene = Scene(world) }
+    if edit scene is some(shown) {
+      shown.follow(world, F32(seconds))
+      shown.draw(canvas, world, stage, brush)
     }
   }
 }
 
+fn brush_at(on_screen: Vec2, stage: Stage) -> Brush {
+  reach = if controls.tool == :pour { 6.0 } else { 3.5 }
+  Brush { tool: controls.tool, at: stage.to_galaxy(on_screen).to_f64(), reach }
+}
+
 view Page() {
-  <main>
-    <canvas role="img" aria-label="A turning spiral galaxy" on.mount={@screen = element}></canvas>
-    if @has_gpu == false { <p>"This page needs WebGPU."</p> }
+  <main class="dark">
+    <pointer.Canvas/>
+    <header class="title">
+      <h1>"Ashes of the Galaxy"</h1>
+    </header>
+    <controls.Toolbar/>
+    if @has_gpu == false { <p class="trouble">"This page needs WebGPU."</p> }
   </main>
 }

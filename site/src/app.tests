@@ -96,6 +96,42 @@ test "the first screen has a golden core, blue arms, nebulas, explosions and sin
   expect color_at(tab, elder).r > color_around(tab, elder + Point { x: 1.2, y: 0.0 }).r + 50
 }
 
+fn tap(tab: BrowserTab, at: Point) {
+  tab.point_at(css("canvas"), 400.0 + at.x * 4.0, 304.0 + at.y * 4.0)
+  tab.pointer_down()
+  tab.pointer_up()
+}
+
+// Lets time pass. Only the last frame is drawn, since the tests' GPU is slow.
+fn watch(tab: BrowserTab, time: Duration) {
+  tab.set_gpu_drawing(false)
+  wait(time - 250ms)
+  tab.set_gpu_drawing(true)
+  wait(250ms)
+}
+
+// Where the rotation takes a place in this time.
+fn carried(at: Point, seconds: F64) -> Point {
+  rings.Rotation {}.carry(at, rings.Rotation { traveled: seconds * 9.0 })
+}
+
+test "tossed gas shows as a blue cloud that turns with the galaxy, and a spark lights it" {
+  set_time_limit(3m)
+  (tab, rim) = (open_galaxy(), Point { x: 74.0, y: 0.0 })
+  expect brightness(color_around(tab, carried(rim, 2.0))) < 110
+
+  tap(tab, rim)
+  watch(tab, 2s)
+  cloud = color_around(tab, carried(rim, 2.0))
+  expect cloud.b > 110 and cloud.b > cloud.r + 50
+  expect brightness(color_around(tab, rim)) < 110
+
+  tab.click("Spark")
+  tap(tab, carried(rim, 2.0))
+  watch(tab, 1s)
+  expect color_around(tab, carried(rim, 2.75)).r > cloud.r + 80
+}
+
 test "a browser that has no GPU is told so" {
   tab = open_tab("/")
   wait(100ms)

@@ -108,7 +108,7 @@ fn Galaxy.squeeze(edit self, id: CellId) {
 fn Galaxy.collapse_clouds(edit self) {
   for _ in 0..clouds_tried {
     id = @rng.below(cell_count)
-    if @rng.chance(0.004 * @heaviness(id).powi(2)) { @give_birth(id) }
+    if @rng.chance(0.004 * @heaviness(id).powi(3)) { @give_birth(id) }
   }
 }
 
@@ -125,19 +125,14 @@ fn Galaxy.give_birth(edit self, id: CellId) {
 
 // ## What the viewer can do
 
-// Drops about this much cold hydrogen around a point, with most of it in the middle. Any that would
-// land beyond the rim isn't supplied at all.
-pub fn Galaxy.pour(edit self, at: Point, reach: F64, amount: F64) {
-  // A bell of this shape has a third of the volume of the cylinder around it.
-  peak = amount * 3.0 / (reach * reach * cells_per_square_reach)
+// Drops cold hydrogen around a point. A cell in the very middle gets `depth` suns, and those
+// farther out get less. Any that would land beyond the rim isn't supplied at all.
+pub fn Galaxy.pour(edit self, at: Point, reach: F64, depth: F64) {
   for id in @rotation.cells_near(at, reach) {
     nearness = 1.0 - (@rotation.center_of(id) - at).length_squared() / (reach * reach)
-    @disc.supply(id, suns(peak * nearness * nearness), :cold)
+    @disc.supply(id, suns(depth * nearness * nearness), :cold)
   }
 }
-
-// A circle holds this many cells for each square of its radius.
-const cells_per_square_reach = 3.0
 
 // Squeezes every cloud around a point, and returns how many of them formed stars.
 pub fn Galaxy.spark(edit self, at: Point, reach: F64) -> Int {

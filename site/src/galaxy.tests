@@ -16,8 +16,8 @@ test "a new galaxy is all hydrogen gas" {
 
 test "poured gas lands under the pointer, and nowhere else" {
   var galaxy = Galaxy.empty(1)
-  galaxy.pour(vec2(20.0, -10.0), 4.0, 50_000_000.0)
-  expect 48_000_000 < galaxy.disc.supplied < 52_000_000
+  galaxy.pour(vec2(20.0, -10.0), 4.0, 3_000_000.0)
+  expect 46_000_000 < galaxy.disc.supplied < 50_000_000
   expect cell_under(galaxy, vec2(20.0, -10.0)).cold.hydrogen > 2_500_000
   expect cell_under(galaxy, vec2(20.0, -15.0)).mass() == 0
   expect cell_under(galaxy, vec2(20.0, 10.0)).mass() == 0
@@ -25,24 +25,24 @@ test "poured gas lands under the pointer, and nowhere else" {
 
 test "gas that's poured beyond the rim isn't counted" {
   var galaxy = Galaxy.empty(1)
-  galaxy.pour(vec2(85.0, 0.0), 4.0, 50_000_000.0)
+  galaxy.pour(vec2(85.0, 0.0), 4.0, 3_000_000.0)
   expect galaxy.disc.supplied == 0
 }
 
 test "a spark lights a thick cloud, but not a thin one" {
   var galaxy = Galaxy.empty(1)
   at = vec2(30.0, 0.0)
-  galaxy.pour(at, 4.0, 10_000_000.0)
+  galaxy.pour(at, 4.0, 600_000.0)
   expect galaxy.spark(at, 2.0) == 0 and galaxy.disc.ledger().stars == 0
 
-  galaxy.pour(at, 4.0, 40_000_000.0)
+  galaxy.pour(at, 4.0, 2_400_000.0)
   expect galaxy.spark(at, 2.0) > 8 and cell_under(galaxy, at).giants.mass() > 0
 }
 
 test "dying giants set off births in the cells around them, and enrich those born later" {
   var galaxy = Galaxy.empty(1)
   at = vec2(30.0, 0.0)
-  galaxy.pour(at, 8.0, 400_000_000.0)
+  galaxy.pour(at, 8.0, 6_000_000.0)
   sparked = galaxy.spark(at, 0.8)
   run(edit galaxy, shortest_giant_life - 1)
   expect galaxy.nurseries.size == sparked == 4

@@ -37,6 +37,12 @@ pub fn Rotation.turns_at(self, radius: F64) -> F64 {
   @traveled / (tau * (radius * radius + core_radius * core_radius).sqrt())
 }
 
+// Where the matter that's now at a point is, or was, under another rotation.
+pub fn Rotation.carry(self, point: Point, other: Rotation) -> Point {
+  angle = (other.turns_at(point.length()) - @turns_at(point.length())) * tau
+  point.rotate(vec2(angle.cos(), angle.sin()))
+}
+
 fn Rotation.angle_of(self, id: CellId) -> F64 {
   starting_angle(id) + @turns_at(radius_of(ring_of(id)))
 }

@@ -2,24 +2,23 @@
 import browser
 import gpu
 import graphics { Frame }
-import shading { Rgb, black, exp, rgb, vec2 }
 import ./clouds
 import ./film
-import ./patches { Patches }
 import ./flares
+import ./patches { Patches }
 import ./sky
+import ./splashes
+import ./stage { Stage, ring_turns }
 import ./stars
 import ./wisps { Wisps }
-import ./rings { ring_count }
-import ./stage { Stage }
-import ./world { World }
+import ./world { Brush, World }
 
-// `age` is the galaxy's age when its cells were last copied.
+// `revision` is the world's, from when its cells were last copied.
 pub type Scene {
   patches: Patches,
   specks: gpu.Buffer<sky.Speck>,
   stars: gpu.Buffer<stars.Star>,
-  age: Int,
+  revision: Int,
 }
 
 pub fn Scene.new(world: World) -> Scene {
@@ -27,31 +26,30 @@ pub fn Scene.new(world: World) -> Scene {
     patches: Patches(world.galaxy.disc.cells),
     specks: sky.specks(),
     stars: gpu.Buffer.of(stars.scatter()),
-    age: world.galaxy.age,
+    revision: world.revision,
   }
 }
 
 pub fn Scene.follow(edit self, world: World, seconds: F32) {
-  if @age != world.galaxy.age { @patches.update(world.galaxy.disc.cells) }
-  @age = world.galaxy.age
+  if @revision != world.revision { @patches.update(world.galaxy.disc.cells) }
+  @revision = world.revision
   @patches.ease(seconds)
 }
 
-pub fn Scene.draw(self, world: World, canvas: HTMLCanvasElement) {
+pub fn Scene.draw(self, canvas: HTMLCanvasElement, world: World, stage: Stage, brush: Brush?) {
   var frame = Frame.new(canvas)
-  size = vec2(F32(canvas.client_width), F32(canvas.client_height))
-  view = Stage { size, origin: size / 2, scale: min(size.x, size.y) / (1.9 * F32(ring_count)) }
-  wisps = Wisps(world.rotation())
-  turns = stage.ring_turns(world.rotation())
+  (wisps, turns) = (Wisps(world.rotation()), ring_turns(world.rotation()))
   matter = @patches.matter_map(edit frame, turns)
   light = frame.render_to_texture(frame.width, frame.height, sky.night.opaque(), (edit pass) => {
-    pass.camera = view.camera()
+    pass.camera = stage.camera()
     pass.fill(
-      pixel => sky.night + clouds.light_at(view.to_galaxy(pixel.position_2d()), matter, wisps)
+      pixel => sky.night + clouds.light_at(stage.to_galaxy(pixel.position_2d()), matter, wisps)
     )
-    sky.draw(edit pass, @specks, view)
-    stars.draw(edit pass, @stars, @patches.tiles, turns, view)
-    flares.draw(edit pass, world, view)
+    sky.draw(edit pass, @specks, stage)
+    stars.draw(edit pass, @stars, @patches.tiles, turns, stage)
+    flares.draw(edit pass, world, stage)
+    splashes.draw(edit pass, world, stage)
+    if brush is some(shown) { splashes.draw_brush(edit pass, shown, stage) }
   })
 
   film.develop(frame, light)

@@ -8,6 +8,11 @@ import ./rings { Rotation, ring_count }
 // The galaxy's center is at `origin` on the screen, and a ring is `scale` pixels wide.
 pub data Stage { size: Vec2, origin: Vec2, scale: F32 }
 
+// The whole galaxy, in the middle of a window of this size.
+pub fn Stage.fitting(size: Vec2) -> Stage {
+  Stage { size, origin: size / 2, scale: max(min(size.x, size.y), 1) / (1.9 * F32(ring_count)) }
+}
+
 pub fn Stage.camera(self) -> Camera2d { Camera2d { top_left: Vec2.zero(), size: @size } }
 
 pub fn Stage.to_screen(self, at: Vec2) -> Vec2 { @origin + at * @scale }

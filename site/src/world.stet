@@ -1,14 +1,36 @@
 // The galaxy in real time. Nothing here needs a GPU.
 import ./galaxy { Galaxy }
-import ./rings { Rotation }
+import ./rings { Point, Rotation }
 
 const ticks_a_second = 6.0
 
 // The galaxy on the first screen has had this many ticks to grow its arms.
 const head_start = 1100
 
-// `progress` is how much of the next tick has gone by, from 0.0 to 1.0.
-pub type World { pub readonly galaxy: Galaxy, progress: F64 = 0.0 }
+// A toss leaves this many suns in the cell under the pointer.
+const toss_depth = 3_000_000.0
+
+// Holding a tool down is like tapping with it this many times a second.
+const taps_a_second = 2.0
+
+pub const splash_seconds = 0.9
+
+pub type Tool = pour | spark
+
+// A tool, and the circle of the galaxy that it reaches.
+pub data Brush { tool: Tool, at: Point, reach: F64 }
+
+// A use of a tool that's still being shown. Its `age` is in seconds, and a tap's `strength` is 1.0.
+pub data Splash { brush: Brush, strength: F64, age: F64 = 0.0 }
+
+// `progress` is how much of the next tick has gone by, from 0.0 to 1.0. `revision` goes up whenever
+// the cells change.
+pub type World {
+  pub readonly galaxy: Galaxy,
+  pub readonly splashes: List<Splash> = [],
+  pub readonly revision: Int = 0,
+  progress: F64 = 0.0,
+}
 
 pub fn World.new(seed: Int) -> World {
   var galaxy = Galaxy.new(seed)
@@ -17,10 +39,14 @@ pub fn World.new(seed: Int) -> World {
 }
 
 pub fn World.step(edit self, seconds: F64) {
+  for edit splash in @splashes { splash.age += seconds }
+  @splashes.retain(splash => splash.age < splash_seconds)
+
   @progress += seconds * ticks_a_second
   while @progress >= 1.0 {
     @galaxy.tick()
     @progress -= 1.0
+    @revision += 1
   }
 }
 
@@ -30,4 +56,25 @@ pub fn World.now(self) -> F64 { F64(@galaxy.age) + @progress }
 // The rings move in jumps, one for each tick, but they're shown gliding from one to the next.
 pub fn World.rotation(self) -> Rotation {
   Rotation { traveled: @galaxy.rotation.traveled + @progress * galaxy.orbit_speed }
+}
+
+pub fn World.tap(edit self, brush: Brush) {
+  @apply(brush, 1.0)
+  @splashes.push(Splash { brush, strength: 1.0 })
+}
+
+pub fn World.hold(edit self, brush: Brush, seconds: F64) {
+  @apply(brush, seconds * taps_a_second)
+  if @splashes.all(splash => splash.age > 0.08) { @splashes.push(Splash { brush, strength: 0.45 }) }
+}
+
+fn World.apply(edit self, brush: Brush, taps: F64) {
+  // The viewer aims at the rings as they're shown, which is a little ahead of the last tick.
+  at = @rotation().carry(brush.at, @galaxy.rotation)
+  match brush.tool {
+    :pour => @galaxy.pour(at, brush.reach, toss_depth * taps)
+    :spark => _ = @galaxy.spark(at, brush.reach)
+  }
+
+  @revision += 1
 }

@@ -13,3 +13,32 @@ test "the rings glide on between ticks, and never jump" {
     expect 0.149 < world.rotation().traveled - before < 0.151
   }
 }
+
+fn brush_at(tool: Tool, x: F64) -> Brush { Brush { tool, at: Point { x, y: 0.0 }, reach: 2.0 } }
+
+test "gas lands where the pointer is shown, even between ticks" {
+  var world = World { galaxy: Galaxy.empty(1) }
+  world.step(0.16)
+  world.tap(brush_at(:pour, 30.0))
+  heaviest = List
+      .filled_by(rings.cell_count, id => id)
+      .max_by(id => world.galaxy.disc.cells[id].mass())
+    else 0
+  expect (world.rotation().center_of(heaviest) - Point { x: 30.0, y: 0.0 }).length() < 0.75
+}
+
+test "holding for a second pours as much as two taps, at any frame rate" {
+  frames = each(4, 60, 144)
+  var held = World { galaxy: Galaxy.empty(1) }, tapped = World { galaxy: Galaxy.empty(1) }
+  for _ in 0..frames { held.hold(brush_at(:pour, 30.0), 1.0 / F64(frames)) }
+  for _ in 0..2 { tapped.tap(brush_at(:pour, 30.0)) }
+  expect (held.galaxy.disc.supplied - tapped.galaxy.disc.supplied).abs() < 2000
+}
+
+test "a splash is gone within a second" {
+  var world = World { galaxy: Galaxy.empty(1) }
+  world.tap(brush_at(:spark, 30.0))
+  expect world.splashes.size == 1
+  world.step(1.0)
+  expect world.splashes.is_empty()
+}
