@@ -1,9 +1,10 @@
 // The GPU's copy of the cells, and the smooth maps that are made from it.
 import gpu
 import graphics { Frame, Texture }
-import shading { Camera2d, Quad, Rgba, Vec2, exp, rgba, transparent, vec2 }
+import shading { Camera2d, Rgba, Vec2, exp, rgba, transparent, vec2 }
 import ./cell { Cell, enough_cold_gas }
 import ./rings { cell_count, ring_count }
+import ./spots { Spot }
 import ./stage { Orbit }
 
 // What one cell holds, where 1.0 is the mass of a cloud that can just form stars.
@@ -43,6 +44,9 @@ pub fn Patches.ease(edit self, seconds: F32) {
 const map_pixels = 384
 const map_radius: F32 = F32(ring_count) + 4
 
+// Spots of this strength add up to 1.0 where they overlap.
+const spot_strength: F32 = 0.48
+
 // The four channels are cold gas, hot gas, young stars and the light of older stars.
 pub fn Patches.matter_map(self, edit frame: Frame, turns: gpu.Buffer<Vec2>) -> Texture {
   @map(
@@ -61,13 +65,10 @@ fn Patches.map(
 ) -> Texture {
   frame.render_to_texture(map_pixels, map_pixels, transparent, (edit pass) => {
     pass.camera = Camera2d { top_left: vec2(-1, -1) * map_radius, size: vec2(2, 2) * map_radius }
-    pass.draw_quads(
-      @tiles,
-      :sum,
-      tile => Quad.square(tile.orbit.place(turns), 1.8),
-      (pixel, tile) => channels(tile.shown)
-        * (exp((pixel.uv - 0.5).length_squared() * -18) * 0.463),
-    )
+    spots.draw(edit pass, cell_count, id => {
+      tile = @tiles.items()[id]
+      Spot { at: tile.orbit.place(turns), radius: 1.9, light: channels(tile.shown) * spot_strength }
+    })
   })
 }
 

@@ -2,7 +2,8 @@
 import gpu
 import graphics { RenderPass }
 import math { tau }
-import shading { Quad, Rgb, Vec2, direction, exp, random, rgb, vec2 }
+import shading { Quad, Rgb, Vec2, direction, random, rgb, vec2 }
+import ./spots { falloff }
 import ./stage { Stage }
 
 pub const night: Rgb = rgb(0.0012, 0.0016, 0.0042)
@@ -34,9 +35,6 @@ pub fn draw(edit pass: RenderPass, specks: gpu.Buffer<Speck>, stage: Stage) {
       speck.size * 2,
       speck.tilt,
     ),
-    (pixel, speck) => speck.light.with_alpha(spot(pixel.uv)),
+    (pixel, speck) => speck.light.with_alpha(falloff(pixel.uv * 2 - 1)),
   )
 }
-
-// A soft round spot that's 1.0 in the middle of a quad, and fades to nothing inside its edges.
-pub fn spot(uv: Vec2) -> F32 { max(exp((uv - 0.5).length_squared() * -20) - 0.007, 0) }

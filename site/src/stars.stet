@@ -1,10 +1,10 @@
 // Single stars. Each cell has a few, which light up as it comes to hold enough of their age.
 import gpu
 import graphics { RenderPass }
-import shading { Quad, Rgb, Vec2, black, random, rgb, smoothstep }
+import shading { Rgb, Vec2, random, rgb, smoothstep }
 import ./patches { Patch, Tile }
 import ./rings { cell_count }
-import ./sky { spot }
+import ./spots { Spot }
 import ./stage { Orbit, Stage }
 
 pub type Age = young | sun | elder
@@ -55,15 +55,11 @@ pub fn draw(
   // In a small picture the stars crowd together, so each has to be fainter.
   radius = 1.2 + stage.scale * 0.09
   exposure = min(stage.scale * stage.scale * 0.045, 1.8)
-  pass.draw_quads(
-    stars,
-    :add,
-    star => {
-      is_lit = star.presence(tiles.items()[star.cell].shown) > 0
-      Quad.square(stage.to_screen(star.orbit.place(turns)), if is_lit { radius } else { 0 })
-    },
-    (pixel, star) => star.light.with_alpha(
-      spot(pixel.uv) * star.presence(tiles.items()[star.cell].shown) * exposure
-    ),
-  )
+  spots.draw(edit pass, stars.size, k => {
+    star = stars.items()[k]
+    presence = star.presence(tiles.items()[star.cell].shown)
+    if presence == 0 { return none }
+    light = (star.light * (presence * exposure)).opaque()
+    Spot { at: stage.to_screen(star.orbit.place(turns)), radius, light }
+  })
 }
