@@ -19,8 +19,8 @@ main :is(button, input, label) { pointer-events: auto; text-shadow: none; }
 .title { top: 20px; left: 24px; }
 h1 { font-size: 1.6rem; font-weight: 400; letter-spacing: 0.01em; }
 
-.toolbar { inset: auto 0 14px; display: grid; justify-items: center; gap: 8px; }
-.toolbar .buttons { display: flex; gap: 8px; }
-.hint { color: var(--muted-foreground); }
+.toolbar { inset: auto 24px 20px; display: flex; flex-wrap: wrap; justify-content: space-between; gap: 8px; }
+.hint { width: 100%; color: var(--muted-foreground); }
+.playback { display: flex; gap: 2px; }
 
 .trouble { position: fixed; inset: 45% 0 auto; text-align: center; font-size: 1.2rem; }

@@ -3,6 +3,7 @@ import browser
 import gpu
 import graphics
 import shading { Vec2, vec2 }
+import widgets/tooltips
 import ./controls
 import ./pointer
 import ./scene { Scene }
@@ -11,6 +12,9 @@ import ./world { Brush, World }
 
 // A hidden tab gets no frames, so no more time than this passes from one to the next.
 const longest_frame_seconds = 0.25
+
+// The first galaxy is always the same one, which has handsome arms.
+const first_seed = 1
 
 var has_gpu: Bool? = none
 
@@ -31,7 +35,7 @@ task find_gpu {
 task play {
   run while pointer.canvas is some(canvas)
 
-  var world = World.new(1), scene: Scene? = none, last_frame: F64? = none
+  var world = World(:spiral, first_seed), scene: Scene? = none, last_frame: F64? = none
   loop {
     now = await Window.next_frame()
     seconds = min((now - (last_frame else now)) / 1000.0, longest_frame_seconds)
@@ -41,10 +45,15 @@ task play {
       continue
     }
 
+    if controls.take_new_beginning() is some(beginning) {
+      world = World(beginning, Random.below(1_000_000), controls.conditions)
+      scene = none
+    }
+
     graphics.resize_to_display(canvas)
     stage = Stage.fitting(vec2(F32(canvas.client_width), F32(canvas.client_height)))
     brush = pointer.at.map(at => brush_at(at, stage))
-    world.step(seconds)
+    world.step(seconds, controls.speed, controls.conditions)
     for at in pointer.take_taps() { world.tap(brush_at(at, stage)) }
     if pointer.is_held and brush is some(held) { world.hold(held, seconds) }
 
@@ -68,6 +77,7 @@ view Page() {
       <h1>"Ashes of the Galaxy"</h1>
     </header>
     <controls.Toolbar/>
+    <tooltips.Tooltips/>
     if @has_gpu == false { <p class="trouble">"This page needs WebGPU."</p> }
   </main>
 }

@@ -9,23 +9,22 @@ import ./world { World }
 
 with test_tabs
 
-// In this window, a ring is four pixels wide, and the galaxy's center is at (400, 304).
+// In this window, a ring is four pixels wide, and the galaxy's center is at (400, 304). It opens
+// paused, as it does for anyone who asks for less motion.
 fn open_galaxy() -> BrowserTab {
   tab = open_blank_tab()
   tab.add_gpu()
   tab.resize(800, 608)
   tab.set_frame_rate(4)
+  tab.set_reduced_motion(true)
   tab.visit("/")
   wait(100ms)
+  tab.set_gpu_drawing(false)
   tab
 }
 
 // The world on the first screen. Tests look in it to learn where things should be drawn.
-fn first_world() -> World {
-  var world = World.new(1)
-  world.step(0.1)
-  world
-}
+fn first_world() -> World { World(:spiral, first_seed) }
 
 fn color_at(tab: BrowserTab, at: Point) -> TestColor {
   tab.color_at(css("canvas"), 400.0 + at.x * 4.0, 304.0 + at.y * 4.0)
@@ -104,10 +103,10 @@ fn tap(tab: BrowserTab, at: Point) {
 
 // Lets time pass. Only the last frame is drawn, since the tests' GPU is slow.
 fn watch(tab: BrowserTab, time: Duration) {
-  tab.set_gpu_drawing(false)
   wait(time - 250ms)
   tab.set_gpu_drawing(true)
   wait(250ms)
+  tab.set_gpu_drawing(false)
 }
 
 // Where the rotation takes a place in this time.
@@ -121,6 +120,7 @@ test "tossed gas shows as a blue cloud that turns with the galaxy, and a spark l
   expect brightness(color_around(tab, carried(rim, 2.0))) < 110
 
   tap(tab, rim)
+  tab.click("Play")
   watch(tab, 2s)
   cloud = color_around(tab, carried(rim, 2.0))
   expect cloud.b > 110 and cloud.b > cloud.r + 50
@@ -130,6 +130,18 @@ test "tossed gas shows as a blue cloud that turns with the galaxy, and a spark l
   tap(tab, carried(rim, 2.0))
   watch(tab, 1s)
   expect color_around(tab, carried(rim, 2.75)).r > cloud.r + 80
+}
+
+test "the galaxy can start over from an empty sky" {
+  set_time_limit(3m)
+  tab = open_galaxy()
+  tab.click("Start over")
+  tab.click("An empty sky")
+  watch(tab, 500ms)
+  expect brightness(color_around(tab, Point.zero())) < 90
+
+  tab.click("Conditions")
+  expect not tab.is_checked("Gas drifts in")
 }
 
 test "a browser that has no GPU is told so" {

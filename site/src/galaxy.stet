@@ -6,8 +6,8 @@ import ./disc { Disc }
 import ./matter { Mass, Share }
 import ./rings { CellId, Point, Ring, Rotation, cell_count, ring_count }
 
-// How many ring widths a cell travels along its orbit in a tick.
-pub const orbit_speed = 1.5
+// How many ring widths a cell travels along its orbit in a tick, at the usual spin.
+const orbit_speed = 1.5
 
 // Aging is slow, so the cells take turns at it.
 const ticks_between_agings = 8
@@ -23,6 +23,11 @@ pub const blast_ticks = 10
 
 // How many clouds are picked in each tick, for a chance to collapse under their own weight.
 const clouds_tried = 48
+
+// `spin` multiplies the speed of the rings. Infall is a steady drizzle of gas from outside.
+pub data Conditions { spin: F64 = 1.0, has_infall: Bool = true }
+
+pub fn Conditions.travel_in_a_tick(self) -> F64 { orbit_speed * @spin }
 
 // A cell where giants are alive.
 pub data Nursery { id: CellId, born_at: Int, explodes_at: Int }
@@ -67,20 +72,20 @@ fn suns(amount: F64) -> Mass { amount.to_int_clamped(0, 1_000_000_000) }
 
 // ## Time passing
 
-pub fn Galaxy.tick(edit self) {
+pub fn Galaxy.tick(edit self, conditions: Conditions = Conditions {}) {
   @age += 1
-  @rotation.traveled += orbit_speed
-  @age_cells()
+  @rotation.traveled += conditions.travel_in_a_tick()
+  @age_cells(conditions.has_infall)
   @explode_giants()
   @collapse_clouds()
 }
 
-fn Galaxy.age_cells(edit self) {
+fn Galaxy.age_cells(edit self, has_infall: Bool) {
   for ring in 0..ring_count {
     (first, fresh_gas) = (rings.first_cell(ring), infall(ring))
     for slot in @age % ticks_between_agings..rings.cells_in(ring) by ticks_between_agings {
       @disc.age(first + slot)
-      @disc.supply(first + slot, fresh_gas, :cold)
+      if has_infall { @disc.supply(first + slot, fresh_gas, :cold) }
     }
   }
 }

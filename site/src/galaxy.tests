@@ -68,3 +68,37 @@ test "every cell that has giants has one nursery, so none is left to live foreve
   expect galaxy.nurseries.all(nursery => galaxy.disc.cells[nursery.id].giants.mass() > 0)
   expect galaxy.nurseries.all(nursery => galaxy.age - nursery.born_at < longest_giant_life)
 }
+
+test "without infall the galaxy uses up its gas, and births die away" {
+  var galaxy = Galaxy.new(1)
+  supplied = galaxy.disc.supplied
+  for _ in 0..6000 { galaxy.tick(Conditions { has_infall: false }) }
+  expect galaxy.disc.supplied == supplied and galaxy.nurseries.size < 150
+}
+
+// How far the stars that come of one spark have spread, along their orbits and across them.
+fn spread_of_a_burst(spin: F64) -> (F64, F64) {
+  var galaxy = Galaxy.empty(1)
+  galaxy.pour(vec2(40.0, 0.0), 5.0, 4_000_000.0)
+  _ = galaxy.spark(vec2(40.0, 0.0), 1.0)
+  for _ in 0..150 { galaxy.tick(Conditions { spin, has_infall: false }) }
+
+  middle = Rotation {}.carry(vec2(40.0, 0.0), galaxy.rotation) / 40.0
+  var along = 0.0, across = 0.0
+  for id, cell in galaxy.disc.cells {
+    if cell.stars() == 0 { continue }
+    at = galaxy.rotation.center_of(id)
+    along = max(along, at.cross(middle).abs())
+    across = max(across, (at.length() - 40.0).abs())
+  }
+
+  (along, across)
+}
+
+test "the rotation stretches a round burst of stars into an arm" {
+  (along, across) = spread_of_a_burst(1.0)
+  expect along > 3.0 * across > 6.0
+
+  (still_along, still_across) = spread_of_a_burst(0.0)
+  expect still_along < 1.5 * still_across
+}

@@ -1,10 +1,10 @@
 // The galaxy in real time. Nothing here needs a GPU.
-import ./galaxy { Galaxy }
+import ./galaxy { Conditions, Galaxy }
 import ./rings { Point, Rotation }
 
 const ticks_a_second = 6.0
 
-// The galaxy on the first screen has had this many ticks to grow its arms.
+// A grown spiral has had this many ticks to grow its arms.
 const head_start = 1100
 
 // A toss leaves this many suns in the cell under the pointer.
@@ -15,6 +15,12 @@ const taps_a_second = 2.0
 
 pub const splash_seconds = 0.9
 
+pub table Beginning | label: Str {
+  spiral            | "A grown spiral"
+  unlit             | "Unlit gas"
+  empty             | "An empty sky"
+}
+
 pub type Tool = pour | spark
 
 // A tool, and the circle of the galaxy that it reaches.
@@ -23,28 +29,39 @@ pub data Brush { tool: Tool, at: Point, reach: F64 }
 // A use of a tool that's still being shown. Its `age` is in seconds, and a tap's `strength` is 1.0.
 pub data Splash { brush: Brush, strength: F64, age: F64 = 0.0 }
 
-// `progress` is how much of the next tick has gone by, from 0.0 to 1.0. `revision` goes up whenever
-// the cells change.
+// `progress` is how much of the next tick has gone by, from 0.0 to 1.0, and `conditions` are
+// that tick's. `revision` goes up whenever the cells change.
 pub type World {
   pub readonly galaxy: Galaxy,
   pub readonly splashes: List<Splash> = [],
   pub readonly revision: Int = 0,
   progress: F64 = 0.0,
+  conditions: Conditions = Conditions {},
 }
 
-pub fn World.new(seed: Int) -> World {
-  var galaxy = Galaxy.new(seed)
-  for _ in 0..head_start { galaxy.tick() }
-  World { galaxy }
+pub fn World.new(beginning: Beginning, seed: Int, conditions: Conditions = Conditions {}) -> World {
+  var galaxy = if beginning == :empty { Galaxy.empty(seed) } else { Galaxy.new(seed) }
+  if beginning == :spiral {
+    for _ in 0..head_start { galaxy.tick() }
+  }
+
+  World { galaxy, conditions }
 }
 
-pub fn World.step(edit self, seconds: F64) {
+pub fn World.step(
+  edit self,
+  seconds: F64,
+  speed: F64 = 1.0,
+  conditions: Conditions = Conditions {},
+) {
   for edit splash in @splashes { splash.age += seconds }
   @splashes.retain(splash => splash.age < splash_seconds)
 
-  @progress += seconds * ticks_a_second
+  @progress += seconds * speed * ticks_a_second
   while @progress >= 1.0 {
-    @galaxy.tick()
+    // The spin only changes between ticks, or the rings would jump.
+    @galaxy.tick(@conditions)
+    @conditions = conditions
     @progress -= 1.0
     @revision += 1
   }
@@ -55,7 +72,7 @@ pub fn World.now(self) -> F64 { F64(@galaxy.age) + @progress }
 
 // The rings move in jumps, one for each tick, but they're shown gliding from one to the next.
 pub fn World.rotation(self) -> Rotation {
-  Rotation { traveled: @galaxy.rotation.traveled + @progress * galaxy.orbit_speed }
+  Rotation { traveled: @galaxy.rotation.traveled + @progress * @conditions.travel_in_a_tick() }
 }
 
 pub fn World.tap(edit self, brush: Brush) {

@@ -1,12 +1,12 @@
 test "six million years pass in a second, at any frame rate" {
   frames = each(4, 60, 144)
-  var world = World { galaxy: Galaxy.empty(1) }
+  var world = World(:empty, 1)
   for _ in 0..frames { world.step(1.01 / F64(frames)) }
   expect world.galaxy.age == 6
 }
 
 test "the rings glide on between ticks, and never jump" {
-  var world = World { galaxy: Galaxy.empty(1) }
+  var world = World(:empty, 1)
   for _ in 0..60 {
     before = world.rotation().traveled
     world.step(1.0 / 60.0)
@@ -17,7 +17,7 @@ test "the rings glide on between ticks, and never jump" {
 fn brush_at(tool: Tool, x: F64) -> Brush { Brush { tool, at: Point { x, y: 0.0 }, reach: 2.0 } }
 
 test "gas lands where the pointer is shown, even between ticks" {
-  var world = World { galaxy: Galaxy.empty(1) }
+  var world = World(:empty, 1)
   world.step(0.16)
   world.tap(brush_at(:pour, 30.0))
   heaviest = List
@@ -29,16 +29,32 @@ test "gas lands where the pointer is shown, even between ticks" {
 
 test "holding for a second pours as much as two taps, at any frame rate" {
   frames = each(4, 60, 144)
-  var held = World { galaxy: Galaxy.empty(1) }, tapped = World { galaxy: Galaxy.empty(1) }
+  var held = World(:empty, 1), tapped = World(:empty, 1)
   for _ in 0..frames { held.hold(brush_at(:pour, 30.0), 1.0 / F64(frames)) }
   for _ in 0..2 { tapped.tap(brush_at(:pour, 30.0)) }
   expect (held.galaxy.disc.supplied - tapped.galaxy.disc.supplied).abs() < 2000
 }
 
 test "a splash is gone within a second" {
-  var world = World { galaxy: Galaxy.empty(1) }
+  var world = World(:empty, 1)
   world.tap(brush_at(:spark, 30.0))
   expect world.splashes.size == 1
   world.step(1.0)
   expect world.splashes.is_empty()
+}
+
+test "a change of spin doesn't make the rings jump" {
+  var world = World(:empty, 1)
+  for frame in 0..60 {
+    before = world.rotation().traveled
+    world.step(1.0 / 60.0, conditions: Conditions { spin: if frame < 27 { 2.0 } else { 0.0 } })
+    expect -0.001 < world.rotation().traveled - before < 0.301
+  }
+}
+
+test "an empty sky stays empty without infall" {
+  calm = Conditions { has_infall: false }
+  var world = World(:empty, 1, calm)
+  world.step(10.0, conditions: calm)
+  expect world.galaxy.age == 60 and world.galaxy.disc.supplied == 0
 }
