@@ -19,6 +19,21 @@ main :is(button, input, label) { pointer-events: auto; text-shadow: none; }
 .title { top: 20px; left: 24px; }
 h1 { font-size: 1.6rem; font-weight: 400; letter-spacing: 0.01em; }
 
+.readout { top: 24px; right: 24px; width: 216px; display: grid; gap: 8px; font-variant-numeric: tabular-nums; }
+h2 { font-size: 1.1rem; font-weight: 400; }
+.readout dl { display: grid; gap: 2px; margin: 0; }
+.readout dl > div { display: flex; justify-content: space-between; gap: 8px; }
+.readout dt { color: var(--muted-foreground); font-weight: 400; }
+.readout dd { margin: 0; }
+.total { margin-top: 3px; padding-top: 4px; border-top: 1px solid #ffffff26; }
+
+.bar { display: flex; gap: 2px; height: 5px; }
+.bar > span { border-radius: 3px; background: var(--swatch); }
+.key::before { content: ""; display: inline-block; width: 8px; height: 8px; margin-right: 7px; border-radius: 50%; background: var(--swatch); }
+.gas { --swatch: #58aef0; }
+.stars { --swatch: #ffd9a0; }
+.remnants { --swatch: #8a7fa3; }
+
 .toolbar { inset: auto 24px 20px; display: flex; flex-wrap: wrap; justify-content: space-between; gap: 8px; }
 .hint { width: 100%; color: var(--muted-foreground); }
 .playback { display: flex; gap: 2px; }

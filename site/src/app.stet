@@ -6,6 +6,7 @@ import shading { Vec2, vec2 }
 import widgets/tooltips
 import ./controls
 import ./pointer
+import ./readout
 import ./scene { Scene }
 import ./stage { Stage }
 import ./world { Brush, World }
@@ -15,6 +16,9 @@ const longest_frame_seconds = 0.25
 
 // The first galaxy is always the same one, which has handsome arms.
 const first_seed = 1
+
+// The figures would be a blur if they changed on every frame.
+const milliseconds_between_readings = 200.0
 
 var has_gpu: Bool? = none
 
@@ -35,7 +39,10 @@ task find_gpu {
 task play {
   run while pointer.canvas is some(canvas)
 
-  var world = World(:spiral, first_seed), scene: Scene? = none, last_frame: F64? = none
+  var world = World(:spiral, first_seed)
+  var scene: Scene? = none
+  var last_frame: F64? = none
+  var next_reading = 0.0
   loop {
     now = await Window.next_frame()
     seconds = min((now - (last_frame else now)) / 1000.0, longest_frame_seconds)
@@ -57,6 +64,11 @@ task play {
     for at in pointer.take_taps() { world.tap(brush_at(at, stage)) }
     if pointer.is_held and brush is some(held) { world.hold(held, seconds) }
 
+    if now >= next_reading {
+      readout.measure(world)
+      next_reading = now + milliseconds_between_readings
+    }
+
     if scene is none { scene = Scene(world) }
     if edit scene is some(shown) {
       shown.follow(world, F32(seconds))
@@ -76,6 +88,7 @@ view Page() {
     <header class="title">
       <h1>"Ashes of the Galaxy"</h1>
     </header>
+    <readout.Readout/>
     <controls.Toolbar/>
     <tooltips.Tooltips/>
     if @has_gpu == false { <p class="trouble">"This page needs WebGPU."</p> }

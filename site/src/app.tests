@@ -1,6 +1,7 @@
 import math
 import test_tabs { BrowserTab, TestColor, css, open_blank_tab, open_tab, wait }
 import ./cell { Cell }
+import ./disc
 import ./flares { Flare }
 import ./patches
 import ./rings { CellId, Point }
@@ -142,6 +143,37 @@ test "the galaxy can start over from an empty sky" {
 
   tab.click("Conditions")
   expect not tab.is_checked("Gas drifts in")
+}
+
+fn ledger_shown(tab: BrowserTab) -> disc.Ledger {
+  figures = tab.texts(css(".ledger dd"))
+    .map(text => text.replace(",", "").to_int() else panic("not a number"))
+  disc.Ledger { gas: figures[0], stars: figures[1], remnants: figures[2], supplied: figures[3] }
+}
+
+test "the ledger shows the galaxy's mass, and adds up after gas is poured and time passes" {
+  set_time_limit(3m)
+  (tab, before) = (open_galaxy(), first_world().galaxy.disc.ledger())
+  expect tab.texts(css(".ledger dt")) == ["Gas", "Stars", "Remnants", "Suns supplied"]
+  expect ledger_shown(tab) == before
+
+  // A toss covers about 108 cells, with a million suns in each on average.
+  tap(tab, Point { x: 40.0, y: 0.0 })
+  wait(500ms)
+  tossed = ledger_shown(tab)
+  expect 100_000_000 < tossed.supplied - before.supplied < 116_000_000
+  expect tossed.supplied - before.supplied == tossed.gas - before.gas
+  expect tab.is_visible("1,100 million years")
+
+  tab.click("Fast forward")
+  tab.click("Play")
+  wait(10s)
+  tab.click("Pause")
+  wait(500ms)
+  expect tab.is_visible("1,400 million years")
+  later = ledger_shown(tab)
+  expect later.gas + later.stars + later.remnants == later.supplied > tossed.supplied
+  expect later.remnants > tossed.remnants
 }
 
 test "a browser that has no GPU is told so" {

@@ -1,0 +1,31 @@
+// The figures beside the galaxy.
+import ./disc { Ledger }
+import ./world { World }
+
+// `age` is in millions of years.
+data Reading { age: Int, ledger: Ledger }
+
+var reading: Reading? = none
+
+pub fn measure(world: World) {
+  @reading = Reading { age: world.galaxy.age, ledger: world.galaxy.disc.ledger() }
+}
+
+pub view Readout() {
+  Reading { age, ledger } = @reading else return
+
+  <section class="readout" aria-label="The galaxy's mass">
+    <h2>"{age.with_commas()} million years"</h2>
+    <div class="bar" aria-hidden="true">
+      <span class="gas" style.flex-grow={ledger.gas}></span>
+      <span class="stars" style.flex-grow={ledger.stars}></span>
+      <span class="remnants" style.flex-grow={ledger.remnants}></span>
+    </div>
+    <dl class="ledger">
+      <div><dt class="key gas">"Gas"</dt><dd>{ledger.gas.with_commas()}</dd></div>
+      <div><dt class="key stars">"Stars"</dt><dd>{ledger.stars.with_commas()}</dd></div>
+      <div><dt class="key remnants">"Remnants"</dt><dd>{ledger.remnants.with_commas()}</dd></div>
+      <div class="total"><dt>"Suns supplied"</dt><dd>{ledger.supplied.with_commas()}</dd></div>
+    </dl>
+  </section>
+}
