@@ -9,6 +9,7 @@ import ./pointer
 import ./readout
 import ./scene { Scene }
 import ./stage { Stage }
+import ./views
 import ./world { Brush, World }
 
 // A hidden tab gets no frames, so no more time than this passes from one to the next.
@@ -69,9 +70,9 @@ task play {
       next_reading = now + milliseconds_between_readings
     }
 
-    if scene is none { scene = Scene(world) }
+    if scene is none { scene = Scene(world, views.exposure) }
     if edit scene is some(shown) {
-      shown.follow(world, F32(seconds))
+      shown.follow(world, views.exposure, F32(seconds))
       shown.draw(canvas, world, stage, brush)
     }
   }
@@ -87,6 +88,7 @@ view Page() {
     <pointer.Canvas/>
     <header class="title">
       <h1>"Ashes of the Galaxy"</h1>
+      <views.Chooser/>
     </header>
     <readout.Readout/>
     <controls.Toolbar/>

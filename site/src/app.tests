@@ -77,7 +77,7 @@ fn brightest_star(world: World, age: stars.Age) -> Point {
 test "the first screen has a golden core, blue arms, nebulas, explosions and single stars" {
   set_time_limit(3m)
   (tab, world) = (open_galaxy(), first_world())
-  core = color_around(tab, Point.zero())
+  core = color_around(tab, Point { x: 3.0, y: 0.0 })
   expect brightness(core) > 600 and core.r > core.g > core.b
   expect brightness(color_around(tab, Point { x: -90.0, y: -70.0 })) < 90
 
@@ -174,6 +174,46 @@ test "the ledger shows the galaxy's mass, and adds up after gas is poured and ti
   later = ledger_shown(tab)
   expect later.gas + later.stars + later.remnants == later.supplied > tossed.supplied
   expect later.remnants > tossed.remnants
+}
+
+fn switch_to(tab: BrowserTab, label: Str) {
+  tab.click(label)
+  watch(tab, 500ms)
+}
+
+test "the other views show cold and hot gas, ash, and where there's enough for planets" {
+  set_time_limit(3m)
+  (tab, world) = (open_galaxy(), first_world())
+  (coldest, hottest) = (
+    best_place(world, cell => cell.cold.mass()),
+    best_place(world, cell => cell.hot.mass() - cell.cold.mass()),
+  )
+
+  switch_to(tab, "Gas")
+  expect tab.texts(css(".legend li")) == ["Ready to spark", "Cold, but too thin", "Hot"]
+  (cold, hot) = (color_around(tab, coldest), color_around(tab, hottest))
+  expect cold.b > 100 and cold.b > cold.r + 40
+  expect hot.r > 150 and hot.r > hot.b + 40
+
+  switch_to(tab, "Ash")
+  (fresh_ash, old_ash) = (color_around(tab, hottest), color_around(tab, Point.zero()))
+  expect fresh_ash.g > 100 and fresh_ash.g > fresh_ash.r + 30
+  expect old_ash.r > 200 and old_ash.r > old_ash.b + 30
+
+  switch_to(tab, "Planets")
+  (rich, poor) = (color_around(tab, Point { x: 14.0, y: 0.0 }), color_around(tab, hottest))
+  expect rich.g > rich.r + 15 and rich.g > rich.b + 15
+  expect poor.b > poor.g + 25
+}
+
+test "fresh gas leaves a dark patch in the ash" {
+  set_time_limit(3m)
+  (tab, at) = (open_galaxy(), Point { x: 0.0, y: -14.0 })
+  switch_to(tab, "Ash")
+  before = brightness(color_around(tab, at))
+  for _ in 0..3 { tap(tab, at) }
+  watch(tab, 2s)
+  expect brightness(color_around(tab, at)) < before * 2 / 3
 }
 
 test "a browser that has no GPU is told so" {

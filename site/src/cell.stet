@@ -1,12 +1,14 @@
 // One cell of the galaxy, and all that can happen inside it.
-import ./matter { Element, Matter, Share, whole }
+import ./matter { Element, Mass, Matter, Share, whole }
 
 // A cloud needs this many suns of cold gas before it can form stars.
 pub const enough_cold_gas = 1_000_000
 
-// A birth sets aside this share of the cloud, and `giant_share` of that becomes giants.
-pub const birth_share: Share = 100
+// This share of each birth is giants.
 const giant_share: Share = 400
+
+// New stars have planets if at least this share of them is ash.
+pub const enough_ash: Share = 10
 
 // An explosion heats `heated_share` of the cold gas, and leaves `core_share` of the giants behind
 // as neutron stars and black holes.
@@ -14,13 +16,13 @@ const heated_share: Share = 750
 const core_share: Share = 150
 
 // These shares move on to their next stage each time that a cell ages.
-const cooling_share: Share = 30
 const maturing_share: Share = 150
 const swelling_share: Share = 20
 const dying_share: Share = 6
 
 // Giants explode within a few million years of their birth. The other stars begin as `young`, and
-// slowly become `suns`, then `elders`, and at last `remnants`.
+// slowly become `suns`, then `elders`, and at last `remnants`. `planets` counts the stars that have
+// any. They weigh too little to be in the ledger.
 pub type Cell {
   pub readonly cold: Matter = Matter {},
   pub readonly hot: Matter = Matter {},
@@ -29,9 +31,12 @@ pub type Cell {
   pub readonly suns: Matter = Matter {},
   pub readonly elders: Matter = Matter {},
   pub readonly remnants: Matter = Matter {},
+  pub readonly planets: Mass = 0,
 }
-  // Only a birth adds to the stars.
-  claim every pub method except [form_stars] { @stars() <= old @stars() }
+  // Only a birth adds to the stars, or to the planets.
+  claim every pub method except [form_stars] {
+    @stars() <= old @stars() and @planets <= old @planets
+  }
   // Ash is never unmade, and leaves a cell only when it's blown out.
   claim every pub method except [blow_out] { @ash() >= old @ash() }
 
@@ -79,17 +84,32 @@ pub fn Cell.blow_out(edit self, share: Share) -> Matter {
 // While giants shine, their light holds up the rest of their cloud.
 pub fn Cell.can_form_stars(self) -> Bool { @cold.mass() >= enough_cold_gas and @giants.mass() == 0 }
 
+// The share of a cloud that a birth sets aside. Heavy clouds collapse more completely.
+fn birth_share(cold_mass: Int) -> Share {
+  claim 100 <= result <= 400
+
+  (cold_mass / 12_500).clamp(100, 400)
+}
+
 // Turns part of the cloud into stars, or returns false if it can't.
 pub fn Cell.form_stars(edit self) -> Bool {
+  spec share = birth_share(old @cold.mass())
+
   claim result == (old @cold.mass() >= enough_cold_gas and old @giants.mass() == 0)
   claim if not result { identical(self, old self) }
   claim @mass() == old @mass()
-  claim identical(self, Cell { ..old self, cold: @cold, giants: @giants, young: @young })
+  claim identical(self, Cell {
+    ..old self,
+    cold: @cold,
+    giants: @giants,
+    young: @young,
+    planets: @planets,
+  })
 
   // The new stars hold exactly what the cloud lost, which is the same share of each element.
   claim if result {
     every element: Element {
-      spec set_aside = old @cold.amount_of(element) * birth_share / whole
+      spec set_aside = old @cold.amount_of(element) * share / whole
       @cold.amount_of(element) == old @cold.amount_of(element) - set_aside
         and @giants.amount_of(element) + @young.amount_of(element)
           == old @young.amount_of(element) + set_aside
@@ -97,16 +117,25 @@ pub fn Cell.form_stars(edit self) -> Bool {
   }
 
   claim if result {
-    @cold.hydrogen == old @cold.hydrogen - old @cold.hydrogen * birth_share / whole
+    @cold.hydrogen == old @cold.hydrogen - old @cold.hydrogen * share / whole
   }
 
   // No birth is a dud, with no giants to explode or no stars to outlast them.
   claim if result { @giants.mass() > 0 and @young.mass() > old @young.mass() }
 
+  // The stars that outlast the giants have planets just if they inherited enough ash.
+  claim {
+    (mass, ash) = (@young.mass() - old @young.mass(), @young.ash() - old @young.ash())
+    @planets == old @planets + (if ash * 100 >= mass { mass } else { 0 })
+  }
+
+  claim if old @cold.ash() == 0 { @planets == old @planets }
+
   if not @can_form_stars() { return false }
-  var newborn = @cold.set_aside(birth_share)
+  var newborn = @cold.set_aside(birth_share(@cold.mass()))
   @giants.add(newborn.set_aside(giant_share))
   @young.add(newborn)
+  if newborn.ash() * whole >= newborn.mass() * enough_ash { @planets += newborn.mass() }
   true
 }
 
@@ -117,27 +146,35 @@ pub fn Cell.explode(edit self) {
 
   var debris = @giants.set_aside(whole)
   @remnants.add(debris.set_aside(core_share))
-  debris.fuse(20, :oxygen)
+  debris.fuse(36, :oxygen)
   @hot.add(debris)
   @hot.add(@cold.set_aside(heated_share))
+}
+
+// Thick gas sheds its heat far sooner than thin gas. That's why the core, and any heavy cloud
+// that's poured, goes through one generation of stars after another.
+fn Cell.cooling_share(self) -> Share {
+  thickness = min(@gas() / 150_000, 32)
+  max(thickness * thickness * 3 / 10, 30)
 }
 
 // Some hot gas cools, and some stars of each age move on to the next.
 pub fn Cell.age(edit self) {
   claim @mass() == old @mass()
 
-  @cold.add(@hot.set_aside(cooling_share))
+  @cold.add(@hot.set_aside(@cooling_share()))
 
   // An elder ends as a white dwarf. A few of those blow up, and scatter iron.
   var dying = @elders.set_aside(dying_share)
   @remnants.add(dying.set_aside(600))
-  dying.fuse(60, :iron)
+  dying.fuse(50, :iron)
   @hot.add(dying)
+  @planets -= (@planets * dying_share).ceil_div(whole)
 
   // A sun that swells into an elder sheds a wind that's sooty with carbon.
   var swelling = @suns.set_aside(swelling_share)
   @elders.add(swelling.set_aside(700))
-  swelling.fuse(35, :carbon)
+  swelling.fuse(32, :carbon)
   @hot.add(swelling)
 
   @suns.add(@young.set_aside(maturing_share))

@@ -14,11 +14,18 @@ test "a cloud forms stars only once it has a million suns of cold gas" {
 }
 
 test "new stars inherit a tenth of each element in their cloud" {
-  var cell = cloud_of(Matter { hydrogen: 2_000_000, oxygen: 30_000, carbon: 5_009, iron: 700 })
+  var cell = cloud_of(Matter { hydrogen: 1_000_000, oxygen: 30_000, carbon: 5_009, iron: 700 })
   expect cell.form_stars()
-  expect cell.giants == Matter { hydrogen: 80_000, oxygen: 1_200, carbon: 200, iron: 28 }
-  expect cell.young == Matter { hydrogen: 120_000, oxygen: 1_800, carbon: 300, iron: 42 }
-  expect cell.cold == Matter { hydrogen: 1_800_000, oxygen: 27_000, carbon: 4_509, iron: 630 }
+  expect cell.giants == Matter { hydrogen: 40_000, oxygen: 1_200, carbon: 200, iron: 28 }
+  expect cell.young == Matter { hydrogen: 60_000, oxygen: 1_800, carbon: 300, iron: 42 }
+  expect cell.cold == Matter { hydrogen: 900_000, oxygen: 27_000, carbon: 4_509, iron: 630 }
+}
+
+test "a heavy cloud turns more of itself into stars, up to two fifths" {
+  var heavy = cloud_of(Matter { hydrogen: 2_500_000 })
+  var huge = cloud_of(Matter { hydrogen: 50_000_000 })
+  expect heavy.form_stars() and heavy.stars() == 500_000
+  expect huge.form_stars() and huge.stars() == 20_000_000
 }
 
 test "a cloud waits for its giants to explode before it forms stars again" {
@@ -56,4 +63,30 @@ test "hot gas cools in time" {
   cell.add_hot_gas(Matter { hydrogen: 1_000_000 })
   for _ in 0..100 { cell.age() }
   expect cell.cold.mass() > 950_000
+}
+
+test "stars have planets once a hundredth of their cloud is ash" {
+  var poor = cloud_of(Matter { hydrogen: 1_980_100, oxygen: 19_900 })
+  expect poor.form_stars() and poor.planets == 0
+
+  var rich = cloud_of(Matter { hydrogen: 1_980_000, oxygen: 10_000, carbon: 5_000, iron: 5_000 })
+  expect rich.form_stars() and rich.planets == 192_000
+}
+
+test "planets go in the end, as their stars die" {
+  var cell = cloud_of(Matter { hydrogen: 1_000_000, iron: 50_000 })
+  expect cell.form_stars()
+  cell.age()
+  expect cell.planets > 60_000
+  for _ in 0..2000 { cell.age() }
+  expect cell.planets == 0
+}
+
+test "thick gas cools ten times as fast as thin gas" {
+  var thin = Cell(), thick = Cell()
+  thin.add_hot_gas(Matter { hydrogen: 1_000_000 })
+  thick.add_hot_gas(Matter { hydrogen: 10_000_000 })
+  thin.age()
+  thick.age()
+  expect thin.cold.mass() == 30_000 and thick.cold.mass() == 3_070_000
 }

@@ -1,30 +1,92 @@
-// The galaxy's smooth light: its gas, its dust, and the stars that are too many to tell apart.
-import graphics { Texture }
-import shading { Rgb, Vec2, black, exp, rgb, saturate, smoothstep }
-import ./patches { read_map }
+// The galaxy's smooth light, in each view: its gas, its dust and ash, and the stars that are too
+// many to tell apart.
+import shading { Rgb, Vec2, abs, black, exp, rgb, smoothstep, sqrt, vec3 }
+import ./patches { Maps, Sample }
 import ./rings { ring_count }
+import ./stage { Exposure }
 import ./wisps { Wisps }
 
 const young_light: Rgb = rgb(0.2, 0.42, 1)
-const thin_light: Rgb = rgb(0.4, 0.42, 1)
-const mist_light: Rgb = rgb(0.1, 0.5, 1)
-const old_light: Rgb = rgb(1, 0.66, 0.36)
+const faint_old_light: Rgb = rgb(0.4, 0.42, 1)
+const old_light: Rgb = rgb(1, 0.64, 0.33)
+
+const thin_gas: Rgb = rgb(0.04, 0.1, 0.62)
+const ready_gas: Rgb = rgb(0.1, 0.62, 1)
+const hot_gas: Rgb = rgb(1, 0.13, 0.025)
+const hottest_gas: Rgb = rgb(1, 0.7, 0.25)
+
+const oxygen: Rgb = rgb(0.01, 0.62, 0.7)
+const carbon: Rgb = rgb(0.7, 0.05, 0.7)
+const iron: Rgb = rgb(1.2, 0.5, 0.03)
+
+const poor_gas: Rgb = rgb(0.2, 0.1, 0.7)
+const rich_gas: Rgb = rgb(0.03, 0.55, 0.2)
 
 // Dust stops more blue than red, so what shines through it looks brown.
 const dust_color: Rgb = rgb(0.6, 0.9, 1.25)
 
-pub fn light_at(at: Vec2, matter: Texture, wisps: Wisps) -> Rgb {
+pub fn light_at(at: Vec2, maps: Maps, wisps: Wisps, exposure: Exposure) -> Rgb {
   if at.length() > F32(ring_count) + 3 { return black }
 
   wisp = wisps.at(at)
-  here = read_map(matter, at + wisp * 1.1)
-  (cold, young, old) = (here.r, here.b, here.a)
-  young_glow = young / (1 + young * 3 + old * 2) * 6.5 * (1 + wisp.y * 0.7)
-  old_color = thin_light.mix(old_light, smoothstep(0.1, 0.9, old))
-  old_glow = old * old * 1.1 / (1 + old * 0.1)
-  mist =
-    smoothstep(0.8, 6, cold).sqrt() * smoothstep(0.8, 2, cold) * saturate(0.55 + wisp.y * 0.6) * 0.4
-  dust = min(cold * cold, 1.5) * smoothstep(-0.3, 0.8, wisp.x) * 1.7 / (1 + old * old * 0.08)
-  (young_light * young_glow + old_color * old_glow) * (dust_color * -dust).map(exp)
-    + mist_light * mist
+  here = maps.sample(at + wisp * 1.1)
+  starlight(here, wisp) * exposure.starlight
+    + gas_light(here, wisp) * exposure.gas
+    + ash_light(here, wisp) * exposure.ash
+    + soil_light(here, wisp) * exposure.planets
+}
+
+fn starlight(here: Sample, wisp: Vec2) -> Rgb {
+  (cold, young, aged) = (here.cold, here.young, here.aged)
+  young_glow = young / (1 + young * 2 + aged * 3) * 8 * max(1 + wisp.y * 0.7, 0)
+  old_glow = aged * aged * 0.62 / (1 + aged * 0.75)
+  old_color = faint_old_light.mix(old_light, smoothstep(0.1, 0.9, aged))
+  glow = young_light * young_glow + old_color * old_glow
+
+  // Cold gas hides the stars behind it.
+  dust = min(cold * cold, 1.5) * smoothstep(-0.3, 0.8, wisp.x) * 1.9 / (1 + aged * aged * 0.15)
+  glow * (dust_color * -dust).map(exp) + mist(here, wisp)
+}
+
+// A cloud that's unusually thick glows. It's blue while it's fresh, and then takes its ash's color.
+fn mist(here: Sample, wisp: Vec2) -> Rgb {
+  gas = here.cold + here.hot * 0.5
+  thickness = sqrt(smoothstep(1, 7, gas)) * smoothstep(1, 2.2, gas) / (1 + here.aged * here.aged)
+  color = ready_gas.mix(ash_color(here, wisp), smoothstep(0.25, 0.8, here.richness()))
+  color * (thickness * 0.26 * exp(wisp.y * 1.1))
+}
+
+// Cold gas turns from deep blue to bright, just where there's enough of it to form stars.
+fn gas_light(here: Sample, wisp: Vec2) -> Rgb {
+  heat = here.heat()
+  thin = thin_gas * (min(here.cold, 1).powi(3) * 0.09)
+  ready = ready_gas * (smoothstep(0.9, 1.1, here.cold) * min(here.cold - 0.8, 4) * 0.3)
+  hot = hot_gas.mix(hottest_gas, heat.powi(8)) * (heat.powi(6) * min(here.hot, 2) * 4.5)
+  (thin + ready) * exp(wisp.y * 1.1) + hot * exp(wisp.x)
+}
+
+// Ash glows brightest in hot gas, where it has only just been thrown out.
+fn ash_light(here: Sample, wisp: Vec2) -> Rgb {
+  richness = here.richness()
+  glow = richness * 1.1 / (1 + richness * 0.8) * (0.07 + here.heat().powi(3) * 3)
+  ash_color(here, wisp) * (glow * here.presence() * exp(wisp.y * 0.6))
+}
+
+// Mixing the three colors evenly would give gray. So they're marbled, and the more there is of an
+// element, the more room it gets. The rarer two get extra, or they'd seldom be seen.
+fn ash_color(here: Sample, wisp: Vec2) -> Rgb {
+  room = vec3(
+    here.ash.x * exp(wisp.x * 0.7),
+    here.ash.y * 2.7 * exp(wisp.y * -0.6 - wisp.x * 0.35),
+    here.ash.z * 6.2 * exp(wisp.y * 0.6 - wisp.x * 0.35),
+  ).map(amount => amount.powi(6))
+  (oxygen * room.x + carbon * room.y + iron * room.z) / (room.x + room.y + room.z + 1e-12)
+}
+
+// The gas that planets could be made from, with a line where it becomes rich enough.
+fn soil_light(here: Sample, wisp: Vec2) -> Rgb {
+  richness = here.richness()
+  color = (poor_gas * min(richness, 1)).mix(rich_gas * 0.5, smoothstep(0.97, 1.03, richness))
+  border = rich_gas * (smoothstep(0.05, 0, abs(richness - 1)) * 0.4)
+  (color * ((0.03 + here.heat().powi(3) * 0.9) * exp(wisp.y * 0.8)) + border) * here.presence()
 }

@@ -80,3 +80,5 @@ pub fn Disc.ledger(self) -> Ledger {
 
   ledger
 }
+
+pub fn Disc.planets(self) -> Int { @cells.sum(cell => cell.planets) }

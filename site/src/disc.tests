@@ -39,5 +39,5 @@ test "a blast carries hot gas and its ash to another cell" {
   expect disc.cells[8].hot == Matter { hydrogen: before.hydrogen / 2, oxygen: before.oxygen / 2 }
   expect disc.cells[8].hot.oxygen > 0
   expect disc.ledger()
-    == Ledger { gas: 1_868_000, stars: 120_000, remnants: 12_000, supplied: 2_000_000 }
+    == Ledger { gas: 1_788_800, stars: 192_000, remnants: 19_200, supplied: 2_000_000 }
 }

@@ -3,7 +3,7 @@ import gpu
 import graphics { RenderPass }
 import shading { Quad, Rgb, Vec2, abs, exp, noise, random, rgb, smoothstep, sqrt }
 import ./galaxy { Nursery }
-import ./stage { Orbit, Stage }
+import ./stage { Exposure, Stage }
 import ./world { World }
 import ./rings
 
@@ -32,7 +32,9 @@ pub fn all_in(world: World) -> List<Flare> {
   (world.galaxy.nurseries + world.galaxy.exploded).map(nursery => Flare(nursery, world))
 }
 
-pub fn draw(edit pass: RenderPass, world: World, stage: Stage) {
+pub fn draw(edit pass: RenderPass, world: World, stage: Stage, exposure: Exposure) {
+  // Explosions show in every view, since they're what heats the gas and scatters the ash.
+  blast_exposure = max(exposure.starlight, 0.5 - exposure.planets * 0.4)
   pass.draw_quads(
     gpu.Buffer.of(all_in(world)),
     :add,
@@ -41,7 +43,8 @@ pub fn draw(edit pass: RenderPass, world: World, stage: Stage) {
       offset = stage.to_galaxy(pixel.position_2d()) - flare.at
       rough =
         noise(offset * 1.5 + flare.luck * 300) * 0.65 + noise(offset * 4 + flare.luck * 500) * 0.35
-      light = flare.nebula(offset, rough) + flare.flash(offset) + flare.shell(offset, rough)
+      light = flare.nebula(offset, rough) * (exposure.starlight * exposure.starlight)
+        + (flare.flash(offset) + flare.shell(offset, rough)) * blast_exposure
       light.with_alpha(smoothstep(reach, reach * 0.7, offset.length()))
     },
   )

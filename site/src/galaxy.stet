@@ -60,12 +60,12 @@ pub fn Galaxy.new(seed: Int) -> Galaxy {
 // These two are thickest in the core, and thin out to nothing at the rim.
 fn starting_gas(ring: Ring) -> Mass {
   outward = F64(ring) / F64(ring_count)
-  suns(1_550_000.0 * (1.0 - outward.powi(6)) + 12_000_000.0 * (outward * -14.0).exp())
+  suns(1_550_000.0 * (1.0 - outward.powi(6)) + 8_000_000.0 * (outward * -9.5).exp())
 }
 
 fn infall(ring: Ring) -> Mass {
   outward = F64(ring) / F64(ring_count)
-  suns(4_300.0 * (1.0 - outward * outward).powi(3) + 12_000.0 * (outward * -14.0).exp())
+  suns(4_300.0 * (1.0 - outward * outward).powi(3) + 9_000.0 * (outward * -14.0).exp())
 }
 
 fn suns(amount: F64) -> Mass { amount.to_int_clamped(0, 1_000_000_000) }

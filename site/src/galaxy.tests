@@ -102,3 +102,25 @@ test "the rotation stretches a round burst of stars into an arm" {
   (still_along, still_across) = spread_of_a_burst(0.0)
   expect still_along < 1.5 * still_across
 }
+
+fn planets_beyond(galaxy: Galaxy, ring: Ring) -> Int {
+  galaxy.disc.cells[rings.first_cell(ring)..].sum(cell => cell.planets)
+}
+
+test "planets begin in the core, and spread outward" {
+  var galaxy = Galaxy.new(1)
+  run(edit galaxy, 1100)
+  expect galaxy.disc.planets() > 0 and planets_beyond(galaxy, 35) == 0
+
+  run(edit galaxy, 3000)
+  expect planets_beyond(galaxy, 35) > 0
+}
+
+test "a heavy cloud that's poured and sparked makes planets of its own, far from the core" {
+  var galaxy = Galaxy.new(1)
+  run(edit galaxy, 1100)
+  galaxy.pour(vec2(55.0, 0.0), 6.0, 15_000_000.0)
+  _ = galaxy.spark(vec2(55.0, 0.0), 3.0)
+  run(edit galaxy, 400)
+  expect planets_beyond(galaxy, 45) > 0
+}

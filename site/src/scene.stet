@@ -8,7 +8,7 @@ import ./flares
 import ./patches { Patches }
 import ./sky
 import ./splashes
-import ./stage { Stage, ring_turns }
+import ./stage { Exposure, Stage, ring_turns }
 import ./stars
 import ./wisps { Wisps }
 import ./world { Brush, World }
@@ -18,36 +18,40 @@ pub type Scene {
   patches: Patches,
   specks: gpu.Buffer<sky.Speck>,
   stars: gpu.Buffer<stars.Star>,
+  exposure: Exposure,
   revision: Int,
 }
 
-pub fn Scene.new(world: World) -> Scene {
+pub fn Scene.new(world: World, exposure: Exposure) -> Scene {
   Scene {
     patches: Patches(world.galaxy.disc.cells),
     specks: sky.specks(),
     stars: gpu.Buffer.of(stars.scatter()),
+    exposure,
     revision: world.revision,
   }
 }
 
-pub fn Scene.follow(edit self, world: World, seconds: F32) {
+pub fn Scene.follow(edit self, world: World, exposure: Exposure, seconds: F32) {
   if @revision != world.revision { @patches.update(world.galaxy.disc.cells) }
   @revision = world.revision
   @patches.ease(seconds)
+  @exposure += (exposure - @exposure) * min(seconds * 6, 1)
 }
 
 pub fn Scene.draw(self, canvas: HTMLCanvasElement, world: World, stage: Stage, brush: Brush?) {
   var frame = Frame.new(canvas)
   (wisps, turns) = (Wisps(world.rotation()), ring_turns(world.rotation()))
-  matter = @patches.matter_map(edit frame, turns)
+  maps = @patches.maps(edit frame, turns)
   light = frame.render_to_texture(frame.width, frame.height, sky.night.opaque(), (edit pass) => {
     pass.camera = stage.camera()
     pass.fill(
-      pixel => sky.night + clouds.light_at(stage.to_galaxy(pixel.position_2d()), matter, wisps)
+      pixel => sky.night
+        + clouds.light_at(stage.to_galaxy(pixel.position_2d()), maps, wisps, @exposure)
     )
     sky.draw(edit pass, @specks, stage)
-    stars.draw(edit pass, @stars, @patches.tiles, turns, stage)
-    flares.draw(edit pass, world, stage)
+    stars.draw(edit pass, @stars, @patches.tiles, turns, stage, @exposure.starlight)
+    flares.draw(edit pass, world, stage, @exposure)
     splashes.draw(edit pass, world, stage)
     if brush is some(shown) { splashes.draw_brush(edit pass, shown, stage) }
   })

@@ -51,15 +51,16 @@ pub fn draw(
   tiles: gpu.Buffer<Tile>,
   turns: gpu.Buffer<Vec2>,
   stage: Stage,
+  exposure: F32,
 ) {
   // In a small picture the stars crowd together, so each has to be fainter.
   radius = 1.2 + stage.scale * 0.09
-  exposure = min(stage.scale * stage.scale * 0.045, 1.8)
+  strength = exposure * min(stage.scale * stage.scale * 0.045, 1.8)
   spots.draw(edit pass, stars.size, k => {
     star = stars.items()[k]
     presence = star.presence(tiles.items()[star.cell].shown)
     if presence == 0 { return none }
-    light = (star.light * (presence * exposure)).opaque()
+    light = (star.light * (presence * strength)).opaque()
     Spot { at: stage.to_screen(star.orbit.place(turns)), radius, light }
   })
 }

@@ -1,0 +1,67 @@
+// The four ways to look at the galaxy, and the tabs that switch between them.
+import widgets/tabs
+import ./stage { Exposure }
+
+table View  | label: Str  | caption: Str {
+  starlight | "Starlight" | "Giants are born in pink nebulas and soon explode, which squeezes the clouds beside them into new stars."
+  gas       | "Gas"       | "Only cold, thick gas can form stars. An explosion heats it, and it takes a while to cool."
+  ash       | "Ash"       | "Dying stars stain the gas with heavy elements. Fresh gas has none, so it leaves a dark patch."
+  planets   | "Planets"   | "Stars have planets if a hundredth of their cloud was ash. Pour a heavy cloud, and let it burn."
+}
+
+// One line of a legend. `swatch` is the class that gives it its color.
+data Key { swatch: Literal, meaning: Str }
+
+fn legend_of(shown: View) -> [Key; 3] {
+  match shown {
+    :starlight => [
+      Key { swatch: "nebula", meaning: "Newborn giants" },
+      Key { swatch: "young", meaning: "Young stars" },
+      Key { swatch: "stars", meaning: "Old stars" },
+    ]
+    :gas => [
+      Key { swatch: "ready", meaning: "Ready to spark" },
+      Key { swatch: "thin", meaning: "Cold, but too thin" },
+      Key { swatch: "hot", meaning: "Hot" },
+    ]
+    :ash => [
+      Key { swatch: "oxygen", meaning: "Oxygen, from giants" },
+      Key { swatch: "carbon", meaning: "Carbon, from suns" },
+      Key { swatch: "iron", meaning: "Iron, from white dwarfs" },
+    ]
+    :planets => [
+      Key { swatch: "worlds", meaning: "Stars with planets" },
+      Key { swatch: "rich", meaning: "Gas with enough ash" },
+      Key { swatch: "poor", meaning: "Gas with too little" },
+    ]
+  }
+}
+
+// The other views keep a little starlight, so that the arms can still be found.
+table exposure_for(shown: View) -> Exposure {
+  :starlight => Exposure { starlight: 1 }
+  :gas       => Exposure { gas: 1, starlight: 0.08 }
+  :ash       => Exposure { ash: 1, starlight: 0.12 }
+  :planets   => Exposure { planets: 1, starlight: 0.08 }
+}
+
+var chosen = View.starlight
+pub live exposure = exposure_for(@chosen)
+
+pub view Chooser() {
+  <tabs.Tabs
+    id="views"
+    aria-label="View"
+    items={View.all}
+    selected={@chosen}
+    on.select={@chosen = value}
+  >
+    view label(item) { {item.label} }
+  </tabs.Tabs>
+  <tabs.Panel id="views">
+    <p class="caption">{@chosen.caption}</p>
+    <ul class="legend">
+      for i, line in legend_of(@chosen) key i { <li class="key {line.swatch}">{line.meaning}</li> }
+    </ul>
+  </tabs.Panel>
+}
