@@ -12,11 +12,10 @@ html, body { height: 100%; overflow: hidden; background: #04050d; }
 
 canvas { position: fixed; inset: 0; width: 100%; height: 100%; touch-action: none; cursor: crosshair; }
 
-/* Everything else floats over the galaxy, and only its controls take the pointer. */
-main > :is(header, footer, section) { position: fixed; pointer-events: none; user-select: none; text-shadow: 0 0 6px #04050d; }
-main :is(button, input, label) { pointer-events: auto; text-shadow: none; }
+/* The panels float over the galaxy. They're the color of the sky, so they only show over its light. */
+.title, .readout, .hint, .playback { border-radius: 14px; background: #060812c4; backdrop-filter: blur(8px); user-select: none; }
 
-.title { top: 20px; left: 24px; display: grid; gap: 10px; justify-items: start; }
+.title { position: fixed; top: 10px; left: 10px; padding: 10px 14px 14px; display: grid; gap: 6px; }
 h1 { font-size: 1.6rem; font-weight: 400; letter-spacing: 0.01em; }
 
 .title [role=tablist] { gap: 16px; margin: 0; }
@@ -25,7 +24,7 @@ h1 { font-size: 1.6rem; font-weight: 400; letter-spacing: 0.01em; }
 .legend { display: grid; gap: 2px; margin: 0; padding: 0; list-style: none; }
 .legend li { margin: 0; }
 
-.readout { top: 24px; right: 24px; width: 216px; display: grid; gap: 8px; font-variant-numeric: tabular-nums; }
+.readout { position: fixed; top: 10px; right: 10px; padding: 14px; width: 244px; display: grid; gap: 8px; font-variant-numeric: tabular-nums; }
 h2 { font-family: var(--font-heading); font-size: 1.1rem; font-weight: 400; }
 .readout dl { display: grid; gap: 2px; margin: 0; }
 .readout dl > div { display: flex; align-items: baseline; justify-content: space-between; gap: 8px; }
@@ -51,8 +50,11 @@ h2 { font-family: var(--font-heading); font-size: 1.1rem; font-weight: 400; }
 .poor { --swatch: #4a3690; }
 .remnants { --swatch: #8a7fa3; }
 
-.toolbar { inset: auto 24px 20px; display: flex; flex-wrap: wrap; justify-content: space-between; gap: 8px; }
-.hint { width: 100%; color: var(--muted-foreground); }
+.toolbar { position: fixed; inset: auto 16px 16px; display: grid; grid-template-columns: auto auto; justify-content: space-between; justify-items: start; gap: 6px; pointer-events: none; }
+.toolbar > div { pointer-events: auto; }
+.hint { grid-column: 1 / -1; padding: 4px 8px; color: var(--muted-foreground); }
 .playback { display: flex; gap: 2px; }
+
+.zoom { position: fixed; right: 8px; bottom: 48px; }
 
 .trouble { position: fixed; inset: 45% 0 auto; text-align: center; font-size: 1.2rem; }

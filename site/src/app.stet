@@ -2,9 +2,10 @@
 import browser
 import gpu
 import graphics
-import shading { Vec2, vec2 }
+import shading { Vec2 }
 import widgets/tooltips
 import ./controls
+import ./lens
 import ./pointer
 import ./readout
 import ./scene { Scene }
@@ -59,11 +60,14 @@ task play {
     }
 
     graphics.resize_to_display(canvas)
-    stage = Stage.fitting(vec2(F32(canvas.client_width), F32(canvas.client_height)))
-    brush = pointer.at.map(at => brush_at(at, stage))
+    before = world.rotation()
     world.step(seconds, controls.speed, controls.conditions)
+    lens.ride(before, world.rotation())
+
+    stage = lens.stage()
+    brush = pointer.at.map(at => brush_at(at, stage))
     for at in pointer.take_taps() { world.tap(brush_at(at, stage)) }
-    if pointer.is_held and brush is some(held) { world.hold(held, seconds) }
+    if pointer.is_held(now) and brush is some(held) { world.hold(held, seconds) }
 
     if now >= next_reading {
       readout.measure(world)
@@ -79,7 +83,7 @@ task play {
 }
 
 fn brush_at(on_screen: Vec2, stage: Stage) -> Brush {
-  reach = if controls.tool == :pour { 6.0 } else { 3.5 }
+  reach = (if controls.tool == :pour { 6.0 } else { 3.5 }) / lens.zoom.sqrt()
   Brush { tool: controls.tool, at: stage.to_galaxy(on_screen).to_f64(), reach }
 }
 
@@ -91,6 +95,7 @@ view Page() {
       <views.Chooser/>
     </header>
     <readout.Readout/>
+    <lens.ZoomButtons/>
     <controls.Toolbar/>
     <tooltips.Tooltips/>
     if @has_gpu == false { <p class="trouble">"This page needs WebGPU."</p> }

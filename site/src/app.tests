@@ -165,6 +165,13 @@ test "the ledger shows the galaxy's mass, and adds up after gas is poured and ti
   expect tossed.supplied - before.supplied == tossed.gas - before.gas
   expect tab.is_visible("1,100 million years")
 
+  // A second of holding is worth two taps, and letting go is a third.
+  tab.pointer_down()
+  wait(1s)
+  tab.pointer_up()
+  wait(500ms)
+  expect 270_000_000 < ledger_shown(tab).supplied - tossed.supplied < 380_000_000
+
   tab.click("Fast forward")
   tab.click("Play")
   wait(10s)
@@ -214,6 +221,36 @@ test "fresh gas leaves a dark patch in the ash" {
   for _ in 0..3 { tap(tab, at) }
   watch(tab, 2s)
   expect brightness(color_around(tab, at)) < before * 2 / 3
+}
+
+// Spreads two fingers, which magnifies four times about a place.
+fn pinch_open(tab: BrowserTab, at: Point) {
+  (canvas, x, y) = (css("canvas"), 400.0 + at.x * 4.0, 304.0 + at.y * 4.0)
+  tab.finger_down(canvas, x - 12.0, y, 1)
+  tab.finger_down(canvas, x + 12.0, y, 2)
+  tab.finger_move(canvas, x - 48.0, y, 1)
+  tab.finger_move(canvas, x + 48.0, y, 2)
+  tab.finger_up(1)
+  tab.finger_up(2)
+}
+
+test "close up, a supernova's shell shows, and a tap still lands under the pointer" {
+  set_time_limit(3m)
+  (tab, world) = (open_galaxy(), first_world())
+  blast = brightest_flare(world, flare => flare.since_explosion == 4 and flare.at.x.abs() < 20)
+  pinch_open(tab, blast)
+  expect ledger_shown(tab) == world.galaxy.disc.ledger()
+  watch(tab, 500ms)
+  on_rim =
+    List.filled_by(24, k => color_at(tab, blast + Point { x: F64(k).cos(), y: F64(k).sin() } * 4.1))
+  expect on_rim.count(color => color.g > 90 and color.g > color.r + 20) >= 8
+
+  for _ in 0..3 { tap(tab, blast + Point { x: 12.0, y: 0.0 }) }
+  tab.click("Show all")
+  switch_to(tab, "Gas")
+  watch(tab, 1s)
+  expect color_around(tab, blast + Point { x: 3.0, y: 0.0 }).b > 200
+  expect color_around(tab, blast + Point { x: 12.0, y: 0.0 }).b < 200
 }
 
 test "a browser that has no GPU is told so" {

@@ -1,9 +1,10 @@
 // The life of a cell's giants, as it's seen: a pink nebula, a flash, and a spreading shell of ash.
 import gpu
 import graphics { RenderPass }
-import shading { Quad, Rgb, Vec2, abs, exp, noise, random, rgb, smoothstep, sqrt }
+import shading { Quad, Rgb, Vec2, exp, random, rgb, smoothstep, sqrt }
 import ./galaxy { Nursery }
 import ./stage { Exposure, Stage }
+import ./wisps { rough_noise }
 import ./world { World }
 import ./rings
 
@@ -41,8 +42,7 @@ pub fn draw(edit pass: RenderPass, world: World, stage: Stage, exposure: Exposur
     flare => Quad.square(stage.to_screen(flare.at), reach * stage.scale),
     (pixel, flare) => {
       offset = stage.to_galaxy(pixel.position_2d()) - flare.at
-      rough =
-        noise(offset * 1.5 + flare.luck * 300) * 0.65 + noise(offset * 4 + flare.luck * 500) * 0.35
+      rough = rough_noise(offset * 1.3 + flare.luck * 300)
       light = flare.nebula(offset, rough) * (exposure.starlight * exposure.starlight)
         + (flare.flash(offset) + flare.shell(offset, rough)) * blast_exposure
       light.with_alpha(smoothstep(reach, reach * 0.7, offset.length()))
@@ -50,24 +50,27 @@ pub fn draw(edit pass: RenderPass, world: World, stage: Stage, exposure: Exposur
   )
 }
 
+// `rough` is noise from about -1.0 to 1.0, which makes the gas ragged.
 fn Flare.nebula(self, offset: Vec2, rough: F32) -> Rgb {
   life = smoothstep(-1, 3, @since_birth) * smoothstep(3, -1, @since_explosion)
   size = 0.4 + @luck * @luck * 0.55 + @since_birth * 0.012
-  gas = exp(-offset.length_squared() / (size * size)) * (0.12 + rough * rough)
-    * (0.4 + @luck * @luck * 2)
-  giants = exp(offset.length_squared() * -26) * (0.3 + @luck * @luck * 1.6)
-  (nebula_light * gas + giant_light * giants) * life
+  gas = exp(rough * 2.2 - offset.length_squared() / (size * size)) * (0.13 + @luck * @luck * 0.6)
+  (nebula_light * gas + giant_light * (glare(offset * 2.2) * (0.8 + @luck * @luck * 4))) * life
 }
 
 fn Flare.flash(self, offset: Vec2) -> Rgb {
   fading = smoothstep(0, 0.4, @since_explosion) * exp(max(@since_explosion, 0) * -0.8)
-  core = 1 / (1 + offset.length_squared() * 22).powi(2)
-  giant_light * (core * fading * (1.5 + @luck.powi(24) * 50))
+  giant_light * (glare(offset) * fading * (1.5 + @luck.powi(24) * 50))
 }
 
 fn Flare.shell(self, offset: Vec2, rough: F32) -> Rgb {
   through = max(@since_explosion, 0) / F32(galaxy.blast_ticks)
-  from_rim = offset.length() - sqrt(through) * (1.1 + @luck * 0.6) + (rough - 0.5) * 0.5
+  from_rim = offset.length() - sqrt(through) * (1.1 + @luck * 0.6) + rough * 0.22
   fading = smoothstep(0, 0.1, through) * smoothstep(1, 0.1, through)
-  shell_light * (exp(from_rim * from_rim * -40) * fading * rough * rough * 0.55)
+
+  // The shell is sharp on the outside, and trails off inward.
+  shell_light * (exp(min(from_rim * 5, from_rim * -22) + rough * 1.5) * fading * 0.36)
 }
+
+// The light around a bright point.
+fn glare(offset: Vec2) -> F32 { 1 / (1 + offset.length_squared() * 22).powi(2) }

@@ -2,16 +2,24 @@
 import browser
 import shading { Vec2, vec2 }
 import extra/gestures
+import ./lens
+
+const hold_milliseconds = 120.0
 
 pub var canvas: HTMLCanvasElement? = none
 
 // `at` is none while no pointer is over the canvas.
 pub var at: Vec2? = none
-pub var is_held = false
+
+// When the tool was pressed down, on the clock that frames use.
+var pressed_at: F64? = none
 
 // A tap may begin and end between two frames, so it's kept until the next one.
 var taps: List<Vec2> = []
 var pointers = gestures.Pointers.new()
+
+// A press takes a moment to become a hold, since it may yet turn out to be a tap or a pinch.
+pub fn is_held(now: F64) -> Bool { @pressed_at is some(time) and now - time > hold_milliseconds }
 
 pub fn take_taps() -> List<Vec2> { replace(edit @taps, []) }
 
@@ -20,22 +28,24 @@ fn place_of(event: PointerEvent) -> Vec2 { vec2(F32(event.x), F32(event.y)) }
 fn press(event: PointerEvent) {
   @pointers.press(event)
   @at = place_of(event)
-  @is_held = @pointers.count() == 1 and event.button == 0
+  is_tool = @pointers.count() == 1 and event.button == 0
+  @pressed_at = if is_tool { event.time_stamp } else { none }
 }
 
+// One finger or the main button uses the tool. Any other drag moves the camera.
 fn move(event: PointerEvent) {
-  _ = @pointers.move(event)
+  if @pointers.move(event) is some(motion) and @pressed_at is none { lens.follow(motion) }
   @at = place_of(event)
 }
 
 fn lift(event: PointerEvent) {
-  if @pointers.lift(event) and @is_held { @taps.push(place_of(event)) }
-  @is_held = false
+  if @pointers.lift(event) and @pressed_at is not none { @taps.push(place_of(event)) }
+  @pressed_at = none
 }
 
 fn cancel(event: PointerEvent) {
   @pointers.cancel(event)
-  @is_held = false
+  @pressed_at = none
 }
 
 pub view Canvas() {
@@ -48,5 +58,7 @@ pub view Canvas() {
     on.pointerup={lift(event)}
     on.pointercancel={cancel(event)}
     on.pointerleave={@at = none}
+    on.wheel.prevent={lens.follow(gestures.wheel(event, always_zooms: true))}
+    on.contextmenu.prevent={}
   ></canvas>
 }

@@ -5,19 +5,17 @@ import math { tau }
 import shading { Camera2d, Quad, Vec2, direction, random, vec2 }
 import ./rings { Rotation, ring_count }
 
-// The galaxy's center is at `origin` on the screen, and a ring is `scale` pixels wide.
-pub data Stage { size: Vec2, origin: Vec2, scale: F32 }
-
-// The whole galaxy, in the middle of a window of this size.
-pub fn Stage.fitting(size: Vec2) -> Stage {
-  Stage { size, origin: size / 2, scale: max(min(size.x, size.y), 1) / (1.9 * F32(ring_count)) }
-}
+// On the screen, the galaxy's center is at `origin`, its x axis points along `axis`, and a ring is
+// `scale` pixels wide.
+pub data Stage { size: Vec2, origin: Vec2, axis: Vec2, scale: F32 }
 
 pub fn Stage.camera(self) -> Camera2d { Camera2d { top_left: Vec2.zero(), size: @size } }
 
-pub fn Stage.to_screen(self, at: Vec2) -> Vec2 { @origin + at * @scale }
+pub fn Stage.to_screen(self, at: Vec2) -> Vec2 { @origin + at.rotate(@axis) * @scale }
 
-pub fn Stage.to_galaxy(self, on_screen: Vec2) -> Vec2 { (on_screen - @origin) / @scale }
+pub fn Stage.to_galaxy(self, on_screen: Vec2) -> Vec2 {
+  (on_screen - @origin).rotate(vec2(@axis.x, -@axis.y)) / @scale
+}
 
 // How much each view shows, from 0.0 to 1.0. One fades into the next.
 pub data Exposure { starlight: F32 = 0, gas: F32 = 0, ash: F32 = 0, planets: F32 = 0 }

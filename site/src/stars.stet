@@ -54,8 +54,8 @@ pub fn draw(
   exposure: F32,
 ) {
   // In a small picture the stars crowd together, so each has to be fainter.
-  radius = 1.2 + stage.scale * 0.09
-  strength = exposure * min(stage.scale * stage.scale * 0.045, 1.8)
+  radius = 1.45 + stage.scale * 0.04
+  strength = exposure * min(stage.scale * stage.scale * 0.045, 2.6)
   spots.draw(edit pass, stars.size, k => {
     star = stars.items()[k]
     presence = star.presence(tiles.items()[star.cell].shown)

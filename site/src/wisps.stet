@@ -40,13 +40,13 @@ fn Layer.at(self, at: Vec2) -> Vec2 {
   vec2(rough_noise(start * 0.22), rough_noise(start * 0.4 + 77)) * @weight
 }
 
-// Noise at four scales. Each is turned from the last, which hides the grid that it's made on.
+// Noise at five scales. Each is turned from the last, which hides the grid that it's made on.
 pub fn rough_noise(at: Vec2) -> F32 {
   var sum: F32 = 0, weight: F32 = 1.1, place = at
-  for _ in 0..4 {
+  for _ in 0..5 {
     sum += (noise(place) - 0.5) * weight
     place = place.rotate(vec2(1.7, 1.3))
-    weight *= 0.62
+    weight *= 0.64
   }
 
   sum
