@@ -12,8 +12,10 @@ html, body { height: 100%; overflow: hidden; background: #04050d; }
 
 canvas { position: fixed; inset: 0; width: 100%; height: 100%; touch-action: none; cursor: crosshair; }
 
-/* The panels float over the galaxy. They're the color of the sky, so they only show over its light. */
-.title, .readout, .hint, .playback { border-radius: 14px; background: #060812c4; backdrop-filter: blur(8px); user-select: none; }
+/* The panels float over the galaxy, and shade it so that they can be read. */
+main { --shade: #06081273; }
+main.zoomed { --shade: #060812cc; }
+.title, .readout, .hint, .playback { border-radius: 14px; background: var(--shade); box-shadow: 0 0 14px 8px var(--shade); user-select: none; }
 
 .title { position: fixed; top: 10px; left: 10px; padding: 10px 14px 14px; display: grid; gap: 6px; }
 h1 { font-size: 1.6rem; font-weight: 400; letter-spacing: 0.01em; }

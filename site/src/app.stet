@@ -88,7 +88,7 @@ fn brush_at(on_screen: Vec2, stage: Stage) -> Brush {
 }
 
 view Page() {
-  <main class="dark">
+  <main class="dark" class.zoomed={lens.zoom > 1.2}>
     <pointer.Canvas/>
     <header class="title">
       <h1>"Ashes of the Galaxy"</h1>

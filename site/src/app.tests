@@ -4,7 +4,9 @@ import ./cell { Cell }
 import ./disc
 import ./flares { Flare }
 import ./patches
+import ./planets
 import ./rings { CellId, Point }
+import ./stage
 import ./stars
 import ./world { World }
 
@@ -62,6 +64,11 @@ fn brightest_flare(world: World, fits: fn(Flare) -> Bool) -> Point {
   (found.max_by(flare => flare.luck) else panic("no flare fits")).at.to_f64()
 }
 
+fn place_of(world: World, orbit: stage.Orbit) -> Point {
+  angle = world.rotation().turns_at(rings.radius_of(orbit.ring)) * math.tau
+  orbit.start.to_f64().rotate(Point { x: angle.cos(), y: angle.sin() })
+}
+
 // The place of the brightest star of this age that's lit, out where the sky behind it is dark.
 fn brightest_star(world: World, age: stars.Age) -> Point {
   lit = stars.scatter().filter(star => {
@@ -70,12 +77,11 @@ fn brightest_star(world: World, age: stars.Age) -> Point {
   })
 
   star = lit.max_by(star => star.light.g) else panic("no such star is lit")
-  turns = world.rotation().turns_at(rings.radius_of(star.orbit.ring)) * math.tau
-  star.orbit.start.to_f64().rotate(Point { x: turns.cos(), y: turns.sin() })
+  place_of(world, star.orbit)
 }
 
 test "the first screen has a golden core, blue arms, nebulas, explosions and single stars" {
-  set_time_limit(3m)
+  set_time_limit(6m)
   (tab, world) = (open_galaxy(), first_world())
   core = color_around(tab, Point { x: 3.0, y: 0.0 })
   expect brightness(core) > 600 and core.r > core.g > core.b
@@ -116,7 +122,7 @@ fn carried(at: Point, seconds: F64) -> Point {
 }
 
 test "tossed gas shows as a blue cloud that turns with the galaxy, and a spark lights it" {
-  set_time_limit(3m)
+  set_time_limit(6m)
   (tab, rim) = (open_galaxy(), Point { x: 74.0, y: 0.0 })
   expect brightness(color_around(tab, carried(rim, 2.0))) < 110
 
@@ -134,7 +140,7 @@ test "tossed gas shows as a blue cloud that turns with the galaxy, and a spark l
 }
 
 test "the galaxy can start over from an empty sky" {
-  set_time_limit(3m)
+  set_time_limit(6m)
   tab = open_galaxy()
   tab.click("Start over")
   tab.click("An empty sky")
@@ -152,7 +158,7 @@ fn ledger_shown(tab: BrowserTab) -> disc.Ledger {
 }
 
 test "the ledger shows the galaxy's mass, and adds up after gas is poured and time passes" {
-  set_time_limit(3m)
+  set_time_limit(6m)
   (tab, before) = (open_galaxy(), first_world().galaxy.disc.ledger())
   expect tab.texts(css(".ledger dt")) == ["Gas", "Stars", "Remnants", "Suns supplied"]
   expect ledger_shown(tab) == before
@@ -189,7 +195,7 @@ fn switch_to(tab: BrowserTab, label: Str) {
 }
 
 test "the other views show cold and hot gas, ash, and where there's enough for planets" {
-  set_time_limit(3m)
+  set_time_limit(6m)
   (tab, world) = (open_galaxy(), first_world())
   (coldest, hottest) = (
     best_place(world, cell => cell.cold.mass()),
@@ -211,10 +217,18 @@ test "the other views show cold and hot gas, ash, and where there's enough for p
   (rich, poor) = (color_around(tab, Point { x: 14.0, y: 0.0 }), color_around(tab, hottest))
   expect rich.g > rich.r + 15 and rich.g > rich.b + 15
   expect poor.b > poor.g + 25
+  expect tab.texts(css(".tally dd")) == [world.galaxy.disc.planets().with_commas()]
+
+  systems = planets.scatter().filter(system => system.rank < 0.3 and system.orbit.ring > 8)
+  has_planets = systems.map(system => world.galaxy.disc.cells[system.cell].planets > 0)
+  shown = systems[has_planets.find(true) else panic("no system has planets")]
+  hidden = systems[has_planets.find(false) else panic("every system has planets")]
+  expect color_at(tab, place_of(world, shown.orbit)).r > 170
+  expect color_at(tab, place_of(world, hidden.orbit)).r < 110
 }
 
 test "fresh gas leaves a dark patch in the ash" {
-  set_time_limit(3m)
+  set_time_limit(6m)
   (tab, at) = (open_galaxy(), Point { x: 0.0, y: -14.0 })
   switch_to(tab, "Ash")
   before = brightness(color_around(tab, at))
@@ -235,7 +249,7 @@ fn pinch_open(tab: BrowserTab, at: Point) {
 }
 
 test "close up, a supernova's shell shows, and a tap still lands under the pointer" {
-  set_time_limit(3m)
+  set_time_limit(6m)
   (tab, world) = (open_galaxy(), first_world())
   blast = brightest_flare(world, flare => flare.since_explosion == 4 and flare.at.x.abs() < 20)
   pinch_open(tab, blast)

@@ -20,7 +20,7 @@ const carbon: Rgb = rgb(0.7, 0.05, 0.7)
 const iron: Rgb = rgb(1.2, 0.5, 0.03)
 
 const poor_gas: Rgb = rgb(0.2, 0.1, 0.7)
-const rich_gas: Rgb = rgb(0.03, 0.55, 0.2)
+const rich_gas: Rgb = rgb(0.01, 0.55, 0.26)
 
 // Dust stops more blue than red, so what shines through it looks brown.
 const dust_color: Rgb = rgb(0.6, 0.9, 1.25)
@@ -86,7 +86,7 @@ fn ash_color(here: Sample, wisp: Vec2) -> Rgb {
 // The gas that planets could be made from, with a line where it becomes rich enough.
 fn soil_light(here: Sample, wisp: Vec2) -> Rgb {
   richness = here.richness()
-  color = (poor_gas * min(richness, 1)).mix(rich_gas * 0.5, smoothstep(0.97, 1.03, richness))
+  color = (poor_gas * min(richness, 1)).mix(rich_gas * 0.22, smoothstep(0.97, 1.03, richness))
   border = rich_gas * (smoothstep(0.05, 0, abs(richness - 1)) * 0.4)
   (color * ((0.03 + here.heat().powi(3) * 0.9) * exp(wisp.y * 0.8)) + border) * here.presence()
 }

@@ -3,16 +3,17 @@ import ./disc { Ledger }
 import ./world { World }
 
 // `age` is in millions of years.
-data Reading { age: Int, ledger: Ledger }
+data Reading { age: Int, ledger: Ledger, planets: Int }
 
 var reading: Reading? = none
 
 pub fn measure(world: World) {
-  @reading = Reading { age: world.galaxy.age, ledger: world.galaxy.disc.ledger() }
+  disc = world.galaxy.disc
+  @reading = Reading { age: world.galaxy.age, ledger: disc.ledger(), planets: disc.planets() }
 }
 
 pub view Readout() {
-  Reading { age, ledger } = @reading else return
+  Reading { age, ledger, planets } = @reading else return
 
   <section class="readout" aria-label="The galaxy's mass">
     <h2>"{age.with_commas()} million years"</h2>
@@ -26,6 +27,9 @@ pub view Readout() {
       <div><dt class="key stars">"Stars"</dt><dd>{ledger.stars.with_commas()}</dd></div>
       <div><dt class="key remnants">"Remnants"</dt><dd>{ledger.remnants.with_commas()}</dd></div>
       <div class="total"><dt>"Suns supplied"</dt><dd>{ledger.supplied.with_commas()}</dd></div>
+    </dl>
+    <dl class="tally">
+      <div><dt class="key worlds">"With planets"</dt><dd>{planets.with_commas()}</dd></div>
     </dl>
   </section>
 }

@@ -6,6 +6,7 @@ import ./clouds
 import ./film
 import ./flares
 import ./patches { Patches }
+import ./planets
 import ./sky
 import ./splashes
 import ./stage { Exposure, Stage, ring_turns }
@@ -18,6 +19,7 @@ pub type Scene {
   patches: Patches,
   specks: gpu.Buffer<sky.Speck>,
   stars: gpu.Buffer<stars.Star>,
+  systems: gpu.Buffer<planets.System>,
   exposure: Exposure,
   revision: Int,
 }
@@ -27,6 +29,7 @@ pub fn Scene.new(world: World, exposure: Exposure) -> Scene {
     patches: Patches(world.galaxy.disc.cells),
     specks: sky.specks(),
     stars: gpu.Buffer.of(stars.scatter()),
+    systems: gpu.Buffer.of(planets.scatter()),
     exposure,
     revision: world.revision,
   }
@@ -52,6 +55,18 @@ pub fn Scene.draw(self, canvas: HTMLCanvasElement, world: World, stage: Stage, b
     sky.draw(edit pass, @specks, stage)
     stars.draw(edit pass, @stars, @patches.tiles, turns, stage, @exposure.starlight)
     flares.draw(edit pass, world, stage, @exposure)
+    if @exposure.planets > 0.01 {
+      planets.draw(
+        edit pass,
+        @systems,
+        @patches.tiles,
+        turns,
+        stage,
+        @exposure.planets,
+        world.now(),
+      )
+    }
+
     splashes.draw(edit pass, world, stage)
     if brush is some(shown) { splashes.draw_brush(edit pass, shown, stage) }
   })

@@ -42,7 +42,7 @@ table exposure_for(shown: View) -> Exposure {
   :starlight => Exposure { starlight: 1 }
   :gas       => Exposure { gas: 1, starlight: 0.08 }
   :ash       => Exposure { ash: 1, starlight: 0.12 }
-  :planets   => Exposure { planets: 1, starlight: 0.08 }
+  :planets   => Exposure { planets: 1, starlight: 0.025 }
 }
 
 var chosen = View.starlight
