@@ -1,7 +1,7 @@
 // The galaxy's smooth light, in each view: its gas, its dust and ash, and the stars that are too
 // many to tell apart.
 import shading { Rgb, Vec2, abs, black, exp, rgb, smoothstep, sqrt, vec3 }
-import ./patches { Maps, Sample }
+import ./maps { Maps, Sample }
 import ./rings { ring_count }
 import ./stage { Exposure }
 import ./wisps { Wisps }
@@ -20,7 +20,7 @@ const carbon: Rgb = rgb(0.7, 0.05, 0.7)
 const iron: Rgb = rgb(1.2, 0.5, 0.03)
 
 const poor_gas: Rgb = rgb(0.2, 0.1, 0.7)
-const rich_gas: Rgb = rgb(0.01, 0.55, 0.26)
+const rich_gas: Rgb = rgb(0.01, 0.65, 0.2)
 
 // Dust stops more blue than red, so what shines through it looks brown.
 const dust_color: Rgb = rgb(0.6, 0.9, 1.25)
@@ -50,9 +50,9 @@ fn starlight(here: Sample, wisp: Vec2) -> Rgb {
 
 // A cloud that's unusually thick glows. It's blue while it's fresh, and then takes its ash's color.
 fn mist(here: Sample, wisp: Vec2) -> Rgb {
-  gas = here.cold + here.hot * 0.5
+  gas = here.cold + here.hot * 0.4 - 0.2
   thickness = sqrt(smoothstep(1, 7, gas)) * smoothstep(1, 2.2, gas) / (1 + here.aged * here.aged)
-  color = ready_gas.mix(ash_color(here, wisp), smoothstep(0.25, 0.8, here.richness()))
+  color = ready_gas.mix(ash_color(here, wisp), smoothstep(0.25, 0.8, here.richness))
   color * (thickness * 0.26 * exp(wisp.y * 1.1))
 }
 
@@ -67,25 +67,22 @@ fn gas_light(here: Sample, wisp: Vec2) -> Rgb {
 
 // Ash glows brightest in hot gas, where it has only just been thrown out.
 fn ash_light(here: Sample, wisp: Vec2) -> Rgb {
-  richness = here.richness()
-  glow = richness * 1.1 / (1 + richness * 0.8) * (0.07 + here.heat().powi(3) * 3)
+  glow = here.richness * 1.1 / (1 + here.richness * 1.1) * (0.07 + here.heat().powi(3) * 3)
   ash_color(here, wisp) * (glow * here.presence() * exp(wisp.y * 0.6))
 }
 
-// Mixing the three colors evenly would give gray. So they're marbled, and the more there is of an
-// element, the more room it gets. The rarer two get extra, or they'd seldom be seen.
+// Mixing the three colors evenly would give gray. So they're marbled, and an element gets more room
+// where it makes up more of the ash than it does in the rest of the galaxy.
 fn ash_color(here: Sample, wisp: Vec2) -> Rgb {
-  room = vec3(
-    here.ash.x * exp(wisp.x * 0.7),
-    here.ash.y * 2.7 * exp(wisp.y * -0.6 - wisp.x * 0.35),
-    here.ash.z * 6.2 * exp(wisp.y * 0.6 - wisp.x * 0.35),
-  ).map(amount => amount.powi(6))
-  (oxygen * room.x + carbon * room.y + iron * room.z) / (room.x + room.y + room.z + 1e-12)
+  swirl = vec3(wisp.x, wisp.y * -0.87 - wisp.x * 0.5, wisp.y * 0.87 - wisp.x * 0.5)
+  bids = here.blend * (swirl * 0.4).map(exp) + 0.0001
+  room = (bids / bids.max_abs_component()).map(amount => amount.powi(12))
+  (oxygen * room.x + carbon * room.y + iron * room.z) / (room.x + room.y + room.z)
 }
 
 // The gas that planets could be made from, with a line where it becomes rich enough.
 fn soil_light(here: Sample, wisp: Vec2) -> Rgb {
-  richness = here.richness()
+  richness = here.richness
   color = (poor_gas * min(richness, 1)).mix(rich_gas * 0.22, smoothstep(0.97, 1.03, richness))
   border = rich_gas * (smoothstep(0.05, 0, abs(richness - 1)) * 0.4)
   (color * ((0.03 + here.heat().powi(3) * 0.9) * exp(wisp.y * 0.8)) + border) * here.presence()

@@ -5,6 +5,7 @@ import graphics { Frame }
 import ./clouds
 import ./film
 import ./flares
+import ./maps { Maps }
 import ./patches { Patches }
 import ./planets
 import ./sky
@@ -45,7 +46,7 @@ pub fn Scene.follow(edit self, world: World, exposure: Exposure, seconds: F32) {
 pub fn Scene.draw(self, canvas: HTMLCanvasElement, world: World, stage: Stage, brush: Brush?) {
   var frame = Frame.new(canvas)
   (wisps, turns) = (Wisps(world.rotation()), ring_turns(world.rotation()))
-  maps = @patches.maps(edit frame, turns)
+  maps = Maps(edit frame, @patches, turns)
   light = frame.render_to_texture(frame.width, frame.height, sky.night.opaque(), (edit pass) => {
     pass.camera = stage.camera()
     pass.fill(

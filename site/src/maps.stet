@@ -1,0 +1,74 @@
+// Smooth pictures of the whole galaxy, which are made from its cells on each frame.
+import gpu
+import graphics { Frame, Texture }
+import shading { Camera2d, Rgba, Vec2, Vec3, rgba, smoothstep, transparent, vec2 }
+import ./patches { Patch, Patches }
+import ./rings { cell_count, ring_count }
+import ./spots { Spot }
+
+// A map is square, and has a margin that's always empty.
+const map_pixels = 384
+const map_radius: F32 = F32(ring_count) + 4
+
+// Spots of this strength add up to 1.0 where they overlap.
+const spot_strength: F32 = 0.48
+
+pub type Maps { matter: Texture, ash: Texture, usual_ash: Vec3 }
+
+pub fn Maps.new(edit frame: Frame, patches: Patches, turns: gpu.Buffer<Vec2>) -> Maps {
+  matter = draw_map(
+    edit frame,
+    patches,
+    turns,
+    patch => rgba(patch.cold, patch.hot, patch.young, patch.suns + patch.elders * 0.7),
+  )
+  ash = draw_map(
+    edit frame,
+    patches,
+    turns,
+    patch => rgba(patch.oxygen, patch.carbon, patch.iron, 1),
+  )
+  Maps { matter, ash, usual_ash: patches.usual_ash }
+}
+
+// Each cell is drawn as a soft spot, and the spots overlap to make an even sheet.
+fn draw_map(
+  edit frame: Frame,
+  patches: Patches,
+  turns: gpu.Buffer<Vec2>,
+  channels: pure fn(Patch) -> Rgba,
+) -> Texture {
+  frame.render_to_texture(map_pixels, map_pixels, transparent, (edit pass) => {
+    pass.camera = Camera2d { top_left: vec2(-1, -1) * map_radius, size: vec2(2, 2) * map_radius }
+    spots.draw(edit pass, cell_count, id => {
+      tile = patches.tiles.items()[id]
+      Spot { at: tile.orbit.place(turns), radius: 1.9, light: channels(tile.shown) * spot_strength }
+    })
+  })
+}
+
+// What the maps show at one place, in a Patch's units. `aged` is the light of suns and elders, and
+// `richness` is all of the ash. `blend` compares each element with its mean over the galaxy.
+pub data Sample { cold: F32, hot: F32, young: F32, aged: F32, richness: F32, blend: Vec3 }
+
+pub fn Maps.sample(self, at: Vec2) -> Sample {
+  uv = at / (2 * map_radius) + 0.5
+  (matter, spots_of_ash) = (@matter.sample(uv), @ash.sample(uv))
+
+  // The ash map's alpha is how much of the spots reached here, which dividing cancels out.
+  ash = spots_of_ash.xyz() / max(spots_of_ash.a, 0.01)
+  Sample {
+    cold: matter.r,
+    hot: matter.g,
+    young: matter.b,
+    aged: matter.a,
+    richness: ash.x + ash.y + ash.z,
+    blend: ash / (@usual_ash + 0.004),
+  }
+}
+
+// This falls from 1.0 to 0.0 where the gas thins out to nothing.
+pub fn Sample.presence(self) -> F32 { smoothstep(0.1, 1.3, @cold + @hot) }
+
+// The share of the gas that's hot.
+pub fn Sample.heat(self) -> F32 { @hot / (@hot + @cold + 0.05) }
