@@ -15,7 +15,8 @@ canvas { position: fixed; inset: 0; width: 100%; height: 100%; touch-action: non
 /* The panels float over the galaxy, and shade it so that they can be read. */
 main { --shade: #06081273; }
 main.zoomed { --shade: #060812cc; }
-.title, .readout, .hint, .playback { border-radius: 14px; background: var(--shade); box-shadow: 0 0 14px 8px var(--shade); user-select: none; }
+.title, .readout, .hint, .playback { border-radius: 14px; background: var(--shade); box-shadow: 0 0 14px 8px var(--shade); user-select: none; pointer-events: none; }
+:is(.title, .toolbar) button { pointer-events: auto; }
 
 .title { position: fixed; top: 10px; left: 10px; padding: 10px 14px 14px; display: grid; gap: 6px; }
 h1 { font-size: 1.6rem; font-weight: 400; letter-spacing: 0.01em; }
@@ -33,6 +34,10 @@ h2 { font-family: var(--font-heading); font-size: 1.1rem; font-weight: 400; }
 .readout dt { color: var(--muted-foreground); font-weight: 400; }
 .readout dd { margin: 0; }
 .total { margin-top: 3px; padding-top: 4px; border-top: 1px solid #ffffff26; }
+
+.probe { display: grid; gap: 4px; margin-top: 14px; }
+h3 { font-family: var(--font-heading); font-size: 1rem; font-weight: 400; }
+.verdict.is-ready { color: #58c4f5; }
 
 .bar { display: flex; gap: 2px; height: 5px; }
 .bar > span { border-radius: 3px; background: var(--swatch); }
@@ -53,7 +58,7 @@ h2 { font-family: var(--font-heading); font-size: 1.1rem; font-weight: 400; }
 .remnants { --swatch: #8a7fa3; }
 
 .toolbar { position: fixed; inset: auto 16px 16px; display: grid; grid-template-columns: auto auto; justify-content: space-between; justify-items: start; gap: 6px; pointer-events: none; }
-.toolbar > div { pointer-events: auto; }
+.toolbar :is(.segmented, [popover]) { pointer-events: auto; }
 .hint { grid-column: 1 / -1; padding: 4px 8px; color: var(--muted-foreground); }
 .playback { display: flex; gap: 2px; }
 

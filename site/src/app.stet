@@ -70,7 +70,7 @@ task play {
     if pointer.is_held(now) and brush is some(held) { world.hold(held, seconds) }
 
     if now >= next_reading {
-      readout.measure(world)
+      readout.measure(world, brush?.at)
       next_reading = now + milliseconds_between_readings
     }
 

@@ -102,8 +102,12 @@ test "the first screen has a golden core, blue arms, nebulas, explosions and sin
   expect color_at(tab, elder).r > color_around(tab, elder + Point { x: 1.2, y: 0.0 }).r + 50
 }
 
-fn tap(tab: BrowserTab, at: Point) {
+fn point_at(tab: BrowserTab, at: Point) {
   tab.point_at(css("canvas"), 400.0 + at.x * 4.0, 304.0 + at.y * 4.0)
+}
+
+fn tap(tab: BrowserTab, at: Point) {
+  point_at(tab, at)
   tab.pointer_down()
   tab.pointer_up()
 }
@@ -265,6 +269,27 @@ test "close up, a supernova's shell shows, and a tap still lands under the point
   watch(tab, 1s)
   expect color_around(tab, blast + Point { x: 3.0, y: 0.0 }).b > 200
   expect color_around(tab, blast + Point { x: 12.0, y: 0.0 }).b < 200
+}
+
+test "the probe describes the cell under the pointer" {
+  set_time_limit(6m)
+  (tab, world) = (open_galaxy(), first_world())
+  at = best_place(world, cell => cell.cold.mass())
+  cell = world.cell_at(at) else panic("that's beyond the rim")
+  point_at(tab, at)
+  wait(500ms)
+  shown = tab.texts(css(".probe dd"))
+  expect shown[0] == cell.cold.mass().with_commas() and shown[2] == cell.stars().with_commas()
+  expect tab.is_visible("Ready to spark.")
+
+  tab.click("Spark")
+  tap(tab, at)
+  wait(500ms)
+  expect tab.is_visible("Giants are burning here.")
+
+  point_at(tab, Point { x: 85.0, y: 0.0 })
+  wait(500ms)
+  expect tab.count(css(".probe")) == 0
 }
 
 test "a browser that has no GPU is told so" {

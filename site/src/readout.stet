@@ -1,19 +1,23 @@
 // The figures beside the galaxy.
+import ./cell { Cell }
 import ./disc { Ledger }
+import ./probe { Probe }
+import ./rings { Point }
 import ./world { World }
 
 // `age` is in millions of years.
-data Reading { age: Int, ledger: Ledger, planets: Int }
+data Reading { age: Int, ledger: Ledger, planets: Int, probed: Cell? }
 
 var reading: Reading? = none
 
-pub fn measure(world: World) {
+pub fn measure(world: World, pointer: Point?) {
   disc = world.galaxy.disc
-  @reading = Reading { age: world.galaxy.age, ledger: disc.ledger(), planets: disc.planets() }
+  probed = if pointer is some(at) { world.cell_at(at) } else { none }
+  @reading = Reading { age: world.galaxy.age, ledger: disc.ledger(), planets: disc.planets(), probed }
 }
 
 pub view Readout() {
-  Reading { age, ledger, planets } = @reading else return
+  Reading { age, ledger, planets, probed } = @reading else return
 
   <section class="readout" aria-label="The galaxy's mass">
     <h2>"{age.with_commas()} million years"</h2>
@@ -31,5 +35,6 @@ pub view Readout() {
     <dl class="tally">
       <div><dt class="key worlds">"With planets"</dt><dd>{planets.with_commas()}</dd></div>
     </dl>
+    if probed is some(cell) { <Probe cell={cell}/> }
   </section>
 }

@@ -1,4 +1,5 @@
 // The galaxy in real time. Nothing here needs a GPU.
+import ./cell { Cell }
 import ./galaxy { Conditions, Galaxy }
 import ./rings { Point, Rotation }
 
@@ -74,6 +75,9 @@ pub fn World.now(self) -> F64 { F64(@galaxy.age) + @progress }
 pub fn World.rotation(self) -> Rotation {
   Rotation { traveled: @galaxy.rotation.traveled + @progress * @conditions.travel_in_a_tick() }
 }
+
+// The cell that's shown at a place, or none if that's beyond the rim.
+pub fn World.cell_at(self, at: Point) -> Cell? { @galaxy.disc.cells[try @rotation().cell_at(at)] }
 
 pub fn World.tap(edit self, brush: Brush) {
   @apply(brush, 1.0)
