@@ -64,4 +64,7 @@ h3 { font-family: var(--font-heading); font-size: 1rem; font-weight: 400; }
 
 .zoom { position: fixed; right: 8px; bottom: 48px; }
 
+.help { pointer-events: auto; user-select: text; }
+.help ul { margin: 0; padding-left: 1.2em; }
+
 .trouble { position: fixed; inset: 45% 0 auto; text-align: center; font-size: 1.2rem; }

@@ -5,6 +5,7 @@ import graphics
 import shading { Vec2 }
 import widgets/tooltips
 import ./controls
+import ./help
 import ./lens
 import ./pointer
 import ./readout
@@ -88,7 +89,7 @@ fn brush_at(on_screen: Vec2, stage: Stage) -> Brush {
 }
 
 view Page() {
-  <main class="dark" class.zoomed={lens.zoom > 1.2}>
+  <main class="dark" class.zoomed={lens.zoom > 1.2} on.keydown={help.press(event)}>
     <pointer.Canvas/>
     <header class="title">
       <h1>"Ashes of the Galaxy"</h1>
@@ -96,7 +97,7 @@ view Page() {
     </header>
     <readout.Readout/>
     <lens.ZoomButtons/>
-    <controls.Toolbar/>
+    <controls.Toolbar><help.Help/></controls.Toolbar>
     <tooltips.Tooltips/>
     if @has_gpu == false { <p class="trouble">"This page needs WebGPU."</p> }
   </main>

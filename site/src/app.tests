@@ -182,6 +182,11 @@ test "the ledger shows the galaxy's mass, and adds up after gas is poured and ti
   wait(500ms)
   expect 270_000_000 < ledger_shown(tab).supplied - tossed.supplied < 380_000_000
 
+  held = ledger_shown(tab)
+  tab.press("t")
+  wait(500ms)
+  expect ledger_shown(tab).supplied > held.supplied + 100_000_000
+
   tab.click("Fast forward")
   tab.click("Play")
   wait(10s)
@@ -290,6 +295,24 @@ test "the probe describes the cell under the pointer" {
   point_at(tab, Point { x: 85.0, y: 0.0 })
   wait(500ms)
   expect tab.count(css(".probe")) == 0
+}
+
+test "keys switch the view and the tool, zoom, and open the help" {
+  tab = open_tab("/")
+  tab.press("3")
+  expect tab.is_visible("Oxygen, from giants")
+  tab.press("s")
+  expect tab.is_visible("Tap or drag across a cold cloud to light it.")
+  tab.press("p")
+  expect tab.is_visible("Play")
+  expect tab.is_disabled("Zoom out")
+  tab.press("+")
+  expect not tab.is_disabled("Zoom out")
+
+  tab.press("?")
+  expect tab.is_visible("Tap somewhere at random")
+  tab.click("Back to the galaxy")
+  expect not tab.is_visible("Tap somewhere at random")
 }
 
 test "a browser that has no GPU is told so" {

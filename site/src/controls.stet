@@ -19,6 +19,12 @@ var new_beginning: Beginning? = none
 pub live speed = if @is_paused { 0.0 } else if @is_fast { 5.0 } else { 1.0 }
 pub live conditions = Conditions { spin: F64(@spin_percent) / 100.0, has_infall: @has_infall }
 
+pub fn choose(chosen: Tool) { @tool = chosen }
+
+pub fn toggle_pause() { @is_paused = not @is_paused }
+
+pub fn toggle_fast_forward() { @is_fast = not @is_fast }
+
 pub fn take_new_beginning() -> Beginning? { @new_beginning.take() }
 
 // An empty sky would soon fill up if gas kept falling in.
@@ -32,7 +38,8 @@ table hint_for(chosen: Tool) -> Str {
   :spark => "Tap or drag across a cold cloud to light it."
 }
 
-pub view Toolbar() {
+// `children` go at the end of the row.
+pub view Toolbar(children: view()) {
   <footer class="toolbar">
     <p class="hint">{hint_for(@tool)}</p>
     <div class="segmented" role="group" aria-label="Tool">
@@ -49,6 +56,7 @@ pub view Toolbar() {
       <PlayButtons/>
       <Settings/>
       <StartOver/>
+      children()
     </div>
   </footer>
 }
@@ -60,7 +68,7 @@ view PlayButtons() {
     class="ghost icon"
     aria-label={@label}
     data-tip={@label}
-    on.click={@is_paused = not @is_paused}
+    on.click={toggle_pause()}
   >
     <Icon name={if @is_paused { icons.play } else { icons.pause }}/>
   </button>
@@ -69,7 +77,7 @@ view PlayButtons() {
     aria-label="Fast forward"
     data-tip="Fast forward"
     aria-pressed={@is_fast}
-    on.click={@is_fast = not @is_fast}
+    on.click={toggle_fast_forward()}
   >
     <Icon name={icons.fast_forward}/>
   </button>

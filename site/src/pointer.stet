@@ -3,6 +3,7 @@ import browser
 import shading { Vec2, vec2 }
 import extra/gestures
 import ./lens
+import ./stage
 
 const hold_milliseconds = 120.0
 
@@ -22,6 +23,13 @@ var pointers = gestures.Pointers.new()
 pub fn is_held(now: F64) -> Bool { @pressed_at is some(time) and now - time > hold_milliseconds }
 
 pub fn take_taps() -> List<Vec2> { replace(edit @taps, []) }
+
+// This is for someone who has no pointer. It stays where the galaxy is sure to be.
+pub fn tap_anywhere() {
+  size = lens.stage().size
+  farthest = min(size.x, size.y) * 0.45
+  @taps.push(size / 2 + stage.nudge(Random.below(1_000_000)) * farthest)
+}
 
 fn place_of(event: PointerEvent) -> Vec2 { vec2(F32(event.x), F32(event.y)) }
 

@@ -2,7 +2,7 @@
 import widgets/tabs
 import ./stage { Exposure }
 
-table View  | label: Str  | caption: Str {
+pub table View  | label: Str  | caption: Str {
   starlight | "Starlight" | "Giants are born in pink nebulas and soon explode, which squeezes the clouds beside them into new stars."
   gas       | "Gas"       | "Only cold, thick gas can form stars. An explosion heats it, and it takes a while to cool."
   ash       | "Ash"       | "Dying stars stain the gas with heavy elements. The color shows which one stands out. Fresh gas has none, and is dark."
@@ -47,6 +47,8 @@ table exposure_for(shown: View) -> Exposure {
 
 var chosen = View.starlight
 pub live exposure = exposure_for(@chosen)
+
+pub fn choose(shown: View) { @chosen = shown }
 
 pub view Chooser() {
   <tabs.Tabs
