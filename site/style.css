@@ -64,7 +64,36 @@ h3 { font-family: var(--font-heading); font-size: 1rem; font-weight: 400; }
 
 .zoom { position: fixed; right: 8px; bottom: 48px; }
 
-.help { pointer-events: auto; user-select: text; }
+.help { width: 38rem; pointer-events: auto; user-select: text; }
+.help .shortcuts { display: block; columns: 2; column-gap: 28px; }
 .help ul { margin: 0; padding-left: 1.2em; }
 
 .trouble { position: fixed; inset: 45% 0 auto; text-align: center; font-size: 1.2rem; }
+
+/* In a small window, the galaxy needs the room more than the words do. */
+@media (max-width: 760px), (max-height: 520px) {
+  .caption, .probe, .zoom { display: none; }
+  h1 { font-size: 1.3rem; }
+}
+
+@media (max-height: 520px) {
+  :root { --font-size: 12px; }
+  .readout { width: 210px; }
+  .hint { max-width: 190px; }
+}
+
+/* In an upright window, the panels go above the galaxy and below it. */
+@media (max-width: 760px) and (orientation: portrait) {
+  :root { --font-size: 13px; }
+  .title { right: 10px; top: 4px; padding: 8px 6px; }
+  .title [role=tabpanel] { width: auto; }
+  .legend { display: flex; flex-wrap: wrap; gap: 0 12px; font-size: 0.85rem; }
+  .readout { inset: auto 10px 92px; width: auto; padding: 6px; gap: 4px; }
+  .readout .ledger { grid-template-columns: 1fr 1fr; gap: 0 12px; }
+  .readout :is(dt, dd) { font-size: 0.72rem; white-space: nowrap; }
+  .readout .tally { display: none; }
+  .total { margin: 0; padding: 0; border: 0; }
+  .toolbar { inset: auto 8px 10px; gap: 4px; }
+  .playback { gap: 0; }
+  .playback [aria-label=Help] { position: fixed; top: 4px; right: 8px; }
+}

@@ -315,6 +315,17 @@ test "keys switch the view and the tool, zoom, and open the help" {
   expect not tab.is_visible("Tap somewhere at random")
 }
 
+test "every button fits on a phone's screen" {
+  tab = open_blank_tab()
+  tab.add_touch_screen()
+  tab.resize(375, 667)
+  tab.visit("/")
+  for label in ["Starlight", "Planets", "Pour", "Pause", "Conditions", "Start over", "Help"] {
+    box = tab.bounding_box(label)
+    expect box.x >= 0.0 and box.x + box.width <= 375.0 and box.y + box.height <= 667.0
+  }
+}
+
 test "a browser that has no GPU is told so" {
   tab = open_tab("/")
   wait(100ms)

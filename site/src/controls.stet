@@ -64,12 +64,7 @@ pub view Toolbar(children: view()) {
 view PlayButtons() {
   live label = if @is_paused { "Play" } else { "Pause" }
 
-  <button
-    class="ghost icon"
-    aria-label={@label}
-    data-tip={@label}
-    on.click={toggle_pause()}
-  >
+  <button class="ghost icon" aria-label={@label} data-tip={@label} on.click={toggle_pause()}>
     <Icon name={if @is_paused { icons.play } else { icons.pause }}/>
   </button>
   <button

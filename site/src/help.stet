@@ -1,6 +1,6 @@
 // The keyboard's shortcuts, and the dialog that explains the galaxy and lists them.
-import extra/gestures
 import icons { Icon }
+import extra/gestures
 import widgets/dialog
 import widgets/shortcuts { Command }
 import ./controls
@@ -58,7 +58,9 @@ pub view Help() {
         </p>
         <ul>
           <li>"Pour for a few seconds near the edge, and then watch Planets on fast forward."</li>
-          <li>"Scroll or pinch to zoom in, and drag with two fingers or the right button to look around."</li>
+          <li>
+            "Scroll or pinch to zoom in, and drag with two fingers or the right button to look around."
+          </li>
           <li>"Start over from an empty sky, and paint a galaxy of your own."</li>
         </ul>
         <div class="wide-only"><shortcuts.Sheet commands={commands}/></div>

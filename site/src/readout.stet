@@ -13,7 +13,12 @@ var reading: Reading? = none
 pub fn measure(world: World, pointer: Point?) {
   disc = world.galaxy.disc
   probed = if pointer is some(at) { world.cell_at(at) } else { none }
-  @reading = Reading { age: world.galaxy.age, ledger: disc.ledger(), planets: disc.planets(), probed }
+  @reading = Reading {
+    age: world.galaxy.age,
+    ledger: disc.ledger(),
+    planets: disc.planets(),
+    probed,
+  }
 }
 
 pub view Readout() {

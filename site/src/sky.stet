@@ -8,7 +8,7 @@ import ./stage { Stage }
 
 pub const night: Rgb = rgb(0.0012, 0.0016, 0.0042)
 
-// A star or a far galaxy. `at` is from the middle of the window, where 1.0 reaches to its corners.
+// A star or a far galaxy. `at` is from the middle of the window, where 1.0 reaches at least to its corners.
 // `size` is in pixels.
 pub data Speck { at: Vec2, size: Vec2, tilt: F32, light: Rgb }
 
@@ -31,7 +31,7 @@ pub fn draw(edit pass: RenderPass, specks: gpu.Buffer<Speck>, stage: Stage) {
     specks,
     :add,
     speck => Quad.rectangle(
-      stage.size / 2 + speck.at * (stage.size.length() / 2),
+      stage.size / 2 + speck.at * max(stage.size.length() / 2, 750),
       speck.size * 2,
       speck.tilt,
     ),
