@@ -143,13 +143,17 @@ test "tossed gas shows as a blue cloud that turns with the galaxy, and a spark l
   expect color_around(tab, carried(rim, 2.75)).r > cloud.r + 80
 }
 
-test "the galaxy can start over from an empty sky" {
+test "the galaxy can start over from an empty sky, where dots mark the rings" {
   set_time_limit(6m)
   tab = open_galaxy()
   tab.click("Start over")
   tab.click("An empty sky")
   watch(tab, 500ms)
   expect brightness(color_around(tab, Point.zero())) < 90
+
+  dot = rings.Rotation {}.center_of(rings.first_cell(79))
+  expect color_at(tab, dot).b > color_at(tab, dot * 1.03).b + 50
+  expect ledger_shown(tab) == disc.Ledger {}
 
   tab.click("Conditions")
   expect not tab.is_checked("Gas drifts in")

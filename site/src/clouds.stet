@@ -48,12 +48,14 @@ fn starlight(here: Sample, wisp: Vec2) -> Rgb {
   glow * (dust_color * -dust).map(exp) + mist(here, wisp)
 }
 
-// A cloud that's unusually thick glows. It's blue while it's fresh, and then takes its ash's color.
+// All cold gas is a faint haze, and a cloud that's unusually thick glows. It's blue while it's
+// fresh, and then takes its ash's color.
 fn mist(here: Sample, wisp: Vec2) -> Rgb {
   gas = here.cold + here.hot * 0.4 - 0.2
   thickness = sqrt(smoothstep(1, 7, gas)) * smoothstep(1, 2.2, gas) / (1 + here.aged * here.aged)
   color = ready_gas.mix(ash_color(here, wisp), smoothstep(0.25, 0.8, here.richness))
-  color * (thickness * 0.26 * exp(wisp.y * 1.1))
+  haze = thin_gas * (min(here.cold, 1) * 0.022)
+  (color * (thickness * 0.26) + haze) * exp(wisp.y * 1.1)
 }
 
 // Cold gas turns from deep blue to bright, just where there's enough of it to form stars.

@@ -5,6 +5,7 @@ import graphics { Frame }
 import ./clouds
 import ./film
 import ./flares
+import ./guides
 import ./maps { Maps }
 import ./patches { Patches }
 import ./planets
@@ -54,6 +55,7 @@ pub fn Scene.draw(self, canvas: HTMLCanvasElement, world: World, stage: Stage, b
         + clouds.light_at(stage.to_galaxy(pixel.position_2d()), maps, wisps, @exposure)
     )
     sky.draw(edit pass, @specks, stage)
+    guides.draw(edit pass, @patches.tiles, turns, stage, world.galaxy.disc.supplied)
     stars.draw(edit pass, @stars, @patches.tiles, turns, stage, @exposure.starlight)
     flares.draw(edit pass, world, stage, @exposure)
     if @exposure.planets > 0.01 {

@@ -8,8 +8,8 @@ import ./stage { Stage }
 
 pub const night: Rgb = rgb(0.0012, 0.0016, 0.0042)
 
-// A star or a far galaxy. `at` is from the middle of the window, where 1.0 reaches at least to its corners.
-// `size` is in pixels.
+// A star or a far galaxy. `at` is from the middle of the window, where 1.0 reaches at least to its
+// corners. `size` is in pixels.
 pub data Speck { at: Vec2, size: Vec2, tilt: F32, light: Rgb }
 
 pub fn specks() -> gpu.Buffer<Speck> {
