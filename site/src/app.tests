@@ -6,6 +6,7 @@ import ./flares { Flare }
 import ./patches
 import ./planets
 import ./rings { CellId, Point }
+import ./session
 import ./stage
 import ./stars
 import ./world { World }
@@ -27,7 +28,7 @@ fn open_galaxy() -> BrowserTab {
 }
 
 // The world on the first screen. Tests look in it to learn where things should be drawn.
-fn first_world() -> World { World(:spiral, first_seed) }
+fn first_world() -> World { World(:spiral, session.first_seed) }
 
 fn color_at(tab: BrowserTab, at: Point) -> TestColor {
   tab.color_at(css("canvas"), 400.0 + at.x * 4.0, 304.0 + at.y * 4.0)
@@ -328,6 +329,21 @@ test "every button fits on a phone's screen" {
     box = tab.bounding_box(label)
     expect box.x >= 0.0 and box.x + box.width <= 375.0 and box.y + box.height <= 667.0
   }
+}
+
+test "the galaxy is just as it was after the GPU is lost and comes back" {
+  set_time_limit(6m)
+  tab = open_galaxy()
+  tap(tab, Point { x: 40.0, y: 0.0 })
+  wait(500ms)
+  before = ledger_shown(tab)
+
+  tab.lose_gpu(3s)
+  wait(2500ms)
+  expect tab.is_visible("This page needs WebGPU.")
+  watch(tab, 3s)
+  expect not tab.is_visible("This page needs WebGPU.")
+  expect ledger_shown(tab) == before and brightness(color_around(tab, Point.zero())) > 600
 }
 
 test "a browser that has no GPU is told so" {

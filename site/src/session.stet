@@ -1,0 +1,74 @@
+// What happens on each frame: the viewer's input goes to the world, which is stepped and drawn.
+import browser
+import graphics
+import shading { Vec2 }
+import ./controls
+import ./lens
+import ./pointer
+import ./readout
+import ./scene { Scene }
+import ./views
+import ./world { Brush, Tool, World }
+
+// The first galaxy is always the same one, which has handsome arms.
+pub const first_seed = 2
+
+// The figures would be a blur if they changed on every frame.
+const milliseconds_between_readings = 200.0
+
+pub type Session { world: World, scene: Scene? = none, next_reading: F64 = 0.0 }
+
+pub fn Session.new() -> Session { Session { world: World(:spiral, first_seed) } }
+
+// The world outlives the GPU. It waits while there's none, and then gets a new scene.
+pub fn Session.wait_for_gpu(edit self) {
+  @scene = none
+  _ = pointer.take_taps()
+}
+
+// `now` is in milliseconds, and `seconds` have passed since the last frame.
+pub fn Session.play_frame(edit self, canvas: HTMLCanvasElement, now: F64, seconds: F64) {
+  if controls.take_new_beginning() is some(beginning) {
+    @world = World(beginning, Random.below(1_000_000), controls.conditions)
+    @scene = none
+  }
+
+  before = @world.rotation()
+  @world.step(seconds, controls.speed, controls.conditions)
+  lens.ride(before, @world.rotation())
+
+  brush = pointer.at.map(at => brush_at(at))
+  for at in pointer.take_taps() { @world.tap(brush_at(at)) }
+  if pointer.is_held(now) and brush is some(held) { @world.hold(held, seconds) }
+
+  if now >= @next_reading {
+    readout.measure(@world, brush?.at)
+    @next_reading = now + milliseconds_between_readings
+  }
+
+  @draw(canvas, brush, F32(seconds))
+}
+
+fn Session.draw(edit self, canvas: HTMLCanvasElement, brush: Brush?, seconds: F32) {
+  graphics.resize_to_display(canvas)
+  if @scene is none { @scene = Scene(@world, views.exposure) }
+  if edit @scene is some(scene) {
+    scene.follow(@world, views.exposure, seconds)
+    scene.draw(canvas, @world, lens.stage(), brush)
+  }
+}
+
+// How far each tool reaches, in ring widths.
+table reach_of(tool: Tool) -> F64 {
+  :pour  => 6.0
+  :spark => 3.5
+}
+
+// The tools get finer as the camera gets closer.
+fn brush_at(on_screen: Vec2) -> Brush {
+  Brush {
+    tool: controls.tool,
+    at: lens.stage().to_galaxy(on_screen).to_f64(),
+    reach: reach_of(controls.tool) / lens.zoom.sqrt(),
+  }
+}
