@@ -20,9 +20,18 @@ const maturing_share: Share = 150
 const swelling_share: Share = 20
 const dying_share: Share = 6
 
+// These shares of an elder and of a sun are left once it has shed its outer layers.
+const white_dwarf_share: Share = 600
+const elder_share: Share = 700
+
+// These shares of the hydrogen that a star throws out have been burnt to ash.
+const oxygen_yield: Share = 36
+const carbon_yield: Share = 32
+const iron_yield: Share = 50
+
 // Giants explode within a few million years of their birth. The other stars begin as `young`, and
 // slowly become `suns`, then `elders`, and at last `remnants`. `planets` counts the stars that have
-// any. They weigh too little to be in the ledger.
+// planets, which weigh too little to be in the ledger.
 pub type Cell {
   pub readonly cold: Matter = Matter {},
   pub readonly hot: Matter = Matter {},
@@ -33,6 +42,8 @@ pub type Cell {
   pub readonly remnants: Matter = Matter {},
   pub readonly planets: Mass = 0,
 }
+  // No planet is left without a star.
+  claim @planets <= @young.mass() + @suns.mass() + @elders.mass()
   // Only a birth adds to the stars, or to the planets.
   claim every pub method except [form_stars] {
     @stars() <= old @stars() and @planets <= old @planets
@@ -46,6 +57,13 @@ pub fn Cell.gas(self) -> Int { @cold.mass() + @hot.mass() }
 
 pub fn Cell.stars(self) -> Int {
   @giants.mass() + @young.mass() + @suns.mass() + @elders.mass()
+}
+
+pub spec fn Cell.in_stars(self, element: Element) -> Int {
+  @giants.amount_of(element)
+    + @young.amount_of(element)
+    + @suns.amount_of(element)
+    + @elders.amount_of(element)
 }
 
 pub fn Cell.mass(self) -> Int { @gas() + @stars() + @remnants.mass() }
@@ -146,7 +164,7 @@ pub fn Cell.explode(edit self) {
 
   var debris = @giants.set_aside(whole)
   @remnants.add(debris.set_aside(core_share))
-  debris.fuse(36, :oxygen)
+  debris.fuse(oxygen_yield, :oxygen)
   @hot.add(debris)
   @hot.add(@cold.set_aside(heated_share))
 }
@@ -166,16 +184,17 @@ pub fn Cell.age(edit self) {
 
   // An elder ends as a white dwarf. A few of those blow up, and scatter iron.
   var dying = @elders.set_aside(dying_share)
-  @remnants.add(dying.set_aside(600))
-  dying.fuse(50, :iron)
+  @remnants.add(dying.set_aside(white_dwarf_share))
+  dying.fuse(iron_yield, :iron)
   @hot.add(dying)
-  @planets -= (@planets * dying_share).ceil_div(whole)
 
   // A sun that swells into an elder sheds a wind that's sooty with carbon.
   var swelling = @suns.set_aside(swelling_share)
-  @elders.add(swelling.set_aside(700))
-  swelling.fuse(32, :carbon)
+  @elders.add(swelling.set_aside(elder_share))
+  swelling.fuse(carbon_yield, :carbon)
   @hot.add(swelling)
 
   @suns.add(@young.set_aside(maturing_share))
+  surviving = @planets * (whole - dying_share) / whole
+  @planets = min(surviving, @young.mass() + @suns.mass() + @elders.mass())
 }

@@ -1,7 +1,7 @@
 // All of the galaxy's matter. Other modules decide when things happen, but they can only change the
 // cells through these methods, so the rules here hold whatever they do.
-import ./cell { Cell, enough_cold_gas }
-import ./matter { Mass, Matter, Share }
+import ./cell { Cell }
+import ./matter { Element, Mass, Matter, Share }
 import ./rings { CellId, cell_count }
 
 pub type Disc { pub readonly cells: List<Cell>, pub readonly supplied: Int }
@@ -9,17 +9,25 @@ pub type Disc { pub readonly cells: List<Cell>, pub readonly supplied: Int }
   // Gas, stars and remnants always add up to the mass supplied.
   claim @cells.sum(cell => cell.mass()) == @supplied
   claim every pub method except [supply] { @supplied == old @supplied }
-  // A cell never gains stars unless it had enough cold gas.
   claim every pub method {
-    every id in 0..cell_count {
-      spec before = (old @cells)[id]
-      @cells[id].stars() <= before.stars() or before.cold.mass() >= enough_cold_gas
-    }
+    every id in 0..cell_count { is_fair_change((old @cells)[id], @cells[id]) }
   }
   // The galaxy never loses any ash.
   claim every pub method {
     @cells.sum(cell => cell.ash()) >= (old @cells).sum(cell => cell.ash())
   }
+
+// A cell never gains stars unless it had a million suns of cold gas. When it does, they gain just
+// what that gas lost, in mass and in each heavy element.
+spec fn is_fair_change(before: Cell, after: Cell) -> Bool {
+  if after.stars() <= before.stars() { return true }
+  before.cold.mass() >= 1_000_000
+    and after.stars() - before.stars() == before.cold.mass() - after.cold.mass()
+    and every element: Element {
+      after.in_stars(element) - before.in_stars(element)
+        == before.cold.amount_of(element) - after.cold.amount_of(element)
+    }
+}
 
 pub fn Disc.new() -> Disc {
   claim result.supplied == 0
