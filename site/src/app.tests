@@ -81,6 +81,18 @@ fn brightest_star(world: World, age: stars.Age) -> Point {
   place_of(world, star.orbit)
 }
 
+fn colors_in_a_circle(
+  tab: BrowserTab,
+  center: Point,
+  radius: F64,
+  count: Size = 24,
+) -> List<TestColor> {
+  List.filled_by(count, k => {
+    angle = F64(k) / F64(count) * math.tau
+    color_at(tab, center + Point { x: angle.cos(), y: angle.sin() } * radius)
+  })
+}
+
 test "the first screen has a golden core, blue arms, nebulas, explosions and single stars" {
   set_time_limit(6m)
   (tab, world) = (open_galaxy(), first_world())
@@ -269,8 +281,7 @@ test "close up, a supernova's shell shows, and a tap still lands under the point
   pinch_open(tab, blast)
   expect ledger_shown(tab) == world.galaxy.disc.ledger()
   watch(tab, 500ms)
-  on_rim =
-    List.filled_by(24, k => color_at(tab, blast + Point { x: F64(k).cos(), y: F64(k).sin() } * 4.1))
+  on_rim = colors_in_a_circle(tab, blast, 4.1)
   expect on_rim.count(color => color.g > 90 and color.g > color.r + 20) >= 8
 
   for _ in 0..3 { tap(tab, blast + Point { x: 12.0, y: 0.0 }) }
@@ -344,6 +355,67 @@ test "the galaxy is just as it was after the GPU is lost and comes back" {
   watch(tab, 3s)
   expect not tab.is_visible("This page needs WebGPU.")
   expect ledger_shown(tab) == before and brightness(color_around(tab, Point.zero())) > 600
+}
+
+test "each tool shows its reach around the pointer, and a splash where it's used" {
+  set_time_limit(6m)
+  (tab, at) = (open_galaxy(), Point { x: -90.0, y: 20.0 })
+  point_at(tab, at)
+  watch(tab, 250ms)
+  expect colors_in_a_circle(tab, at, 6.0).count(color => color.b > color.r + 25) > 20
+  expect colors_in_a_circle(tab, at, 3.5).count(color => brightness(color) < 90) > 20
+
+  tap(tab, at)
+  watch(tab, 500ms)
+  expect colors_in_a_circle(tab, at, 3.5).count(color => color.b > 80) > 6
+
+  tab.click("Spark")
+  wait(1s)
+  tap(tab, at)
+  point_at(tab, Point.zero())
+  watch(tab, 250ms)
+  expect colors_in_a_circle(tab, at, 3.7).count(color => color.r > color.b + 60) > 20
+}
+
+test "with no spin, a cloud stays where it was tossed" {
+  set_time_limit(6m)
+  (tab, rim) = (open_galaxy(), Point { x: 74.0, y: 0.0 })
+  tab.click("Conditions")
+  tab.type("Spin", "0")
+  expect tab.has_text(css("main"), "Spin: 0%")
+  tab.press("escape")
+  tap(tab, rim)
+  tab.click("Play")
+  watch(tab, 2s)
+  expect color_around(tab, rim).b > 110
+}
+
+test "close up, the camera stays with a star, and its planets circle it" {
+  set_time_limit(6m)
+  (tab, world) = (open_galaxy(), first_world())
+  lit = planets.scatter()
+    .filter(system => system.presence(patches.Patch.of(world.galaxy.disc.cells[system.cell])) == 1)
+  star = place_of(world, (lit.max_by(system => system.orbit.ring) else panic("none is lit")).orbit)
+  tab.click("Planets")
+
+  // What's left of a pinch drags the star to the middle, and the wheel then zooms all the way.
+  tab.click("Zoom in")
+  tab.finger_down(css("canvas"), 390.0, 304.0, 1)
+  tab.finger_down(css("canvas"), 410.0, 304.0, 2)
+  tab.finger_up(1)
+  tab.finger_move(css("canvas"), 410.0 - star.x * 8.0, 304.0 - star.y * 8.0, 2)
+  tab.finger_up(2)
+  for _ in 0..8 { tab.scroll_by(css("canvas"), 0.0, -400.0) }
+  expect tab.is_disabled("Zoom in")
+
+  tab.click("Play")
+  watch(tab, 1s)
+
+  // The star isn't quite in the middle of its ring, so it drifts by a few of the 400 pixels it
+  // goes.
+  expect colors_in_a_circle(tab, Point.zero(), 1.0).any(color => brightness(color) > 680)
+  orbits = [5.5, 6.0, 6.5].flat_map(radius => colors_in_a_circle(tab, Point.zero(), radius, 40))
+  expect orbits.any(color => color.b > 180 and color.b > color.r + 60)
 }
 
 test "a browser that has no GPU is told so" {

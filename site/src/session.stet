@@ -16,6 +16,9 @@ pub const first_seed = 2
 // The figures would be a blur if they changed on every frame.
 const milliseconds_between_readings = 200.0
 
+// The clouds are costly to draw, and too soft to need every pixel of a large, fine screen.
+const most_pixels = 3_000_000
+
 pub type Session { world: World, scene: Scene? = none, next_reading: F64 = 0.0 }
 
 pub fn Session.new() -> Session { Session { world: World(:spiral, first_seed) } }
@@ -50,7 +53,7 @@ pub fn Session.play_frame(edit self, canvas: HTMLCanvasElement, now: F64, second
 }
 
 fn Session.draw(edit self, canvas: HTMLCanvasElement, brush: Brush?, seconds: F32) {
-  graphics.resize_to_display(canvas)
+  graphics.resize_to_display(canvas, most_pixels)
   if @scene is none { @scene = Scene(@world, views.exposure) }
   if edit @scene is some(scene) {
     scene.follow(@world, views.exposure, seconds)
