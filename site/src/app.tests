@@ -7,8 +7,10 @@ import ./patches
 import ./planets
 import ./rings { CellId, Point }
 import ./session
+import ./sky
 import ./stage
 import ./stars
+import ./wisps { Wisps }
 import ./world { World }
 
 with test_tabs
@@ -81,16 +83,20 @@ fn brightest_star(world: World, age: stars.Age) -> Point {
   place_of(world, star.orbit)
 }
 
+fn circle(center: Point, radius: F64, count: Size) -> List<Point> {
+  List.filled_by(count, k => {
+    angle = F64(k) / F64(count) * math.tau
+    center + Point { x: angle.cos(), y: angle.sin() } * radius
+  })
+}
+
 fn colors_in_a_circle(
   tab: BrowserTab,
   center: Point,
   radius: F64,
   count: Size = 24,
 ) -> List<TestColor> {
-  List.filled_by(count, k => {
-    angle = F64(k) / F64(count) * math.tau
-    color_at(tab, center + Point { x: angle.cos(), y: angle.sin() } * radius)
-  })
+  circle(center, radius, count).map(at => color_at(tab, at))
 }
 
 test "the first screen has a golden core, blue arms, nebulas, explosions and single stars" {
@@ -239,6 +245,9 @@ test "the other views show cold and hot gas, ash, and where there's enough for p
   expect fresh_ash.g > 100 and fresh_ash.g > fresh_ash.r + 30
   expect old_ash.r > 200 and old_ash.r > old_ash.b + 30
 
+  expect colors_in_a_circle(tab, Point.zero(), 20.0, 60)
+    .any(color => min(color.r, color.b) > color.g + 25)
+
   switch_to(tab, "Planets")
   (rich, poor) = (color_around(tab, Point { x: 14.0, y: 0.0 }), color_around(tab, hottest))
   expect rich.g > rich.r + 15 and rich.g > rich.b + 15
@@ -251,6 +260,21 @@ test "the other views show cold and hot gas, ash, and where there's enough for p
   hidden = systems[has_planets.find(false) else panic("every system has planets")]
   expect color_at(tab, place_of(world, shown.orbit)).r > 170
   expect color_at(tab, place_of(world, hidden.orbit)).r < 110
+}
+
+test "far stars shine behind the galaxy, and lanes of dust cross it" {
+  set_time_limit(6m)
+  (tab, world) = (open_galaxy(), first_world())
+  clear_of_the_galaxy =
+    sky.scatter().filter(speck => 0.45 < speck.at.x.abs() < 0.52 and speck.at.y.abs() < 0.38)
+  speck = clear_of_the_galaxy.max_by(speck => speck.light.g) else panic("the sky is empty")
+  expect brightness(color_at(tab, speck.at.to_f64() * 750.0 / 4.0)) > 300
+
+  // Dust lies where the wisps are thick.
+  wisps = Wisps(world.rotation())
+  places = circle(Point.zero(), 12.0, 120).sorted_by(at => wisps.at(at.to_f32()).x)
+  (clear, dusty) = (places[..15], places[105..])
+  expect dusty.sum(at => color_at(tab, at).b) < clear.sum(at => color_at(tab, at).b) * 85 / 100
 }
 
 test "fresh gas leaves a dark patch in the ash" {

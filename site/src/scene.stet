@@ -29,7 +29,7 @@ pub type Scene {
 pub fn Scene.new(world: World, exposure: Exposure) -> Scene {
   Scene {
     patches: Patches(world.galaxy.disc.cells),
-    specks: sky.specks(),
+    specks: gpu.Buffer.of(sky.scatter()),
     stars: gpu.Buffer.of(stars.scatter()),
     systems: gpu.Buffer.of(planets.scatter()),
     exposure,

@@ -12,8 +12,8 @@ pub const night: Rgb = rgb(0.0012, 0.0016, 0.0042)
 // corners. `size` is in pixels.
 pub data Speck { at: Vec2, size: Vec2, tilt: F32, light: Rgb }
 
-pub fn specks() -> gpu.Buffer<Speck> {
-  gpu.Buffer.of(List.filled_by(1600, k => {
+pub fn scatter() -> List<Speck> {
+  List.filled_by(1600, k => {
     roll = [random(5 * k), random(5 * k + 1), random(5 * k + 2), random(5 * k + 3)]
     at = direction(roll[0] * F32(tau)) * roll[1].sqrt()
     color = rgb(1, 0.7, 0.45).mix(rgb(0.55, 0.7, 1), roll[2])
@@ -23,7 +23,7 @@ pub fn specks() -> gpu.Buffer<Speck> {
     } else {
       Speck { at, size: vec2(2, 2), tilt: 0, light: color * (0.03 + roll[3].powi(14) * 1.1) }
     }
-  }))
+  })
 }
 
 pub fn draw(edit pass: RenderPass, specks: gpu.Buffer<Speck>, stage: Stage) {
