@@ -1,103 +1,19 @@
-import math
-import test_tabs { BrowserTab, TestColor, css, open_blank_tab, open_tab, wait }
-import ./cell { Cell }
+import test_tabs { css, open_blank_tab, open_tab, wait }
 import ./disc
-import ./flares { Flare }
+import ./landmarks {
+  best_place, brightest_flare, brightest_star, carried, circle, first_world, place_of,
+}
 import ./patches
 import ./planets
-import ./rings { CellId, Point }
-import ./session
+import ./rings { Point }
 import ./sky
-import ./stage
-import ./stars
+import ./viewer {
+  brightness, color_around, color_at, colors_in_a_circle, ledger_shown, open_galaxy, pinch_open,
+  point_at, switch_to, tap, watch,
+}
 import ./wisps { Wisps }
-import ./world { World }
 
 with test_tabs
-
-// In this window, a ring is four pixels wide, and the galaxy's center is at (400, 304). It opens
-// paused, as it does for anyone who asks for less motion.
-fn open_galaxy() -> BrowserTab {
-  tab = open_blank_tab()
-  tab.add_gpu()
-  tab.resize(800, 608)
-  tab.set_frame_rate(4)
-  tab.set_reduced_motion(true)
-  tab.visit("/")
-  wait(100ms)
-  tab.set_gpu_drawing(false)
-  tab
-}
-
-// The world on the first screen. Tests look in it to learn where things should be drawn.
-fn first_world() -> World { World(:spiral, session.first_seed) }
-
-fn color_at(tab: BrowserTab, at: Point) -> TestColor {
-  tab.color_at(css("canvas"), 400.0 + at.x * 4.0, 304.0 + at.y * 4.0)
-}
-
-fn brightness(color: TestColor) -> Int { color.r + color.g + color.b }
-
-// The place, outside the crowded core, whose cell and its neighbors score the most.
-fn best_place(world: World, score: fn(Cell) -> Int) -> Point {
-  (rotation, cells) = (world.rotation(), world.galaxy.disc.cells)
-  var best = Point.zero(), most = Int.min_value()
-  for id in rings.first_cell(25)..rings.first_cell(65) {
-    total = score(cells[id]) + rotation.neighbors(id).sum(other => score(cells[other]))
-    if total > most { (best, most) = (rotation.center_of(id), total) }
-  }
-
-  best
-}
-
-// The mean color of a few pixels around a place, which evens out the wisps and single stars.
-fn color_around(tab: BrowserTab, at: Point) -> TestColor {
-  var sum = TestColor {}
-  for (x, y) in [(0.0, 0.0), (0.5, 0.0), (-0.5, 0.0), (0.0, 0.5), (0.0, -0.5)] {
-    color = color_at(tab, at + Point { x, y })
-    sum = TestColor { r: sum.r + color.r, g: sum.g + color.g, b: sum.b + color.b }
-  }
-
-  TestColor { r: sum.r / 5, g: sum.g / 5, b: sum.b / 5 }
-}
-
-// The place of the luckiest flare that fits, outside the crowded core.
-fn brightest_flare(world: World, fits: fn(Flare) -> Bool) -> Point {
-  found = flares.all_in(world).filter(flare => flare.at.length() > 25 and fits(flare))
-  (found.max_by(flare => flare.luck) else panic("no flare fits")).at.to_f64()
-}
-
-fn place_of(world: World, orbit: stage.Orbit) -> Point {
-  angle = world.rotation().turns_at(rings.radius_of(orbit.ring)) * math.tau
-  orbit.start.to_f64().rotate(Point { x: angle.cos(), y: angle.sin() })
-}
-
-// The place of the brightest star of this age that's lit, out where the sky behind it is dark.
-fn brightest_star(world: World, age: stars.Age) -> Point {
-  lit = stars.scatter().filter(star => {
-    patch = patches.Patch.of(world.galaxy.disc.cells[star.cell])
-    star.age == age and star.orbit.ring > 30 and star.presence(patch) > 0.5
-  })
-
-  star = lit.max_by(star => star.light.g) else panic("no such star is lit")
-  place_of(world, star.orbit)
-}
-
-fn circle(center: Point, radius: F64, count: Size) -> List<Point> {
-  List.filled_by(count, k => {
-    angle = F64(k) / F64(count) * math.tau
-    center + Point { x: angle.cos(), y: angle.sin() } * radius
-  })
-}
-
-fn colors_in_a_circle(
-  tab: BrowserTab,
-  center: Point,
-  radius: F64,
-  count: Size = 24,
-) -> List<TestColor> {
-  circle(center, radius, count).map(at => color_at(tab, at))
-}
 
 test "the first screen has a golden core, blue arms, nebulas, explosions and single stars" {
   set_time_limit(6m)
@@ -119,29 +35,6 @@ test "the first screen has a golden core, blue arms, nebulas, explosions and sin
 
   elder = brightest_star(world, :elder)
   expect color_at(tab, elder).r > color_around(tab, elder + Point { x: 1.2, y: 0.0 }).r + 50
-}
-
-fn point_at(tab: BrowserTab, at: Point) {
-  tab.point_at(css("canvas"), 400.0 + at.x * 4.0, 304.0 + at.y * 4.0)
-}
-
-fn tap(tab: BrowserTab, at: Point) {
-  point_at(tab, at)
-  tab.pointer_down()
-  tab.pointer_up()
-}
-
-// Lets time pass. Only the last frame is drawn, since the tests' GPU is slow.
-fn watch(tab: BrowserTab, time: Duration) {
-  wait(time - 250ms)
-  tab.set_gpu_drawing(true)
-  wait(250ms)
-  tab.set_gpu_drawing(false)
-}
-
-// Where the rotation takes a place in this time.
-fn carried(at: Point, seconds: F64) -> Point {
-  rings.Rotation {}.carry(at, rings.Rotation { traveled: seconds * 9.0 })
 }
 
 test "tossed gas shows as a blue cloud that turns with the galaxy, and a spark lights it" {
@@ -176,12 +69,6 @@ test "the galaxy can start over from an empty sky, where dots mark the rings" {
 
   tab.click("Conditions")
   expect not tab.is_checked("Gas drifts in")
-}
-
-fn ledger_shown(tab: BrowserTab) -> disc.Ledger {
-  figures = tab.texts(css(".ledger dd"))
-    .map(text => text.replace(",", "").to_int() else panic("not a number"))
-  disc.Ledger { gas: figures[0], stars: figures[1], remnants: figures[2], supplied: figures[3] }
 }
 
 test "the ledger shows the galaxy's mass, and adds up after gas is poured and time passes" {
@@ -219,11 +106,6 @@ test "the ledger shows the galaxy's mass, and adds up after gas is poured and ti
   later = ledger_shown(tab)
   expect later.gas + later.stars + later.remnants == later.supplied > tossed.supplied
   expect later.remnants > tossed.remnants
-}
-
-fn switch_to(tab: BrowserTab, label: Str) {
-  tab.click(label)
-  watch(tab, 500ms)
 }
 
 test "the other views show cold and hot gas, ash, and where there's enough for planets" {
@@ -285,17 +167,6 @@ test "fresh gas leaves a dark patch in the ash" {
   for _ in 0..3 { tap(tab, at) }
   watch(tab, 2s)
   expect brightness(color_around(tab, at)) < before * 2 / 3
-}
-
-// Spreads two fingers, which magnifies four times about a place.
-fn pinch_open(tab: BrowserTab, at: Point) {
-  (canvas, x, y) = (css("canvas"), 400.0 + at.x * 4.0, 304.0 + at.y * 4.0)
-  tab.finger_down(canvas, x - 12.0, y, 1)
-  tab.finger_down(canvas, x + 12.0, y, 2)
-  tab.finger_move(canvas, x - 48.0, y, 1)
-  tab.finger_move(canvas, x + 48.0, y, 2)
-  tab.finger_up(1)
-  tab.finger_up(2)
 }
 
 test "close up, a supernova's shell shows, and a tap still lands under the pointer" {

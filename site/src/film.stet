@@ -1,6 +1,6 @@
 // Turns amounts of light into a picture, as a telescope's camera would.
 import graphics { Frame, Texture }
-import shading { Rgb, Vec2, black, direction, exp, random, rgb, transparent, vec2 }
+import shading { black, direction, exp, transparent, vec2 }
 
 // Turning by this much each time spreads samples evenly around a point.
 const golden_angle: F32 = 2.4

@@ -3,10 +3,10 @@ import gpu
 import graphics { RenderPass }
 import shading { Quad, Rgb, Vec2, exp, random, rgb, smoothstep, sqrt }
 import ./galaxy { Nursery }
+import ./rings
 import ./stage { Exposure, Stage }
 import ./wisps { rough_noise }
 import ./world { World }
-import ./rings
 
 const nebula_light: Rgb = rgb(1, 0.1, 0.26)
 const giant_light: Rgb = rgb(0.75, 0.85, 1)

@@ -5,7 +5,7 @@ import graphics { RenderPass }
 import math { tau }
 import shading { Quad, Rgb, Vec2, abs, black, direction, exp, random, rgb, saturate, smoothstep }
 import ./patches { Patch, Tile }
-import ./rings { CellId, cell_count }
+import ./rings { cell_count }
 import ./stage { Orbit, Stage }
 
 const sunlight: Rgb = rgb(0.9, 1, 0.55)

@@ -2,7 +2,7 @@
 // Places in the galaxy are in ring widths, and places on the screen are in CSS pixels.
 import gpu
 import math { tau }
-import shading { Camera2d, Quad, Vec2, direction, random, vec2 }
+import shading { Camera2d, Vec2, direction, random, vec2 }
 import ./rings { Rotation, ring_count }
 
 // On the screen, the galaxy's center is at `origin`, its x axis points along `axis`, and a ring is

@@ -3,7 +3,7 @@
 // Noise that simply turned with the rings would soon be wound into threads. So there are two
 // layers, and each starts afresh while the other is the one that shows.
 import math { tau }
-import shading { Vec2, abs, direction, noise, sqrt, vec2 }
+import shading { Vec2, direction, noise, sqrt, vec2 }
 import ./rings { Rotation }
 
 // How far a layer is carried along its orbit before it starts afresh, in ring widths.

@@ -1,0 +1,85 @@
+// What a viewer does and sees, for app.tests. Places are in the galaxy, before any zooming.
+import test_tabs { BrowserTab, TestColor, css, open_blank_tab, wait }
+import ./disc
+import ./landmarks { circle }
+import ./rings { Point }
+
+// In this window, a ring is four pixels wide, and the galaxy's center is at (400, 304). It opens
+// paused, as it does for anyone who asks for less motion.
+pub fn open_galaxy() -> BrowserTab {
+  tab = open_blank_tab()
+  tab.add_gpu()
+  tab.resize(800, 608)
+  tab.set_frame_rate(4)
+  tab.set_reduced_motion(true)
+  tab.visit("/")
+  wait(100ms)
+  tab.set_gpu_drawing(false)
+  tab
+}
+
+pub fn color_at(tab: BrowserTab, at: Point) -> TestColor {
+  tab.color_at(css("canvas"), 400.0 + at.x * 4.0, 304.0 + at.y * 4.0)
+}
+
+pub fn brightness(color: TestColor) -> Int { color.r + color.g + color.b }
+
+// The mean color of a few pixels around a place, which evens out the wisps and single stars.
+pub fn color_around(tab: BrowserTab, at: Point) -> TestColor {
+  var sum = TestColor {}
+  for (x, y) in [(0.0, 0.0), (0.5, 0.0), (-0.5, 0.0), (0.0, 0.5), (0.0, -0.5)] {
+    color = color_at(tab, at + Point { x, y })
+    sum = TestColor { r: sum.r + color.r, g: sum.g + color.g, b: sum.b + color.b }
+  }
+
+  TestColor { r: sum.r / 5, g: sum.g / 5, b: sum.b / 5 }
+}
+
+pub fn colors_in_a_circle(
+  tab: BrowserTab,
+  center: Point,
+  radius: F64,
+  count: Size = 24,
+) -> List<TestColor> {
+  circle(center, radius, count).map(at => color_at(tab, at))
+}
+
+pub fn point_at(tab: BrowserTab, at: Point) {
+  tab.point_at(css("canvas"), 400.0 + at.x * 4.0, 304.0 + at.y * 4.0)
+}
+
+pub fn tap(tab: BrowserTab, at: Point) {
+  point_at(tab, at)
+  tab.pointer_down()
+  tab.pointer_up()
+}
+
+// Lets time pass. Only the last frame is drawn, since the tests' GPU is slow.
+pub fn watch(tab: BrowserTab, time: Duration) {
+  wait(time - 250ms)
+  tab.set_gpu_drawing(true)
+  wait(250ms)
+  tab.set_gpu_drawing(false)
+}
+
+pub fn ledger_shown(tab: BrowserTab) -> disc.Ledger {
+  figures = tab.texts(css(".ledger dd"))
+    .map(text => text.replace(",", "").to_int() else panic("not a number"))
+  disc.Ledger { gas: figures[0], stars: figures[1], remnants: figures[2], supplied: figures[3] }
+}
+
+pub fn switch_to(tab: BrowserTab, label: Str) {
+  tab.click(label)
+  watch(tab, 500ms)
+}
+
+// Spreads two fingers, which magnifies four times about a place.
+pub fn pinch_open(tab: BrowserTab, at: Point) {
+  (canvas, x, y) = (css("canvas"), 400.0 + at.x * 4.0, 304.0 + at.y * 4.0)
+  tab.finger_down(canvas, x - 12.0, y, 1)
+  tab.finger_down(canvas, x + 12.0, y, 2)
+  tab.finger_move(canvas, x - 48.0, y, 1)
+  tab.finger_move(canvas, x + 48.0, y, 2)
+  tab.finger_up(1)
+  tab.finger_up(2)
+}
