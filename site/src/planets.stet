@@ -58,7 +58,11 @@ pub fn draw(
     },
     (pixel, system) => {
       light = system.light_at((pixel.uv * 2 - 1) * max(pixels, 3), pixels, clock)
-      light.with_alpha(system.presence(tiles.items()[system.cell].shown) * exposure)
+      patch = tiles.items()[system.cell].shown
+
+      // Systems are brightest where stars are being born, or a rich galaxy would have no arms.
+      freshness = 0.12 + smoothstep(0, 0.09, patch.young) + smoothstep(5, 20, pixels) * 0.5
+      light.with_alpha(system.presence(patch) * min(freshness, 1) * exposure)
     },
   )
 }
