@@ -53,6 +53,7 @@ pub fn Disc.supply(edit self, id: CellId, hydrogen: Mass, temperature: Temperatu
 
 pub fn Disc.form_stars(edit self, id: CellId) -> Bool {
   claim result == (old @cells)[id].can_form_stars()
+  claim result == (@cells[id].stars() > (old @cells)[id].stars())
 
   @cells[id].form_stars()
 }

@@ -52,6 +52,19 @@ test "dying giants set off births in the cells around them, and enrich those bor
   expect galaxy.disc.cells.any(cell => cell.young.oxygen > 0)
 }
 
+test "a blast blows hot gas and oxygen into the six cells around it, and no others" {
+  var galaxy = Galaxy.empty(1)
+  still = Conditions { spin: 0.0, has_infall: false }
+  id = rings.first_cell(30) + 5
+  galaxy.disc.supply(id, 1_000_000, :cold)
+  galaxy.give_birth(id)
+  for _ in 0..longest_giant_life { galaxy.tick(still) }
+
+  neighbors = galaxy.rotation.neighbors(id)
+  expect neighbors.all(other => galaxy.disc.cells[other].hot.oxygen > 0)
+  expect galaxy.disc.cells.count(cell => cell.mass() > 0) == 7
+}
+
 test "left alone, the galaxy lights itself and keeps on forming stars" {
   var galaxy = Galaxy.new(each(1, 2, 3))
   run(edit galaxy, 200)
