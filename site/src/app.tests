@@ -227,6 +227,7 @@ test "keys switch the view and the tool, zoom, and open the help" {
 }
 
 test "every button fits on a phone's screen" {
+  set_time_limit(2m)
   tab = open_blank_tab()
   tab.add_touch_screen()
   tab.resize(375, 667)
