@@ -21,7 +21,7 @@ Matter is counted in whole suns. Only the methods in disc.stet can change the ce
 - Gas, stars and remnants always add up to the mass supplied, and so do the four figures that are worked out for the ledger. Only adding fresh hydrogen changes that total.
 - A cell never gains stars unless it has a million suns of cold gas. When asked to, it forms them just if it has that much and no giants are alive in it.
 - A birth sets aside the same share of every element in the cloud, from a tenth to two fifths, rounded down to whole suns. The new stars get exactly that, and the cloud loses exactly that.
-- The stars that outlast a birth's giants get planets just if a hundredth of them is ash. Nothing else makes planets, a cloud with no ash makes none, and a cell never counts more stars with planets than it has suns of stars.
+- The stars that outlast a birth's giants get planets just if a hundredth of their cold cloud was ash. Their own ash is on the same side of a hundredth, give or take three suns of rounding. Nothing else makes planets, a cloud with no ash makes none, and a cell never counts more stars with planets than it has suns of stars.
 - The galaxy's ash never decreases.
 - The probe's verdict on a cell is "Ready to spark" just when that cell can form stars.
 

@@ -7,7 +7,7 @@ pub const enough_cold_gas = 1_000_000
 // This share of each birth is giants.
 const giant_share: Share = 400
 
-// New stars have planets if at least this share of them is ash.
+// New stars have planets if at least this share of their cloud was ash.
 pub const enough_ash: Share = 10
 
 // An explosion heats `heated_share` of the cold gas, and leaves `core_share` of the giants behind
@@ -102,6 +102,17 @@ pub fn Cell.blow_out(edit self, share: Share) -> Matter {
 // While giants shine, their light holds up the rest of their cloud.
 pub fn Cell.can_form_stars(self) -> Bool { @cold.mass() >= enough_cold_gas and @giants.mass() == 0 }
 
+// How much of the cloud is ash, in hundredths of a percent and rounded down. This is the figure
+// that the viewer is shown. Hot gas doesn't count, since a birth takes none of it.
+pub fn Cell.cloud_richness(self) -> Int {
+  claim (result >= 100) == (@cold.mass() > 0 and @has_ash_for_planets())
+
+  @cold.ash() * 10_000 / max(@cold.mass(), 1)
+}
+
+// The birth and all that the viewer is told about it are claimed against this one rule.
+pub spec fn Cell.has_ash_for_planets(self) -> Bool { @cold.ash() * 100 >= @cold.mass() }
+
 // The share of a cloud that a birth sets aside. Heavy clouds collapse more completely.
 fn birth_share(cold_mass: Int) -> Share {
   claim 100 <= result <= 400
@@ -113,7 +124,7 @@ fn birth_share(cold_mass: Int) -> Share {
 pub fn Cell.form_stars(edit self) -> Bool {
   spec share = birth_share(old @cold.mass())
 
-  claim result == (old @cold.mass() >= enough_cold_gas and old @giants.mass() == 0)
+  claim result == (old @cold.mass() >= 1_000_000 and old @giants.mass() == 0)
   claim if not result { identical(self, old self) }
   claim @mass() == old @mass()
   claim identical(self, Cell {
@@ -141,19 +152,26 @@ pub fn Cell.form_stars(edit self) -> Bool {
   // No birth is a dud, with no giants to explode or no stars to outlast them.
   claim if result { @giants.mass() > 0 and @young.mass() > old @young.mass() }
 
-  // The stars that outlast the giants have planets just if they inherited enough ash.
+  // The stars that outlast the giants have planets just if a hundredth of their cloud was ash.
   claim {
+    born = @young.mass() - old @young.mass()
+    @planets == old @planets + (if old @has_ash_for_planets() { born } else { 0 })
+  }
+
+  // So those stars have planets just if a hundredth of them is ash, give or take their rounding.
+  claim if result {
     (mass, ash) = (@young.mass() - old @young.mass(), @young.ash() - old @young.ash())
-    @planets == old @planets + (if ash * 100 >= mass { mass } else { 0 })
+    if @planets > old @planets { (ash + 2) * 100 >= mass } else { (ash - 3) * 100 < mass }
   }
 
   claim if old @cold.ash() == 0 { @planets == old @planets }
 
   if not @can_form_stars() { return false }
+  has_enough_ash = @cold.ash() * whole >= @cold.mass() * enough_ash
   var newborn = @cold.set_aside(birth_share(@cold.mass()))
   @giants.add(newborn.set_aside(giant_share))
   @young.add(newborn)
-  if newborn.ash() * whole >= newborn.mass() * enough_ash { @planets += newborn.mass() }
+  if has_enough_ash { @planets += newborn.mass() }
   true
 }
 

@@ -73,6 +73,25 @@ test "stars have planets once a hundredth of their cloud is ash" {
   expect rich.form_stars() and rich.planets == 192_000
 }
 
+test "it's the cloud's ash that decides on planets, however the stars' share of it is rounded" {
+  var just_enough =
+    cloud_of(Matter { hydrogen: 990_000, oxygen: 5_009, carbon: 3_009, iron: 1_982 })
+  expect just_enough.form_stars() and just_enough.planets == just_enough.young.mass() > 0
+
+  var just_short = cloud_of(Matter { hydrogen: 990_009, oxygen: 9_999 })
+  expect just_short.form_stars() and just_short.planets == 0
+}
+
+test "ash in the hot gas makes no planets, and hot hydrogen prevents none" {
+  var poor = cloud_of(Matter { hydrogen: 1_000_000, oxygen: 9_000 })
+  poor.add_hot_gas(Matter { oxygen: 500_000 })
+  expect poor.form_stars() and poor.planets == 0
+
+  var rich = cloud_of(Matter { hydrogen: 990_000, oxygen: 10_000 })
+  rich.add_hot_gas(Matter { hydrogen: 5_000_000 })
+  expect rich.form_stars() and rich.planets == 60_000
+}
+
 test "planets go in the end, as their stars die" {
   var cell = cloud_of(Matter { hydrogen: 1_000_000, iron: 50_000 })
   expect cell.form_stars()

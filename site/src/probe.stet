@@ -19,9 +19,11 @@ fn verdict_on(cell: Cell) -> Verdict {
   if cell.gas() >= enough_cold_gas { :hot } else { :thin }
 }
 
-// This is rounded down, so that 1.00% never shows for a cloud that has less.
+// It reads under 1% just when the cloud has too little ash for planets.
 fn ash_percent(cell: Cell) -> Text {
-  hundredths = cell.cold.ash() * 10_000 / max(cell.cold.mass(), 1)
+  claim if cell.cold.mass() > 0 { result.starts_with("0.") != cell.has_ash_for_planets() }
+
+  hundredths = cell.cloud_richness()
   "{hundredths / 100}.{(hundredths % 100).zero_pad(2)}%"
 }
 
