@@ -82,9 +82,10 @@ fn ash_color(here: Sample, wisp: Vec2) -> Rgb {
   (oxygen * room.x + carbon * room.y + iron * room.z) / (room.x + room.y + room.z)
 }
 
-// The gas that planets could be made from, with a line where it becomes rich enough.
+// The gas that planets could be made from, with a line where it becomes rich enough. Only the cold
+// gas's ash counts, as it does in a birth.
 fn soil_light(here: Sample, wisp: Vec2) -> Rgb {
-  richness = here.richness
+  richness = here.cloud_richness
   color = (poor_gas * min(richness, 1)).mix(rich_gas * 0.32, smoothstep(0.97, 1.03, richness))
   border = rich_gas * (smoothstep(0.05, 0, abs(richness - 1)) * 0.4)
   (color * ((0.025 + here.heat().powi(4) * 1.5) * exp(wisp.y * 0.8)) + border) * here.presence()

@@ -13,23 +13,24 @@ const map_radius: F32 = F32(ring_count) + 4
 // Spots of this strength add up to 1.0 where they overlap.
 const spot_strength: F32 = 0.48
 
-pub type Maps { matter: Texture, ash: Texture, usual_ash: Vec3 }
+pub type Maps { matter: Texture, ash: Texture, soil: Texture, usual_ash: Vec3 }
 
 pub fn Maps.new(edit frame: Frame, patches: Patches, turns: gpu.Buffer<Vec2>) -> Maps {
-  matter = draw_map(
-    edit frame,
-    patches,
-    turns,
-    patch => rgba(patch.cold, patch.hot, patch.young, patch.suns + patch.elders * 0.7),
-  )
-  ash = draw_map(
-    edit frame,
-    patches,
-    turns,
-    patch => rgba(patch.oxygen, patch.carbon, patch.iron, 1),
-  )
-  Maps { matter, ash, usual_ash: patches.usual_ash }
+  Maps {
+    matter: draw_map(edit frame, patches, turns, matter_in),
+    ash: draw_map(edit frame, patches, turns, ash_in),
+    soil: draw_map(edit frame, patches, turns, soil_in),
+    usual_ash: patches.usual_ash,
+  }
 }
+
+fn matter_in(patch: Patch) -> Rgba {
+  rgba(patch.cold, patch.hot, patch.young, patch.suns + patch.elders * 0.7)
+}
+
+fn ash_in(patch: Patch) -> Rgba { rgba(patch.oxygen, patch.carbon, patch.iron, 1) }
+
+fn soil_in(patch: Patch) -> Rgba { rgba(patch.cloud_richness, 0, 0, 1) }
 
 // Each cell is drawn as a soft spot, and the spots overlap to make an even sheet.
 fn draw_map(
@@ -49,23 +50,36 @@ fn draw_map(
 
 // What the maps show at one place, in a Patch's units. `aged` is the light of suns and elders, and
 // `richness` is all of the ash. `blend` compares each element with its mean over the galaxy.
-pub data Sample { cold: F32, hot: F32, young: F32, aged: F32, richness: F32, blend: Vec3 }
+pub data Sample {
+  cold: F32,
+  hot: F32,
+  young: F32,
+  aged: F32,
+  richness: F32,
+  cloud_richness: F32,
+  blend: Vec3,
+}
 
 pub fn Maps.sample(self, at: Vec2) -> Sample {
   uv = at / (2 * map_radius) + 0.5
-  (matter, spots_of_ash) = (@matter.sample(uv), @ash.sample(uv))
+  Sample(@matter.sample(uv), @ash.sample(uv), @soil.sample(uv), @usual_ash)
+}
 
-  // The ash map's alpha is how much of the spots reached here, which dividing cancels out.
-  ash = spots_of_ash.xyz() / max(spots_of_ash.a, 0.01)
+fn Sample.new(matter: Rgba, spots_of_ash: Rgba, spots_of_soil: Rgba, usual_ash: Vec3) -> Sample {
+  ash = mean_of(spots_of_ash)
   Sample {
     cold: matter.r,
     hot: matter.g,
     young: matter.b,
     aged: matter.a,
     richness: ash.x + ash.y + ash.z,
-    blend: ash / (@usual_ash + 0.004),
+    cloud_richness: mean_of(spots_of_soil).x,
+    blend: ash / (usual_ash + 0.004),
   }
 }
+
+// In a map of shares, the alpha is how much of the spots reached here, which dividing cancels out.
+fn mean_of(shares: Rgba) -> Vec3 { shares.xyz() / max(shares.a, 0.01) }
 
 // This falls from 1.0 to 0.0 where the gas thins out to nothing.
 pub fn Sample.presence(self) -> F32 { smoothstep(0.1, 1.3, @cold + @hot) }

@@ -7,7 +7,8 @@ import ./rings { cell_count }
 import ./stage { Orbit }
 
 // What one cell holds. For a mass, 1.0 is a cloud that can just form stars. The three elements are
-// shares of the gas, and add up to 1.0 where it has just enough ash for planets.
+// shares of all the gas, hot and cold, and add up to 1.0 where a hundredth of it is ash.
+// `cloud_richness` is of the cold gas alone, and is 1.0 where that has just enough for planets.
 pub data Patch {
   cold: F32,
   hot: F32,
@@ -18,11 +19,15 @@ pub data Patch {
   oxygen: F32,
   carbon: F32,
   iron: F32,
+  cloud_richness: F32,
 }
 
 pub Patch is vector
 
 pub fn Patch.of(cell: Cell) -> Patch {
+  claim (result.cold >= 1) == (cell.cold.mass() >= 1_000_000)
+  claim (result.cloud_richness >= 1) == (cell.cold.mass() > 0 and cell.has_ash_for_planets())
+
   enough = F32(F64(cell.gas() + 1) * F64(enough_ash) / F64(whole))
   Patch {
     cold: in_clouds(cell.cold.mass()),
@@ -34,11 +39,17 @@ pub fn Patch.of(cell: Cell) -> Patch {
     oxygen: F32(cell.cold.oxygen + cell.hot.oxygen) / enough,
     carbon: F32(cell.cold.carbon + cell.hot.carbon) / enough,
     iron: F32(cell.cold.iron + cell.hot.iron) / enough,
+    cloud_richness: F32(cell.cloud_richness()) / 100,
   }
 }
 
 // A texture's numbers only go so high, and nothing looks any brighter beyond this limit.
-fn in_clouds(mass: Int) -> F32 { F32(min(F64(mass) / F64(enough_cold_gas), 1000.0)) }
+fn in_clouds(mass: Int) -> F32 {
+  claim if mass >= 0 { (result >= 1) == (mass >= 1_000_000) }
+
+  prove if mass >= 1_000_000 { F64(mass) / F64(enough_cold_gas) >= 1.0 }
+  F32(min(F64(mass) / F64(enough_cold_gas), 1000.0))
+}
 
 // The cells change in jumps, so what's `shown` eases toward the `latest`.
 pub data Tile { orbit: Orbit, shown: Patch }

@@ -31,8 +31,8 @@ fn legend_of(shown: View) -> [Key; 3] {
     ]
     :planets => [
       Key { swatch: "worlds", meaning: "Stars with planets" },
-      Key { swatch: "rich", meaning: "Gas with enough ash" },
-      Key { swatch: "poor", meaning: "Gas with too little" },
+      Key { swatch: "rich", meaning: "Cold gas with enough ash" },
+      Key { swatch: "poor", meaning: "Cold gas with too little" },
     ]
   }
 }

@@ -1,0 +1,50 @@
+// These follow a cell to its color on the CPU, where the thresholds can be tried closely.
+import ./cell { Cell }
+import ./maps { sample_amid }
+import ./matter { Matter }
+
+fn cloud(cold: Matter, hot: Matter = Matter {}) -> Cell {
+  var cell = Cell()
+  cell.add_cold_gas(cold)
+  cell.add_hot_gas(hot)
+  cell
+}
+
+// This many suns of gas, of which `ash` hundredths of a percent are ash.
+fn gas(suns: Int, ash: Int = 0) -> Matter {
+  tenth = suns * ash / 100_000
+  Matter { hydrogen: suns - 10 * tenth, oxygen: 5 * tenth, carbon: 3 * tenth, iron: 2 * tenth }
+}
+
+fn in_gas_view(cell: Cell) -> Rgb { gas_light(sample_amid(cell), Vec2.zero()) }
+
+fn in_planets_view(cell: Cell) -> Rgb { soil_light(sample_amid(cell), Vec2.zero()) }
+
+// Hot gas has more red than green, and only gas that's ready has much less.
+fn cyan_in(light: Rgb) -> F32 { light.g - light.r }
+
+test "the Gas view turns bright within a tenth of a million suns of cold gas" {
+  hot = gas(each(0, 400_000))
+  for suns in 0..=900_000 by 50_000 { expect cyan_in(in_gas_view(cloud(gas(suns), hot))) < 0.005 }
+  expect 0.015 < cyan_in(in_gas_view(cloud(gas(1_000_000), hot))) < 0.03
+  for suns in [1_100_000, 2_000_000, 5_000_000_000] {
+    expect cyan_in(in_gas_view(cloud(gas(suns), hot))) > 0.05
+  }
+}
+
+test "the Planets view is green where a birth makes planets, whatever the hot gas holds" {
+  ash = each(10, 70, 94, 100, 106, 300)
+  var cell = cloud(gas(each(1_000_000, 8_000_000), ash), gas(3_000_000, each(0, 100, 500)))
+  light = in_planets_view(cell)
+  expect cell.form_stars()
+  expect if cell.planets > 0 { light.g > light.b } else { light.b > 5 * light.g }
+}
+
+test "the Planets view's border is at a hundredth, and no wider than a twentieth of that" {
+  for ash in 0..200 {
+    is_lit = in_planets_view(cloud(gas(2_000_000, ash))).g > 0.02
+    expect is_lit == (96 <= ash <= 104)
+  }
+}
+
+expect in_planets_view(Cell()) == black and in_gas_view(Cell()) == black
