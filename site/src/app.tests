@@ -1,7 +1,9 @@
 import test_tabs { css, open_blank_tab, open_tab, wait }
+import ./cell { Cell }
 import ./disc
 import ./landmarks {
-  best_place, brightest_flare, brightest_star, carried, circle, first_world, place_of,
+  best_place, brightest_flare, brightest_star, carried, circle, first_world, is_amid, place_of,
+  some_places,
 }
 import ./patches
 import ./planets
@@ -142,6 +144,50 @@ test "the other views show cold and hot gas, ash, and where there's enough for p
   hidden = systems[has_planets.find(false) else panic("every system has planets")]
   expect color_at(tab, place_of(world, shown.orbit)).r > 170
   expect color_at(tab, place_of(world, hidden.orbit)).r < 110
+}
+
+fn is_mostly_cold(cell: Cell, least: Int, most: Int) -> Bool {
+  least < cell.cold.mass() < most and cell.hot.mass() < cell.cold.mass()
+}
+
+test "the Gas view is dark just under a million suns of cold gas, and bright just over" {
+  set_time_limit(6m)
+  (tab, world) = (open_galaxy(), first_world())
+  switch_to(tab, "Gas")
+  thin =
+    some_places(world, 40, id => is_amid(world, id, it => is_mostly_cold(it, 700_000, 900_000)))
+  for at in thin { expect color_at(tab, at).g < 55 }
+
+  ready =
+    some_places(world, 40, id => is_amid(world, id, it => is_mostly_cold(it, 1_080_000, 1_300_000)))
+  for at in ready { expect color_at(tab, at).g > 55 }
+}
+
+// Whether a cell could be sparked, and has this many hundredths of a percent of ash in its cloud.
+fn is_ready_with(cell: Cell, least: Int, most: Int) -> Bool {
+  cell.can_form_stars() and least <= cell.cold.ash() * 10_000 / cell.cold.mass() <= most
+}
+
+fn would_make_planets(cell: Cell) -> Bool {
+  var sparked = copy cell
+  sparked.form_stars() and sparked.planets > cell.planets
+}
+
+// The cells between these two ranges lie under the border.
+test "the Planets view is green just inside its border, where a spark makes planets" {
+  set_time_limit(6m)
+  (tab, world) = (open_galaxy(), first_world())
+  switch_to(tab, "Planets")
+  expect tab.texts(css(".legend li"))
+    == ["Stars with planets", "Cold gas with enough ash", "Cold gas with too little"]
+
+  cells = world.galaxy.disc.cells
+  poor = some_places(world, 25, id => is_ready_with(cells[id], 88, 93))
+  rich = some_places(world, 25, id => is_ready_with(cells[id], 102, 108))
+  for at in poor + rich {
+    (color, cell) = (color_at(tab, at), world.cell_at(at) else panic("that's beyond the rim"))
+    expect (color.g > color.b) == would_make_planets(cell)
+  }
 }
 
 test "far stars shine behind the galaxy, and lanes of dust cross it" {

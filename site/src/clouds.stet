@@ -29,7 +29,7 @@ pub fn light_at(at: Vec2, maps: Maps, wisps: Wisps, exposure: Exposure) -> Rgb {
   if at.length() > F32(ring_count) + 3 { return black }
 
   wisp = wisps.at(at)
-  here = maps.sample(at + wisp * 1.1)
+  here = maps.sample(at, wisp * 1.1)
   starlight(here, wisp) * exposure.starlight
     + gas_light(here, wisp) * exposure.gas
     + ash_light(here, wisp) * exposure.ash

@@ -3,7 +3,7 @@ import math
 import ./cell { Cell }
 import ./flares { Flare }
 import ./patches
-import ./rings { Point }
+import ./rings { CellId, Point }
 import ./session
 import ./stage
 import ./stars
@@ -56,4 +56,17 @@ pub fn circle(center: Point, radius: F64, count: Size) -> List<Point> {
 // Where the rotation takes a place in this time.
 pub fn carried(at: Point, seconds: F64) -> Point {
   rings.Rotation {}.carry(at, rings.Rotation { traveled: seconds * 9.0 })
+}
+
+// The centers of `count` cells, spread evenly over all those that fit.
+pub fn some_places(world: World, count: Size, fits: fn(CellId) -> Bool) -> List<Point> {
+  found = List.filled_by(rings.cell_count, id => id).filter(id => fits(id))
+  if found.size < count { panic("too few cells fit") }
+  List.filled_by(count, k => world.rotation().center_of(found[k * found.size / count]))
+}
+
+// Whether a cell and its neighbors all fit. The picture blurs them together.
+pub fn is_amid(world: World, id: CellId, fits: fn(Cell) -> Bool) -> Bool {
+  cells = world.galaxy.disc.cells
+  fits(cells[id]) and world.rotation().neighbors(id).all(other => fits(cells[other]))
 }

@@ -60,10 +60,13 @@ pub data Sample {
   blend: Vec3,
 }
 
-pub fn Maps.sample(self, at: Vec2) -> Sample {
-  uv = at / (2 * map_radius) + 0.5
-  Sample(@matter.sample(uv), @ash.sample(uv), @soil.sample(uv), @usual_ash)
+// `drift` makes the clouds ragged. It leaves the soil where it is, since the viewer aims by that.
+pub fn Maps.sample(self, at: Vec2, drift: Vec2) -> Sample {
+  (here, drifted) = (uv_of(at), uv_of(at + drift))
+  Sample(@matter.sample(drifted), @ash.sample(drifted), @soil.sample(here), @usual_ash)
 }
+
+fn uv_of(at: Vec2) -> Vec2 { at / (2 * map_radius) + 0.5 }
 
 fn Sample.new(matter: Rgba, spots_of_ash: Rgba, spots_of_soil: Rgba, usual_ash: Vec3) -> Sample {
   ash = mean_of(spots_of_ash)
