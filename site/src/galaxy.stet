@@ -27,7 +27,7 @@ const clouds_tried = 48
 // `spin` multiplies the speed of the rings. Infall is a steady drizzle of gas from outside.
 pub data Conditions { spin: F64 = 1.0, has_infall: Bool = true }
 
-pub fn Conditions.travel_in_a_tick(self) -> F64 { orbit_speed * @spin }
+pub fn travel_in_a_tick(spin: F64) -> F64 { orbit_speed * spin }
 
 // A cell where giants are alive.
 pub data Nursery { id: CellId, born_at: Int, explodes_at: Int }
@@ -40,6 +40,8 @@ pub type Galaxy {
   pub readonly exploded: List<Nursery> = [],
   rng: random.Rng,
 }
+  // Gas comes only by infall and by pouring, so a spark supplies nothing.
+  claim every pub method except [tick, pour] { @disc.supplied == old @disc.supplied }
 
 // A galaxy with no matter in it.
 pub fn Galaxy.empty(seed: Int) -> Galaxy { Galaxy { rng: random.new(seed) } }
@@ -73,8 +75,10 @@ fn suns(amount: F64) -> Mass { amount.to_int_clamped(0, 1_000_000_000) }
 // ## Time passing
 
 pub fn Galaxy.tick(edit self, conditions: Conditions = Conditions {}) {
+  claim if not conditions.has_infall { @disc.supplied == old @disc.supplied }
+
   @age += 1
-  @rotation.traveled += conditions.travel_in_a_tick()
+  @rotation.traveled += travel_in_a_tick(conditions.spin)
   @age_cells(conditions.has_infall)
   @explode_giants()
   @collapse_clouds()

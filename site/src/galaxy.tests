@@ -29,6 +29,15 @@ test "gas that's poured beyond the rim isn't counted" {
   expect galaxy.disc.supplied == 0
 }
 
+test "infall gives every cell but the rim's some cold hydrogen, once in eight ticks" {
+  var galaxy = Galaxy.empty(1)
+  run(edit galaxy, 8)
+  for id, cell in galaxy.disc.cells {
+    expect cell.cold.hydrogen == cell.mass() == infall(rings.ring_of(id))
+    expect cell.mass() > 0 or rings.ring_of(id) >= 78
+  }
+}
+
 test "a spark lights a thick cloud, but not a thin one" {
   var galaxy = Galaxy.empty(1)
   at = vec2(30.0, 0.0)

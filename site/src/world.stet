@@ -1,6 +1,6 @@
 // The galaxy in real time. Nothing here needs a GPU.
 import ./cell { Cell }
-import ./galaxy { Conditions, Galaxy }
+import ./galaxy { Conditions, Galaxy, travel_in_a_tick }
 import ./rings { Point, Rotation }
 
 const ticks_a_second = 6.0
@@ -30,23 +30,27 @@ pub data Brush { tool: Tool, at: Point, reach: F64 }
 // A use of a tool that's still being shown. Its `age` is in seconds, and a tap's `strength` is 1.0.
 pub data Splash { brush: Brush, strength: F64, age: F64 = 0.0 }
 
-// `progress` is how much of the next tick has gone by, from 0.0 to 1.0, and `conditions` are
-// that tick's. `revision` goes up whenever the cells change.
+// `progress` is how much of the next tick has gone by, from 0.0 to 1.0, and `spin` is that
+// tick's. `revision` goes up whenever the cells change.
 pub type World {
   pub readonly galaxy: Galaxy,
   pub readonly splashes: List<Splash> = [],
   pub readonly revision: Int = 0,
   progress: F64 = 0.0,
-  conditions: Conditions = Conditions {},
+  spin: F64,
 }
 
+spec fn World.supplied(self) -> Int { @galaxy.disc.supplied }
+
 pub fn World.new(beginning: Beginning, seed: Int, conditions: Conditions = Conditions {}) -> World {
+  claim if beginning == :empty { result.supplied() == 0 }
+
   var galaxy = if beginning == :empty { Galaxy.empty(seed) } else { Galaxy.new(seed) }
   if beginning == :spiral {
     for _ in 0..head_start { galaxy.tick() }
   }
 
-  World { galaxy, conditions }
+  World { galaxy, spin: conditions.spin }
 }
 
 pub fn World.step(
@@ -55,14 +59,16 @@ pub fn World.step(
   speed: F64 = 1.0,
   conditions: Conditions = Conditions {},
 ) {
+  claim if not conditions.has_infall { @supplied() == old @supplied() }
+
   for edit splash in @splashes { splash.age += seconds }
   @splashes.retain(splash => splash.age < splash_seconds)
 
   @progress += seconds * speed * ticks_a_second
   while @progress >= 1.0 {
     // The spin only changes between ticks, or the rings would jump.
-    @galaxy.tick(@conditions)
-    @conditions = conditions
+    @galaxy.tick(Conditions { ..conditions, spin: @spin })
+    @spin = conditions.spin
     @progress -= 1.0
     @revision += 1
   }
@@ -73,18 +79,22 @@ pub fn World.now(self) -> F64 { F64(@galaxy.age) + @progress }
 
 // The rings move in jumps, one for each tick, but they're shown gliding from one to the next.
 pub fn World.rotation(self) -> Rotation {
-  Rotation { traveled: @galaxy.rotation.traveled + @progress * @conditions.travel_in_a_tick() }
+  Rotation { traveled: @galaxy.rotation.traveled + @progress * travel_in_a_tick(@spin) }
 }
 
 // The cell that's shown at a place, or none if that's beyond the rim.
 pub fn World.cell_at(self, at: Point) -> Cell? { @galaxy.disc.cells[try @rotation().cell_at(at)] }
 
 pub fn World.tap(edit self, brush: Brush) {
+  claim if brush.tool == :spark { @supplied() == old @supplied() }
+
   @apply(brush, 1.0)
   @splashes.push(Splash { brush, strength: 1.0 })
 }
 
 pub fn World.hold(edit self, brush: Brush, seconds: F64) {
+  claim if brush.tool == :spark { @supplied() == old @supplied() }
+
   @apply(brush, seconds * taps_a_second)
   if @splashes.all(splash => splash.age > 0.08) { @splashes.push(Splash { brush, strength: 0.45 }) }
 }

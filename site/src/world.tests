@@ -58,3 +58,12 @@ test "an empty sky stays empty without infall" {
   world.step(10.0, conditions: calm)
   expect world.galaxy.age == 60 and world.galaxy.disc.supplied == 0
 }
+
+test "no gas drifts in from the moment that infall is turned off, and some does once it's on" {
+  var world = World(:empty, 1)
+  world.step(1.0, conditions: Conditions { has_infall: false })
+  expect world.galaxy.age == 6 and world.galaxy.disc.supplied == 0
+
+  world.step(0.17)
+  expect world.galaxy.age == 7 and world.galaxy.disc.supplied > 0
+}
