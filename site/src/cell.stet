@@ -50,6 +50,10 @@ pub type Cell {
   }
   // Ash is never unmade, and leaves a cell only when it's blown out.
   claim every pub method except [blow_out] { @ash() >= old @ash() }
+  // The same goes for each element, so none ever turns into another.
+  claim every pub method except [blow_out] {
+    every element: Element { @amount_of(element) >= old @amount_of(element) }
+  }
 
 pub fn Cell.new() -> Cell { Cell {} }
 
@@ -66,6 +70,13 @@ pub spec fn Cell.in_stars(self, element: Element) -> Int {
     + @elders.amount_of(element)
 }
 
+pub spec fn Cell.amount_of(self, element: Element) -> Int {
+  @cold.amount_of(element)
+    + @hot.amount_of(element)
+    + @in_stars(element)
+    + @remnants.amount_of(element)
+}
+
 pub fn Cell.mass(self) -> Int { @gas() + @stars() + @remnants.mass() }
 
 pub fn Cell.ash(self) -> Int {
@@ -76,6 +87,10 @@ pub fn Cell.ash(self) -> Int {
     + @suns.ash()
     + @elders.ash()
     + @remnants.ash()
+}
+
+pub spec fn Cell.is_alike_but_for_hot_gas(self, other: Cell) -> Bool {
+  self == Cell { ..other, hot: @hot }
 }
 
 pub fn Cell.add_cold_gas(edit self, gas: Matter) {
@@ -95,6 +110,7 @@ pub fn Cell.add_hot_gas(edit self, gas: Matter) {
 // Gives up a share of the hot gas, for a neighbor to receive.
 pub fn Cell.blow_out(edit self, share: Share) -> Matter {
   claim @mass() + result.mass() == old @mass()
+  claim identical(self, Cell { ..old self, hot: @hot })
 
   @hot.set_aside(share)
 }

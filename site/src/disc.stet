@@ -1,7 +1,7 @@
 // All of the galaxy's matter. Other modules decide when things happen, but they can only change the
 // cells through these methods, so the rules here hold whatever they do.
 import ./cell { Cell }
-import ./matter { Element, Mass, Matter, Share }
+import ./matter { Element, Mass, Matter, Share, whole }
 import ./rings { CellId, cell_count }
 
 pub type Disc { pub readonly cells: List<Cell>, pub readonly supplied: Int }
@@ -16,6 +16,22 @@ pub type Disc { pub readonly cells: List<Cell>, pub readonly supplied: Int }
   claim every pub method {
     @cells.sum(cell => cell.ash()) >= (old @cells).sum(cell => cell.ash())
   }
+  // Nor does it lose any of one element, so none ever turns into another.
+  claim every pub method {
+    every element: Element { @amount_of(element) >= old @amount_of(element) }
+  }
+  // Only stars make ash, as they explode or age.
+  claim every pub method except [explode, age] {
+    every element: Element { @amount_of(element) == old @amount_of(element) }
+  }
+  // Only a birth makes planets.
+  claim every pub method except [form_stars] {
+    every id in 0..cell_count { @cells[id].planets <= (old @cells)[id].planets }
+  }
+
+spec fn Disc.amount_of(self, element: Element) -> Int {
+  @cells.sum(cell => cell.amount_of(element))
+}
 
 // A cell never gains stars unless it had a million suns of cold gas. When it does, they gain just
 // what that gas lost, in mass and in each heavy element.
@@ -58,12 +74,51 @@ pub fn Disc.form_stars(edit self, id: CellId) -> Bool {
   @cells[id].form_stars()
 }
 
-pub fn Disc.explode(edit self, id: CellId) { @cells[id].explode() }
+pub fn Disc.explode(edit self, id: CellId) {
+  // The only ash that giants make is oxygen.
+  claim @amount_of(:carbon) == old @amount_of(:carbon)
+  claim @amount_of(:iron) == old @amount_of(:iron)
 
-pub fn Disc.age(edit self, id: CellId) { @cells[id].age() }
+  @cells[id].explode()
+}
+
+pub fn Disc.age(edit self, id: CellId) {
+  // Nothing else makes any.
+  claim @amount_of(:oxygen) == old @amount_of(:oxygen)
+
+  @cells[id].age()
+}
 
 // Moves a share of one cell's hot gas, with its ash, to another.
 pub fn Disc.blow(edit self, from: CellId, to: CellId, share: Share) {
+  spec source = (old @cells)[from].hot
+  spec target = (old @cells)[to].hot
+
+  // The same share of each element leaves, and just that arrives.
+  claim if from != to {
+    every element: Element {
+      spec moved = source.amount_of(element) * share / whole
+      @cells[from].hot.amount_of(element) == source.amount_of(element) - moved
+        and @cells[to].hot.amount_of(element) == target.amount_of(element) + moved
+    }
+  }
+
+  claim if from != to {
+    spec moved = source.hydrogen * share / whole
+    @cells[from].hot.hydrogen == source.hydrogen - moved
+      and @cells[to].hot.hydrogen == target.hydrogen + moved
+  }
+
+  // Nothing else changes.
+  claim every id in 0..cell_count {
+    (before, after) = ((old @cells)[id], @cells[id])
+    if from != to and (id == from or id == to) {
+      after.is_alike_but_for_hot_gas(before)
+    } else {
+      after == before
+    }
+  }
+
   gas = @cells[from].blow_out(share)
   @cells[to].add_hot_gas(gas)
 }
