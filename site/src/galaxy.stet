@@ -40,6 +40,15 @@ pub type Galaxy {
   pub readonly exploded: List<Nursery> = [],
   rng: random.Rng,
 }
+  // A cell has one nursery if it has giants, and otherwise none.
+  claim every id in 0..cell_count {
+    @nurseries.count(nursery => nursery.id == id)
+      == (if @disc.cells[id].giants.mass() > 0 { 1 } else { 0 })
+  }
+  // Giants are given from 8 to 17 million years.
+  claim every nursery in @nurseries {
+    nursery.born_at <= @age and 8 <= nursery.explodes_at - nursery.born_at <= 17
+  }
   // Gas comes only by infall and by pouring, so a spark supplies nothing.
   claim every pub method except [tick, pour] { @disc.supplied == old @disc.supplied }
 
@@ -75,7 +84,14 @@ fn suns(amount: F64) -> Mass { amount.to_int_clamped(0, 1_000_000_000) }
 // ## Time passing
 
 pub fn Galaxy.tick(edit self, conditions: Conditions = Conditions {}) {
+  claim @age == old @age + 1
   claim if not conditions.has_infall { @disc.supplied == old @disc.supplied }
+
+  // Giants explode when their time comes, and no sooner.
+  claim every nursery in @nurseries { nursery.explodes_at > @age }
+  claim every nursery in old @nurseries {
+    if nursery.explodes_at <= @age { @exploded.has(nursery) } else { @nurseries.has(nursery) }
+  }
 
   @age += 1
   @rotation.traveled += travel_in_a_tick(conditions.spin)
@@ -95,18 +111,54 @@ fn Galaxy.age_cells(edit self, has_infall: Bool) {
 }
 
 fn Galaxy.explode_giants(edit self) {
+  claim every nursery in @nurseries { nursery.explodes_at > @age }
+  claim every nursery in old @nurseries {
+    if nursery.explodes_at <= @age { @exploded.has(nursery) } else { @nurseries.has(nursery) }
+  }
+
   now = @age
-  due = @nurseries.filter(nursery => nursery.explodes_at <= now)
-  @nurseries.retain(nursery => nursery.explodes_at > now)
   @exploded.retain(nursery => nursery.explodes_at + blast_ticks > now)
-  for nursery in due {
+  var at = 0
+  while at < @nurseries.size {
+    invariant @age == now and 0 <= at <= @nurseries.size
+    invariant every nursery in @nurseries[..at] { nursery.explodes_at > now }
+    invariant every nursery in old @nurseries {
+      @nurseries.has(nursery) or (nursery.explodes_at <= now and @exploded.has(nursery))
+    }
+
+    if @nurseries[at].explodes_at > now {
+      at += 1
+      continue
+    }
+
+    // A nursery goes at the same moment as its giants, before the blast can set off any births.
+    nursery = @nurseries.remove(at)
     @exploded.push(nursery)
     @disc.explode(nursery.id)
-    for neighbor in @rotation.neighbors(nursery.id) {
-      @disc.blow(nursery.id, neighbor, blast_share)
-      @squeeze(neighbor)
-    }
+    @blast(nursery.id)
   }
+}
+
+// Blows hot gas into each of a cell's neighbors, and squeezes it.
+fn Galaxy.blast(edit self, id: CellId) {
+  claim @only_had_births_since(old self)
+
+  for neighbor in @rotation.neighbors(id) {
+    invariant @only_had_births_since(old self)
+
+    @disc.blow(id, neighbor, blast_share)
+    @squeeze(neighbor)
+  }
+}
+
+// No time has passed and nothing has been supplied, and the only news is nurseries born just now.
+spec fn Galaxy.only_had_births_since(self, before: Galaxy) -> Bool {
+  @age == before.age
+    and @exploded == before.exploded
+    and @disc.supplied == before.disc.supplied
+    and @nurseries.size >= before.nurseries.size
+    and (every at in 0..before.nurseries.size { @nurseries[at] == before.nurseries[at] })
+    and every at in before.nurseries.size..@nurseries.size { @nurseries[at].born_at == @age }
 }
 
 // The heavier a cloud is, the likelier a blast is to set it off.
@@ -115,6 +167,8 @@ fn Galaxy.squeeze(edit self, id: CellId) {
 }
 
 fn Galaxy.collapse_clouds(edit self) {
+  claim @only_had_births_since(old self)
+
   for _ in 0..clouds_tried {
     id = @rng.below(cell_count)
     if @rng.chance(0.004 * @heaviness(id).powi(3)) { @give_birth(id) }

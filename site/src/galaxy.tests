@@ -91,6 +91,33 @@ test "every cell that has giants has one nursery, so none is left to live foreve
   expect galaxy.nurseries.all(nursery => galaxy.age - nursery.born_at < longest_giant_life)
 }
 
+// The first two overlap at the center, and the last hangs over the rim.
+const places: [Point; 3] = [vec2(0.0, 0.0), vec2(3.0, 1.0), vec2(78.0, 0.0)]
+
+type Place = Int where 0 <= it < 3
+type Ticks = Int where 1 <= it <= 20
+type Step = pour(Place) | spark(Place) | wait(Ticks)
+type Steps = List<Step> where it.size <= 12
+
+test "the nurseries are just the cells with giants, whatever the viewer does" (steps: Steps) {
+  var galaxy = Galaxy.empty(1)
+  galaxy.pour(places[0], 5.0, 9_000_000.0)
+  for step in steps {
+    supplied = galaxy.disc.supplied
+    match step {
+      :pour(place) => galaxy.pour(places[place], 4.0, 6_000_000.0)
+      :spark(place) => _ = galaxy.spark(places[place], 2.5)
+      :wait(ticks) => for _ in 0..ticks { galaxy.tick(Conditions { has_infall: false }) }
+    }
+
+    shining =
+      List.filled_by(cell_count, id => id).filter(id => galaxy.disc.cells[id].giants.mass() > 0)
+    expect galaxy.nurseries.map(nursery => nursery.id).sorted() == shining
+    expect galaxy.nurseries.all(nursery => galaxy.age - nursery.born_at < 17)
+    expect (galaxy.disc.supplied > supplied) == (step is :pour(_))
+  }
+}
+
 test "without infall the galaxy uses up its gas, and births die away" {
   var galaxy = Galaxy.new(1)
   supplied = galaxy.disc.supplied
