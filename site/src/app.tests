@@ -1,6 +1,7 @@
 import test_tabs { css, open_blank_tab, open_tab, wait }
 import ./cell { Cell }
 import ./disc
+import ./galaxy
 import ./landmarks {
   best_place, brightest_flare, brightest_star, carried, circle, first_world, is_amid, place_of,
   some_places,
@@ -10,8 +11,8 @@ import ./planets
 import ./rings { Point }
 import ./sky
 import ./viewer {
-  brightness, color_around, color_at, colors_in_a_circle, ledger_shown, open_galaxy, pinch_open,
-  point_at, switch_to, tap, watch,
+  brightness, color_around, color_at, colors_in_a_circle, flip_infall, ledger_shown, open_galaxy,
+  pinch_open, play_for, point_at, start_over, switch_to, tap, watch,
 }
 import ./wisps { Wisps }
 
@@ -71,6 +72,61 @@ test "the galaxy can start over from an empty sky, where dots mark the rings" {
 
   tab.click("Conditions")
   expect not tab.is_checked("Gas drifts in")
+}
+
+test "the galaxy can start over from unlit gas, or from another grown spiral" {
+  set_time_limit(6m)
+  tab = open_galaxy()
+  first = ledger_shown(tab)
+
+  // An empty sky turns the infall off, and the others have to turn it on again.
+  start_over(tab, "An empty sky")
+  start_over(tab, "Unlit gas")
+  gas = galaxy.Galaxy.new(1).disc.supplied
+  expect ledger_shown(tab) == disc.Ledger { gas, supplied: gas }
+  expect tab.is_visible("0 million years")
+  play_for(tab, 2s)
+  expect ledger_shown(tab).supplied > gas
+
+  start_over(tab, "A grown spiral")
+  another = ledger_shown(tab)
+  expect tab.is_visible("1,100 million years")
+  expect another.supplied == first.supplied and another.stars != first.stars
+  expect another.stars > first.stars / 2
+}
+
+test "gas drifts in just while its switch is on" {
+  set_time_limit(6m)
+  tab = open_galaxy()
+  at_first = ledger_shown(tab)
+  flip_infall(tab)
+  play_for(tab, 2s)
+  expect tab.is_visible("1,112 million years")
+  expect ledger_shown(tab).supplied == at_first.supplied
+
+  flip_infall(tab)
+  play_for(tab, 2s)
+  expect ledger_shown(tab).supplied > at_first.supplied
+
+  start_over(tab, "An empty sky")
+  play_for(tab, 2s)
+  expect tab.is_visible("12 million years") and ledger_shown(tab) == disc.Ledger {}
+
+  flip_infall(tab)
+  play_for(tab, 2s)
+  expect ledger_shown(tab).supplied > 0
+}
+
+test "the ledger's bar is shared out as its figures are" {
+  set_time_limit(6m)
+  tab = open_galaxy()
+  ledger = ledger_shown(tab)
+  widths = ["gas", "stars", "remnants"].map(part => tab.bounding_box(css(".bar .{part}")).width)
+  total = widths[0] + widths[1] + widths[2]
+  expect total > 200.0
+  for k, mass in [ledger.gas, ledger.stars, ledger.remnants] {
+    expect (widths[k] - total * F64(mass) / F64(ledger.supplied)).abs() < 0.5
+  }
 }
 
 test "the ledger shows the galaxy's mass, and adds up after gas is poured and time passes" {
@@ -244,14 +300,54 @@ test "the probe describes the cell under the pointer" {
   expect shown[0] == cell.cold.mass().with_commas() and shown[2] == cell.stars().with_commas()
   expect tab.is_visible("Ready to spark.")
 
+  expect tab.count(css(".verdict.is-ready")) == 1
+
+  supplied = ledger_shown(tab).supplied
   tab.click("Spark")
   tap(tab, at)
   wait(500ms)
   expect tab.is_visible("Giants are burning here.")
+  expect tab.count(css(".verdict.is-ready")) == 0 and ledger_shown(tab).supplied == supplied
 
   point_at(tab, Point { x: 85.0, y: 0.0 })
   wait(500ms)
   expect tab.count(css(".probe")) == 0
+}
+
+// The figures under the pointer, as they should be written.
+fn figures_of(cell: Cell) -> List<Text> {
+  percent = (F64(cell.cold.ash()) / F64(cell.cold.mass()) * 10_000.0).floor() / 100.0
+  [
+    cell.cold.mass().with_commas(),
+    "{percent.to_fixed(2)}%",
+    cell.stars().with_commas(),
+    cell.planets.with_commas(),
+  ]
+}
+
+test "the probe's figures foretell whether a spark adds to a cell's planets" {
+  set_time_limit(6m)
+  (tab, world) = (open_galaxy(), first_world())
+  cells = world.galaxy.disc.cells
+
+  // Both are ready to spark, and have a hundredth of ash if their hot gas is counted.
+  has_ash_in_all = cells.map(cell => (cell.cold.ash() + cell.hot.ash()) * 100 >= cell.gas())
+  rich = some_places(world, 1, id => has_ash_in_all[id] and is_ready_with(cells[id], 100, 100))[0]
+  poor = some_places(world, 2, id => has_ash_in_all[id] and is_ready_with(cells[id], 99, 99))[1]
+  tab.click("Spark")
+  for (at, percent) in [(rich, "1.00%"), (poor, "0.99%")] {
+    cell = world.cell_at(at) else panic("that's beyond the rim")
+    point_at(tab, at)
+    wait(500ms)
+    expect tab.texts(css(".probe dt")) == ["Cold gas", "Ash in it", "Stars", "With planets"]
+    before = tab.texts(css(".probe dd"))
+    expect before == figures_of(cell) and before[1] == percent
+
+    tap(tab, at)
+    wait(500ms)
+    after = tab.texts(css(".probe dd"))
+    expect after[2] != before[2] and (after[3] != before[3]) == (percent == "1.00%")
+  }
 }
 
 test "keys switch the view and the tool, zoom, and open the help" {

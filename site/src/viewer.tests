@@ -73,6 +73,26 @@ pub fn switch_to(tab: BrowserTab, label: Str) {
   watch(tab, 500ms)
 }
 
+pub fn start_over(tab: BrowserTab, beginning: Str) {
+  tab.click("Start over")
+  tab.click(beginning)
+  wait(500ms)
+}
+
+// Plays a paused galaxy, and pauses it again until the figures have caught up.
+pub fn play_for(tab: BrowserTab, time: Duration) {
+  tab.click("Play")
+  wait(time)
+  tab.click("Pause")
+  wait(500ms)
+}
+
+pub fn flip_infall(tab: BrowserTab) {
+  tab.click("Conditions")
+  tab.click("Gas drifts in")
+  tab.press("escape")
+}
+
 // Spreads two fingers, which magnifies four times about a place.
 pub fn pinch_open(tab: BrowserTab, at: Point) {
   (canvas, x, y) = (css("canvas"), 400.0 + at.x * 4.0, 304.0 + at.y * 4.0)
