@@ -58,6 +58,23 @@ test "stars pass through every age, making carbon and then iron" {
   expect cell.remnants.mass() > 0 and cell.hot.iron > 0
 }
 
+test "each kind of star burns its own share of what it throws out" {
+  var cell = cloud_of(Matter { hydrogen: 10_000_000_000 })
+  expect cell.form_stars()
+  for _ in 0..2 { cell.age() }
+
+  // Of 360 million suns, a fiftieth swelled, and they shed three tenths of themselves.
+  expect cell.hot == Matter { hydrogen: 2_160_000 - 69_120, carbon: 69_120 }
+
+  // Of the 5,040,000 suns of elders, 30,240 died, and they shed two fifths of themselves.
+  cell.age()
+  expect cell.hot.iron == 12_096 / 20 and cell.remnants.mass() == 18_144
+
+  // The giants weigh 1,600 million suns, and throw out 85% of that.
+  cell.explode()
+  expect cell.hot.oxygen == 1_360_000_000 * 36 / 1000
+}
+
 test "hot gas cools in time" {
   var cell = Cell()
   cell.add_hot_gas(Matter { hydrogen: 1_000_000 })

@@ -145,4 +145,8 @@ pub fn Disc.ledger(self) -> Ledger {
   ledger
 }
 
-pub fn Disc.planets(self) -> Int { @cells.sum(cell => cell.planets) }
+pub fn Disc.planets(self) -> Int {
+  claim result <= @cells.sum(cell => cell.stars())
+
+  @cells.sum(cell => cell.planets)
+}

@@ -41,3 +41,17 @@ test "a blast carries hot gas and its ash to another cell" {
   expect disc.ledger()
     == Ledger { gas: 1_788_800, stars: 192_000, remnants: 19_200, supplied: 2_000_000 }
 }
+
+test "the tally of planets counts each cell's once" {
+  var disc = Disc()
+  for id in [0, 19_199] {
+    disc.supply(id, 50_000_000, :cold)
+    while disc.cells[id].planets == 0 {
+      _ = disc.form_stars(id)
+      disc.explode(id)
+      for _ in 0..4 { disc.age(id) }
+    }
+  }
+
+  expect disc.planets() == 2 * disc.cells[0].planets > 0
+}

@@ -12,6 +12,7 @@ test "a new galaxy is all hydrogen gas" {
   galaxy = Galaxy.new(1)
   expect galaxy.disc.ledger().gas == galaxy.disc.supplied > 10_000_000_000
   expect galaxy.disc.cells.all(cell => cell.ash() == 0)
+  expect galaxy.disc.cells.all(cell => 14 <= cell.hot.mass() * 100 / cell.gas() <= 55)
 }
 
 test "poured gas lands under the pointer, and nowhere else" {
@@ -72,6 +73,33 @@ test "a blast blows hot gas and oxygen into the six cells around it, and no othe
   neighbors = galaxy.rotation.neighbors(id)
   expect neighbors.all(other => galaxy.disc.cells[other].hot.oxygen > 0)
   expect galaxy.disc.cells.count(cell => cell.mass() > 0) == 7
+}
+
+test "each neighbor gets about a twentieth of a blast's hot gas, and then the blast is forgotten" {
+  var galaxy = Galaxy.empty(1)
+  still = Conditions { spin: 0.0, has_infall: false }
+  id = rings.first_cell(30) + 5
+  galaxy.disc.supply(id, 1_000_000, :cold)
+  galaxy.give_birth(id)
+  while galaxy.exploded.is_empty() { galaxy.tick(still) }
+
+  // The giants throw out 34,000 suns, and heat 675,000 more. Each neighbor takes 4.5% of what's
+  // left.
+  for other in galaxy.rotation.neighbors(id) {
+    expect 25_000 < galaxy.disc.cells[other].hot.mass() < 32_000
+  }
+
+  for _ in 1..blast_ticks { galaxy.tick(still) }
+  expect galaxy.exploded.size == 1
+  galaxy.tick(still)
+  expect galaxy.exploded.is_empty()
+}
+
+test "every cell ages once in eight ticks" {
+  var galaxy = Galaxy.empty(1)
+  for id in 0..cell_count { galaxy.disc.supply(id, 100_000, :hot) }
+  for _ in 0..8 { galaxy.tick(Conditions { has_infall: false }) }
+  expect galaxy.disc.cells.all(cell => cell.cold.mass() == 3_000)
 }
 
 test "left alone, the galaxy lights itself and keeps on forming stars" {

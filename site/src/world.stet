@@ -39,6 +39,10 @@ pub type World {
   progress: F64 = 0.0,
   spin: F64,
 }
+  // The picture is only brought up to date when `revision` changes.
+  claim every pub method {
+    @revision > old @revision or @galaxy.disc == old @galaxy.disc
+  }
 
 spec fn World.supplied(self) -> Int { @galaxy.disc.supplied }
 

@@ -67,3 +67,25 @@ test "no gas drifts in from the moment that infall is turned off, and some does 
   world.step(0.17)
   expect world.galaxy.age == 7 and world.galaxy.disc.supplied > 0
 }
+
+test "each beginning is what its label says" {
+  (empty, unlit, spiral) =
+    (World(:empty, 1).galaxy, World(:unlit, 1).galaxy, World(:spiral, 1).galaxy)
+  expect empty.age == 0 and empty.disc.supplied == 0
+  expect unlit.age == 0 and unlit.disc.ledger().gas == unlit.disc.supplied > 10_000_000_000
+  expect spiral.age == 1100 and spiral.disc.ledger().stars > 1_000_000_000
+}
+
+// At twice the spin and late in a tick, the rings are shown nearly three cells ahead.
+test "the probe and a spark go to the cell that's shown under the pointer" (id: rings.CellId) {
+  fast = Conditions { spin: 2.0, has_infall: false }
+  var world = World(:empty, 1, fast)
+  world.step(0.49, conditions: fast)
+  at = world.rotation().center_of(id)
+  world.tap(Brush { tool: :pour, at, reach: 0.4 })
+  expect world.galaxy.disc.cells[id].cold.mass() == world.galaxy.disc.supplied > 2_900_000
+  expect world.cell_at(at) == world.galaxy.disc.cells[id]
+
+  world.tap(Brush { tool: :spark, at, reach: 0.4 })
+  expect world.galaxy.nurseries.map(nursery => nursery.id) == [id]
+}
