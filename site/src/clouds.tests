@@ -2,13 +2,7 @@
 import ./cell { Cell }
 import ./maps { sample_amid }
 import ./matter { Matter }
-
-fn cloud(cold: Matter, hot: Matter = Matter {}) -> Cell {
-  var cell = Cell()
-  cell.add_cold_gas(cold)
-  cell.add_hot_gas(hot)
-  cell
-}
+import ./samples { cloud }
 
 // This many suns of gas, of which `ash` hundredths of a percent are ash.
 fn gas(suns: Int, ash: Int = 0) -> Matter {
@@ -45,6 +39,20 @@ test "the Planets view's border is at a hundredth, and no wider than a twentieth
     is_lit = in_planets_view(cloud(gas(2_000_000, ash))).g > 0.02
     expect is_lit == (96 <= ash <= 104)
   }
+}
+
+fn in_ash_view(ash: Matter) -> Rgb {
+  ash_light(sample_amid(cloud(gas(2_000_000), ash)), Vec2.zero())
+}
+
+test "the Ash view shows oxygen as teal, carbon as magenta and iron as gold" {
+  teal = in_ash_view(Matter { oxygen: 20_000, carbon: 5_000, iron: 5_000 })
+  magenta = in_ash_view(Matter { oxygen: 5_000, carbon: 20_000, iron: 5_000 })
+  gold = in_ash_view(Matter { oxygen: 5_000, carbon: 5_000, iron: 20_000 })
+  expect min(teal.g, teal.b) > 10 * teal.r
+  expect min(magenta.r, magenta.b) > 10 * magenta.g
+  expect gold.r > gold.g > 10 * gold.b
+  expect in_ash_view(Matter {}) == black
 }
 
 expect in_planets_view(Cell()) == black and in_gas_view(Cell()) == black

@@ -1,16 +1,18 @@
 import ./matter { Matter }
-
-fn cloud(cold: Matter, hot: Matter = Matter {}) -> Cell {
-  var cell = Cell()
-  cell.add_cold_gas(cold)
-  cell.add_hot_gas(hot)
-  cell
-}
+import ./samples { cloud }
 
 expect verdict_on(Cell()) == :empty
 expect verdict_on(cloud(Matter { hydrogen: 999_999 })) == :thin
 expect verdict_on(cloud(Matter { hydrogen: 999_999 }, Matter { hydrogen: 1 })) == :hot
 expect verdict_on(cloud(Matter { hydrogen: 1_000_000 })) == :ready
+
+expect Verdict.all.map(verdict => verdict.words) == [
+  "There's no gas here.",
+  "Too thin to form stars.",
+  "Too hot to form stars yet.",
+  "Giants are burning here.",
+  "Ready to spark.",
+]
 
 expect ash_percent(Cell()) == "0.00%"
 expect ash_percent(cloud(Matter { hydrogen: 990_001, iron: 9_999 })) == "0.99%"
