@@ -312,6 +312,13 @@ test "the probe describes the cell under the pointer" {
   point_at(tab, Point { x: 85.0, y: 0.0 })
   wait(500ms)
   expect tab.count(css(".probe")) == 0
+
+  point_at(tab, at)
+  wait(500ms)
+  expect tab.count(css(".probe")) == 1
+  tab.hover("Pour")
+  wait(500ms)
+  expect tab.count(css(".probe")) == 0
 }
 
 // The figures under the pointer, as they should be written.
@@ -366,6 +373,64 @@ test "keys switch the view and the tool, zoom, and open the help" {
   expect tab.is_visible("Tap somewhere at random")
   tab.click("Back to the galaxy")
   expect not tab.is_visible("Tap somewhere at random")
+}
+
+test "each view's key brings its own legend, with the right color beside each line" {
+  (shortcut, swatches, lines) = each(
+    ("1", ["nebula", "young", "stars"], ["Newborn giants", "Young stars", "Old stars"]),
+    ("2", ["ready", "thin", "hot"], ["Ready to spark", "Cold, but too thin", "Hot"]),
+    (
+      "3",
+      ["oxygen", "carbon", "iron"],
+      ["Oxygen, from giants", "Carbon, from suns", "Iron, from white dwarfs"],
+    ),
+    (
+      "4",
+      ["worlds", "rich", "poor"],
+      ["Stars with planets", "Cold gas with enough ash", "Cold gas with too little"],
+    ),
+  )
+  tab = open_tab("/")
+  tab.press(if shortcut == "1" { "2" } else { "1" })
+  tab.press(shortcut)
+  for k, swatch in swatches { expect tab.texts(css(".legend .{swatch}")) == [lines[k]] }
+}
+
+test "keys turn fast forward on and off, and bring back the tool that pours" {
+  tab = open_tab("/")
+  for is_pressed in ["true", "false"] {
+    tab.press("f")
+    expect tab.attribute("Fast forward", "aria-pressed") == is_pressed and tab.is_visible("Pause")
+  }
+
+  tab.press("s")
+  tab.press("g")
+  expect tab.is_visible("Tap the galaxy to toss in gas, or hold to pour.")
+}
+
+test "nothing is poured by the right button, a canceled touch, or a tap that's made with no GPU" {
+  set_time_limit(6m)
+  (tab, at) = (open_galaxy(), Point { x: 40.0, y: 0.0 })
+  before = ledger_shown(tab)
+  tab.right_click(css("canvas"))
+  wait(1s)
+  expect ledger_shown(tab) == before
+
+  tab.finger_down(css("canvas"), 560.0, 304.0)
+  tab.cancel_touch()
+  point_at(tab, at)
+  wait(1s)
+  expect ledger_shown(tab) == before
+
+  tab.lose_gpu(1s)
+  wait(500ms)
+  tap(tab, at)
+  wait(5s)
+  expect ledger_shown(tab) == before
+
+  tap(tab, at)
+  wait(500ms)
+  expect ledger_shown(tab).supplied > before.supplied
 }
 
 test "every button fits on a phone's screen" {
@@ -426,6 +491,22 @@ test "with no spin, a cloud stays where it was tossed" {
   tab.click("Play")
   watch(tab, 2s)
   expect color_around(tab, rim).b > 110
+}
+
+test "at twice the spin, the rings go twice as far" {
+  set_time_limit(6m)
+  (tab, rim) = (open_galaxy(), Point { x: 74.0, y: 0.0 })
+  tab.click("Conditions")
+  tab.type("Spin", "200")
+  tab.press("escape")
+  tap(tab, rim)
+  play_for(tab, 2s)
+
+  // The first of the twelve ticks was still at the usual spin.
+  point_at(tab, carried(rim, 23.0 / 6.0))
+  wait(500ms)
+  cold = tab.texts(css(".probe dd"))[0].replace(",", "").to_int() else panic("not a number")
+  expect cold > 3_000_000
 }
 
 test "close up, the camera stays with a star, and its planets circle it" {
