@@ -4,7 +4,7 @@ import ./stage { Exposure }
 
 pub table View | label: Str  | caption: Str {
   starlight    | "Starlight" | "Giants are born in pink nebulas and soon explode, which squeezes the clouds beside them into new stars."
-  gas          | "Gas"       | "Only cold, thick gas can form stars. An explosion heats it, and it takes a while to cool."
+  gas          | "Gas"       | "Only cold, thick gas can form stars, and not while giants burn in it. An explosion heats it, and it takes a while to cool."
   ash          | "Ash"       | "Dying stars stain the gas with heavy elements. The color shows which one stands out. Fresh gas has none, and is dark."
   planets      | "Planets"   | "Stars have planets if a hundredth of their cloud was ash. Pour a heavy cloud, and let it burn."
 }
