@@ -134,7 +134,6 @@ pub fn Disc.ledger(self) -> Ledger {
 
   var ledger = Ledger { supplied: @supplied }
   for at, cell in @cells {
-    invariant ledger.supplied == @supplied
     invariant ledger.gas + ledger.stars + ledger.remnants == @cells[..at].sum(done => done.mass())
 
     ledger.gas += cell.gas()

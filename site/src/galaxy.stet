@@ -121,6 +121,8 @@ fn Galaxy.explode_giants(edit self) {
   var at = 0
   while at < @nurseries.size {
     invariant @age == now and 0 <= at <= @nurseries.size
+
+    // None of those that have been passed is due, and any that has gone exploded on time.
     invariant every nursery in @nurseries[..at] { nursery.explodes_at > now }
     invariant every nursery in old @nurseries {
       @nurseries.has(nursery) or (nursery.explodes_at <= now and @exploded.has(nursery))

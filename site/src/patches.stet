@@ -47,7 +47,6 @@ pub fn Patch.of(cell: Cell) -> Patch {
 fn in_clouds(mass: Int) -> F32 {
   claim if mass >= 0 { (result >= 1) == (mass >= 1_000_000) }
 
-  prove if mass >= 1_000_000 { F64(mass) / F64(enough_cold_gas) >= 1.0 }
   F32(min(F64(mass) / F64(enough_cold_gas), 1000.0))
 }
 
