@@ -50,7 +50,11 @@ pub type Cell {
   }
   // Ash is never unmade, and leaves a cell only when it's blown out.
   claim every pub method except [blow_out] { @ash() >= old @ash() }
-  // The same goes for each element, so none ever turns into another.
+  // With no stars, a cell has ash only from the gas that it's given.
+  claim every pub method except [add_cold_gas, add_hot_gas] {
+    if old @stars() == 0 { @ash() <= old @ash() }
+  }
+  // No element is ever unmade, so none turns into another.
   claim every pub method except [blow_out] {
     every element: Element { @amount_of(element) >= old @amount_of(element) }
   }
