@@ -15,25 +15,41 @@ The galaxy opens paused for anyone whose device asks for less motion.
 
 ## Its rules
 
-Matter is counted in whole suns. Only the methods in disc.stet can change the cells, so these rules hold whatever the rest of the program does, and whenever it does it.
+Matter is counted in whole suns. Only the methods in disc.stet can change the cells, so the rules about matter hold whatever the rest of the program does, and whenever it does it.
 
-**Proved**
+**Proved about matter**
 - Gas, stars and remnants always add up to the mass supplied, and so do the four figures that are worked out for the ledger. Only adding fresh hydrogen changes that total.
 - A cell never gains stars unless it has a million suns of cold gas. When asked to, it forms them just if it has that much and no giants are alive in it.
 - A birth sets aside the same share of every element in the cloud, from a tenth to two fifths, rounded down to whole suns. The new stars get exactly that, and the cloud loses exactly that.
 - The stars that outlast a birth's giants get planets just if a hundredth of their cold cloud was ash. Their own ash is on the same side of a hundredth, give or take three suns of rounding. Nothing else makes planets, a cloud with no ash makes none, and a cell never counts more stars with planets than it has suns of stars.
-- The galaxy's ash never decreases.
-- The probe's verdict on a cell is "Ready to spark" just when that cell can form stars.
+- The galaxy never loses any oxygen, carbon or iron, so none turns into another. Only explosions make oxygen, only aging makes carbon and iron, and a cell with no stars makes none of them.
+- When hot gas is blown from one cell to another, the same share of every element leaves, just that arrives, and nothing else changes.
 
-The proofs are about calls that return. Any one amount is limited to 10^15 suns, and going over that would stop the page with a panic.
+**Proved about time and the tools**
+- A spark supplies nothing, and nor does any time that passes with the infall off. An empty sky begins with nothing.
+- Every cell with giants has exactly one nursery, which is the record of when they'll explode, and no other cell has any. That's 8 to 17 million years after their birth, and they explode then and no sooner.
+- Whenever a world's cells change, so does the number that tells the picture to catch up.
+
+**Proved about what the viewer is told**
+- The probe's verdict on a cell is "ready" just when that cell can form stars.
+- The probe's ash for a cold cloud reads under 1% just when a birth there would make no planets.
+- The two figures that the Gas and Planets views get for each cell reach 1.0 just at a million suns of cold gas, and just when that gas has enough ash for planets.
+
+**Where the proofs stop**
+- They're about calls that return. Any one amount is limited to 10^15 suns, and going over that, or near it with a cloud's ash, would stop the page with a panic. That limit is checked at run time.
+- They end at the values that are handed to the page and the GPU. No proof covers the markup, the shaders, or what the buttons and the pointer ask the world to do.
 
 **Only tested**
-- When things happen: that every giant explodes, that blasts carry gas to the right neighbors and set off births, that rotation stretches a burst into an arm, and that the galaxy keeps forming stars and its planets spread outward.
-- Which ash each kind of star makes, and how fast gas cools.
+- When and where things happen: that every cell ages and gets its infall, that blasts carry the right share of gas to the right neighbors and set off births, that rotation stretches a burst into an arm, and that the galaxy keeps forming stars and its planets spread outward.
+- How much ash each kind of star makes, and how fast gas cools.
 - That the pointer's gas, sparks and probe go to the cells under it, and that the camera can't lose the galaxy.
-- All that's shown. site/src/app.tests opens the page on a GPU that's drawn in software, reads its figures, and looks in the picture for each kind of thing.
+- The controls: the infall's switch, the spin, the three ways to start over, and the keys.
+- The figures, the ledger's bar, the legends and the probe's words, which site/src/app.tests reads from the page.
+- All that's drawn. clouds.tests and patches.tests follow a cell to its color and its stars on the CPU. app.tests opens the page on a GPU that's drawn in software, and looks in the picture for each kind of thing, and on both sides of each view's threshold.
 
-It hasn't been run on a real GPU, so its frame rate there is unknown. Dragging with the right button has no test.
+It hasn't been run on a real GPU, so its frame rate there is unknown. Dragging with the right button has no test, and nor do the tools' exact reach when zoomed in, or the limit on time that passes in a hidden tab.
+
+The probe is exact for its cell, but the picture blurs each cell into its neighbors. The Gas view brightens between 0.9 and 1.1 million suns of cold gas, even where giants are holding the cloud up. The Planets view's border covers 0.95% to 1.05% ash in the cold gas, so a cell under that line may fall on either side.
 
 The cells are the only state. The wisps in the clouds, the single stars and the little planetary systems are drawn from what the cells hold, but are not themselves simulated. The colors of ash are exaggerated: each element is compared with its mean over the galaxy.
 
