@@ -460,6 +460,18 @@ test "the galaxy is just as it was after the GPU is lost and comes back" {
   expect ledger_shown(tab) == before and brightness(color_around(tab, Point.zero())) > 600
 }
 
+test "the galaxy goes on after the GPU is lost and comes back while the tab is hidden" {
+  set_time_limit(6m)
+  tab = open_galaxy()
+  before = ledger_shown(tab)
+  tab.hide()
+  tab.lose_gpu(3s)
+  wait(10s)
+  tab.show()
+  watch(tab, 500ms)
+  expect ledger_shown(tab) == before and brightness(color_around(tab, Point.zero())) > 600
+}
+
 test "each tool shows its reach around the pointer, and a splash where it's used" {
   set_time_limit(6m)
   (tab, at) = (open_galaxy(), Point { x: -90.0, y: 20.0 })
