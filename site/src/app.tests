@@ -12,7 +12,7 @@ import ./rings { Point }
 import ./sky
 import ./viewer {
   brightness, color_around, color_at, colors_in_a_circle, flip_infall, ledger_shown, open_galaxy,
-  pinch_open, play_for, point_at, start_over, switch_to, tap, watch,
+  pinch_open, play_for, point_at, set_in_view, start_over, switch_to, tap, watch,
 }
 import ./wisps { Wisps }
 
@@ -470,6 +470,32 @@ test "the galaxy goes on after the GPU is lost and comes back while the tab is h
   tab.show()
   watch(tab, 500ms)
   expect ledger_shown(tab) == before and brightness(color_around(tab, Point.zero())) > 600
+}
+
+test "the viewer's galaxy outlives the GPU, whichever of its comings and goings a frame sees" {
+  set_time_limit(6m)
+  tab = open_galaxy()
+  for is_seen_going in [true, false] {
+    for is_seen_coming in [true, false] {
+      for losses in 1..=2 {
+        before = ledger_shown(tab)
+        for _ in 0..losses {
+          set_in_view(tab, is_seen_going)
+          tab.lose_gpu(3s)
+          wait(1s)
+          set_in_view(tab, is_seen_coming)
+          wait(4s)
+        }
+
+        tab.show()
+        wait(500ms)
+        expect ledger_shown(tab) == before
+        tap(tab, Point { x: 40.0, y: 0.0 })
+        wait(500ms)
+        expect ledger_shown(tab).supplied > before.supplied
+      }
+    }
+  }
 }
 
 test "each tool shows its reach around the pointer, and a splash where it's used" {

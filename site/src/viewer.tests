@@ -87,6 +87,10 @@ pub fn play_for(tab: BrowserTab, time: Duration) {
   wait(500ms)
 }
 
+pub fn set_in_view(tab: BrowserTab, is_in_view: Bool) {
+  if is_in_view { tab.show() } else { tab.hide() }
+}
+
 pub fn flip_infall(tab: BrowserTab) {
   tab.click("Conditions")
   tab.click("Gas drifts in")
