@@ -13,6 +13,7 @@ import ./views
 const longest_frame_seconds = 0.25
 
 var has_gpu: Bool? = none
+var gpus_lost = 0
 
 // A browser may take its GPU away, as after a long sleep, and then have none for a while.
 task find_gpu {
@@ -21,6 +22,7 @@ task find_gpu {
     if @has_gpu == true {
       await gpu.lost()
       @has_gpu = none
+      @gpus_lost += 1
     }
 
     await sleep(2s)
@@ -35,7 +37,8 @@ task play {
     now = await Window.next_frame()
     seconds = min((now - (last_frame else now)) / 1000.0, longest_frame_seconds)
     last_frame = now
-    if @has_gpu == true { session.play_frame(canvas, now, seconds) } else { session.wait_for_gpu() }
+    session.keep_up_with_gpu(@gpus_lost)
+    if @has_gpu == true { session.play_frame(canvas, now, seconds) } else { pointer.ignore() }
   }
 }
 

@@ -24,6 +24,9 @@ pub fn is_held(now: F64) -> Bool { @pressed_at is some(time) and now - time > ho
 
 pub fn take_taps() -> List<Vec2> { replace(edit @taps, []) }
 
+// Forgets what has been done since the last frame.
+pub fn ignore() { _ = take_taps() }
+
 // This is for someone who has no pointer. It stays where the galaxy is sure to be.
 pub fn tap_anywhere() {
   size = lens.stage().size

@@ -19,14 +19,15 @@ const milliseconds_between_readings = 200.0
 // The clouds are costly to draw, and too soft to need every pixel of a large, fine screen.
 const most_pixels = 3_000_000
 
-pub type Session { world: World, scene: Scene? = none, next_reading: F64 = 0.0 }
+pub type Session { world: World, scene: Scene? = none, gpus_lost: Int = 0, next_reading: F64 = 0.0 }
 
 pub fn Session.new() -> Session { Session { world: World(:spiral, first_seed) } }
 
-// The world outlives the GPU. It waits while there's none, and then gets a new scene.
-pub fn Session.wait_for_gpu(edit self) {
-  @scene = none
-  _ = pointer.take_taps()
+// The world outlives the GPU, but the scene goes with it. The losses are counted, since a hidden
+// tab has no frames, and may never see that the GPU is missing.
+pub fn Session.keep_up_with_gpu(edit self, gpus_lost: Int) {
+  if gpus_lost != @gpus_lost { @scene = none }
+  @gpus_lost = gpus_lost
 }
 
 // `now` is in milliseconds, and `seconds` have passed since the last frame.
