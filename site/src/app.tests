@@ -11,8 +11,8 @@ import ./planets
 import ./rings { Point }
 import ./sky
 import ./viewer {
-  brightness, color_around, color_at, colors_in_a_circle, flip_infall, ledger_shown, open_galaxy,
-  pinch_open, play_for, point_at, set_in_view, start_over, switch_to, tap, watch,
+  brightness, color_around, color_at, colors_in_a_circle, flick, flip_infall, ledger_shown,
+  open_galaxy, pinch_open, play_for, point_at, set_in_view, start_over, switch_to, tap, watch,
 }
 import ./wisps { Wisps }
 
@@ -355,6 +355,25 @@ test "the probe's figures foretell whether a spark adds to a cell's planets" {
     after = tab.texts(css(".probe dd"))
     expect after[2] != before[2] and (after[3] != before[3]) == (percent == "1.00%")
   }
+}
+
+test "a quick drag lights the cloud that it crosses, and a tap that slips still tosses gas" {
+  set_time_limit(6m)
+  (tab, world) = (open_galaxy(), first_world())
+  tab.set_frame_rate(60)
+  wait(250ms)
+  (cloud, aside) = (best_place(world, cell => cell.cold.mass()), Point { x: 10.0, y: 0.0 })
+  tab.click("Spark")
+  flick(tab, cloud - aside, cloud + aside)
+  point_at(tab, cloud)
+  wait(250ms)
+  expect tab.is_visible("Giants are burning here.")
+
+  before = ledger_shown(tab)
+  tab.click("Pour")
+  flick(tab, Point.zero(), Point { x: 4.0, y: 0.0 })
+  wait(250ms)
+  expect 100_000_000 < ledger_shown(tab).supplied - before.supplied < 140_000_000
 }
 
 test "keys switch the view and the tool, zoom, and open the help" {

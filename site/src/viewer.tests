@@ -54,6 +54,16 @@ pub fn tap(tab: BrowserTab, at: Point) {
   tab.pointer_up()
 }
 
+// A drag that takes a tenth of a second.
+pub fn flick(tab: BrowserTab, from: Point, to: Point) {
+  point_at(tab, from)
+  tab.pointer_down()
+  wait(50ms)
+  point_at(tab, to)
+  wait(50ms)
+  tab.pointer_up()
+}
+
 // Lets time pass. Only the last frame is drawn, since the tests' GPU is slow.
 pub fn watch(tab: BrowserTab, time: Duration) {
   wait(time - 250ms)
