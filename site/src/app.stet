@@ -38,7 +38,10 @@ task play {
     seconds = min((now - (last_frame else now)) / 1000.0, longest_frame_seconds)
     last_frame = now
     session.keep_up_with_gpu(@gpus_lost)
-    if @has_gpu == true { session.play_frame(canvas, now, seconds) } else { pointer.ignore() }
+
+    // What's done while there's no picture is forgotten.
+    work = pointer.take_work(now)
+    if @has_gpu == true { session.play_frame(canvas, work, now, seconds) }
   }
 }
 

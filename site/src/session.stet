@@ -3,6 +3,7 @@ import browser
 import graphics
 import shading { Vec2 }
 import ./controls
+import ./hand { Work }
 import ./lens
 import ./pointer
 import ./readout
@@ -31,7 +32,13 @@ pub fn Session.keep_up_with_gpu(edit self, gpus_lost: Int) {
 }
 
 // `now` is in milliseconds, and `seconds` have passed since the last frame.
-pub fn Session.play_frame(edit self, canvas: HTMLCanvasElement, now: F64, seconds: F64) {
+pub fn Session.play_frame(
+  edit self,
+  canvas: HTMLCanvasElement,
+  work: Work,
+  now: F64,
+  seconds: F64,
+) {
   if controls.take_new_beginning() is some(beginning) {
     @world = World(beginning, Random.below(1_000_000), controls.conditions)
     @scene = none
@@ -41,10 +48,10 @@ pub fn Session.play_frame(edit self, canvas: HTMLCanvasElement, now: F64, second
   @world.step(seconds, controls.speed, controls.conditions)
   lens.ride(before, @world.rotation())
 
-  brush = pointer.at.map(at => brush_at(at))
-  for at in pointer.take_taps() { @world.tap(brush_at(at)) }
-  if pointer.is_held(now) and brush is some(held) { @world.hold(held, seconds) }
+  for at in work.taps { @world.tap(brush_at(at)) }
+  for at in work.held { @world.hold(brush_at(at), seconds / F64(work.held.size)) }
 
+  brush = pointer.at.map(at => brush_at(at))
   if now >= @next_reading {
     readout.measure(@world, brush?.at)
     @next_reading = now + milliseconds_between_readings

@@ -1,0 +1,86 @@
+type Pixels = Int where -60 <= it <= 60
+type Milliseconds = Int where 1 <= it <= 200
+
+// A move of the pointer, which may be followed by a frame.
+data Step { dx: Pixels, dy: Pixels, time: Milliseconds, has_frame: Bool }
+type Steps = List<Step> where it.size <= 8
+
+// What came of a gesture. `path` is where its pointer went, and `panned` is how far the camera did.
+data Outcome { path: List<Vec2>, taps: List<Vec2>, held: List<Vec2>, panned: Vec2 }
+
+fn Outcome.add(edit self, work: Work) {
+  @taps.extend(work.taps)
+  @held.extend(work.held)
+}
+
+fn drag(edit hand: Hand, start: PointerEvent, steps: [Step]) -> Outcome {
+  var event = copy start
+  var outcome = Outcome { path: [place_of(event)], taps: [], held: [], panned: Vec2.zero() }
+  hand.press(event)
+  for step in steps {
+    event.x += F64(step.dx)
+    event.y += F64(step.dy)
+    event.time_stamp += F64(step.time)
+    outcome.path.push(place_of(event))
+    if hand.move(event) is some(motion) { outcome.panned += vec2(F32(motion.dx), F32(motion.dy)) }
+    if step.has_frame { outcome.add(hand.take_work(event.time_stamp)) }
+  }
+
+  hand.lift(event)
+  outcome.add(hand.take_work(event.time_stamp))
+
+  // Once it's over, nothing more comes of it.
+  expect hand.take_work(event.time_stamp + 1000.0) == Work { taps: [], held: [] }
+  outcome
+}
+
+// Places all along a path, less than a pixel apart.
+fn finely(path: [Vec2]) -> List<Vec2> {
+  var places = List<Vec2>()
+  for k, to in path {
+    from = path[max(k - 1, 0)]
+    for part in 0..=100 { places.push(from.mix(to, F32(part) / 100)) }
+  }
+
+  places
+}
+
+test "the tool is used all along a drag, at any speed, and nowhere else" (steps: Steps) {
+  var hand = Hand()
+  outcome = drag(edit hand, PointerEvent { touch: each(false, true) }, steps)
+  (path, used) = (finely(outcome.path), outcome.taps + outcome.held)
+
+  // A tap may wander a little.
+  slack = if outcome.held.is_empty() and path.all(at => at.length() < 15) { 30.0 } else { 3.6 }
+  expect path.all(at => used.any(place => F64((place - at).length()) <= slack))
+  expect used.all(place => path.any(at => (place - at).length() < 1))
+  expect outcome.panned == Vec2.zero()
+}
+
+test "a press is a tap, or else is held long enough to pour about as much" (steps: Steps) {
+  var hand = Hand()
+  taps = drag(edit hand, PointerEvent {}, steps).taps
+  expect taps.size == 1 or (taps.is_empty() and steps.sum(step => step.time) >= 500)
+}
+
+test "a drag with another button moves the camera, and uses no tool" (steps: Steps) {
+  var hand = Hand()
+  far = Step { dx: 60, dy: 0, time: 200, has_frame: true }
+  outcome = drag(edit hand, PointerEvent { button: each(1, 2) }, [far] + steps)
+  expect outcome.taps.is_empty() and outcome.held.is_empty()
+  expect outcome.panned == outcome.path[outcome.path.size - 1]
+}
+
+test "two fingers use no tool, even if the first has begun to move" (steps: Steps) {
+  var hand = Hand()
+  first = PointerEvent { id: 1, touch: true, x: 200.0 }
+  moved = PointerEvent { ..first, x: 240.0, time_stamp: 50.0 }
+  hand.press(first)
+  _ = hand.move(moved)
+  expect hand.take_work(60.0) == Work { taps: [], held: [] }
+
+  outcome = drag(edit hand, PointerEvent { id: 2, touch: true, time_stamp: 70.0 }, steps)
+  hand.lift(PointerEvent { ..moved, time_stamp: 70.0 + F64(steps.sum(step => step.time)) })
+  expect outcome.taps.is_empty() and outcome.held.is_empty()
+  expect hand.take_work(9000.0) == Work { taps: [], held: [] }
+}
