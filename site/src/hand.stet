@@ -6,12 +6,32 @@ import extra/gestures { Motion, Pointers }
 // A press takes a moment to become a hold, since it may yet turn out to be a tap or a pinch.
 const hold_milliseconds = 120.0
 
-// `at` is none while no pointer is over the canvas. A tap may begin and end between two frames, so
-// it's kept until the next one.
+// A press that's shorter than this would pour less than a tap does, so it's a tap even if it moves.
+const toss_milliseconds = 500.0
+
+// A drag uses the tool at places this far apart, which is a spark's reach on the smallest phone.
+const spacing: F32 = 7
+
+// A press of the tool. Its `trail` has the places that it's passed since the tool was last used.
+data Press { id: Int, began_at: F64, at: Vec2, trail: List<Vec2> = [] }
+
+fn Press.go_to(edit self, to: Vec2) {
+  count = ((to - @at).length() / spacing).ceil().to_int() else panic("a pointer is nowhere")
+  for k in 0..count { @trail.push(@at.mix(to, F32(k) / F32(count))) }
+  @at = to
+}
+
+fn Press.take_trail(edit self) -> List<Vec2> { replace(edit @trail, []) + [@at] }
+
+// What the tool is to do in one frame: where it was tapped, and where it was held down.
+pub data Work { taps: List<Vec2> = [], held: List<Vec2> = [] }
+
+// `at` is none while no pointer is over the canvas. A press may begin and end between two frames,
+// so its `work` is kept until the next one.
 pub type Hand {
   pub at: Vec2? = none,
-  pressed_at: F64? = none,
-  taps: List<Vec2> = [],
+  pressed: Press? = none,
+  work: Work = Work {},
   pointers: Pointers = Pointers.new(),
 }
 
@@ -23,37 +43,39 @@ fn place_of(event: PointerEvent) -> Vec2 { vec2(F32(event.x), F32(event.y)) }
 pub fn Hand.press(edit self, event: PointerEvent) {
   @pointers.press(event)
   @at = place_of(event)
-  is_tool = @pointers.count() == 1 and event.button == 0
-  @pressed_at = if is_tool { event.time_stamp } else { none }
+  @pressed = if @pointers.count() == 1 and event.button == 0 {
+    Press { id: event.id, began_at: event.time_stamp, at: place_of(event) }
+  } else {
+    none
+  }
 }
 
 // Any other drag moves the camera, by the motion that this returns.
 pub fn Hand.move(edit self, event: PointerEvent) -> Motion? {
   @at = place_of(event)
   motion = @pointers.move(event)
-  if @pressed_at is none { motion } else { none }
+  if edit @pressed is some(press) and press.id == event.id { press.go_to(place_of(event)) }
+  if @pressed is none { motion } else { none }
 }
 
 pub fn Hand.lift(edit self, event: PointerEvent) {
-  if @pointers.lift(event) and @pressed_at is not none { @tap(place_of(event)) }
-  @pressed_at = none
+  went_nowhere = @pointers.lift(event)
+  var press = @pressed.take() else return
+  if not went_nowhere { @work.held.extend(press.take_trail()) }
+  if went_nowhere or event.time_stamp - press.began_at < toss_milliseconds { @tap(press.at) }
 }
 
 pub fn Hand.cancel(edit self, event: PointerEvent) {
   @pointers.cancel(event)
-  @pressed_at = none
+  @pressed = none
 }
 
-pub fn Hand.tap(edit self, at: Vec2) { @taps.push(at) }
-
-// What the tool is to do in one frame: where it was tapped, and where it was held down.
-pub data Work { taps: List<Vec2>, held: List<Vec2> }
+pub fn Hand.tap(edit self, at: Vec2) { @work.taps.push(at) }
 
 pub fn Hand.take_work(edit self, now: F64) -> Work {
-  var held = List<Vec2>()
-  if @pressed_at is some(time) and now - time > hold_milliseconds and @at is some(at) {
-    held.push(at)
+  if edit @pressed is some(press) and now - press.began_at > hold_milliseconds {
+    @work.held.extend(press.take_trail())
   }
 
-  Work { taps: replace(edit @taps, []), held }
+  replace(edit @work, Work {})
 }

@@ -30,7 +30,7 @@ fn drag(edit hand: Hand, start: PointerEvent, steps: [Step]) -> Outcome {
   outcome.add(hand.take_work(event.time_stamp))
 
   // Once it's over, nothing more comes of it.
-  expect hand.take_work(event.time_stamp + 1000.0) == Work { taps: [], held: [] }
+  expect hand.take_work(event.time_stamp + 1000.0) == Work {}
   outcome
 }
 
@@ -77,10 +77,10 @@ test "two fingers use no tool, even if the first has begun to move" (steps: Step
   moved = PointerEvent { ..first, x: 240.0, time_stamp: 50.0 }
   hand.press(first)
   _ = hand.move(moved)
-  expect hand.take_work(60.0) == Work { taps: [], held: [] }
+  expect hand.take_work(60.0) == Work {}
 
   outcome = drag(edit hand, PointerEvent { id: 2, touch: true, time_stamp: 70.0 }, steps)
   hand.lift(PointerEvent { ..moved, time_stamp: 70.0 + F64(steps.sum(step => step.time)) })
   expect outcome.taps.is_empty() and outcome.held.is_empty()
-  expect hand.take_work(9000.0) == Work { taps: [], held: [] }
+  expect hand.take_work(9000.0) == Work {}
 }
