@@ -394,6 +394,21 @@ test "keys switch the view and the tool, zoom, and open the help" {
   expect not tab.is_visible("Tap somewhere at random")
 }
 
+test "the keys still zoom after a button has been pressed" {
+  tab = open_tab("/")
+  tab.click("Spark")
+  tab.press("+")
+  expect not tab.is_disabled("Zoom out")
+}
+
+test "holding P down pauses the galaxy, and leaves it paused" {
+  tab = open_tab("/")
+  tab.key_down("p")
+  tab.key_repeat("p")
+  tab.key_up("p")
+  expect tab.is_visible("Play")
+}
+
 test "each view's key brings its own legend, with the right color beside each line" {
   (shortcut, swatches, lines) = each(
     ("1", ["nebula", "young", "stars"], ["Newborn giants", "Young stars", "Old stars"]),
