@@ -1,4 +1,4 @@
-import test_tabs { css, open_blank_tab, open_tab, wait }
+import test_tabs { BrowserTab, css, open_blank_tab, open_tab, wait }
 import ./cell { Cell }
 import ./disc
 import ./galaxy
@@ -407,6 +407,29 @@ test "holding P down pauses the galaxy, and leaves it paused" {
   tab.key_repeat("p")
   tab.key_up("p")
   expect tab.is_visible("Play")
+}
+
+// All that the keys can change without a GPU.
+fn choices_shown(tab: BrowserTab) -> (List<Text>, Bool) {
+  chosen =
+    tab.texts(css(".caption, .hint")) + tab.texts(css("[aria-pressed=true], [aria-label=Play]"))
+  (chosen, tab.is_disabled("Zoom out"))
+}
+
+test "a key does the same wherever the focus is, and holding it down doesn't undo that" {
+  set_time_limit(2m)
+  (plain, tab) = (open_tab("/"), open_tab("/"))
+  for focused in ["Planets", "Spark", "Zoom in", "Conditions", "Start over"] {
+    tab.focus(focused)
+    for name in ["2", "3", "4", "1", "s", "g", "p", "p", "f", "f", "+", "-", "=", "0"] {
+      before = choices_shown(plain)
+      plain.press(name)
+      tab.key_down(name)
+      tab.key_repeat(name)
+      tab.key_up(name)
+      expect choices_shown(tab) == choices_shown(plain) and choices_shown(plain) != before
+    }
+  }
 }
 
 test "each view's key brings its own legend, with the right color beside each line" {
