@@ -17,6 +17,10 @@ pub fn stage() -> Stage { @camera.stage(window()) }
 
 pub fn follow(motion: Motion) { @camera.follow(motion, window()) }
 
+pub fn zoom_by(scale: F64) {
+  follow(Motion { x: window().x / 2.0, y: window().y / 2.0, scale })
+}
+
 pub fn ride(from: Rotation, to: Rotation) { @camera.ride(from, to) }
 
 pub view ZoomButtons() {
@@ -24,7 +28,7 @@ pub view ZoomButtons() {
     <buttons.Buttons
       can_zoom_in={@zoom < most_zoom}
       can_zoom_out={@zoom > 1.0}
-      on.zoom={follow(Motion { x: window().x / 2.0, y: window().y / 2.0, scale: value })}
+      on.zoom={zoom_by(value)}
     />
   </div>
 }
