@@ -432,6 +432,27 @@ test "a key does the same wherever the focus is, and holding it down doesn't und
   }
 }
 
+test "with only a keyboard, the viewer can aim at a cloud, read it and spark it" {
+  set_time_limit(6m)
+  (tab, world) = (open_galaxy(), first_world())
+  at = Point { x: 1.0, y: -0.5 }
+  cell = world.cell_at(at) else panic("that's beyond the rim")
+  tab.press("tab")
+  for name in ["right", "right", "up"] { tab.press(name) }
+  wait(500ms)
+  expect tab.texts(css(".probe dd")) == figures_of(cell)
+
+  before = ledger_shown(tab)
+  tab.press("enter")
+  wait(500ms)
+  expect 100_000_000 < ledger_shown(tab).supplied - before.supplied < 116_000_000
+  expect tab.is_visible("Ready to spark.")
+
+  for name in ["s", "enter"] { tab.press(name) }
+  wait(500ms)
+  expect tab.is_visible("Giants are burning here.")
+}
+
 test "each view's key brings its own legend, with the right color beside each line" {
   (shortcut, swatches, lines) = each(
     ("1", ["nebula", "young", "stars"], ["Newborn giants", "Young stars", "Old stars"]),
