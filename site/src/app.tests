@@ -453,6 +453,36 @@ test "with only a keyboard, the viewer can aim at a cloud, read it and spark it"
   expect tab.is_visible("Giants are burning here.")
 }
 
+test "the keys can aim wherever a mouse can point, and look around" {
+  set_time_limit(6m)
+  (tab, world) = (open_galaxy(), first_world())
+  tab.press("tab")
+
+  // A press goes half a ring, and each repeat goes two rings, as far as the window's edge.
+  for (name, repeats, x, y) in [
+    ("up", 10, 0.0, -20.5),
+    ("left", 20, -40.5, -20.5),
+    ("down", 35, -40.5, 50.0),
+    ("right", 30, 20.0, 50.0),
+    ("down", 30, 20.0, 76.0),
+    ("up", 5, 20.0, 65.5),
+  ] {
+    tab.key_down(name)
+    for _ in 0..repeats { tab.key_repeat(name) }
+    tab.key_up(name)
+    wait(250ms)
+    cell = world.cell_at(Point { x, y }) else panic("that's beyond the rim")
+    expect tab.texts(css(".probe dd")) == figures_of(cell)
+  }
+
+  // At twice the size, the camera moves by ten rings.
+  for name in ["+", "shift+right"] { tab.press(name) }
+  wait(250ms)
+  cell = world.cell_at(Point { x: 20.0, y: 32.75 }) else panic("that's beyond the rim")
+  expect tab.texts(css(".probe dd")) == figures_of(cell)
+  expect ledger_shown(tab) == world.galaxy.disc.ledger()
+}
+
 test "each view's key brings its own legend, with the right color beside each line" {
   (shortcut, swatches, lines) = each(
     ("1", ["nebula", "young", "stars"], ["Newborn giants", "Young stars", "Old stars"]),
