@@ -1,6 +1,5 @@
 // The keyboard's shortcuts, and the dialog that explains the galaxy and lists them.
 import icons { Icon }
-import extra/gestures
 import widgets/dialog
 import widgets/shortcuts { Command }
 import ./controls
@@ -43,8 +42,8 @@ pub fn press(event: KeyEvent) {
     return
   }
 
-  (width, height) = Window.size()
-  if gestures.key(event, F64(width), F64(height)) is some(motion) { lens.follow(motion) }
+  // While nothing has the focus, the other keys are the galaxy's.
+  if event.target_is_self { pointer.press_key(event) }
 }
 
 fn run(command: Action) {
@@ -77,6 +76,9 @@ pub view Help() {
             "Scroll or pinch to zoom in, and drag with two fingers or the right button to look around."
           </li>
           <li>"Start over from an empty sky, and paint a galaxy of your own."</li>
+          <li class="wide-only">
+            "With no mouse, Tab to the galaxy. The arrows aim, Enter taps, and Shift with an arrow looks around."
+          </li>
         </ul>
         <div class="wide-only"><shortcuts.Sheet commands={commands}/></div>
         <button class="primary" on.click={@is_open = false}>"Back to the galaxy"</button>
