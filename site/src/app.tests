@@ -219,6 +219,23 @@ test "the Gas view is dark just under a million suns of cold gas, and bright jus
   for at in ready { expect color_at(tab, at).g > 55 }
 }
 
+test "a cloud that has just been sparked is no longer shown as ready to spark" {
+  set_time_limit(6m)
+  (tab, rim) = (open_galaxy(), Point { x: 0.0, y: 70.0 })
+  for _ in 0..2 { tap(tab, rim) }
+  wait(1s)
+  switch_to(tab, "Gas")
+  ready = color_around(tab, rim)
+  expect ready.g > ready.r + 40
+
+  tab.click("Spark")
+  tap(tab, rim)
+  watch(tab, 2s)
+  expect tab.is_visible("Giants are burning here.")
+  burning = color_around(tab, rim)
+  expect burning.r > burning.g + 20
+}
+
 // Whether a cell could be sparked, and has this many hundredths of a percent of ash in its cloud.
 fn is_ready_with(cell: Cell, least: Int, most: Int) -> Bool {
   cell.can_form_stars() and least <= cell.cold.ash() * 10_000 / cell.cold.mass() <= most
