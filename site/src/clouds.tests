@@ -26,6 +26,33 @@ test "the Gas view turns bright within a tenth of a million suns of cold gas" {
   }
 }
 
+type Tenths = Int where 0 <= it <= 60
+type Event = pour(Tenths) | heat(Tenths) | spark | explode | age
+
+test "whatever a cell has been through, it looks ready just if a spark lights it" (
+  events: List<Event>,
+) {
+  var cell = Cell()
+  for event in events {
+    match event {
+      :pour(tenths) => cell.add_cold_gas(gas(tenths * 100_000))
+      :heat(tenths) => cell.add_hot_gas(gas(tenths * 100_000))
+      :spark => _ = cell.form_stars()
+      :explode => cell.explode()
+      :age => cell.age()
+    }
+
+    // Gas that's mostly hot outshines the cold, and the brightness comes on gradually.
+    var sparked = copy cell
+    cyan = cyan_in(in_gas_view(cell))
+    if sparked.form_stars() {
+      expect cyan > 0.015 or cell.hot.mass() > cell.cold.mass() / 2
+    } else {
+      expect cyan < 0.005 or (900_000 < cell.cold.mass() < 1_000_000 and cell.giants.mass() == 0)
+    }
+  }
+}
+
 test "the Planets view is green where a birth makes planets, whatever the hot gas holds" {
   ash = each(10, 70, 94, 100, 106, 300)
   var cell = cloud(gas(each(1_000_000, 8_000_000), ash), gas(3_000_000, each(0, 100, 500)))
