@@ -47,6 +47,7 @@ h3 { font-family: var(--font-heading); font-size: 1rem; font-weight: 400; }
 .nebula { --swatch: #ff6b9d; }
 .young { --swatch: #7fa6f0; }
 .ready { --swatch: #58c4f5; }
+.burning { --swatch: #b8559a; }
 .thin { --swatch: #2c3f96; }
 .hot { --swatch: #f0703a; }
 .oxygen { --swatch: #1fc4bb; }

@@ -175,7 +175,8 @@ test "the other views show cold and hot gas, ash, and where there's enough for p
   )
 
   switch_to(tab, "Gas")
-  expect tab.texts(css(".legend li")) == ["Ready to spark", "Cold, but too thin", "Hot"]
+  expect tab.texts(css(".legend li"))
+    == ["Ready to spark", "Giants burning", "Cold, but too thin", "Hot"]
   (cold, hot) = (color_around(tab, coldest), color_around(tab, hottest))
   expect cold.b > 100 and cold.b > cold.r + 40
   expect hot.r > 150 and hot.r > hot.b + 40
@@ -217,6 +218,14 @@ test "the Gas view is dark just under a million suns of cold gas, and bright jus
   ready =
     some_places(world, 40, id => is_amid(world, id, it => is_mostly_cold(it, 1_080_000, 1_300_000)))
   for at in ready { expect color_at(tab, at).g > 55 }
+
+  // Giants show even in a single cell, where the gas is thick enough to have been bright.
+  cells = world.galaxy.disc.cells
+  burning = some_places(world, 40, id => {
+    cells[id].giants.mass() > 0 and is_mostly_cold(cells[id], 1_000_000, 9_000_000)
+  })
+
+  for at in burning { expect color_at(tab, at).r > color_at(tab, at).g }
 }
 
 test "a cloud that has just been sparked is no longer shown as ready to spark" {
@@ -503,7 +512,11 @@ test "the keys can aim wherever a mouse can point, and look around" {
 test "each view's key brings its own legend, with the right color beside each line" {
   (shortcut, swatches, lines) = each(
     ("1", ["nebula", "young", "stars"], ["Newborn giants", "Young stars", "Old stars"]),
-    ("2", ["ready", "thin", "hot"], ["Ready to spark", "Cold, but too thin", "Hot"]),
+    (
+      "2",
+      ["ready", "burning", "thin", "hot"],
+      ["Ready to spark", "Giants burning", "Cold, but too thin", "Hot"],
+    ),
     (
       "3",
       ["oxygen", "carbon", "iron"],

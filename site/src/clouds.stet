@@ -12,6 +12,7 @@ const old_light: Rgb = rgb(1, 0.64, 0.33)
 
 const thin_gas: Rgb = rgb(0.04, 0.1, 0.62)
 const ready_gas: Rgb = rgb(0.1, 0.62, 1)
+const burning_gas: Rgb = rgb(0.38, 0.06, 0.25)
 const hot_gas: Rgb = rgb(1, 0.13, 0.025)
 const hottest_gas: Rgb = rgb(1, 0.7, 0.25)
 
@@ -58,13 +59,15 @@ fn mist(here: Sample, wisp: Vec2) -> Rgb {
   (color * (thickness * 0.26) + haze) * exp(wisp.y * 1.1)
 }
 
-// Cold gas turns from deep blue to bright, just where there's enough of it to form stars.
+// Cold gas turns from deep blue to bright, just where there's enough of it to form stars. It's
+// pink where giants hold it up. One cell with giants is blurred to about 0.45, and 0.1 next door.
 fn gas_light(here: Sample, wisp: Vec2) -> Rgb {
   heat = here.heat()
   thin = thin_gas * (min(here.cold, 1).powi(3) * 0.09)
   ready = ready_gas * (smoothstep(0.9, 1.1, here.cold) * min(here.cold - 0.8, 4) * 0.3)
   hot = hot_gas.mix(hottest_gas, heat.powi(8)) * (heat.powi(6) * min(here.hot, 2) * 4.5)
-  (thin + ready) * exp(wisp.y * 1.1) + hot * exp(wisp.x)
+  (thin + ready).mix(burning_gas, smoothstep(0.2, 0.45, here.burning)) * exp(wisp.y * 1.1)
+    + hot * exp(wisp.x)
 }
 
 // Ash glows brightest in hot gas, where it has only just been thrown out.

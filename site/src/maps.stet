@@ -30,7 +30,7 @@ fn matter_in(patch: Patch) -> Rgba {
 
 fn ash_in(patch: Patch) -> Rgba { rgba(patch.oxygen, patch.carbon, patch.iron, 1) }
 
-fn soil_in(patch: Patch) -> Rgba { rgba(patch.cloud_richness, 0, 0, 1) }
+fn soil_in(patch: Patch) -> Rgba { rgba(patch.cloud_richness, patch.burning, 0, 1) }
 
 // Each cell is drawn as a soft spot, and the spots overlap to make an even sheet.
 fn draw_map(
@@ -57,6 +57,7 @@ pub data Sample {
   aged: F32,
   richness: F32,
   cloud_richness: F32,
+  burning: F32,
   blend: Vec3,
 }
 
@@ -69,14 +70,15 @@ pub fn Maps.sample(self, at: Vec2, drift: Vec2) -> Sample {
 fn uv_of(at: Vec2) -> Vec2 { at / (2 * map_radius) + 0.5 }
 
 fn Sample.new(matter: Rgba, spots_of_ash: Rgba, spots_of_soil: Rgba, usual_ash: Vec3) -> Sample {
-  ash = mean_of(spots_of_ash)
+  (ash, soil) = (mean_of(spots_of_ash), mean_of(spots_of_soil))
   Sample {
     cold: matter.r,
     hot: matter.g,
     young: matter.b,
     aged: matter.a,
     richness: ash.x + ash.y + ash.z,
-    cloud_richness: mean_of(spots_of_soil).x,
+    cloud_richness: soil.x,
+    burning: soil.y,
     blend: ash / (usual_ash + 0.004),
   }
 }

@@ -9,6 +9,7 @@ import ./stage { Orbit }
 // What one cell holds. For a mass, 1.0 is a cloud that can just form stars. The three elements are
 // shares of all the gas, hot and cold, and add up to 1.0 where a hundredth of it is ash.
 // `cloud_richness` is of the cold gas alone, and is 1.0 where that has just enough for planets.
+// `burning` is 1.0 while giants are alive in the cell, and otherwise 0.0.
 pub data Patch {
   cold: F32,
   hot: F32,
@@ -20,12 +21,14 @@ pub data Patch {
   carbon: F32,
   iron: F32,
   cloud_richness: F32,
+  burning: F32,
 }
 
 pub Patch is vector
 
 pub fn Patch.of(cell: Cell) -> Patch {
   claim (result.cold >= 1) == (cell.cold.mass() >= 1_000_000)
+  claim (result.cold >= 1 and result.burning == 0) == cell.can_form_stars()
   claim (result.cloud_richness >= 1) == (cell.cold.mass() > 0 and cell.has_ash_for_planets())
 
   enough = F32(F64(cell.gas() + 1) * F64(enough_ash) / F64(whole))
@@ -40,6 +43,7 @@ pub fn Patch.of(cell: Cell) -> Patch {
     carbon: F32(cell.cold.carbon + cell.hot.carbon) / enough,
     iron: F32(cell.cold.iron + cell.hot.iron) / enough,
     cloud_richness: F32(cell.cloud_richness()) / 100,
+    burning: if cell.giants.mass() > 0 { 1 } else { 0 },
   }
 }
 

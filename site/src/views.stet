@@ -12,7 +12,7 @@ pub table View | label: Str  | caption: Str {
 // One line of a legend. `swatch` is the class that gives it its color.
 data Key { swatch: Literal, meaning: Str }
 
-fn legend_of(shown: View) -> [Key; 3] {
+fn legend_of(shown: View) -> List<Key> {
   match shown {
     :starlight => [
       Key { swatch: "nebula", meaning: "Newborn giants" },
@@ -21,6 +21,7 @@ fn legend_of(shown: View) -> [Key; 3] {
     ]
     :gas => [
       Key { swatch: "ready", meaning: "Ready to spark" },
+      Key { swatch: "burning", meaning: "Giants burning" },
       Key { swatch: "thin", meaning: "Cold, but too thin" },
       Key { swatch: "hot", meaning: "Hot" },
     ]
