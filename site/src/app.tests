@@ -272,6 +272,17 @@ test "the Planets view is green just inside its border, where a spark makes plan
   }
 }
 
+test "a cloud that's poured in the Planets view shows as gas with too little ash" {
+  set_time_limit(6m)
+  (tab, at) = (open_galaxy(), Point { x: 14.0, y: 0.0 })
+  start_over(tab, "An empty sky")
+  tab.click("Planets")
+  for _ in 0..3 { tap(tab, at) }
+  watch(tab, 2s)
+  cloud = color_around(tab, at)
+  expect cloud.b > 70 and cloud.b > cloud.r > cloud.g
+}
+
 test "far stars shine behind the galaxy, and lanes of dust cross it" {
   set_time_limit(6m)
   (tab, world) = (open_galaxy(), first_world())
