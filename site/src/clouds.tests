@@ -3,6 +3,7 @@ import ./cell { Cell }
 import ./maps { sample_amid }
 import ./matter { Matter }
 import ./samples { cloud }
+import ./sky
 
 // This many suns of gas, of which `ash` hundredths of a percent are ash.
 fn gas(suns: Int, ash: Int = 0) -> Matter {
@@ -59,6 +60,20 @@ test "the Planets view is green where a birth makes planets, whatever the hot ga
   light = in_planets_view(cell)
   expect cell.form_stars()
   expect if cell.planets > 0 { light.g > light.b } else { light.b > 5 * light.g }
+}
+
+type Ready = Int where 10 <= it <= 500
+type Poor = Int where 0 <= it <= 94
+
+test "a cloud that can be sparked but makes no planets is plainly purple" (
+  tenths: Ready,
+  ash: Poor,
+) {
+  here = sample_amid(cloud(gas(tenths * 100_000, ash)))
+
+  // The view keeps a fortieth of the starlight, and is drawn over the night sky.
+  light = soil_light(here, Vec2.zero()) + starlight(here, Vec2.zero()) / 40
+  expect light.b > light.r > light.g and light.b > sky.night.b
 }
 
 test "the Planets view's border is at a hundredth, and no wider than a twentieth of that" {
