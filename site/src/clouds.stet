@@ -89,7 +89,11 @@ fn ash_color(here: Sample, wisp: Vec2) -> Rgb {
 // gas's ash counts, as it does in a birth.
 fn soil_light(here: Sample, wisp: Vec2) -> Rgb {
   richness = here.cloud_richness
-  color = (poor_gas * min(richness, 1)).mix(rich_gas * 0.32, smoothstep(0.97, 1.03, richness))
+
+  // Poor gas brightens as it gathers ash, but even a fresh cloud has to show.
+  poor = poor_gas * max(min(richness, 1), min(here.cold, 1) * 0.3)
+  color = poor.mix(rich_gas * 0.32, smoothstep(0.97, 1.03, richness))
+  glow = 0.025 + here.heat().powi(4) * 1.5 + smoothstep(1.4, 6, here.cold) * 0.5
   border = rich_gas * (smoothstep(0.05, 0, abs(richness - 1)) * 0.4)
-  (color * ((0.025 + here.heat().powi(4) * 1.5) * exp(wisp.y * 0.8)) + border) * here.presence()
+  (color * (glow * exp(wisp.y * 0.8)) + border) * here.presence()
 }
