@@ -43,6 +43,14 @@ test "a splash is gone within a second" {
   expect world.splashes.is_empty()
 }
 
+test "a splash stays over the gas that was tossed" {
+  calm = Conditions { has_infall: false }
+  var world = World(:empty, 1, calm)
+  world.tap(brush_at(:pour, 30.0))
+  world.step(0.8, conditions: calm)
+  expect world.cell_at(world.splashes[0].brush.at)?.cold.mass() != 0
+}
+
 test "a change of spin doesn't make the rings jump" {
   var world = World(:empty, 1)
   for frame in 0..60 {
