@@ -51,6 +51,27 @@ test "a splash stays over the gas that was tossed" {
   expect world.cell_at(world.splashes[0].brush.at)?.cold.mass() != 0
 }
 
+type Sixtieths = Int where 0 <= it <= 6
+type Percent = Int where 0 <= it <= 200
+data Frame { time: Sixtieths, spin: Percent, is_fast: Bool }
+type Frames = List<Frame> where it.size <= 8
+
+test "each tool's splash stays on its cell, at any spin and speed" (
+  id: rings.CellId,
+  frames: Frames,
+) {
+  var world = World(:empty, 1)
+  world.step(0.1)
+  brush = Brush { tool: each(Tool.pour, :spark), at: world.rotation().center_of(id), reach: 1.0 }
+  world.hold(brush, 0.1)
+  world.tap(brush)
+  for frame in frames {
+    conditions = Conditions { spin: F64(frame.spin) / 100.0, has_infall: false }
+    world.step(F64(frame.time) / 60.0, if frame.is_fast { 5.0 } else { 1.0 }, conditions)
+    expect world.splashes.map(splash => world.rotation().cell_at(splash.brush.at)) == [id, id]
+  }
+}
+
 test "a change of spin doesn't make the rings jump" {
   var world = World(:empty, 1)
   for frame in 0..60 {
