@@ -43,7 +43,9 @@ fn Mark.inrush(self, offset: Vec2) -> F32 {
   distance = offset.length()
   from_front = distance - 2 * (1 - @through) * (1 - @through)
   heading = offset.normalize_or_zero().rotate(direction(distance * 0.9))
-  streaks = noise(heading * 4.5 + @at * 3).powi(3)
+
+  // A splash keeps its distance from the center as it's carried around, and so keeps its streaks.
+  streaks = noise(heading * 4.5 + @at.length() * 3).powi(3)
   exp(from_front * from_front * -9) * streaks * smoothstep(0, 0.15, @through) * (1 - @through) * 1.6
 }
 

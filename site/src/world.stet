@@ -65,9 +65,7 @@ pub fn World.step(
 ) {
   claim if not conditions.has_infall { @supplied() == old @supplied() }
 
-  for edit splash in @splashes { splash.age += seconds }
-  @splashes.retain(splash => splash.age < splash_seconds)
-
+  before = @rotation()
   @progress += seconds * speed * ticks_a_second
   while @progress >= 1.0 {
     // The spin only changes between ticks, or the rings would jump.
@@ -76,6 +74,14 @@ pub fn World.step(
     @progress -= 1.0
     @revision += 1
   }
+
+  after = @rotation()
+  for edit splash in @splashes {
+    splash.age += seconds
+    splash.brush.at = before.carry(splash.brush.at, after)
+  }
+
+  @splashes.retain(splash => splash.age < splash_seconds)
 }
 
 // The galaxy's age, with the part of a tick that has gone by.
