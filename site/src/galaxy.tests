@@ -75,6 +75,14 @@ test "a blast blows hot gas and oxygen into the six cells around it, and no othe
   expect galaxy.disc.cells.count(cell => cell.mass() > 0) == 7
 }
 
+test "a blast reaches six cells even where the rings line up exactly" {
+  var galaxy = Galaxy.empty(1)
+  galaxy.disc.supply(374, 1_000_000, :cold)
+  galaxy.give_birth(374)
+  for _ in 0..longest_giant_life { galaxy.tick(Conditions { spin: 0.0, has_infall: false }) }
+  expect galaxy.disc.cells.count(cell => cell.mass() > 0) == 7
+}
+
 test "each neighbor gets about a twentieth of a blast's hot gas, and then the blast is forgotten" {
   var galaxy = Galaxy.empty(1)
   still = Conditions { spin: 0.0, has_infall: false }
