@@ -68,6 +68,11 @@ pub fn Rotation.cell_at(self, point: Point) -> CellId? {
 
 // The two cells beside this one in its ring, and the nearest two in each ring next to it.
 pub fn Rotation.neighbors(self, id: CellId) -> List<CellId> {
+  // No cell is blasted twice.
+  claim every later in 0..result.size {
+    every earlier in 0..later { result[earlier] != result[later] }
+  }
+
   (home, angle) = (ring_of(id), @angle_of(id))
   var found = List<CellId>()
   for ring in max(home - 1, 0)..=min(home + 1, ring_count - 1) {

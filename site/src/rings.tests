@@ -39,6 +39,17 @@ test "a cell's neighbors are six other cells close by, or four at the center and
   }
 }
 
+test "a cell's neighbors are the two beside it, and two side by side in each ring next to it" {
+  rotation = rotations[each(0..3)]
+  for id in 0..cell_count {
+    for pair in rotation.neighbors(id).chunks(2) {
+      ring = ring_of(pair[0])
+      apart = (pair[1] - pair[0]).floor_mod(cells_in(ring))
+      expect ring_of(pair[1]) == ring and apart == if ring == ring_of(id) { 2 } else { 1 }
+    }
+  }
+}
+
 test "the cells near a point are those that a search of them all finds" {
   (rotation, point) = (rotations[1], vec2(each(0.0, 20.3, -78.0, 500.0), 1.5))
   var expected = List<CellId>()
