@@ -76,9 +76,19 @@ pub fn Rotation.neighbors(self, id: CellId) -> List<CellId> {
   (home, angle) = (ring_of(id), @angle_of(id))
   var found = List<CellId>()
   for ring in max(home - 1, 0)..=min(home + 1, ring_count - 1) {
-    reach = (if ring == home { 1.0 } else { 0.5 }) / F64(cells_in(ring))
-    found.push(@cell_in(ring, angle - reach))
-    found.push(@cell_in(ring, angle + reach))
+    invariant every cell in found { cell < first_cell(ring) }
+    invariant every later in 0..found.size {
+      every earlier in 0..later { found[earlier] != found[later] }
+    }
+
+    // The second is counted from the first, since on a boundary two angles could round either way.
+    apart = if ring == home { 2 } else { 1 }
+    behind = @cell_in(ring, angle - F64(apart) / 2.0 / F64(cells_in(ring)))
+    ahead = behind + apart
+    found.push(behind)
+    found.push(
+      if ahead < first_cell(ring) + cells_in(ring) { ahead } else { ahead - cells_in(ring) }
+    )
   }
 
   found
