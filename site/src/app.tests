@@ -594,6 +594,14 @@ test "every button fits on a phone's screen" {
   }
 }
 
+test "the mass supplied isn't cut off on a narrow phone" {
+  set_time_limit(6m)
+  tab = open_galaxy()
+  tab.resize(320, 568)
+  box = tab.bounding_box(css(".total dd"))
+  expect box.x + box.width <= 320.0
+}
+
 test "the galaxy is just as it was after the GPU is lost and comes back" {
   set_time_limit(6m)
   tab = open_galaxy()
