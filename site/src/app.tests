@@ -602,6 +602,22 @@ test "the mass supplied isn't cut off on a narrow phone" {
   expect box.x + box.width <= 320.0
 }
 
+test "every figure shows in full in any window" {
+  set_time_limit(6m)
+  tab = open_galaxy()
+  for (width, height) in [(280, 650), (320, 568), (360, 640), (390, 844), (568, 320), (800, 608)] {
+    tab.resize(width, height)
+    boxes = tab.bounding_boxes(css(".ledger :is(dt, dd)"))
+    expect boxes.size == 8
+    for k, box in boxes {
+      expect box.x >= 0.0 and box.x + box.width <= F64(width) and box.y + box.height <= F64(height)
+      expect boxes[..k].all(
+        other => other.x + other.width <= box.x or other.y + other.height <= box.y + 2.0
+      )
+    }
+  }
+}
+
 test "the galaxy is just as it was after the GPU is lost and comes back" {
   set_time_limit(6m)
   tab = open_galaxy()
