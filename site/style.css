@@ -32,7 +32,7 @@ h2 { font-family: var(--font-heading); font-size: 1.1rem; font-weight: 400; }
 .readout dl { display: grid; gap: 2px; margin: 0; }
 .readout dl > div { display: flex; align-items: baseline; justify-content: space-between; gap: 8px; }
 .readout dt { color: var(--muted-foreground); font-weight: 400; }
-.readout dd { margin: 0; }
+.readout dd { margin: 0 0 0 auto; }
 .total { margin-top: 3px; padding-top: 4px; border-top: 1px solid #ffffff26; }
 
 .probe { display: grid; gap: 4px; margin-top: 14px; }
@@ -90,7 +90,8 @@ h3 { font-family: var(--font-heading); font-size: 1rem; font-weight: 400; }
   .title [role=tabpanel] { width: auto; }
   .legend { display: flex; flex-wrap: wrap; gap: 0 12px; font-size: 0.85rem; }
   .readout { inset: auto 10px 92px; width: auto; padding: 6px; gap: 4px; }
-  .readout .ledger { grid-template-columns: 1fr 1fr; gap: 0 12px; }
+  .readout .ledger { grid-template-columns: auto auto; gap: 0 12px; }
+  .readout .ledger > div { flex-wrap: wrap; row-gap: 0; }
   .readout :is(dt, dd) { font-size: 0.72rem; white-space: nowrap; }
   .readout .tally { display: none; }
   .total { margin: 0; padding: 0; border: 0; }
