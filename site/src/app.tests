@@ -479,6 +479,11 @@ test "with only a keyboard, the viewer can aim at a cloud, read it and spark it"
   wait(500ms)
   expect tab.texts(css(".probe dd")) == figures_of(cell)
 
+  // The aim shows even against the bright core.
+  watch(tab, 250ms)
+  (edge, beyond) = (colors_in_a_circle(tab, at, 6.3), colors_in_a_circle(tab, at, 7.0))
+  expect edge.sum(brightness) < beyond.sum(brightness) * 9 / 10
+
   before = ledger_shown(tab)
   tab.press("enter")
   wait(500ms)

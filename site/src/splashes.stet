@@ -55,14 +55,16 @@ fn Mark.shock(self, offset: Vec2) -> F32 {
   exp(from_front * from_front * -60) * (1 - @through).powi(3) * 1.6
 }
 
+// The ring has a dark edge, or it would be lost in the core, where the keys' aim begins.
 pub fn draw_brush(edit pass: RenderPass, brush: Brush, stage: Stage) {
   (center, radius) = (stage.to_screen(brush.at.to_f32()), F32(brush.reach) * stage.scale)
   pass.draw_quads(
     gpu.Buffer.of([color_of(brush.tool)]),
-    :add,
-    _ => Quad.square(center, radius + 2),
-    (pixel, color) => color.with_alpha(
-      smoothstep(1.2, 0, abs((pixel.position_2d() - center).length() - radius)) * 0.4
-    ),
+    :alpha,
+    _ => Quad.square(center, radius + 3),
+    (pixel, color) => {
+      off = abs((pixel.position_2d() - center).length() - radius)
+      (color * (smoothstep(1.2, 0, off) * 0.5)).with_alpha(smoothstep(2.6, 1.2, off) * 0.8)
+    },
   )
 }
