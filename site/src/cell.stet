@@ -48,6 +48,19 @@ pub type Cell {
   claim every pub method except [form_stars] {
     @stars() <= old @stars() and @planets <= old @planets
   }
+  // Stars only grow older, so none can form out of what others throw off.
+  claim every pub method except [form_stars] {
+    @giants.mass() <= old @giants.mass()
+      and @young.mass() <= old @young.mass()
+      and @young.mass() + @suns.mass() <= old @young.mass() + old @suns.mass()
+      and @stars() - @giants.mass() <= old @stars() - old @giants.mass()
+  }
+  // Remnants last forever, and come only from stars that have died.
+  claim every pub method {
+    0 <= @remnants.mass() - old @remnants.mass() <= max(old @stars() - @stars(), 0)
+  }
+  // Only aging takes planets away.
+  claim every pub method except [age] { @planets >= old @planets }
   // Ash is never unmade, and leaves a cell only when it's blown out.
   claim every pub method except [blow_out] { @ash() >= old @ash() }
   // With no stars, a cell has ash only from the gas that it's given.

@@ -58,6 +58,8 @@ pub fn Disc.supply(edit self, id: CellId, hydrogen: Mass, temperature: Temperatu
   claim @supplied == old @supplied + hydrogen
   claim @cells[id].gas() == (old @cells)[id].gas() + hydrogen
   claim @cells[id].ash() == (old @cells)[id].ash()
+  claim @cells[id].cold.mass()
+    == (old @cells)[id].cold.mass() + (if temperature == :cold { hydrogen } else { 0 })
 
   match temperature {
     :cold => @cells[id].add_cold_gas(Matter { hydrogen })

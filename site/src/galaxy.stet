@@ -49,6 +49,10 @@ pub type Galaxy {
   claim every nursery in @nurseries {
     nursery.born_at <= @age and 8 <= nursery.explodes_at - nursery.born_at <= 17
   }
+  // Only time ends them, and no tool does.
+  claim every pub method except [tick] {
+    every nursery in old @nurseries { @nurseries.has(nursery) }
+  }
   // Gas comes only by infall and by pouring, so a spark supplies nothing.
   claim every pub method except [tick, pour] { @disc.supplied == old @disc.supplied }
 
