@@ -326,6 +326,33 @@ test "close up, a supernova's shell shows, and a tap still lands under the point
   expect color_around(tab, blast + Point { x: 12.0, y: 0.0 }).b < 200
 }
 
+test "at four times the size, each tool reaches half as far" {
+  set_time_limit(6m)
+  tab = open_galaxy()
+  start_over(tab, "An empty sky")
+  pinch_open(tab, Point.zero())
+  for _ in 0..2 { tap(tab, Point.zero()) }
+  tab.click("Spark")
+  tap(tab, Point.zero())
+  wait(500ms)
+
+  var expected = galaxy.Galaxy.empty(1)
+  for _ in 0..2 { expected.pour(Point.zero(), 3.0, 3_000_000.0) }
+  expect expected.spark(Point.zero(), 1.75) == 12
+  expect ledger_shown(tab) == expected.disc.ledger()
+}
+
+test "hardly any time passes in a hidden tab" {
+  set_time_limit(6m)
+  tab = open_galaxy()
+  tab.click("Play")
+  tab.hide()
+  wait(10m)
+  tab.show()
+  wait(300ms)
+  expect tab.texts(css(".readout h2")) == ["1,103 million years"]
+}
+
 test "the probe describes the cell under the pointer" {
   set_time_limit(6m)
   (tab, world) = (open_galaxy(), first_world())
