@@ -2,16 +2,28 @@
 
 A spiral galaxy in the browser, written in Stet and drawn by WebGPU. It's 19,200 cells in 80 rings that turn at different rates. Cold clouds collapse into stars, the giants among them explode and squeeze the clouds next door, and the rotation stretches each chain of births into a ragged arm. Dying stars leave oxygen, carbon and iron in the gas, and stars that are born with enough of that ash have planets. They begin in the core, and spread outward over some minutes.
 
-- **Pour** fresh gas by tapping or holding, or **spark** a cold cloud. A heavy cloud burns through one generation of stars after another, and makes an island of planets in a minute or so.
-- **Switch views** between starlight, gas, ash and planets, and point at a cell to read what it holds.
+- **Pour** fresh gas by tapping or holding, or **spark** a cold cloud by tapping or dragging across it. A heavy cloud burns through one generation of stars after another, and makes an island of planets in a minute or so.
+- **Switch views** between starlight, gas, ash and planets, and point at a cell to read what it holds. A small window has no room for that probe.
 - **Zoom** by the wheel or a pinch. The camera then rides along with the rings, and close up you can see supernovas' shells, and worlds in their orbits.
 - **Experiment.** Pause or fast forward, change the spin, cut off the gas that drifts in, or start over from unlit gas or an empty sky. `?` lists the keys.
+- **With only a keyboard,** Tab to the galaxy. The arrows aim the tool and the probe, Enter taps, and Shift with an arrow looks around.
 
 The galaxy opens paused for anyone whose device asks for less motion.
 
     stet run      # serves it at http://127.0.0.1:8080
     stet prove    # proves the claims
     stet test     # runs the tests, some of them in Chromium
+
+## Questions for the owner
+
+The spec doesn't settle these.
+
+1. **Should a galaxy be kept?** Reloading loses it, and Start over replaces it at once, with no undo. It could be saved in the browser, or Start over could ask first.
+2. **Should planets be followed by the age of their stars?** A cell's tally falls by 0.6% every 8 million years, as fast as its oldest stars die, even if all of its stars are young. In an old galaxy it settles at about 95% of the stars. A tally for each age would be exact.
+3. **Should the Gas and Planets views show each cell sharply?** They blur it into its neighbors, which looks like cloud, but can give it the wrong color (see the end of the rules).
+4. **Should a phone have the probe?** It's hidden in windows up to 760 pixels wide or 520 high, and a finger can't point without using the tool. It could be a third tool.
+5. **Should the tap that closes a menu also use the tool?** It does.
+6. **Should starting over leave "Gas drifts in" alone?** An empty sky turns it off, and the other two turn it on, whatever the viewer had chosen.
 
 ## Its rules
 
@@ -20,20 +32,22 @@ Matter is counted in whole suns. Only the methods in disc.stet can change the ce
 **Proved about matter**
 - Gas, stars and remnants always add up to the mass supplied, and so do the four figures that are worked out for the ledger. Only adding fresh hydrogen changes that total.
 - A cell never gains stars unless it has a million suns of cold gas. When asked to, it forms them just if it has that much and no giants are alive in it.
+- Outside a birth, stars only grow older, so none forms out of what others throw off. Remnants come only from stars, and last forever.
 - A birth sets aside the same share of every element in the cloud, from a tenth to two fifths, rounded down to whole suns. The new stars get exactly that, and the cloud loses exactly that.
-- The stars that outlast a birth's giants get planets just if a hundredth of their cold cloud was ash. Their own ash is on the same side of a hundredth, give or take three suns of rounding. Nothing else makes planets, a cloud with no ash makes none, and a cell never counts more stars with planets than it has suns of stars.
+- The stars that outlast a birth's giants get planets just if a hundredth of their cold cloud was ash. Their own ash is on the same side of a hundredth, give or take three suns of rounding. Nothing else makes planets, only aging takes them away, a cloud with no ash makes none, and a cell never counts more stars with planets than it has suns of stars.
 - The galaxy never loses any oxygen, carbon or iron, so none turns into another. Only explosions make oxygen, only aging makes carbon and iron, and a cell with no stars makes none of them.
 - When hot gas is blown from one cell to another, the same share of every element leaves, just that arrives, and nothing else changes.
 
 **Proved about time and the tools**
 - A spark supplies nothing, and nor does any time that passes with the infall off. An empty sky begins with nothing.
-- Every cell with giants has exactly one nursery, which is the record of when they'll explode, and no other cell has any. That's 8 to 17 million years after their birth, and they explode then and no sooner.
+- Every cell with giants has exactly one nursery, which is the record of when they'll explode, and no other cell has any. That's 8 to 17 million years after their birth, and they explode then and no sooner, whatever the tools do.
+- No cell is listed twice among another's neighbors.
 - Whenever a world's cells change, so does the number that tells the picture to catch up.
 
 **Proved about what the viewer is told**
 - The probe's verdict on a cell is "ready" just when that cell can form stars.
 - The probe's ash for a cold cloud reads under 1% just when a birth there would make no planets.
-- The two figures that the Gas and Planets views get for each cell reach 1.0 just at a million suns of cold gas, and just when that gas has enough ash for planets.
+- The figures that the Gas view gets for a cell say that it's ready just when it can form stars. The one that the Planets view gets reaches 1.0 just when the cold gas has enough ash for planets.
 
 **Where the proofs stop**
 - They're about calls that return. Any one amount is limited to 10^15 suns, and going over that, or near it with a cloud's ash, would stop the page with a panic. That limit is checked at run time.
@@ -41,15 +55,16 @@ Matter is counted in whole suns. Only the methods in disc.stet can change the ce
 
 **Only tested**
 - When and where things happen: that every cell ages and gets its infall, that blasts carry the right share of gas to the right neighbors and set off births, that rotation stretches a burst into an arm, and that the galaxy keeps forming stars and its planets spread outward.
-- How much ash each kind of star makes, and how fast gas cools.
-- That the pointer's gas, sparks and probe go to the cells under it, and that the camera can't lose the galaxy.
+- How much ash each kind of star makes, how fast gas cools, and how fast planets are lost.
+- That the pointer's gas, sparks and probe go to the cells under it, all along a drag, and that a splash stays with its cell. A press of under half a second is a tap even if it moves.
+- That the camera can't lose the galaxy, and that the galaxy outlives a hidden tab and a lost GPU.
 - The controls: the infall's switch, the spin, the three ways to start over, and the keys.
 - The figures, the ledger's bar, the legends and the probe's words, which site/src/app.tests reads from the page.
 - All that's drawn. clouds.tests and patches.tests follow a cell to its color and its stars on the CPU. app.tests opens the page on a GPU that's drawn in software, and looks in the picture for each kind of thing, and on both sides of each view's threshold.
 
-It hasn't been run on a real GPU, so its frame rate there is unknown. Dragging with the right button has no test, and nor do the tools' exact reach when zoomed in, or the limit on time that passes in a hidden tab.
+It hasn't been run on a real GPU, so its frame rate there is unknown. A drag with the right button is tested with made-up events, and not in a browser.
 
-The probe is exact for its cell, but the picture blurs each cell into its neighbors. The Gas view brightens between 0.9 and 1.1 million suns of cold gas, even where giants are holding the cloud up. The Planets view's border covers 0.95% to 1.05% ash in the cold gas, so a cell under that line may fall on either side.
+The probe is exact for its cell, but the picture blurs each cell into its neighbors. The Gas view brightens between 0.9 and 1.1 million suns of cold gas, and is pink where giants are holding the cloud up. The Planets view's border covers 0.95% to 1.05% ash in the cold gas. Those figures are of the blur, so a cell that's very unlike its neighbors takes their color. In an older galaxy, that puts one or two in a hundred of the cells that can be sparked on the wrong side of the Planets border, mostly with 0.8% to 1.2% ash, and less at the edge of a fresh pour.
 
 The cells are the only state. The wisps in the clouds, the single stars and the little planetary systems are drawn from what the cells hold, but are not themselves simulated. The colors of ash are exaggerated: each element is compared with its mean over the galaxy.
 
@@ -62,6 +77,6 @@ It's all in site/src.
 | The rules, in whole numbers | matter, cell, disc |
 | Where and when things happen | rings, galaxy, world, camera |
 | The picture | scene draws it, from patches, maps, clouds, wisps, stars, flares, planets, splashes, guides and sky, with stage, spots and film to help |
-| The page | app, session, pointer, lens, controls, views, readout, probe, help |
+| The page | app, session, pointer, hand, lens, controls, views, readout, probe, help |
 
 The page uses Stet's look, icons, tabs, menus, tooltips, dialog, shortcuts, gestures and zoom buttons. It leaves out two parts that might have fit. `Zoomable` enlarges a finished picture and takes every drag, but here a drag pours gas and the galaxy is drawn afresh at each scale. extra/data_table is for rows to sort and filter, and the ledger is four fixed figures.
