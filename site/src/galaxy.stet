@@ -124,8 +124,6 @@ fn Galaxy.explode_giants(edit self) {
   @exploded.retain(nursery => nursery.explodes_at + blast_ticks > now)
   var at = 0
   while at < @nurseries.size {
-    invariant @age == now and 0 <= at <= @nurseries.size
-
     // None of those that have been passed is due, and any that has gone exploded on time.
     invariant every nursery in @nurseries[..at] { nursery.explodes_at > now }
     invariant every nursery in old @nurseries {
@@ -150,8 +148,6 @@ fn Galaxy.blast(edit self, id: CellId) {
   claim @only_had_births_since(old self)
 
   for neighbor in @rotation.neighbors(id) {
-    invariant @only_had_births_since(old self)
-
     @disc.blow(id, neighbor, blast_share)
     @squeeze(neighbor)
   }

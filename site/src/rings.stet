@@ -76,10 +76,8 @@ pub fn Rotation.neighbors(self, id: CellId) -> List<CellId> {
   (home, angle) = (ring_of(id), @angle_of(id))
   var found = List<CellId>()
   for ring in max(home - 1, 0)..=min(home + 1, ring_count - 1) {
+    // Those found so far are all in rings farther in.
     invariant every cell in found { cell < first_cell(ring) }
-    invariant every later in 0..found.size {
-      every earlier in 0..later { found[earlier] != found[later] }
-    }
 
     // The second is counted from the first, since on a boundary two angles could round either way.
     apart = if ring == home { 2 } else { 1 }
