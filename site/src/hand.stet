@@ -61,7 +61,7 @@ pub fn Hand.move(edit self, event: PointerEvent) -> Motion? {
 pub fn Hand.lift(edit self, event: PointerEvent) {
   went_nowhere = @pointers.lift(event)
   var press = @pressed.take() else return
-  if not went_nowhere { @work.held.extend(press.take_trail()) }
+  if not press.trail.is_empty() { @work.held.extend(press.take_trail()) }
   if went_nowhere or event.time_stamp - press.began_at < toss_milliseconds { @tap(press.at) }
 }
 

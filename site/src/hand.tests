@@ -49,12 +49,20 @@ test "the tool is used all along a drag, at any speed, and nowhere else" (steps:
   var hand = Hand()
   outcome = drag(edit hand, PointerEvent { touch: each(false, true) }, steps)
   (path, used) = (finely(outcome.path), outcome.taps + outcome.held)
-
-  // A tap may wander a little.
-  slack = if outcome.held.is_empty() and path.all(at => at.length() < 15) { 30.0 } else { 3.6 }
-  expect path.all(at => used.any(place => F64((place - at).length()) <= slack))
+  expect path.all(at => used.any(place => (place - at).length() <= 3.6))
   expect used.all(place => path.any(at => (place - at).length() < 1))
   expect outcome.panned == Vec2.zero()
+}
+
+test "the end of a drag is used even if it's short enough to count as a tap" {
+  var hand = Hand()
+  steps = [
+    Step { dx: 0, dy: 0, time: 121, has_frame: true },
+    Step { dx: 4, dy: 0, time: 1, has_frame: false },
+    Step { dx: 0, dy: 4, time: 1, has_frame: false },
+  ]
+
+  expect drag(edit hand, PointerEvent { touch: true }, steps).held.has(vec2(4, 0))
 }
 
 test "a press is a tap, or else is held long enough to pour about as much" (steps: Steps) {
