@@ -117,6 +117,14 @@ test "gas drifts in just while its switch is on" {
   expect ledger_shown(tab).supplied > 0
 }
 
+test "the first galaxy always opens with the same figures" {
+  set_time_limit(6m)
+  tab = open_galaxy()
+  expect tab.is_visible("1,100 million years")
+  expect tab.texts(css(".ledger dd"))
+    == ["24,663,773,185", "3,788,354,041", "962,230,278", "29,414,357,504"]
+}
+
 test "the ledger's bar is shared out as its figures are" {
   set_time_limit(6m)
   tab = open_galaxy()

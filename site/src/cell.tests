@@ -118,6 +118,50 @@ test "planets go in the end, as their stars die" {
   expect cell.planets == 0
 }
 
+// Gives a cell cold gas, which forms stars, and has their giants explode.
+fn burn(edit cell: Cell, gas: Matter) {
+  cell.add_cold_gas(gas)
+  expect cell.form_stars()
+  cell.explode()
+}
+
+fn age_by(edit cell: Cell, agings: Int) {
+  for _ in 0..agings { cell.age() }
+}
+
+test "stars that were all born with planets all keep them" {
+  var cell = Cell()
+  burn(edit cell, Matter { hydrogen: 4_900_000, oxygen: 100_000 })
+  for (agings, left) in [(0, 1_200_000), (1, 1_200_000), (11, 1_155_806), (113, 589_166)] {
+    age_by(edit cell, agings)
+    expect (cell.stars(), cell.planets) == (left, left)
+  }
+}
+
+test "young stars keep their planets while old ones that never had any die" {
+  var cell = Cell()
+  burn(edit cell, Matter { hydrogen: 5_000_000 })
+  age_by(edit cell, 100)
+  expect (cell.stars(), cell.planets) == (684_793, 0)
+
+  burn(edit cell, Matter { hydrogen: 4_000_000, oxygen: 200_000 })
+  expect (cell.stars(), cell.planets) == (2_666_666, 1_981_873)
+  cell.age()
+  expect (cell.stars(), cell.planets) == (2_662_558, 1_981_873)
+  age_by(edit cell, 11)
+  expect cell.stars() == 2_545_961 and (cell.planets - 1_908_864).abs() <= 200
+}
+
+test "stars with planets die at their own pace among younger ones that have none" {
+  var cell = Cell()
+  burn(edit cell, Matter { hydrogen: 4_900_000, oxygen: 100_000 })
+  age_by(edit cell, 12)
+  burn(edit cell, Matter { hydrogen: 20_000_000 })
+  expect (cell.stars(), cell.planets) == (6_770_666, 1_155_806)
+  age_by(edit cell, 113)
+  expect cell.stars() == 3_552_143 and (cell.planets - 589_139).abs() <= 1_000
+}
+
 test "thick gas cools ten times as fast as thin gas" {
   var thin = Cell(), thick = Cell()
   thin.add_hot_gas(Matter { hydrogen: 1_000_000 })
