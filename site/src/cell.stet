@@ -48,6 +48,8 @@ pub type Cell {
   claim every pub method except [form_stars] {
     @stars() <= old @stars() and @planets <= old @planets
   }
+  // A star keeps its planets for life, so only a birth adds to the stars that have none.
+  claim every pub method except [form_stars] { @barren() <= old @barren() }
   // Stars only grow older, so none can form out of what others throw off.
   claim every pub method except [form_stars] {
     @giants.mass() <= old @giants.mass()
@@ -79,6 +81,9 @@ pub fn Cell.gas(self) -> Int { @cold.mass() + @hot.mass() }
 pub fn Cell.stars(self) -> Int {
   @giants.mass() + @young.mass() + @suns.mass() + @elders.mass()
 }
+
+// The stars with no planets, apart from giants.
+spec fn Cell.barren(self) -> Int { @stars() - @giants.mass() - @planets }
 
 pub spec fn Cell.in_stars(self, element: Element) -> Int {
   @giants.amount_of(element)

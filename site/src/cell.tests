@@ -162,6 +162,58 @@ test "stars with planets die at their own pace among younger ones that have none
   expect cell.stars() == 3_552_143 and (cell.planets - 589_139).abs() <= 1_000
 }
 
+// The stars of one birth, followed by themselves and with no rounding.
+data Brood { has_planets: Bool, young: F64, suns: F64 = 0.0, elders: F64 = 0.0 }
+
+fn Brood.age(edit self) {
+  (matured, swollen, dead) = (@young * 0.15, @suns * 0.02, @elders * 0.006)
+  @young -= matured
+  @suns += matured - swollen
+  @elders += swollen * 0.7 - dead
+}
+
+fn mass_with_planets(broods: [Brood]) -> F64 {
+  var mass = 0.0
+  for brood in broods {
+    if brood.has_planets { mass += brood.young + brood.suns + brood.elders }
+  }
+
+  mass
+}
+
+type Hydrogen = Int where 1_000_000 <= it <= 1_000_000_000_000
+type Agings = Int where 0 <= it <= 150
+
+// A birth, and the time until the next one.
+data Era { hydrogen: Hydrogen, has_ash: Bool, agings: Agings }
+type History = List<Era> where it.size <= 8
+
+test "the count falls by just what the stars that were born with planets lose" (history: History) {
+  var cell = Cell(), broods = List<Brood>()
+  for era in history {
+    ash = if era.has_ash { era.hydrogen / 100 } else { 0 }
+    cell.add_cold_gas(Matter {
+      hydrogen: era.hydrogen,
+      oxygen: ash,
+      carbon: ash / 2,
+      iron: ash / 3,
+    })
+
+    (has_planets, young) = (cell.cold.ash() * 100 >= cell.cold.mass(), cell.young.mass())
+    burn(edit cell, Matter {})
+    broods.push(Brood { has_planets, young: F64(cell.young.mass() - young) })
+
+    for _ in 0..era.agings {
+      (counted, real) = (cell.planets, mass_with_planets(broods))
+      cell.age()
+      for edit brood in broods { brood.age() }
+      expect (F64(counted - cell.planets) - (real - mass_with_planets(broods))).abs() < 6.0
+      if broods.all(brood => brood.has_planets) { expect cell.planets == cell.stars() }
+      if broods.all(brood => not brood.has_planets) { expect cell.planets == 0 }
+    }
+  }
+}
+
 test "thick gas cools ten times as fast as thin gas" {
   var thin = Cell(), thick = Cell()
   thin.add_hot_gas(Matter { hydrogen: 1_000_000 })
