@@ -35,6 +35,7 @@ Matter is counted in whole suns. Only the methods in disc.stet can change the ce
 - Outside a birth, stars only grow older, so none forms out of what others throw off. Remnants come only from stars, and last forever.
 - A birth sets aside the same share of every element in the cloud, from a tenth to two fifths, rounded down to whole suns. The new stars get exactly that, and the cloud loses exactly that.
 - The stars that outlast a birth's giants get planets just if a hundredth of their cold cloud was ash. Their own ash is on the same side of a hundredth, give or take three suns of rounding. Nothing else makes planets, only aging takes them away, a cloud with no ash makes none, and a cell never counts more stars with planets than it has suns of stars.
+- A star keeps its planets for life, and one that's born without never gets any: outside a birth, neither the suns of stars with planets nor the suns of stars without them ever rise. Where all of a cell's stars but its giants have planets, or none do, the count stays exact. In a mixed cell, stars with planets move from age to age at the same rates as any others, give or take a few suns at each aging.
 - The galaxy never loses any oxygen, carbon or iron, so none turns into another. Only explosions make oxygen, only aging makes carbon and iron, and a cell with no stars makes none of them.
 - When hot gas is blown from one cell to another, the same share of every element leaves, just that arrives, and nothing else changes.
 
@@ -55,7 +56,7 @@ Matter is counted in whole suns. Only the methods in disc.stet can change the ce
 
 **Only tested**
 - When and where things happen: that every cell ages and gets its infall, that blasts carry the right share of gas to the right neighbors and set off births, that rotation stretches a burst into an arm, and that the galaxy keeps forming stars and its planets spread outward.
-- How much ash each kind of star makes, how fast gas cools, and how fast planets are lost.
+- How much ash each kind of star makes, how fast gas cools, and what the rates of aging are.
 - That the pointer's gas, sparks and probe go to the cells under it, all along a drag, and that a splash stays with its cell. A press of under half a second is a tap even if it moves.
 - That the camera can't lose the galaxy, and that the galaxy outlives a hidden tab and a lost GPU.
 - The controls: the infall's switch, the spin, the three ways to start over, and the keys.

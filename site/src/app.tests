@@ -204,7 +204,7 @@ test "the other views show cold and hot gas, ash, and where there's enough for p
   expect tab.texts(css(".tally dd")) == [world.galaxy.disc.planets().with_commas()]
 
   systems = planets.scatter().filter(system => system.rank < 0.3 and system.orbit.ring > 8)
-  has_planets = systems.map(system => world.galaxy.disc.cells[system.cell].planets > 0)
+  has_planets = systems.map(system => world.galaxy.disc.cells[system.cell].planets() > 0)
   shown = systems[has_planets.find(true) else panic("no system has planets")]
   hidden = systems[has_planets.find(false) else panic("every system has planets")]
   expect color_at(tab, place_of(world, shown.orbit)).r > 170
@@ -260,7 +260,7 @@ fn is_ready_with(cell: Cell, least: Int, most: Int) -> Bool {
 
 fn would_make_planets(cell: Cell) -> Bool {
   var sparked = copy cell
-  sparked.form_stars() and sparked.planets > cell.planets
+  sparked.form_stars() and sparked.planets() > cell.planets()
 }
 
 // The cells between these two ranges lie under the border.
@@ -400,7 +400,7 @@ fn figures_of(cell: Cell) -> List<Text> {
     cell.cold.mass().with_commas(),
     "{percent.to_fixed(2)}%",
     cell.stars().with_commas(),
-    cell.planets.with_commas(),
+    cell.planets().with_commas(),
   ]
 }
 

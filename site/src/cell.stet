@@ -29,9 +29,12 @@ const oxygen_yield: Share = 36
 const carbon_yield: Share = 32
 const iron_yield: Share = 50
 
+// How much of the stars of each age have planets. The planets themselves weigh too little to be in
+// the ledger.
+data Hosts { young: Mass = 0, suns: Mass = 0, elders: Mass = 0 }
+
 // Giants explode within a few million years of their birth. The other stars begin as `young`, and
-// slowly become `suns`, then `elders`, and at last `remnants`. `planets` counts the stars that have
-// planets, which weigh too little to be in the ledger.
+// slowly become `suns`, then `elders`, and at last `remnants`.
 pub type Cell {
   pub readonly cold: Matter = Matter {},
   pub readonly hot: Matter = Matter {},
@@ -40,13 +43,15 @@ pub type Cell {
   pub readonly suns: Matter = Matter {},
   pub readonly elders: Matter = Matter {},
   pub readonly remnants: Matter = Matter {},
-  pub readonly planets: Mass = 0,
+  hosts: Hosts = Hosts {},
 }
   // No planet is left without a star.
-  claim @planets <= @young.mass() + @suns.mass() + @elders.mass()
+  claim @hosts.young <= @young.mass()
+    and @hosts.suns <= @suns.mass()
+    and @hosts.elders <= @elders.mass()
   // Only a birth adds to the stars, or to the planets.
   claim every pub method except [form_stars] {
-    @stars() <= old @stars() and @planets <= old @planets
+    @stars() <= old @stars() and @planets() <= old @planets()
   }
   // A star keeps its planets for life, so only a birth adds to the stars that have none.
   claim every pub method except [form_stars] { @barren() <= old @barren() }
@@ -61,8 +66,9 @@ pub type Cell {
   claim every pub method {
     0 <= @remnants.mass() - old @remnants.mass() <= max(old @stars() - @stars(), 0)
   }
-  // Only aging takes planets away.
-  claim every pub method except [age] { @planets >= old @planets }
+  // Only aging takes planets away, or moves them on to older stars.
+  claim every pub method except [age] { @planets() >= old @planets() }
+  claim every pub method except [form_stars, age] { @hosts == old @hosts }
   // Ash is never unmade, and leaves a cell only when it's blown out.
   claim every pub method except [blow_out] { @ash() >= old @ash() }
   // With no stars, a cell has ash only from the gas that it's given.
@@ -82,8 +88,11 @@ pub fn Cell.stars(self) -> Int {
   @giants.mass() + @young.mass() + @suns.mass() + @elders.mass()
 }
 
+// The suns of stars that have planets.
+pub fn Cell.planets(self) -> Int { @hosts.young + @hosts.suns + @hosts.elders }
+
 // The stars with no planets, apart from giants.
-spec fn Cell.barren(self) -> Int { @stars() - @giants.mass() - @planets }
+spec fn Cell.barren(self) -> Int { @stars() - @giants.mass() - @planets() }
 
 pub spec fn Cell.in_stars(self, element: Element) -> Int {
   @giants.amount_of(element)
@@ -170,7 +179,7 @@ pub fn Cell.form_stars(edit self) -> Bool {
     cold: @cold,
     giants: @giants,
     young: @young,
-    planets: @planets,
+    hosts: Hosts { ..old @hosts, young: @hosts.young },
   })
 
   // The new stars hold exactly what the cloud lost, which is the same share of each element.
@@ -193,23 +202,23 @@ pub fn Cell.form_stars(edit self) -> Bool {
   // The stars that outlast the giants have planets just if a hundredth of their cloud was ash.
   claim {
     born = @young.mass() - old @young.mass()
-    @planets == old @planets + (if old @has_ash_for_planets() { born } else { 0 })
+    @planets() == old @planets() + (if old @has_ash_for_planets() { born } else { 0 })
   }
 
   // So those stars have planets just if a hundredth of them is ash, give or take their rounding.
   claim if result {
     (mass, ash) = (@young.mass() - old @young.mass(), @young.ash() - old @young.ash())
-    if @planets > old @planets { (ash + 2) * 100 >= mass } else { (ash - 3) * 100 < mass }
+    if @planets() > old @planets() { (ash + 2) * 100 >= mass } else { (ash - 3) * 100 < mass }
   }
 
-  claim if old @cold.ash() == 0 { @planets == old @planets }
+  claim if old @cold.ash() == 0 { @planets() == old @planets() }
 
   if not @can_form_stars() { return false }
   has_enough_ash = @cold.ash() * whole >= @cold.mass() * enough_ash
   var newborn = @cold.set_aside(birth_share(@cold.mass()))
   @giants.add(newborn.set_aside(giant_share))
   @young.add(newborn)
-  if has_enough_ash { @planets += newborn.mass() }
+  if has_enough_ash { @hosts.young += newborn.mass() }
   true
 }
 
@@ -232,25 +241,56 @@ fn Cell.cooling_share(self) -> Share {
   max(thickness * thickness * 3 / 10, 30)
 }
 
+// `part` is a share of some stars, of which `hosts` have planets. This is how much of it has them.
+// Each element of a part is rounded down by itself, so it may be a few suns short of its share.
+fn hosts_in(part: Matter, share: Share, hosts: Mass) -> Mass {
+  min(hosts * share / whole, part.mass())
+}
+
 // Some hot gas cools, and some stars of each age move on to the next.
 pub fn Cell.age(edit self) {
   claim @mass() == old @mass()
+
+  // If all of the stars but the giants had planets, or none did, that's still exactly so.
+  claim if old @barren() == 0 { @barren() == 0 }
+  claim if old @planets() == 0 { @planets() == 0 }
+
+  // Stars with planets move on at the same rates as any others, give or take rounding.
+  claim {
+    Hosts { young, suns, elders } = old @hosts
+    matured = young * maturing_share / whole
+    swollen = suns * swelling_share / whole
+    dead = elders * dying_share / whole
+    (@hosts.young - (young - matured)).abs() <= 3
+      and (@hosts.suns - (suns + matured - swollen)).abs() <= 3
+      and (@hosts.elders - (elders + swollen * elder_share / whole - dead)).abs() <= 6
+  }
+
+  // Young stars lose nothing, so the count holds while they're the only ones with planets.
+  claim if old @planets() == old @hosts.young { @planets() == old @planets() }
 
   @cold.add(@hot.set_aside(@cooling_share()))
 
   // An elder ends as a white dwarf. A few of those blow up, and scatter iron.
   var dying = @elders.set_aside(dying_share)
+  @hosts.elders -= hosts_in(dying, dying_share, @hosts.elders)
   @remnants.add(dying.set_aside(white_dwarf_share))
   dying.fuse(iron_yield, :iron)
   @hot.add(dying)
 
   // A sun that swells into an elder sheds a wind that's sooty with carbon.
   var swelling = @suns.set_aside(swelling_share)
-  @elders.add(swelling.set_aside(elder_share))
+  swelling_hosts = hosts_in(swelling, swelling_share, @hosts.suns)
+  new_elders = swelling.set_aside(elder_share)
+  @elders.add(new_elders)
+  @hosts.suns -= swelling_hosts
+  @hosts.elders += hosts_in(new_elders, elder_share, swelling_hosts)
   swelling.fuse(carbon_yield, :carbon)
   @hot.add(swelling)
 
-  @suns.add(@young.set_aside(maturing_share))
-  surviving = @planets * (whole - dying_share) / whole
-  @planets = min(surviving, @young.mass() + @suns.mass() + @elders.mass())
+  maturing = @young.set_aside(maturing_share)
+  maturing_hosts = hosts_in(maturing, maturing_share, @hosts.young)
+  @suns.add(maturing)
+  @hosts.young -= maturing_hosts
+  @hosts.suns += maturing_hosts
 }

@@ -84,38 +84,40 @@ test "hot gas cools in time" {
 
 test "stars have planets once a hundredth of their cloud is ash" {
   var poor = cloud_of(Matter { hydrogen: 1_980_100, oxygen: 19_900 })
-  expect poor.form_stars() and poor.planets == 0
+  expect poor.form_stars() and poor.planets() == 0
 
   var rich = cloud_of(Matter { hydrogen: 1_980_000, oxygen: 10_000, carbon: 5_000, iron: 5_000 })
-  expect rich.form_stars() and rich.planets == 192_000
+  expect rich.form_stars() and rich.planets() == 192_000
 }
 
 test "it's the cloud's ash that decides on planets, however the stars' share of it is rounded" {
   var just_enough =
     cloud_of(Matter { hydrogen: 990_000, oxygen: 5_009, carbon: 3_009, iron: 1_982 })
-  expect just_enough.form_stars() and just_enough.planets == just_enough.young.mass() > 0
+  expect just_enough.form_stars() and just_enough.planets() == just_enough.young.mass() > 0
 
   var just_short = cloud_of(Matter { hydrogen: 990_009, oxygen: 9_999 })
-  expect just_short.form_stars() and just_short.planets == 0
+  expect just_short.form_stars() and just_short.planets() == 0
 }
 
 test "ash in the hot gas makes no planets, and hot hydrogen prevents none" {
   var poor = cloud_of(Matter { hydrogen: 1_000_000, oxygen: 9_000 })
   poor.add_hot_gas(Matter { oxygen: 500_000 })
-  expect poor.form_stars() and poor.planets == 0
+  expect poor.form_stars() and poor.planets() == 0
 
   var rich = cloud_of(Matter { hydrogen: 990_000, oxygen: 10_000 })
   rich.add_hot_gas(Matter { hydrogen: 5_000_000 })
-  expect rich.form_stars() and rich.planets == 60_000
+  expect rich.form_stars() and rich.planets() == 60_000
 }
 
 test "planets go in the end, as their stars die" {
   var cell = cloud_of(Matter { hydrogen: 1_000_000, iron: 50_000 })
   expect cell.form_stars()
   cell.age()
-  expect cell.planets > 60_000
+  expect cell.planets() > 60_000
   for _ in 0..2000 { cell.age() }
-  expect cell.planets == 0
+
+  // The last few stars are too light for a share of them to be a whole sun, so they never die.
+  expect cell.planets() == cell.stars() - cell.giants.mass() == 442
 }
 
 // Gives a cell cold gas, which forms stars, and has their giants explode.
@@ -134,7 +136,7 @@ test "stars that were all born with planets all keep them" {
   burn(edit cell, Matter { hydrogen: 4_900_000, oxygen: 100_000 })
   for (agings, left) in [(0, 1_200_000), (1, 1_200_000), (11, 1_155_806), (113, 589_166)] {
     age_by(edit cell, agings)
-    expect (cell.stars(), cell.planets) == (left, left)
+    expect (cell.stars(), cell.planets()) == (left, left)
   }
 }
 
@@ -142,14 +144,14 @@ test "young stars keep their planets while old ones that never had any die" {
   var cell = Cell()
   burn(edit cell, Matter { hydrogen: 5_000_000 })
   age_by(edit cell, 100)
-  expect (cell.stars(), cell.planets) == (684_793, 0)
+  expect (cell.stars(), cell.planets()) == (684_793, 0)
 
   burn(edit cell, Matter { hydrogen: 4_000_000, oxygen: 200_000 })
-  expect (cell.stars(), cell.planets) == (2_666_666, 1_981_873)
+  expect (cell.stars(), cell.planets()) == (2_666_666, 1_981_873)
   cell.age()
-  expect (cell.stars(), cell.planets) == (2_662_558, 1_981_873)
+  expect (cell.stars(), cell.planets()) == (2_662_558, 1_981_873)
   age_by(edit cell, 11)
-  expect cell.stars() == 2_545_961 and (cell.planets - 1_908_864).abs() <= 200
+  expect cell.stars() == 2_545_961 and (cell.planets() - 1_908_864).abs() <= 200
 }
 
 test "stars with planets die at their own pace among younger ones that have none" {
@@ -157,9 +159,16 @@ test "stars with planets die at their own pace among younger ones that have none
   burn(edit cell, Matter { hydrogen: 4_900_000, oxygen: 100_000 })
   age_by(edit cell, 12)
   burn(edit cell, Matter { hydrogen: 20_000_000 })
-  expect (cell.stars(), cell.planets) == (6_770_666, 1_155_806)
+  expect (cell.stars(), cell.planets()) == (6_770_666, 1_155_806)
   age_by(edit cell, 113)
-  expect cell.stars() == 3_552_143 and (cell.planets - 589_139).abs() <= 1_000
+  expect cell.stars() == 3_552_143 and (cell.planets() - 589_139).abs() <= 1_000
+}
+
+test "the count is exact for the heaviest cloud that there can be" {
+  var cell = Cell()
+  burn(edit cell, Matter { hydrogen: 980_000_000_000_000, iron: 20_000_000_000_000 })
+  age_by(edit cell, 300)
+  expect cell.planets() == cell.stars() > 0
 }
 
 // The stars of one birth, followed by themselves and with no rounding.
@@ -204,12 +213,12 @@ test "the count falls by just what the stars that were born with planets lose" (
     broods.push(Brood { has_planets, young: F64(cell.young.mass() - young) })
 
     for _ in 0..era.agings {
-      (counted, real) = (cell.planets, mass_with_planets(broods))
+      (counted, real) = (cell.planets(), mass_with_planets(broods))
       cell.age()
       for edit brood in broods { brood.age() }
-      expect (F64(counted - cell.planets) - (real - mass_with_planets(broods))).abs() < 6.0
-      if broods.all(brood => brood.has_planets) { expect cell.planets == cell.stars() }
-      if broods.all(brood => not brood.has_planets) { expect cell.planets == 0 }
+      expect (F64(counted - cell.planets()) - (real - mass_with_planets(broods))).abs() < 6.0
+      if broods.all(brood => brood.has_planets) { expect cell.planets() == cell.stars() }
+      if broods.all(brood => not brood.has_planets) { expect cell.planets() == 0 }
     }
   }
 }

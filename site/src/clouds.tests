@@ -59,7 +59,7 @@ test "the Planets view is green where a birth makes planets, whatever the hot ga
   var cell = cloud(gas(each(1_000_000, 8_000_000), ash), gas(3_000_000, each(0, 100, 500)))
   light = in_planets_view(cell)
   expect cell.form_stars()
-  expect if cell.planets > 0 { light.g > light.b } else { light.b > 5 * light.g }
+  expect if cell.planets() > 0 { light.g > light.b } else { light.b > 5 * light.g }
 }
 
 type Ready = Int where 10 <= it <= 500

@@ -26,7 +26,7 @@ pub type Disc { pub readonly cells: List<Cell>, pub readonly supplied: Int }
   }
   // Only a birth makes planets.
   claim every pub method except [form_stars] {
-    every id in 0..cell_count { @cells[id].planets <= (old @cells)[id].planets }
+    every id in 0..cell_count { @cells[id].planets() <= (old @cells)[id].planets() }
   }
 
 spec fn Disc.amount_of(self, element: Element) -> Int {
@@ -149,5 +149,5 @@ pub fn Disc.ledger(self) -> Ledger {
 pub fn Disc.planets(self) -> Int {
   claim result <= @cells.sum(cell => cell.stars())
 
-  @cells.sum(cell => cell.planets)
+  @cells.sum(cell => cell.planets())
 }

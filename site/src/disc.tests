@@ -46,12 +46,12 @@ test "the tally of planets counts each cell's once" {
   var disc = Disc()
   for id in [0, 19_199] {
     disc.supply(id, 50_000_000, :cold)
-    while disc.cells[id].planets == 0 {
+    while disc.cells[id].planets() == 0 {
       _ = disc.form_stars(id)
       disc.explode(id)
       for _ in 0..4 { disc.age(id) }
     }
   }
 
-  expect disc.planets() == 2 * disc.cells[0].planets > 0
+  expect disc.planets() == 2 * disc.cells[0].planets() > 0
 }

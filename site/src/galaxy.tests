@@ -189,7 +189,7 @@ test "the rotation stretches a round burst of stars into an arm" {
 }
 
 fn planets_beyond(galaxy: Galaxy, ring: Ring) -> Int {
-  galaxy.disc.cells[rings.first_cell(ring)..].sum(cell => cell.planets)
+  galaxy.disc.cells[rings.first_cell(ring)..].sum(cell => cell.planets())
 }
 
 test "planets begin in the core, and spread outward" {

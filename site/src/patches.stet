@@ -38,7 +38,7 @@ pub fn Patch.of(cell: Cell) -> Patch {
     young: in_clouds(cell.young.mass()),
     suns: in_clouds(cell.suns.mass()),
     elders: in_clouds(cell.elders.mass()),
-    planets: in_clouds(cell.planets),
+    planets: in_clouds(cell.planets()),
     oxygen: F32(cell.cold.oxygen + cell.hot.oxygen) / enough,
     carbon: F32(cell.cold.carbon + cell.hot.carbon) / enough,
     iron: F32(cell.cold.iron + cell.hot.iron) / enough,

@@ -21,7 +21,7 @@ test "a patch holds each of its cell's amounts" {
   expect is_near(patch.young, cell.young.mass(), million)
   expect is_near(patch.suns, cell.suns.mass(), million)
   expect is_near(patch.elders, cell.elders.mass(), million)
-  expect is_near(patch.planets, cell.planets, million)
+  expect is_near(patch.planets, cell.planets(), million)
   expect is_near(patch.oxygen, cell.cold.oxygen + cell.hot.oxygen, hundredth)
   expect is_near(patch.carbon, cell.cold.carbon + cell.hot.carbon, hundredth)
   expect is_near(patch.iron, cell.cold.iron + cell.hot.iron, hundredth)

@@ -34,7 +34,7 @@ pub view Probe(cell: Cell) {
       <div><dt>"Cold gas"</dt><dd>{cell.cold.mass().with_commas()}</dd></div>
       <div><dt>"Ash in it"</dt><dd>{ash_percent(cell)}</dd></div>
       <div><dt>"Stars"</dt><dd>{cell.stars().with_commas()}</dd></div>
-      <div><dt>"With planets"</dt><dd>{cell.planets.with_commas()}</dd></div>
+      <div><dt>"With planets"</dt><dd>{cell.planets().with_commas()}</dd></div>
     </dl>
     <p class="verdict" class.is-ready={cell.can_form_stars()}>{verdict_on(cell).words}</p>
   </div>

@@ -27,5 +27,5 @@ test "a birth makes planets just if the probe read 1.00%" (a: Nudge, b: Nudge, c
     cloud(Matter { hydrogen: 1_089_000 + a, oxygen: 6_000 + b, carbon: 3_000 + c, iron: 2_000 + d })
   shown = ash_percent(cell)
   expect cell.form_stars()
-  expect shown == if cell.planets > 0 { "1.00%" } else { "0.99%" }
+  expect shown == if cell.planets() > 0 { "1.00%" } else { "0.99%" }
 }
