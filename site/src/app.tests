@@ -622,6 +622,32 @@ test "nothing is poured by the right button, a canceled touch, or a tap that's m
   expect ledger_shown(tab).supplied > before.supplied
 }
 
+test "the pouring stops when the tab is hidden, even if no release is heard" {
+  set_time_limit(6m)
+  (tab, at) = (open_galaxy(), Point { x: 40.0, y: 0.0 })
+  before = ledger_shown(tab)
+  point_at(tab, at)
+  tab.pointer_down()
+  wait(1s)
+  tab.hide()
+  tab.show()
+  poured = ledger_shown(tab)
+  expect poured.supplied > before.supplied
+  wait(5s)
+  expect ledger_shown(tab) == poured
+
+  point_at(tab, Point { x: 20.0, y: 10.0 })
+  wait(1s)
+  expect ledger_shown(tab) == poured
+  tab.pointer_up()
+  wait(1s)
+  expect ledger_shown(tab) == poured
+
+  tap(tab, at)
+  wait(500ms)
+  expect ledger_shown(tab).supplied > poured.supplied
+}
+
 test "every button fits on a phone's screen" {
   set_time_limit(2m)
   tab = open_blank_tab()
