@@ -11,8 +11,9 @@ import ./planets
 import ./rings { Point }
 import ./sky
 import ./viewer {
-  brightness, color_around, color_at, colors_in_a_circle, flick, flip_infall, ledger_shown,
-  open_galaxy, pinch_open, play_for, point_at, set_in_view, start_over, switch_to, tap, watch,
+  Pointer, brightness, change_tab_and_return, color_around, color_at, colors_in_a_circle, flick,
+  flip_infall, ledger_shown, open_galaxy, pinch_open, play_for, point_at, set_in_view, start_over,
+  switch_to, tap, watch,
 }
 import ./wisps { Wisps }
 
@@ -629,8 +630,7 @@ test "the pouring stops when the tab is hidden, even if no release is heard" {
   point_at(tab, at)
   tab.pointer_down()
   wait(1s)
-  tab.hide()
-  tab.show()
+  change_tab_and_return(tab)
   poured = ledger_shown(tab)
   expect poured.supplied > before.supplied
   wait(5s)
@@ -646,6 +646,58 @@ test "the pouring stops when the tab is hidden, even if no release is heard" {
   tap(tab, at)
   wait(500ms)
   expect ledger_shown(tab).supplied > poured.supplied
+}
+
+test "any press ends when the tab is hidden, and the next one works" {
+  set_time_limit(6m)
+  tab = open_galaxy()
+
+  // Each press has a row of its own, where no cloud has been lit.
+  start_over(tab, "Unlit gas")
+  var y = -48.0
+  for tool in ["Pour", "Spark"] {
+    tab.click(tool)
+    for pointer in Pointer.all {
+      for (held, is_dragged) in [(0s, false), (1s, false), (1s, true)] {
+        before = ledger_shown(tab)
+        pointer.press(tab, Point { x: -20.0, y })
+        wait(held)
+        change_tab_and_return(tab)
+        used = ledger_shown(tab)
+        expect (used == before) == (held == 0s)
+
+        if is_dragged { pointer.drag(tab, Point { x: 20.0, y }) }
+        wait(held)
+        pointer.release(tab)
+        wait(500ms)
+        expect ledger_shown(tab) == used
+        expect pointer.tap_works(tab, Point { x: 0.0, y })
+        y += 8.0
+      }
+    }
+  }
+}
+
+test "fingers that were down when the tab was hidden move no camera, and hinder no new press" {
+  set_time_limit(6m)
+  (tab, canvas) = (open_galaxy(), css("canvas"))
+  before = ledger_shown(tab)
+  tab.finger_down(canvas, 390.0, 304.0, 1)
+  tab.finger_down(canvas, 410.0, 304.0, 2)
+  change_tab_and_return(tab)
+  tab.finger_move(canvas, 500.0, 304.0, 2)
+  expect tab.is_disabled("Zoom out")
+
+  // A second of holding is worth two taps, and letting go is a third.
+  tab.finger_down(canvas, 400.0, 400.0, 3)
+  for finger in [1, 2, 3] {
+    tab.finger_up(finger)
+    wait(500ms)
+  }
+
+  expect 270_000_000 < ledger_shown(tab).supplied - before.supplied < 380_000_000
+  pinch_open(tab, Point.zero())
+  expect not tab.is_disabled("Zoom out")
 }
 
 test "every button fits on a phone's screen" {

@@ -54,6 +54,34 @@ pub fn tap(tab: BrowserTab, at: Point) {
   tab.pointer_up()
 }
 
+pub type Pointer = mouse | finger
+
+// This presses whatever is at a place, which may be the backdrop of a menu.
+pub fn Pointer.press(self, tab: BrowserTab, at: Point) {
+  (x, y) = (400.0 + at.x * 4.0, 304.0 + at.y * 4.0)
+  if self == :finger { return tab.finger_down(css("body"), x, y) }
+  tab.point_at(css("body"), x, y)
+  tab.pointer_down()
+}
+
+pub fn Pointer.drag(self, tab: BrowserTab, to: Point) {
+  (x, y) = (400.0 + to.x * 4.0, 304.0 + to.y * 4.0)
+  if self == :finger { tab.finger_move(css("body"), x, y) } else { tab.point_at(css("body"), x, y) }
+}
+
+pub fn Pointer.release(self, tab: BrowserTab) {
+  if self == :finger { tab.finger_up() } else { tab.pointer_up() }
+}
+
+// Whether a tap changes the ledger.
+pub fn Pointer.tap_works(self, tab: BrowserTab, at: Point) -> Bool {
+  before = ledger_shown(tab)
+  @press(tab, at)
+  @release(tab)
+  wait(500ms)
+  ledger_shown(tab) != before
+}
+
 // A drag that takes a tenth of a second.
 pub fn flick(tab: BrowserTab, from: Point, to: Point) {
   point_at(tab, from)
@@ -99,6 +127,11 @@ pub fn play_for(tab: BrowserTab, time: Duration) {
 
 pub fn set_in_view(tab: BrowserTab, is_in_view: Bool) {
   if is_in_view { tab.show() } else { tab.hide() }
+}
+
+pub fn change_tab_and_return(tab: BrowserTab) {
+  tab.hide()
+  tab.show()
 }
 
 pub fn flip_infall(tab: BrowserTab) {
