@@ -58,12 +58,13 @@ Matter is counted in whole suns. Only the methods in disc.stet can change the ce
 - When and where things happen: that every cell ages and gets its infall, that blasts carry the right share of gas to the right neighbors and set off births, that rotation stretches a burst into an arm, and that the galaxy keeps forming stars and its planets spread outward.
 - How much ash each kind of star makes, how fast gas cools, and what the rates of aging are.
 - That the pointer's gas, sparks and probe go to the cells under it, all along a drag, and that a splash stays with its cell. A press of under half a second is a tap even if it moves.
+- That a press ends when the tab is hidden, whether it's using a tool or moving the camera. What it has poured stays, and neither it nor a later release is a tap.
 - That the camera can't lose the galaxy, and that the galaxy outlives a hidden tab and a lost GPU.
 - The controls: the infall's switch, the spin, the three ways to start over, and the keys.
 - The figures, the ledger's bar, the legends and the probe's words, which site/src/app.tests reads from the page.
 - All that's drawn. clouds.tests and patches.tests follow a cell to its color and its stars on the CPU. app.tests opens the page on a GPU that's drawn in software, and looks in the picture for each kind of thing, and on both sides of each view's threshold.
 
-It hasn't been run on a real GPU, so its frame rate there is unknown. A drag with the right button is tested with made-up events, and not in a browser.
+It hasn't been run on a real GPU, so its frame rate there is unknown. A drag with the right button is tested with made-up events, and not in a browser. A press also ends when the window loses the focus, which the tests' browser can't bring about.
 
 The probe is exact for its cell, but the picture blurs each cell into its neighbors. The Gas view brightens between 0.9 and 1.1 million suns of cold gas, and is pink where giants are holding the cloud up. The Planets view's border covers 0.95% to 1.05% ash in the cold gas. Those figures are of the blur, so a cell that's very unlike its neighbors takes their color. In an older galaxy, that puts one or two in a hundred of the cells that can be sparked on the wrong side of the Planets border, mostly with 0.8% to 1.2% ash, and less at the edge of a fresh pour.
 

@@ -29,12 +29,28 @@ task find_gpu {
   }
 }
 
+// The time of the next frame, or none if the tab is hidden or shown first.
+fn next_frame() -> F64? {
+  await race(
+    () => some(await Window.next_frame()),
+    () => {
+      await Window.wait_for(["visibilitychange"])
+      none
+    },
+  )
+}
+
 task play {
   run while pointer.canvas is some(canvas)
 
   var session = Session(), last_frame: F64? = none
   loop {
-    now = await Window.next_frame()
+    now = await next_frame() else {
+      // The figures lag a little, so the last of a pour would seem to come after a change of tab.
+      if @has_gpu == true { session.measure() }
+      continue
+    }
+
     seconds = min((now - (last_frame else now)) / 1000.0, longest_frame_seconds)
     last_frame = now
     session.keep_up_with_gpu(@gpus_lost)

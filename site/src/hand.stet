@@ -58,15 +58,26 @@ pub fn Hand.move(edit self, event: PointerEvent) -> Motion? {
   if @pressed is none { motion } else { none }
 }
 
+// Ends the press of the tool, if it's this pointer's.
+fn Hand.take_press(edit self, event: PointerEvent) -> Press? {
+  if @pressed?.id == event.id { @pressed.take() } else { none }
+}
+
 pub fn Hand.lift(edit self, event: PointerEvent) {
   went_nowhere = @pointers.lift(event)
-  var press = @pressed.take() else return
+  var press = @take_press(event) else return
   if not press.trail.is_empty() { @work.held.extend(press.take_trail()) }
   if went_nowhere or event.time_stamp - press.began_at < toss_milliseconds { @tap(press.at) }
 }
 
 pub fn Hand.cancel(edit self, event: PointerEvent) {
   @pointers.cancel(event)
+  _ = @take_press(event)
+}
+
+// Ends every press, with no tap. Nothing comes of those pointers until they're pressed again.
+pub fn Hand.let_go(edit self) {
+  @pointers = Pointers.new()
   @pressed = none
 }
 

@@ -79,6 +79,31 @@ test "a drag with another button moves the camera, and uses no tool" (steps: Ste
   expect outcome.panned == outcome.path[outcome.path.size - 1]
 }
 
+test "nothing comes of a press once the hand has let go, and the next is as usual" (steps: Steps) {
+  var hand = Hand(), fresh = Hand()
+  stale = PointerEvent { id: 1, touch: each(false, true), button: each(0, 2) }
+  moved = PointerEvent { ..stale, x: 90.0, time_stamp: 300.0 }
+  hand.press(stale)
+  _ = hand.move(PointerEvent { ..stale, x: 40.0, time_stamp: 50.0 })
+  hand.let_go()
+  expect hand.move(moved) is none
+  if each(false, true) { hand.lift(moved) }
+  expect hand.take_work(400.0) == Work {}
+
+  next = PointerEvent { id: each(1, 2), touch: stale.touch, time_stamp: 500.0 }
+  expect drag(edit hand, next, steps) == drag(edit fresh, next, steps)
+}
+
+test "a pointer that was let go of can't end another's press" {
+  var hand = Hand()
+  stale = PointerEvent { id: 1, touch: true }
+  hand.press(stale)
+  hand.let_go()
+  hand.press(PointerEvent { id: 2, touch: true, x: 30.0 })
+  if each(false, true) { hand.lift(stale) } else { hand.cancel(stale) }
+  expect hand.take_work(200.0) == Work { held: [vec2(30, 0)] }
+}
+
 test "two fingers use no tool, even if the first has begun to move" (steps: Steps) {
   var hand = Hand()
   first = PointerEvent { id: 1, touch: true, x: 200.0 }

@@ -16,6 +16,14 @@ pub live at = @viewer.at
 
 pub fn take_work(now: F64) -> Work { @viewer.take_work(now) }
 
+// A release in another tab or window may never be heard.
+task let_go_on_leaving {
+  loop {
+    await Window.wait_for(["visibilitychange", "blur"])
+    @viewer.let_go()
+  }
+}
+
 // This stays where the galaxy is sure to be.
 pub fn tap_anywhere() {
   size = lens.stage().size

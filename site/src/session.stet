@@ -51,13 +51,17 @@ pub fn Session.play_frame(
   for at in work.taps { @world.tap(brush_at(at)) }
   for at in work.held { @world.hold(brush_at(at), seconds / F64(work.held.size)) }
 
-  brush = pointer.at.map(at => brush_at(at))
   if now >= @next_reading {
-    readout.measure(@world, brush?.at)
+    @measure()
     @next_reading = now + milliseconds_between_readings
   }
 
-  @draw(canvas, brush, F32(seconds))
+  @draw(canvas, pointer.at.map(at => brush_at(at)), F32(seconds))
+}
+
+// Brings the figures up to date.
+pub fn Session.measure(self) {
+  readout.measure(@world, pointer.at.map(at => brush_at(at).at))
 }
 
 fn Session.draw(edit self, canvas: HTMLCanvasElement, brush: Brush?, seconds: F32) {
