@@ -700,6 +700,46 @@ test "fingers that were down when the tab was hidden move no camera, and hinder 
   expect not tab.is_disabled("Zoom out")
 }
 
+test "the tap or the drag that closes Conditions uses no tool" {
+  set_time_limit(6m)
+  (tab, world) = (open_galaxy(), first_world())
+  (cloud, aside) = (best_place(world, cell => cell.cold.mass()), Point { x: 10.0, y: 0.0 })
+  before = ledger_shown(tab)
+  tab.click("Conditions")
+  expect tab.is_visible("Gas drifts in")
+  tap(tab, cloud)
+  wait(500ms)
+  expect not tab.is_visible("Gas drifts in") and ledger_shown(tab) == before
+
+  tap(tab, cloud)
+  wait(500ms)
+  poured = ledger_shown(tab)
+  expect poured.supplied > before.supplied
+
+  tab.click("Spark")
+  tab.click("Conditions")
+  for is_closing in [true, false] {
+    Pointer.mouse.press(tab, cloud - aside)
+    wait(1s)
+    point_at(tab, cloud + aside)
+    wait(1s)
+    tab.pointer_up()
+    wait(500ms)
+    expect (ledger_shown(tab).stars == poured.stars) == is_closing
+  }
+}
+
+test "no tap is lost after Escape has closed Conditions" {
+  set_time_limit(6m)
+  tab = open_galaxy()
+  before = ledger_shown(tab)
+  tab.click("Conditions")
+  tab.press("escape")
+  tap(tab, Point.zero())
+  wait(500ms)
+  expect ledger_shown(tab).supplied > before.supplied
+}
+
 test "every button fits on a phone's screen" {
   set_time_limit(2m)
   tab = open_blank_tab()
