@@ -1,4 +1,4 @@
-import test_tabs { BrowserTab, css, open_blank_tab, open_tab, wait }
+import test_tabs { BrowserTab, css, open_blank_tab, open_tab, role, wait }
 import ./cell { Cell }
 import ./disc
 import ./galaxy
@@ -738,6 +738,101 @@ test "no tap is lost after Escape has closed Conditions" {
   tap(tab, Point.zero())
   wait(500ms)
   expect ledger_shown(tab).supplied > before.supplied
+}
+
+test "no press that closes a menu or a panel uses a tool, and the next one does" {
+  set_time_limit(6m)
+  tab = open_galaxy()
+
+  // Each press has a row of its own, where no cloud has been lit.
+  start_over(tab, "Unlit gas")
+  var y = -60.0
+  for tool in ["Pour", "Spark"] {
+    tab.click(tool)
+    for (opener, inside) in [("Conditions", "Gas drifts in"), ("Start over", "An empty sky")] {
+      for pointer in Pointer.all {
+        for is_dragged in [false, true] {
+          before = ledger_shown(tab)
+          tab.click(role(:button, opener))
+          expect tab.is_visible(inside)
+          pointer.press(tab, Point { x: -20.0, y })
+          if is_dragged {
+            wait(500ms)
+            pointer.drag(tab, Point { x: 20.0, y })
+            wait(500ms)
+          }
+
+          pointer.release(tab)
+          wait(500ms)
+          expect not tab.is_visible(inside) and ledger_shown(tab) == before
+          expect pointer.tap_works(tab, Point { x: 0.0, y })
+          y += 8.0
+        }
+      }
+    }
+  }
+}
+
+test "the tap that closes the help pours nothing, and the next one does" {
+  set_time_limit(6m)
+  tab = open_galaxy()
+  for pointer in Pointer.all {
+    before = ledger_shown(tab)
+    tab.press("?")
+    (dialog, x, y) = (css("dialog"), -10.0, 304.0 - tab.bounding_box(css("dialog")).y)
+    if pointer == :finger {
+      tab.finger_down(dialog, x, y)
+    } else {
+      tab.point_at(dialog, x, y)
+      tab.pointer_down()
+    }
+
+    pointer.release(tab)
+    wait(500ms)
+    expect tab.count(dialog) == 0 and ledger_shown(tab) == before
+    expect pointer.tap_works(tab, Point { x: -69.0, y: 0.0 })
+  }
+}
+
+test "a pinch that closes Conditions neither pours nor zooms" {
+  set_time_limit(6m)
+  tab = open_galaxy()
+  before = ledger_shown(tab)
+  tab.click("Conditions")
+  pinch_open(tab, Point.zero())
+  wait(500ms)
+  expect not tab.is_visible("Gas drifts in") and ledger_shown(tab) == before
+  expect tab.is_disabled("Zoom out")
+
+  pinch_open(tab, Point.zero())
+  expect not tab.is_disabled("Zoom out")
+}
+
+test "no press is lost to a panel that was closed in another way, or to a tooltip" {
+  set_time_limit(6m)
+  (tab, conditions) = (open_galaxy(), role(:button, "Conditions"))
+  for pointer in Pointer.all {
+    for other in [conditions, "Pour"] {
+      tab.click(conditions)
+      tab.click(other)
+      expect pointer.tap_works(tab, Point.zero())
+    }
+
+    tab.click(conditions)
+    for _ in 0..3 { tab.press("tab") }
+    expect pointer.tap_works(tab, Point.zero())
+
+    for opener in ["Conditions", "Start over", "Help"] {
+      tab.press_in(role(:button, opener), "enter")
+      tab.press("escape")
+      expect pointer.tap_works(tab, Point.zero())
+    }
+
+    tab.hover(conditions)
+    wait(500ms)
+    expect tab.count(role(:tooltip)) == 1
+    expect pointer.tap_works(tab, Point.zero())
+  }
 }
 
 test "every button fits on a phone's screen" {
