@@ -764,7 +764,12 @@ test "no press that closes a menu or a panel uses a tool, and the next one does"
 
           pointer.release(tab)
           wait(500ms)
-          expect not tab.is_visible(inside) and ledger_shown(tab) == before
+          expect ledger_shown(tab) == before
+
+          // A menu is closed by a click, which a finger that slides doesn't make.
+          stays_open = opener == "Start over" and pointer == :finger and is_dragged
+          expect tab.is_visible(inside) == stays_open
+          if stays_open { tab.press("escape") }
           expect pointer.tap_works(tab, Point { x: 0.0, y })
           y += 8.0
         }

@@ -27,23 +27,27 @@ fn Press.take_trail(edit self) -> List<Vec2> { replace(edit @trail, []) + [@at] 
 pub data Work { taps: List<Vec2> = [], held: List<Vec2> = [] }
 
 // `at` is none while no pointer is over the canvas. A press may begin and end between two frames,
-// so its `work` is kept until the next one.
+// so its `work` is kept until the next one. The pointers that are down `are_spent` if one of them
+// has closed a panel.
 pub type Hand {
   pub at: Vec2? = none,
   pressed: Press? = none,
   work: Work = Work {},
   pointers: Pointers = Pointers.new(),
+  are_spent: Bool = false,
 }
 
 pub fn Hand.new() -> Hand { Hand {} }
 
 fn place_of(event: PointerEvent) -> Vec2 { vec2(F32(event.x), F32(event.y)) }
 
-// One finger or the main button uses the tool.
-pub fn Hand.press(edit self, event: PointerEvent) {
+// One finger or the main button uses the tool. A press that closes a panel does nothing else, and
+// nor does a finger that joins it.
+pub fn Hand.press(edit self, event: PointerEvent, closes_panel: Bool = false) {
   @pointers.press(event)
+  @are_spent = closes_panel or (@are_spent and @pointers.count() > 1)
   @at = place_of(event)
-  @pressed = if @pointers.count() == 1 and event.button == 0 {
+  @pressed = if @pointers.count() == 1 and event.button == 0 and not @are_spent {
     Press { id: event.id, began_at: event.time_stamp, at: place_of(event) }
   } else {
     none
@@ -55,7 +59,7 @@ pub fn Hand.move(edit self, event: PointerEvent) -> Motion? {
   @at = place_of(event)
   motion = @pointers.move(event)
   if edit @pressed is some(press) and press.id == event.id { press.go_to(place_of(event)) }
-  if @pressed is none { motion } else { none }
+  if @pressed is none and not @are_spent { motion } else { none }
 }
 
 // Ends the press of the tool, if it's this pointer's.

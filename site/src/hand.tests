@@ -13,10 +13,15 @@ fn Outcome.add(edit self, work: Work) {
   @held.extend(work.held)
 }
 
-fn drag(edit hand: Hand, start: PointerEvent, steps: [Step]) -> Outcome {
+fn drag(
+  edit hand: Hand,
+  start: PointerEvent,
+  steps: [Step],
+  closes_panel: Bool = false,
+) -> Outcome {
   var event = copy start
   var outcome = Outcome { path: [place_of(event)], taps: [], held: [], panned: Vec2.zero() }
-  hand.press(event)
+  hand.press(event, closes_panel: closes_panel)
   for step in steps {
     event.x += F64(step.dx)
     event.y += F64(step.dy)
@@ -102,6 +107,24 @@ test "a pointer that was let go of can't end another's press" {
   hand.press(PointerEvent { id: 2, touch: true, x: 30.0 })
   if each(false, true) { hand.lift(stale) } else { hand.cancel(stale) }
   expect hand.take_work(200.0) == Work { held: [vec2(30, 0)] }
+}
+
+test "a press that closes a panel does nothing else, and the next is as usual" (steps: Steps) {
+  var hand = Hand(), fresh = Hand()
+  start = PointerEvent { touch: each(false, true), button: each(0, 2) }
+  outcome = drag(edit hand, start, steps, closes_panel: true)
+  expect outcome.taps.is_empty() and outcome.held.is_empty() and outcome.panned == Vec2.zero()
+
+  // That holds even after a press whose release was never heard.
+  if each(false, true) { hand.press(start, closes_panel: true) }
+  expect drag(edit hand, start, steps) == drag(edit fresh, start, steps)
+}
+
+test "a finger that joins one that closed a panel does nothing either" (steps: Steps) {
+  var hand = Hand()
+  hand.press(PointerEvent { id: 1, touch: true, x: 200.0 }, closes_panel: true)
+  outcome = drag(edit hand, PointerEvent { id: 2, touch: true }, steps)
+  expect outcome.taps.is_empty() and outcome.held.is_empty() and outcome.panned == Vec2.zero()
 }
 
 test "two fingers use no tool, even if the first has begun to move" (steps: Steps) {

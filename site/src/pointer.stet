@@ -14,6 +14,9 @@ pub var canvas: HTMLCanvasElement? = none
 var viewer = Hand()
 pub live at = @viewer.at
 
+// Whether a menu or a panel was open when the latest press began.
+var was_panel_open = false
+
 pub fn take_work(now: F64) -> Work { @viewer.take_work(now) }
 
 // A release in another tab or window may never be heard.
@@ -56,14 +59,26 @@ pub fn press_key(event: KeyEvent) {
   }
 }
 
+// A panel has already closed by the time that the canvas hears the press. This listener hears it
+// sooner, since it's there before any panel has opened.
+fn watch_panels() {
+  window.on_pointerdown(
+    _ => @was_panel_open = document.query_selector("[aria-expanded=true]") is not none,
+    capture: true,
+  )
+}
+
 pub view Canvas() {
   <canvas
     role="img"
     aria-label="A turning spiral galaxy. The arrow keys aim, and Enter uses the tool."
     tabindex="0"
-    on.mount={@canvas = element}
+    on.mount={
+      @canvas = element
+      watch_panels()
+    }
     on.keydown={press_key(event)}
-    on.pointerdown={@viewer.press(event)}
+    on.pointerdown={@viewer.press(event, closes_panel: @was_panel_open)}
     on.pointermove={if @viewer.move(event) is some(motion) { lens.follow(motion) }}
     on.pointerup={@viewer.lift(event)}
     on.pointercancel={@viewer.cancel(event)}
