@@ -876,6 +876,16 @@ test "every figure shows in full in any window" {
   }
 }
 
+test "an upright phone shows the same With planets as a wide window" {
+  set_time_limit(6m)
+  tab = open_galaxy()
+  figure = first_world().galaxy.disc.planets().with_commas()
+  for (width, height) in [(1280, 800), (390, 800), (320, 568)] {
+    tab.resize(width, height)
+    expect tab.texts(css(".tally :is(dt, dd)")) == ["With planets", figure]
+  }
+}
+
 test "the galaxy is just as it was after the GPU is lost and comes back" {
   set_time_limit(6m)
   tab = open_galaxy()
