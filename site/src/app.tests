@@ -1,4 +1,4 @@
-import test_tabs { BrowserTab, css, open_blank_tab, open_tab, role, wait }
+import test_tabs { BoundingBox, BrowserTab, css, open_blank_tab, open_tab, role, wait }
 import ./cell { Cell }
 import ./disc
 import ./galaxy
@@ -884,6 +884,49 @@ test "an upright phone shows the same With planets as a wide window" {
     tab.resize(width, height)
     expect tab.texts(css(".tally :is(dt, dd)")) == ["With planets", figure]
   }
+}
+
+fn is_inside(box: BoundingBox, frame: BoundingBox) -> Bool {
+  frame.x <= box.x <= frame.x + frame.width - box.width + 0.5
+    and frame.y <= box.y <= frame.y + frame.height - box.height + 0.5
+}
+
+// These sizes are on both sides of each limit in the styles.
+test "With planets is whole, and clear of all else, in windows of every shape" {
+  set_time_limit(6m)
+  tab = open_galaxy()
+  (tally, shown) = (css(".tally :is(dt, dd)"), tab.texts(css(".tally :is(dt, dd)")))
+  others = css(".ledger :is(dt, dd), .bar, h1, h2, .legend li, .hint, button")
+
+  // The Ash view has the longest legend.
+  tab.press("3")
+  for width in [320, 390, 568, 760, 761, 1280] {
+    for height in [320, 520, 521, 568, 800, 1200] {
+      if width < 568 and height < 568 { continue }
+      tab.resize(width, height)
+      expect tab.texts(tally) == shown and not tab.overflows_horizontally(tally)
+
+      window = BoundingBox { x: 0.0, y: 0.0, width: F64(width), height: F64(height) }
+      frames = [window] + tab.bounding_boxes(css(".readout, .tally"))
+      (boxes, rest) = (tab.bounding_boxes(tally), tab.bounding_boxes(others))
+      expect boxes.size == 2 and not boxes[0].overlaps(boxes[1])
+      for box in boxes {
+        expect box.width > 50.0 and box.height > 10.0
+        expect frames.all(frame => is_inside(box, frame))
+        expect not rest.any(other => other.overlaps(box))
+      }
+    }
+  }
+}
+
+const styles: [u8] = embed "../style.css"
+
+// A tab's questions can't tell that an element is see-through, so this reads the styles.
+test "no style fades the figures out" {
+  rules =
+    styles.split('}').list().filter(rule => rule.contains(".readout") or rule.contains(".tally"))
+  expect not rules.is_empty()
+  for way in ["opacity", "transparent", "clip"] { expect not rules.any(rule => rule.contains(way)) }
 }
 
 test "the galaxy is just as it was after the GPU is lost and comes back" {
