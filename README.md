@@ -63,6 +63,7 @@ Matter is counted in whole suns. Only the methods in disc.stet can change the ce
 - That the camera can't lose the galaxy, and that the galaxy outlives a hidden tab and a lost GPU.
 - The controls: the infall's switch, the spin, the three ways to start over, and the keys.
 - The figures, the ledger's bar, the legends and the probe's words, which site/src/app.tests reads from the page.
+- That With planets shows in windows of every shape, down to 320 by 568, whole and clear of the other figures and the buttons.
 - All that's drawn. clouds.tests and patches.tests follow a cell to its color and its stars on the CPU. app.tests opens the page on a GPU that's drawn in software, and looks in the picture for each kind of thing, and on both sides of each view's threshold.
 
 It hasn't been run on a real GPU, so its frame rate there is unknown. A drag with the right button is tested with made-up events, and not in a browser. A press also ends when the window loses the focus, which the tests' browser can't bring about.

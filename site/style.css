@@ -93,7 +93,6 @@ h3 { font-family: var(--font-heading); font-size: 1rem; font-weight: 400; }
   .readout .ledger { grid-template-columns: auto auto; gap: 0 12px; }
   .readout .ledger > div { flex-wrap: wrap; row-gap: 0; }
   .readout :is(dt, dd) { font-size: 0.72rem; white-space: nowrap; }
-  .readout .tally { display: none; }
   .total { margin: 0; padding: 0; border: 0; }
   .toolbar { inset: auto 8px 10px; gap: 4px; }
   .playback { gap: 0; }
