@@ -14,20 +14,20 @@ The galaxy opens paused for anyone whose device asks for less motion.
     stet prove    # proves the claims
     stet test     # runs the tests, some of them in Chromium
 
-## Questions for the owner
-
-The spec doesn't settle these.
-
-1. **Should a galaxy be kept?** Reloading loses it, and Start over replaces it at once, with no undo. It could be saved in the browser, or Start over could ask first.
-2. **Should planets be followed by the age of their stars?** A cell's tally falls by 0.6% every 8 million years, as fast as its oldest stars die, even if all of its stars are young. In an old galaxy it settles at about 95% of the stars. A tally for each age would be exact.
-3. **Should the Gas and Planets views show each cell sharply?** They blur it into its neighbors, which looks like cloud, but can give it the wrong color (see the end of the rules).
-4. **Should a phone have the probe?** It's hidden in windows up to 760 pixels wide or 520 high, and a finger can't point without using the tool. It could be a third tool.
-5. **Should the tap that closes a menu also use the tool?** It does.
-6. **Should starting over leave "Gas drifts in" alone?** An empty sky turns it off, and the other two turn it on, whatever the viewer had chosen.
-
 ## Its rules
 
-Matter is counted in whole suns. Only the methods in disc.stet can change the cells, so the rules about matter hold whatever the rest of the program does, and whenever it does it.
+These must always hold, along with the spec's rules about matter:
+- A star that was born with planets keeps them until it dies, and one that was born without never gets any. With planets is in suns of stars, and falls only by the mass that those very stars lose. The ledger, the probe and the Planets view all go by that count.
+- A tool is used only by a press or a key that the viewer meant for the galaxy.
+
+These are by design:
+- Planets go by the ash of the cold cloud. Hot gas doesn't count.
+- A galaxy isn't saved, and Start over doesn't ask first.
+- The Gas and Planets views are soft. The probe is the exact reading.
+- Small windows, up to 760 pixels wide or 520 high, have no probe.
+- Each way to start over sets "Gas drifts in": off for an empty sky, and on for the other two.
+
+Matter is counted in whole suns, so the last few hundred suns of a cell's stars never die, and keep any planets that they have. Only the methods in disc.stet can change the cells, so the rules about matter hold whatever the rest of the program does, and whenever it does it.
 
 **Proved about matter**
 - Gas, stars and remnants always add up to the mass supplied, and so do the four figures that are worked out for the ledger. Only adding fresh hydrogen changes that total.
