@@ -19,12 +19,24 @@ The galaxy opens paused for anyone whose device asks for less motion.
 These must always hold, along with the spec's rules about matter:
 - A star that was born with planets keeps them until it dies, and one that was born without never gets any. With planets is in suns of stars, and falls only by the mass that those very stars lose. The ledger, the probe and the Planets view all go by that count.
 - A tool is used only by a press or a key that the viewer meant for the galaxy.
+- Your gas, stars and remnants always add up exactly to the suns that you poured.
+- A part is never more than its whole. No cell has more gas, stars, remnants or stars with planets of yours than it has in all, and neither Reborn nor your With planets exceeds your Stars.
+- Following your gas changes nothing that happens in the galaxy.
+
+These say what's yours:
+- Every sun that Pour supplies is yours, wherever it's blown and whatever it becomes, until you start over. The starting gas and the gas that drifts in are not, and Spark makes nothing yours.
+- It's well mixed. When some of a cell's cold gas, hot gas, or stars of one age moves on, it takes the same share of yours. That's exact if all or none of it is yours, and otherwise within a few suns at each step.
+- Your gas is fresh until a star throws it out, by exploding or by shedding, and used from then on. Gas that an explosion only heats stays as it was.
+- Reborn is how much of your matter in living stars, giants included, was already used when they were born.
+- Your With planets is how much of your matter is in stars that have planets. It rises only at a birth, and falls only by what those very stars lose.
+- In the Yours view, the ledger and its bar are yours in place of the galaxy's. In every view, the probe's Yours is all of that cell's suns that are yours, remnants included.
 
 These are by design:
 - Planets go by the ash of the cold cloud. Hot gas doesn't count.
 - A galaxy isn't saved, and Start over doesn't ask first.
 - The Gas and Planets views are soft. The probe is the exact reading.
 - Small windows, up to 760 pixels wide or 520 high, have no probe.
+- Down to 320 by 568, all five views and every figure show, and each figure is on the line with its name.
 - Each way to start over sets "Gas drifts in": off for an empty sky, and on for the other two.
 
 Matter is counted in whole suns, so the last few hundred suns of a cell's stars never die, and keep any planets that they have. Only the methods in disc.stet can change the cells, so the rules about matter hold whatever the rest of the program does, and whenever it does it.
