@@ -1,5 +1,5 @@
 // One cell of the galaxy, and all that can happen inside it.
-import ./matter { Element, Mass, Matter, Share, whole }
+import ./matter { Element, Mass, Matter, Share, marked_in, whole }
 
 // A cloud needs this many suns of cold gas before it can form stars.
 pub const enough_cold_gas = 1_000_000
@@ -33,6 +33,8 @@ const iron_yield: Share = 50
 // the ledger.
 data Hosts { young: Mass = 0, suns: Mass = 0, elders: Mass = 0 }
 
+fn Hosts.mass(self) -> Int { @young + @suns + @elders }
+
 // Giants explode within a few million years of their birth. The other stars begin as `young`, and
 // slowly become `suns`, then `elders`, and at last `remnants`.
 pub type Cell {
@@ -44,6 +46,7 @@ pub type Cell {
   pub readonly elders: Matter = Matter {},
   pub readonly remnants: Matter = Matter {},
   hosts: Hosts = Hosts {},
+  your_hosts: Hosts = Hosts {},
 }
   // No planet is left without a star.
   claim @hosts.young <= @young.mass()
@@ -89,7 +92,19 @@ pub fn Cell.stars(self) -> Int {
 }
 
 // The suns of stars that have planets.
-pub fn Cell.planets(self) -> Int { @hosts.young + @hosts.suns + @hosts.elders }
+pub fn Cell.planets(self) -> Int { @hosts.mass() }
+
+// All of the cell's suns that the viewer poured, whatever they've become.
+pub fn Cell.yours(self) -> Int { @your_gas() + @your_stars() + @remnants.yours }
+
+pub fn Cell.your_gas(self) -> Int { @cold.yours + @hot.yours }
+
+pub fn Cell.your_stars(self) -> Int { @giants.yours + @young.yours + @suns.yours + @elders.yours }
+
+pub fn Cell.your_planets(self) -> Int { @your_hosts.mass() }
+
+// How much of your stars had been used by other stars before they were born.
+pub fn Cell.reborn(self) -> Int { @giants.used + @young.used + @suns.used + @elders.used }
 
 // The stars with no planets, apart from giants.
 spec fn Cell.barren(self) -> Int { @stars() - @giants.mass() - @planets() }
@@ -180,6 +195,7 @@ pub fn Cell.form_stars(edit self) -> Bool {
     giants: @giants,
     young: @young,
     hosts: Hosts { ..old @hosts, young: @hosts.young },
+    your_hosts: Hosts { ..old @your_hosts, young: @your_hosts.young },
   })
 
   // The new stars hold exactly what the cloud lost, which is the same share of each element.
@@ -218,8 +234,19 @@ pub fn Cell.form_stars(edit self) -> Bool {
   var newborn = @cold.set_aside(birth_share(@cold.mass()))
   @giants.add(newborn.set_aside(giant_share))
   @young.add(newborn)
-  if has_enough_ash { @hosts.young += newborn.mass() }
+  if has_enough_ash {
+    @hosts.young += newborn.mass()
+    @your_hosts.young += newborn.yours
+  }
+
   true
+}
+
+// A star throws out gas, of which it has burnt a share to ash. Whatever is yours in it is now used.
+fn thrown_out(take gas: Matter, burnt: Share, into: Element) -> Matter {
+  gas.fuse(burnt, into)
+  gas.used = gas.yours
+  gas
 }
 
 // The giants explode. They throw out oxygen, and heat most of the cloud that they were born in.
@@ -229,8 +256,7 @@ pub fn Cell.explode(edit self) {
 
   var debris = @giants.set_aside(whole)
   @remnants.add(debris.set_aside(core_share))
-  debris.fuse(oxygen_yield, :oxygen)
-  @hot.add(debris)
+  @hot.add(thrown_out(debris, oxygen_yield, :oxygen))
   @hot.add(@cold.set_aside(heated_share))
 }
 
@@ -241,10 +267,17 @@ fn Cell.cooling_share(self) -> Share {
   max(thickness * thickness * 3 / 10, 30)
 }
 
-// `part` is a share of some stars, of which `hosts` have planets. This is how much of it has them.
-// Each element of a part is rounded down by itself, so it may be a few suns short of its share.
-fn hosts_in(part: Matter, share: Share, hosts: Mass) -> Mass {
-  min(hosts * share / whole, part.mass())
+// The suns of stars that move on as a cell ages. Of those `swollen`, `new_elders` is what's left.
+data Aging { dead: Int, swollen: Int, new_elders: Int, matured: Int }
+
+// Hosts move on along with the stars that they're among.
+fn Hosts.follow(edit self, aging: Aging) {
+  swollen = marked_in(aging.swollen, swelling_share, @suns)
+  matured = marked_in(aging.matured, maturing_share, @young)
+  @elders -= marked_in(aging.dead, dying_share, @elders)
+  @elders += marked_in(aging.new_elders, elder_share, swollen)
+  @suns += matured - swollen
+  @young -= matured
 }
 
 // Some hot gas cools, and some stars of each age move on to the next.
@@ -273,24 +306,21 @@ pub fn Cell.age(edit self) {
 
   // An elder ends as a white dwarf. A few of those blow up, and scatter iron.
   var dying = @elders.set_aside(dying_share)
-  @hosts.elders -= hosts_in(dying, dying_share, @hosts.elders)
+  dead = dying.mass()
   @remnants.add(dying.set_aside(white_dwarf_share))
-  dying.fuse(iron_yield, :iron)
-  @hot.add(dying)
+  @hot.add(thrown_out(dying, iron_yield, :iron))
 
   // A sun that swells into an elder sheds a wind that's sooty with carbon.
   var swelling = @suns.set_aside(swelling_share)
-  swelling_hosts = hosts_in(swelling, swelling_share, @hosts.suns)
+  swollen = swelling.mass()
   new_elders = swelling.set_aside(elder_share)
   @elders.add(new_elders)
-  @hosts.suns -= swelling_hosts
-  @hosts.elders += hosts_in(new_elders, elder_share, swelling_hosts)
-  swelling.fuse(carbon_yield, :carbon)
-  @hot.add(swelling)
+  @hot.add(thrown_out(swelling, carbon_yield, :carbon))
 
   maturing = @young.set_aside(maturing_share)
-  maturing_hosts = hosts_in(maturing, maturing_share, @hosts.young)
   @suns.add(maturing)
-  @hosts.young -= maturing_hosts
-  @hosts.suns += maturing_hosts
+
+  aging = Aging { dead, swollen, new_elders: new_elders.mass(), matured: maturing.mass() }
+  @hosts.follow(aging)
+  @your_hosts.follow(aging)
 }

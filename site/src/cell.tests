@@ -231,3 +231,91 @@ test "thick gas cools ten times as fast as thin gas" {
   thick.age()
   expect thin.cold.mass() == 30_000 and thick.cold.mass() == 3_070_000
 }
+
+// ## What's yours
+
+fn poured(suns: Mass) -> Matter { Matter { hydrogen: suns, yours: suns } }
+
+// Your gas, stars and remnants.
+fn your_figures(cell: Cell) -> List<Int> {
+  [cell.your_gas(), cell.your_stars(), cell.remnants.yours]
+}
+
+fn is_about(figures: [Int], expected: [Int], within: Int = 100) -> Bool {
+  figures.size == expected.size
+    and List
+      .filled_by(figures.size, k => (figures[k] - expected[k]).abs())
+      .all(off => off <= within)
+}
+
+test "a pour into an empty cell is all yours, and is reborn only once a star has thrown it out" {
+  var cell = cloud_of(poured(5_000_000))
+  expect cell.form_stars()
+  expect your_figures(cell) == [3_000_000, 2_000_000, 0] and cell.reborn() == 0
+
+  // The giants throw out 680,000 suns, and the 2,250,000 that they heat stay fresh.
+  cell.explode()
+  expect your_figures(cell) == [3_680_000, 1_200_000, 120_000] and cell.reborn() == 0
+  expect (cell.cold.used, cell.hot.used, cell.hot.fresh()) == (0, 680_000, 2_250_000)
+
+  age_by(edit cell, 4)
+  expect cell.form_stars()
+  expect your_figures(cell) == [3_261_956, 1_618_010, 120_034]
+  expect is_about([cell.reborn()], [66_435])
+  cell.explode()
+  expect is_about([cell.reborn()], [39_861])
+}
+
+test "a pour into a rich cloud has its share of the stars, the planets and the remnants" {
+  var cell = cloud_of(Matter { hydrogen: 2_900_000, oxygen: 100_000 })
+  cell.add_cold_gas(poured(2_000_000))
+  expect cell.form_stars() and cell.yours() == 2_000_000
+  expect is_about(your_figures(cell) + [cell.your_planets()], [1_200_000, 800_000, 0, 480_000])
+
+  cell.explode()
+  expect is_about(your_figures(cell), [1_472_000, 480_000, 48_000]) and cell.yours() == 2_000_000
+  for _ in 0..125 {
+    cell.age()
+    expect your_figures(cell).sum() == 2_000_000
+  }
+
+  expect is_about(your_figures(cell), [1_648_216, 235_666, 116_118], within: 1_000)
+  expect is_about([cell.your_planets()], [235_666], within: 1_000) and cell.reborn() == 0
+}
+
+test "pouring on old stars doesn't make them yours, nor their planets" {
+  var cell = Cell()
+  burn(edit cell, Matter { hydrogen: 4_900_000, oxygen: 100_000 })
+  age_by(edit cell, 12)
+  cell.add_cold_gas(poured(20_000_000))
+  expect your_figures(cell) == [20_000_000, 0, 0] and (cell.your_planets(), cell.reborn()) == (0, 0)
+
+  burn(edit cell, Matter {})
+  expect (cell.stars(), cell.planets()) == (6_770_666, 1_155_806)
+  expect is_about([cell.your_stars()], [4_800_000])
+  expect (cell.your_planets(), cell.reborn()) == (0, 0)
+}
+
+test "a blast carries your gas next door, where the part that's used is reborn" {
+  var cell = cloud_of(Matter { hydrogen: 2_900_000, oxygen: 100_000 }), neighbor = Cell()
+  burn(edit cell, poured(2_000_000))
+  neighbor.add_hot_gas(cell.blow_out(45))
+  expect neighbor.gas() == 131_849 and is_about([neighbor.your_gas()], [52_740])
+
+  neighbor.add_cold_gas(Matter { hydrogen: 5_000_000 })
+  age_by(edit neighbor, 20)
+  expect neighbor.form_stars()
+  expect is_about([neighbor.your_stars(), neighbor.reborn()], [21_082, 4_893])
+  expect cell.yours() + neighbor.yours() == 2_000_000
+}
+
+test "what's yours is exact for the heaviest cloud that there can be" {
+  var cell = cloud_of(poured(1_000_000_000_000_000))
+  for _ in 0..20 {
+    burn(edit cell, Matter {})
+    age_by(edit cell, 15)
+  }
+
+  expect your_figures(cell) == [cell.gas(), cell.stars(), cell.remnants.mass()]
+  expect cell.your_planets() == cell.planets() > 0
+}

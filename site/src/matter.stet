@@ -10,11 +10,23 @@ pub type Share = Int where 0 <= it <= whole
 // The heavy elements that stars make. Together they're called ash.
 pub type Element = oxygen | carbon | iron
 
-pub data Matter { hydrogen: Mass = 0, oxygen: Mass = 0, carbon: Mass = 0, iron: Mass = 0 }
+// Of all these suns, `yours` were poured by the viewer, and `used` of those have been thrown out by
+// a star. The two only label the elements, and add nothing to the mass.
+pub data Matter {
+  hydrogen: Mass = 0,
+  oxygen: Mass = 0,
+  carbon: Mass = 0,
+  iron: Mass = 0,
+  yours: Mass = 0,
+  used: Mass = 0,
+}
+  where used <= yours <= hydrogen + oxygen + carbon + iron
 
 pub fn Matter.ash(self) -> Int { @oxygen + @carbon + @iron }
 
 pub fn Matter.mass(self) -> Int { @hydrogen + @ash() }
+
+pub fn Matter.fresh(self) -> Int { @yours - @used }
 
 pub fn Matter.amount_of(self, element: Element) -> Mass {
   match element {
@@ -30,10 +42,21 @@ pub fn Matter.add(edit self, more: Matter) {
     @amount_of(element) == old @amount_of(element) + more.amount_of(element)
   }
 
+  claim @yours == old @yours + more.yours and @used == old @used + more.used
+
   @hydrogen += more.hydrogen
   @oxygen += more.oxygen
   @carbon += more.carbon
   @iron += more.iron
+  @yours += more.yours
+  @used += more.used
+}
+
+// A share of some matter has been set aside, and weighs `part`. This is how many of the matter's
+// `marked` suns go with it. Each element of a part is rounded down by itself, so it may be a few
+// suns short of its share.
+pub fn marked_in(part: Int, share: Share, marked: Mass) -> Mass {
+  min(marked * share / whole, part)
 }
 
 // Takes out the same share of every element, rounded down. What rounding leaves stays behind.
@@ -45,11 +68,25 @@ pub fn Matter.set_aside(edit self, share: Share) -> Matter {
       and @amount_of(element) + result.amount_of(element) == old @amount_of(element)
   }
 
-  part = Matter {
+  // What's yours is well mixed, and none of it is lost or invented.
+  claim @yours + result.yours == old @yours and @used + result.used == old @used
+  claim is_fair_share(result.yours, old @yours, result.mass(), old @mass())
+  claim is_fair_share(result.used, old @used, result.mass(), old @mass())
+  claim is_fair_share(result.fresh(), old @fresh(), result.mass(), old @mass())
+
+  var part = Matter {
     hydrogen: @hydrogen * share / whole,
     oxygen: @oxygen * share / whole,
     carbon: @carbon * share / whole,
     iron: @iron * share / whole,
+  }
+
+  // Most matter is nobody's, and this is the galaxy's hottest code.
+  if @yours > 0 {
+    part.yours = marked_in(part.mass(), share, @yours)
+    part.used = marked_in(part.mass(), share, @used)
+    @yours -= part.yours
+    @used -= part.used
   }
 
   @hydrogen -= part.hydrogen
@@ -57,6 +94,14 @@ pub fn Matter.set_aside(edit self, share: Share) -> Matter {
   @carbon -= part.carbon
   @iron -= part.iron
   part
+}
+
+// Whether `moved` is the same share of `marked` as `part` is of `all`. That has to be exact if all
+// or none is marked, and otherwise within four suns.
+pub spec fn is_fair_share(moved: Int, marked: Int, part: Int, all: Int) -> Bool {
+  if marked == 0 { return moved == 0 }
+  if marked == all { return moved == part }
+  (moved * all - marked * part).abs() <= 4 * all
 }
 
 // Burns a share of the hydrogen into one heavy element.

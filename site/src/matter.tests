@@ -15,3 +15,16 @@ test "fusion turns hydrogen into ash of the same mass" {
   star.fuse(50, :iron)
   expect star == Matter { hydrogen: 1900, oxygen: 4, iron: 100 }
 }
+
+test "a share takes the same share of what's yours, and of what's used" {
+  var cloud = Matter { hydrogen: 9000, oxygen: 1000, yours: 4000, used: 1000 }
+  expect cloud.set_aside(100) == Matter { hydrogen: 900, oxygen: 100, yours: 400, used: 100 }
+  expect cloud == Matter { hydrogen: 8100, oxygen: 900, yours: 3600, used: 900 }
+}
+
+test "matter that's all yours stays all yours, however its elements are rounded" {
+  var cloud = Matter { hydrogen: 1009, oxygen: 59, carbon: 39, iron: 9, yours: 1116, used: 1116 }
+  part = cloud.set_aside(100)
+  expect part.mass() == part.yours == part.used == 108
+  expect cloud.mass() == cloud.yours == cloud.used == 1008
+}
