@@ -319,3 +319,123 @@ test "what's yours is exact for the heaviest cloud that there can be" {
   expect your_figures(cell) == [cell.gas(), cell.stars(), cell.remnants.mass()]
   expect cell.your_planets() == cell.planets() > 0
 }
+
+// Your gas, with no rounding.
+data Gas { fresh: F64 = 0.0, used: F64 = 0.0 }
+
+fn Gas.move(edit self, share: F64, edit to: Gas) {
+  to = Gas { fresh: to.fresh + @fresh * share, used: to.used + @used * share }
+  self = Gas { fresh: @fresh * (1.0 - share), used: @used * (1.0 - share) }
+}
+
+// What's yours in a cell, by the ticket's words. Each birth leaves one brood that was made of fresh
+// gas, and one that was made of used gas.
+data Model {
+  cold: Gas = Gas {},
+  hot: Gas = Gas {},
+  giants: Gas = Gas {},
+  first_born: List<Brood> = [],
+  reborn: List<Brood> = [],
+  remnants: F64 = 0.0,
+}
+
+fn Model.form_stars(edit self, share: F64, has_planets: Bool) {
+  var born = Gas {}
+  @cold.move(share, edit born)
+  born.move(0.4, edit @giants)
+  @first_born.push(Brood { has_planets, young: born.fresh })
+  @reborn.push(Brood { has_planets, young: born.used })
+}
+
+fn Model.explode(edit self) {
+  @remnants += (@giants.fresh + @giants.used) * 0.15
+  @hot.used += (@giants.fresh + @giants.used) * 0.85
+  @giants = Gas {}
+  @cold.move(0.75, edit @hot)
+}
+
+fn Model.age(edit self, cooled: F64) {
+  @hot.move(cooled, edit @cold)
+  for brood in @first_born + @reborn {
+    @hot.used += brood.suns * 0.02 * 0.3 + brood.elders * 0.006 * 0.4
+    @remnants += brood.elders * 0.006 * 0.6
+  }
+
+  for edit brood in @first_born { brood.age() }
+  for edit brood in @reborn { brood.age() }
+}
+
+fn mass_of(broods: [Brood]) -> F64 {
+  var mass = 0.0
+  for brood in broods { mass += brood.young + brood.suns + brood.elders }
+  mass
+}
+
+fn Model.figures(self) -> List<Int> {
+  reborn = @giants.used + mass_of(@reborn)
+  stars = reborn + @giants.fresh + mass_of(@first_born)
+  planets = mass_with_planets(@first_born + @reborn)
+  [@cold.fresh, @cold.used, @hot.fresh, @hot.used, stars, reborn, planets, @remnants].map(
+    suns => suns.round().to_int() else panic("that's too many suns")
+  )
+}
+
+fn as_in_the_model(cell: Cell) -> List<Int> {
+  [cell.cold.fresh(), cell.cold.used, cell.hot.fresh(), cell.hot.used]
+    + [cell.your_stars(), cell.reborn(), cell.your_planets(), cell.remnants.yours]
+}
+
+type Event =
+  | pour(Hydrogen)
+  | give(Hydrogen, has_ash: Bool)
+  | birth
+  | explosion
+  | age(Agings)
+  | blow(Share)
+
+type Events = List<Event> where it.size <= 16
+
+fn share_of(part: Int, all: Int) -> F64 { F64(part) / F64(max(all, 1)) }
+
+// The model is told how much of all the gas is born, cools or is blown away, and nothing of yours.
+fn follow(edit cell: Cell, edit model: Model, event: Event) {
+  (cold, hot, planets) = (cell.cold.mass(), cell.hot.mass(), cell.planets())
+  match event {
+    :pour(suns) => {
+      cell.add_cold_gas(poured(suns))
+      model.cold.fresh += F64(suns)
+    }
+    :give(hydrogen, has_ash) => {
+      ash = if has_ash { hydrogen / 20 } else { 0 }
+      cell.add_cold_gas(Matter { hydrogen, oxygen: ash, carbon: ash / 2, iron: ash / 3 })
+    }
+    :birth => if cell.form_stars() {
+      model.form_stars(share_of(cold - cell.cold.mass(), cold), cell.planets() > planets)
+    }
+    :explosion => {
+      cell.explode()
+      model.explode()
+    }
+    :age(agings) => for _ in 0..agings {
+      (was_cold, was_hot) = (cell.cold.mass(), cell.hot.mass())
+      cell.age()
+      model.age(share_of(cell.cold.mass() - was_cold, was_hot))
+    }
+    :blow(share) => {
+      var gone = Gas {}
+      model.hot.move(share_of(cell.blow_out(share).mass(), hot), edit gone)
+    }
+  }
+}
+
+test "what's yours agrees with a model that has no rounding, within a few suns a step" (
+  first: Hydrogen,
+  events: Events,
+) {
+  var cell = Cell(), model = Model {}, steps = 0
+  for event in [Event.pour(first), :birth] + events + [:explosion, :age(8), :birth, :age(8)] {
+    follow(edit cell, edit model, event)
+    steps += if event is :age(agings) { agings } else { 1 }
+    expect is_about(as_in_the_model(cell), model.figures(), within: 4 * steps)
+  }
+}
