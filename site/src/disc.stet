@@ -4,11 +4,18 @@ import ./cell { Cell }
 import ./matter { Element, Mass, Matter, Share, whole }
 import ./rings { CellId, cell_count }
 
-pub type Disc { pub readonly cells: List<Cell>, pub readonly supplied: Int }
-  where cells.size == cell_count
+// Of the suns that have been `supplied`, `poured` are the viewer's.
+pub type Disc {
+  pub readonly cells: List<Cell>,
+  pub readonly supplied: Int,
+  pub readonly poured: Int,
+} where cells.size == cell_count
   // Gas, stars and remnants always add up to the mass supplied.
   claim @cells.sum(cell => cell.mass()) == @supplied
   claim every pub method except [supply] { @supplied == old @supplied }
+  // Your gas, stars and remnants always add up to the suns that you poured.
+  claim @cells.sum(cell => cell.yours()) == @poured
+  claim every pub method except [supply] { @poured == old @poured }
   claim every pub method {
     every id in 0..cell_count { is_fair_change((old @cells)[id], @cells[id]) }
   }
@@ -46,27 +53,36 @@ spec fn is_fair_change(before: Cell, after: Cell) -> Bool {
 }
 
 pub fn Disc.new() -> Disc {
-  claim result.supplied == 0
+  claim result.supplied == 0 and result.poured == 0
 
-  Disc { cells: List.filled(cell_count, Cell()), supplied: 0 }
+  Disc { cells: List.filled(cell_count, Cell()), supplied: 0, poured: 0 }
 }
 
 pub type Temperature = cold | hot
 
 // Brings fresh hydrogen from outside the galaxy.
-pub fn Disc.supply(edit self, id: CellId, hydrogen: Mass, temperature: Temperature) {
+pub fn Disc.supply(
+  edit self,
+  id: CellId,
+  hydrogen: Mass,
+  temperature: Temperature,
+  is_yours: Bool = false,
+) {
   claim @supplied == old @supplied + hydrogen
+  claim @poured == old @poured + (if is_yours { hydrogen } else { 0 })
   claim @cells[id].gas() == (old @cells)[id].gas() + hydrogen
   claim @cells[id].ash() == (old @cells)[id].ash()
   claim @cells[id].cold.mass()
     == (old @cells)[id].cold.mass() + (if temperature == :cold { hydrogen } else { 0 })
 
+  gas = Matter { hydrogen, yours: if is_yours { hydrogen } else { 0 } }
   match temperature {
-    :cold => @cells[id].add_cold_gas(Matter { hydrogen })
-    :hot => @cells[id].add_hot_gas(Matter { hydrogen })
+    :cold => @cells[id].add_cold_gas(gas)
+    :hot => @cells[id].add_hot_gas(gas)
   }
 
   @supplied += hydrogen
+  @poured += gas.yours
 }
 
 pub fn Disc.form_stars(edit self, id: CellId) -> Bool {
@@ -150,4 +166,28 @@ pub fn Disc.planets(self) -> Int {
   claim result <= @cells.sum(cell => cell.stars())
 
   @cells.sum(cell => cell.planets())
+}
+
+// The viewer's part of the ledger, in which `supplied` is the suns that they poured.
+pub fn Disc.your_ledger(self) -> Ledger {
+  claim result.gas + result.stars + result.remnants == result.supplied == @poured
+
+  Ledger {
+    gas: @cells.sum(cell => cell.your_gas()),
+    stars: @cells.sum(cell => cell.your_stars()),
+    remnants: @cells.sum(cell => cell.remnants.yours),
+    supplied: @poured,
+  }
+}
+
+pub fn Disc.your_planets(self) -> Int {
+  claim result <= @your_ledger().stars and result <= @planets()
+
+  @cells.sum(cell => cell.your_planets())
+}
+
+pub fn Disc.reborn(self) -> Int {
+  claim result <= @your_ledger().stars
+
+  @cells.sum(cell => cell.reborn())
 }

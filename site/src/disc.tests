@@ -4,18 +4,24 @@ type Millions = Int where 0 <= it <= 5
 
 type Step =
   | supply(Place, Millions, Temperature)
+  | pour(Place, Millions)
   | form_stars(Place)
   | explode(Place)
   | age(Place)
   | blow(Place, Place, Share)
 
 test "the ledger accounts for all that was supplied, after any steps" (steps: List<Step>) {
-  var disc = Disc(), supplied = 0
+  var disc = Disc(), supplied = 0, poured = 0
   for step in steps {
     match step {
       :supply(id, millions, temperature) => {
         disc.supply(id, millions * 1_000_000, temperature)
         supplied += millions * 1_000_000
+      }
+      :pour(id, millions) => {
+        disc.supply(id, millions * 1_000_000, :cold, is_yours: true)
+        supplied += millions * 1_000_000
+        poured += millions * 1_000_000
       }
       :form_stars(id) => _ = disc.form_stars(id)
       :explode(id) => disc.explode(id)
@@ -26,6 +32,13 @@ test "the ledger accounts for all that was supplied, after any steps" (steps: Li
 
   ledger = disc.ledger()
   expect ledger.supplied == supplied and ledger.gas + ledger.stars + ledger.remnants == supplied
+
+  yours = disc.your_ledger()
+  expect yours.supplied == poured and yours.gas + yours.stars + yours.remnants == poured
+  expect yours.gas <= ledger.gas
+    and yours.stars <= ledger.stars
+    and yours.remnants <= ledger.remnants
+  expect max(disc.reborn(), disc.your_planets()) <= yours.stars
 }
 
 test "a blast carries hot gas and its ash to another cell" {
@@ -54,4 +67,22 @@ test "the tally of planets counts each cell's once" {
   }
 
   expect disc.planets() == 2 * disc.cells[0].planets() > 0
+}
+
+test "your figures count what's yours in each cell, and nothing else" {
+  var disc = Disc()
+  disc.supply(3, 5_000_000, :cold)
+  expect disc.form_stars(3)
+  for id in [0, 19_199] {
+    disc.supply(id, 5_000_000, :cold, is_yours: true)
+    expect disc.form_stars(id)
+    disc.explode(id)
+    for _ in 0..4 { disc.age(id) }
+    expect disc.form_stars(id)
+    disc.blow(id, 3, 45)
+  }
+
+  expect disc.your_ledger()
+    == Ledger { gas: 6_523_912, stars: 3_236_020, remnants: 240_068, supplied: 10_000_000 }
+  expect (disc.reborn() - 2 * 66_435).abs() <= 200 and disc.your_planets() == 0
 }

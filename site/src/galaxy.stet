@@ -190,12 +190,12 @@ fn Galaxy.give_birth(edit self, id: CellId) {
 
 // ## What the viewer can do
 
-// Drops cold hydrogen around a point. A cell in the very middle gets `depth` suns, and those
-// farther out get less. Any that would land beyond the rim isn't supplied at all.
+// Drops the viewer's cold hydrogen around a point. A cell in the very middle gets `depth` suns, and
+// those farther out get less. Any that would land beyond the rim isn't supplied at all.
 pub fn Galaxy.pour(edit self, at: Point, reach: F64, depth: F64) {
   for id in @rotation.cells_near(at, reach) {
     nearness = 1.0 - (@rotation.center_of(id) - at).length_squared() / (reach * reach)
-    @disc.supply(id, suns(depth * nearness * nearness), :cold)
+    @disc.supply(id, suns(depth * nearness * nearness), :cold, is_yours: true)
   }
 }
 

@@ -209,3 +209,27 @@ test "a heavy cloud that's poured and sparked makes planets of its own, far from
   run(edit galaxy, 400)
   expect planets_beyond(galaxy, 45) > 0
 }
+
+// A cell's matter and planets, with nothing about whose they are.
+fn substance_of(held: cell.Cell) -> List<Int> {
+  [held.cold, held.hot, held.giants, held.young, held.suns, held.elders, held.remnants].flat_map(
+    part => [part.hydrogen, part.oxygen, part.carbon, part.iron]
+  ) + [held.planets()]
+}
+
+test "a galaxy does just the same whether or not its gas is yours" {
+  var followed = Galaxy.new(1), plain = Galaxy.new(1)
+  for _ in 0..3 {
+    for id in followed.rotation.cells_near(vec2(20.0, 0.0), 12.0) {
+      followed.disc.supply(id, 9_000_000, :cold, is_yours: true)
+      plain.disc.supply(id, 9_000_000, :cold)
+    }
+
+    run(edit followed, 150)
+    run(edit plain, 150)
+  }
+
+  expect followed.disc.your_planets() > 0 and plain.disc.your_ledger() == disc.Ledger {}
+  expect followed.nurseries == plain.nurseries
+  expect followed.disc.cells.map(substance_of) == plain.disc.cells.map(substance_of)
+}
