@@ -402,6 +402,7 @@ fn figures_of(cell: Cell) -> List<Text> {
     "{percent.to_fixed(2)}%",
     cell.stars().with_commas(),
     cell.planets().with_commas(),
+    cell.yours().with_commas(),
   ]
 }
 
@@ -419,7 +420,8 @@ test "the probe's figures foretell whether a spark adds to a cell's planets" {
     cell = world.cell_at(at) else panic("that's beyond the rim")
     point_at(tab, at)
     wait(500ms)
-    expect tab.texts(css(".probe dt")) == ["Cold gas", "Ash in it", "Stars", "With planets"]
+    expect tab.texts(css(".probe dt"))
+      == ["Cold gas", "Ash in it", "Stars", "With planets", "Yours"]
     before = tab.texts(css(".probe dd"))
     expect before == figures_of(cell) and before[1] == percent
 
@@ -427,6 +429,23 @@ test "the probe's figures foretell whether a spark adds to a cell's planets" {
     wait(500ms)
     after = tab.texts(css(".probe dd"))
     expect after[2] != before[2] and (after[3] != before[3]) == (percent == "1.00%")
+  }
+}
+
+test "in every view, the probe gives all that's yours in a cell, whatever it has become" {
+  set_time_limit(6m)
+  (tab, at) = (open_galaxy(), Point { x: -25.0, y: 0.0 })
+  tap(tab, at)
+  wait(500ms)
+  expect tab.texts(css(".probe dd"))[4] == "2,938,310"
+
+  tab.press("s")
+  tap(tab, at)
+  for shortcut in ["1", "2", "3", "4"] {
+    tab.press(shortcut)
+    wait(500ms)
+    expect tab.is_visible("Giants are burning here.")
+      and tab.texts(css(".probe dd"))[4] == "2,938,310"
   }
 }
 

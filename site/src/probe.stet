@@ -35,6 +35,7 @@ pub view Probe(cell: Cell) {
       <div><dt>"Ash in it"</dt><dd>{ash_percent(cell)}</dd></div>
       <div><dt>"Stars"</dt><dd>{cell.stars().with_commas()}</dd></div>
       <div><dt>"With planets"</dt><dd>{cell.planets().with_commas()}</dd></div>
+      <div><dt>"Yours"</dt><dd>{cell.yours().with_commas()}</dd></div>
     </dl>
     <p class="verdict" class.is-ready={cell.can_form_stars()}>{verdict_on(cell).words}</p>
   </div>
