@@ -66,9 +66,9 @@ view Page() {
     <pointer.Canvas/>
     <header class="title">
       <h1>"Ashes of the Galaxy"</h1>
-      <views.Chooser/>
+      <views.Chooser has_poured={readout.has_poured}/>
     </header>
-    <readout.Readout/>
+    <readout.Readout is_yours={views.chosen == :yours}/>
     <lens.ZoomButtons/>
     <controls.Toolbar><help.Help/></controls.Toolbar>
     <tooltips.Tooltips/>

@@ -12,8 +12,8 @@ import ./rings { Point }
 import ./sky
 import ./viewer {
   Pointer, brightness, change_tab_and_return, color_around, color_at, colors_in_a_circle, flick,
-  flip_infall, ledger_shown, open_galaxy, pinch_open, play_for, point_at, set_in_view, start_over,
-  switch_to, tap, watch,
+  figures_shown, flip_infall, ledger_shown, open_galaxy, pinch_open, play_for, point_at,
+  set_in_view, start_over, switch_to, tap, watch,
 }
 import ./wisps { Wisps }
 
@@ -441,7 +441,7 @@ test "in every view, the probe gives all that's yours in a cell, whatever it has
 
   tab.press("s")
   tap(tab, at)
-  for shortcut in ["1", "2", "3", "4"] {
+  for shortcut in ["1", "2", "3", "4", "5"] {
     tab.press(shortcut)
     wait(500ms)
     expect tab.is_visible("Giants are burning here.")
@@ -513,7 +513,7 @@ test "a key does the same wherever the focus is, and holding it down doesn't und
   (plain, tab) = (open_tab("/"), open_tab("/"))
   for focused in ["Planets", "Spark", "Zoom in", "Conditions", "Start over"] {
     tab.focus(focused)
-    for name in ["2", "3", "4", "1", "s", "g", "p", "p", "f", "f", "+", "-", "=", "0"] {
+    for name in ["2", "3", "4", "5", "1", "s", "g", "p", "p", "f", "f", "+", "-", "=", "0"] {
       before = choices_shown(plain)
       plain.press(name)
       tab.key_down(name)
@@ -598,6 +598,7 @@ test "each view's key brings its own legend, with the right color beside each li
       ["worlds", "rich", "poor"],
       ["Stars with planets", "Cold gas with enough ash", "Cold gas with too little"],
     ),
+    ("5", ["fresh", "used", "your-stars"], ["Your fresh gas", "Your used gas", "Your stars"]),
   )
   tab = open_tab("/")
   tab.press(if shortcut == "1" { "2" } else { "1" })
@@ -1082,4 +1083,127 @@ test "a browser that has no GPU is told so" {
   tab = open_tab("/")
   wait(100ms)
   expect tab.is_visible("This page needs WebGPU.")
+}
+
+// ## The Yours view
+
+const invitation = "Nothing is yours yet. Pour some gas."
+const nothing: List<Int> = [0, 0, 0, 0, 0, 0]
+
+test "Yours comes after Planets, and has a caption and a line in the help" {
+  tab = open_tab("/")
+  expect tab.texts(role(:tab)) == ["Starlight", "Gas", "Ash", "Planets", "Yours"]
+  tab.click("Yours")
+  expect tab.has_text(css(".caption"), "What became of the gas that you poured.")
+  tab.press("?")
+  expect tab.is_visible("Show what's yours")
+    and tab.has_text(css("dialog"), "Yours follows the gas")
+}
+
+test "the Yours view has your figures in place of the galaxy's, and asks for gas until there's some" {
+  set_time_limit(6m)
+  tab = open_galaxy()
+  expect not tab.is_visible(invitation)
+  tab.press("5")
+  expect tab.texts(css(".readout dt"))
+    == ["Gas", "Stars", "Remnants", "Suns poured", "With planets", "Reborn"]
+  expect tab.is_visible("What's yours") and tab.is_visible("1,100 million years")
+  expect figures_shown(tab) == nothing and tab.is_visible(invitation)
+
+  // Neither a spark nor a pour that misses the galaxy makes anything yours.
+  tab.click("Spark")
+  tap(tab, Point.zero())
+  wait(500ms)
+  expect tab.is_visible("Giants are burning here.")
+  tab.click("Pour")
+  tap(tab, Point { x: -90.0, y: 20.0 })
+  wait(500ms)
+  expect figures_shown(tab) == nothing and tab.is_visible(invitation)
+
+  tap(tab, Point { x: -25.0, y: 0.0 })
+  wait(500ms)
+  expect figures_shown(tab) == [107_978_941, 0, 0, 107_978_941, 0, 0]
+  expect tab.texts(css(".probe dd"))[4] == "2,938,310" and not tab.is_visible(invitation)
+
+  tab.press("1")
+  expect tab.texts(css(".total :is(dt, dd)")) == ["Suns supplied", "29,522,336,445"]
+  expect figures_shown(tab).size == 5 and not tab.is_visible("What's yours")
+}
+
+test "your figures and their bar are those of your pour, and not of the galaxy around it" {
+  set_time_limit(6m)
+  (tab, at) = (open_galaxy(), Point { x: 20.0, y: 0.0 })
+  tab.press("5")
+  for _ in 0..3 { tap(tab, at) }
+  wait(500ms)
+  tab.press("f")
+  play_for(tab, 5s)
+  expect tab.is_visible("1,250 million years")
+
+  var pour = first_world().galaxy
+  for _ in 0..3 { pour.pour(at, 6.0, 3_000_000.0) }
+  for _ in 0..150 { pour.tick() }
+  disc.Ledger { gas, stars, remnants, supplied } = pour.disc.your_ledger()
+  figures = [gas, stars, remnants, supplied, pour.disc.your_planets(), pour.disc.reborn()]
+  expect figures_shown(tab) == figures and figures.all(suns => suns > 0)
+
+  widths = tab.bounding_boxes(css(".bar span")).map(box => box.width)
+  total = widths[0] + widths[1] + widths[2]
+  expect total > 200.0
+  for k, width in widths {
+    expect (width - total * F64(figures[k]) / F64(supplied)).abs() < 0.5
+  }
+}
+
+test "in a sky that you've filled, everything is yours until gas drifts in" {
+  set_time_limit(6m)
+  (tab, at) = (open_galaxy(), Point { x: 30.0, y: 0.0 })
+  start_over(tab, "An empty sky")
+  for _ in 0..6 { tap(tab, at) }
+  wait(500ms)
+  tab.press("s")
+  tap(tab, at)
+  play_for(tab, 1m)
+  all = figures_shown(tab)
+  tab.press("5")
+  yours = figures_shown(tab)
+  expect yours[..5] == all and yours[4] > 0 and yours[5] > 0
+
+  flip_infall(tab)
+  play_for(tab, 2s)
+  expect figures_shown(tab)[3] == yours[3]
+  tab.press("1")
+  expect figures_shown(tab)[3] > all[3]
+
+  tab.press("5")
+  start_over(tab, "A grown spiral")
+  expect figures_shown(tab) == nothing
+}
+
+test "a hold or a key pours what's yours, which lasts until you start over" {
+  set_time_limit(6m)
+  tab = open_galaxy()
+  tab.press("5")
+  Pointer.mouse.press(tab, Point { x: 40.0, y: 0.0 })
+  wait(1s)
+  change_tab_and_return(tab)
+  tab.pointer_up()
+  held = figures_shown(tab)
+  expect held[3] > 150_000_000
+
+  tab.hide()
+  wait(10m)
+  tab.show()
+  tab.lose_gpu(3s)
+  wait(6s)
+  expect figures_shown(tab) == held
+
+  for beginning in ["Unlit gas", "An empty sky", "A grown spiral"] {
+    before = figures_shown(tab)[3]
+    tab.press("t")
+    wait(500ms)
+    expect figures_shown(tab)[3] > before + 100_000_000
+    start_over(tab, beginning)
+    expect figures_shown(tab) == nothing and tab.is_visible(invitation)
+  }
 }

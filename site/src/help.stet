@@ -15,6 +15,7 @@ const commands: List<Command<Action>> = [
   Command { id: :show(:gas), label: "Show the gas", keys: "2" },
   Command { id: :show(:ash), label: "Show the ash", keys: "3" },
   Command { id: :show(:planets), label: "Show the planets", keys: "4" },
+  Command { id: :show(:yours), label: "Show what's yours", keys: "5" },
   Command { id: :choose(:pour), label: "Pour gas", keys: "g" },
   Command { id: :choose(:spark), label: "Spark clouds", keys: "s" },
   Command { id: :tap_anywhere, label: "Tap somewhere at random", keys: "t" },
@@ -72,6 +73,7 @@ pub view Help() {
         </p>
         <ul>
           <li>"Pour for a few seconds near the edge, and then watch Planets on fast forward."</li>
+          <li>"Yours follows the gas that you pour, into stars, out of them, and into new ones."</li>
           <li>
             "Scroll or pinch to zoom in, and drag with two fingers or the right button to look around."
           </li>

@@ -5,27 +5,35 @@ import ./probe { Probe }
 import ./rings { Point }
 import ./world { World }
 
+// The galaxy's figures, or the viewer's. Only the viewer's have any that are `reborn`.
+data Figures { ledger: Ledger, planets: Int, reborn: Int? = none }
+
 // `age` is in millions of years.
-data Reading { age: Int, ledger: Ledger, planets: Int, probed: Cell? }
+data Reading { age: Int, all: Figures, yours: Figures, probed: Cell? }
 
 var reading: Reading? = none
+pub live has_poured = @reading is some(latest) and latest.yours.ledger.supplied > 0
 
 pub fn measure(world: World, pointer: Point?) {
   disc = world.galaxy.disc
   probed = if pointer is some(at) { world.cell_at(at) } else { none }
   @reading = Reading {
     age: world.galaxy.age,
-    ledger: disc.ledger(),
-    planets: disc.planets(),
+    all: Figures { ledger: disc.ledger(), planets: disc.planets() },
+    yours: Figures { ledger: disc.your_ledger(), planets: disc.your_planets(), reborn: disc.reborn() },
     probed,
   }
 }
 
-pub view Readout() {
-  Reading { age, ledger, planets, probed } = @reading else return
+pub view Readout(is_yours: Bool) {
+  Reading { age, all, yours, probed } = @reading else return
+  Figures { ledger, planets, reborn } = if is_yours { yours } else { all }
 
-  <section class="readout" aria-label="The galaxy's mass">
-    <h2>"{age.with_commas()} million years"</h2>
+  <section class="readout" aria-label={if is_yours { "What's yours" } else { "The galaxy's mass" }}>
+    <header>
+      <h2>"{age.with_commas()} million years"</h2>
+      if is_yours { <p class="owner">"What's yours"</p> }
+    </header>
     <div class="bar" aria-hidden="true">
       <span class="gas" style.flex-grow={ledger.gas}></span>
       <span class="stars" style.flex-grow={ledger.stars}></span>
@@ -35,10 +43,13 @@ pub view Readout() {
       <div><dt class="key gas">"Gas"</dt><dd>{ledger.gas.with_commas()}</dd></div>
       <div><dt class="key stars">"Stars"</dt><dd>{ledger.stars.with_commas()}</dd></div>
       <div><dt class="key remnants">"Remnants"</dt><dd>{ledger.remnants.with_commas()}</dd></div>
-      <div class="total"><dt>"Suns supplied"</dt><dd>{ledger.supplied.with_commas()}</dd></div>
+      <div class="total"><dt>{if is_yours { "Suns poured" } else { "Suns supplied" }}</dt><dd>{ledger.supplied.with_commas()}</dd></div>
     </dl>
     <dl class="tally">
       <div><dt class="key worlds">"With planets"</dt><dd>{planets.with_commas()}</dd></div>
+      if reborn is some(suns) {
+        <div><dt class="key used">"Reborn"</dt><dd>{suns.with_commas()}</dd></div>
+      }
     </dl>
     if probed is some(cell) { <Probe cell={cell}/> }
   </section>

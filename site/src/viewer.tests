@@ -100,9 +100,14 @@ pub fn watch(tab: BrowserTab, time: Duration) {
   tab.set_gpu_drawing(false)
 }
 
-pub fn ledger_shown(tab: BrowserTab) -> disc.Ledger {
-  figures = tab.texts(css(".ledger dd"))
+// The ledger's four figures, then With planets, and then Reborn if it's there.
+pub fn figures_shown(tab: BrowserTab) -> List<Int> {
+  tab.texts(css(":is(.ledger, .tally) dd"))
     .map(text => text.replace(",", "").to_int() else panic("not a number"))
+}
+
+pub fn ledger_shown(tab: BrowserTab) -> disc.Ledger {
+  figures = figures_shown(tab)
   disc.Ledger { gas: figures[0], stars: figures[1], remnants: figures[2], supplied: figures[3] }
 }
 

@@ -1,4 +1,4 @@
-// The four ways to look at the galaxy, and the tabs that switch between them.
+// The five ways to look at the galaxy, and the tabs that switch between them.
 import widgets/tabs
 import ./stage { Exposure }
 
@@ -7,6 +7,7 @@ pub table View | label: Str  | caption: Str {
   gas          | "Gas"       | "Only cold, thick gas can form stars, and not while giants burn in it. An explosion heats it, and it takes a while to cool."
   ash          | "Ash"       | "Dying stars stain the gas with heavy elements. The color shows which one stands out. Fresh gas has none, and is dark."
   planets      | "Planets"   | "Stars have planets if a hundredth of their cloud was ash. Pour a heavy cloud, and let it burn."
+  yours        | "Yours"     | "What became of the gas that you poured. It's used once a star has thrown it out, and reborn when it forms a star again."
 }
 
 // One line of a legend. `swatch` is the class that gives it its color.
@@ -35,6 +36,11 @@ fn legend_of(shown: View) -> List<Key> {
       Key { swatch: "rich", meaning: "Cold gas with enough ash" },
       Key { swatch: "poor", meaning: "Cold gas with too little" },
     ]
+    :yours => [
+      Key { swatch: "fresh", meaning: "Your fresh gas" },
+      Key { swatch: "used", meaning: "Your used gas" },
+      Key { swatch: "your-stars", meaning: "Your stars" },
+    ]
   }
 }
 
@@ -44,14 +50,15 @@ table exposure_for(shown: View) -> Exposure {
   :gas       => Exposure { gas: 1, starlight: 0.08 }
   :ash       => Exposure { ash: 1, starlight: 0.12 }
   :planets   => Exposure { planets: 1, starlight: 0.025 }
+  :yours     => Exposure { starlight: 0.025 }
 }
 
-var chosen = View.starlight
+pub var chosen = View.starlight
 pub live exposure = exposure_for(@chosen)
 
 pub fn choose(shown: View) { @chosen = shown }
 
-pub view Chooser() {
+pub view Chooser(has_poured: Bool) {
   <tabs.Tabs
     id="views"
     aria-label="View"
@@ -66,5 +73,8 @@ pub view Chooser() {
     <ul class="legend">
       for i, line in legend_of(@chosen) key i { <li class="key {line.swatch}">{line.meaning}</li> }
     </ul>
+    if @chosen == :yours and not has_poured {
+      <p class="invitation">"Nothing is yours yet. Pour some gas."</p>
+    }
   </tabs.Panel>
 }
