@@ -26,7 +26,7 @@ h1 { font-size: 1.6rem; font-weight: 400; letter-spacing: 0.01em; }
 .caption { color: var(--muted-foreground); }
 .legend { display: grid; gap: 2px; margin: 0; padding: 0; list-style: none; }
 .legend li { margin: 0; }
-.invitation, .owner { color: #58d0ff; }
+.invitation, .owner { color: #58c4f5; }
 
 .readout { position: fixed; top: 10px; right: 10px; padding: 14px; width: 244px; display: grid; gap: 8px; font-variant-numeric: tabular-nums; }
 h2 { font-family: var(--font-heading); font-size: 1.1rem; font-weight: 400; }
@@ -58,9 +58,9 @@ h3 { font-family: var(--font-heading); font-size: 1rem; font-weight: 400; }
 .worlds { --swatch: #e4ffd0; }
 .rich { --swatch: #23955f; }
 .poor { --swatch: #4a3690; }
-.fresh { --swatch: #58d0ff; }
-.used { --swatch: #f557a6; }
-.your-stars { --swatch: #ffd36b; }
+.fresh { --swatch: #3fa9f5; }
+.used { --swatch: #ee4f9b; }
+.your-stars { --swatch: #ffc857; }
 .remnants { --swatch: #8a7fa3; }
 
 .toolbar { position: fixed; inset: auto 16px 16px; display: grid; grid-template-columns: auto auto; justify-content: space-between; justify-items: start; gap: 6px; pointer-events: none; }

@@ -1,4 +1,4 @@
-import test_tabs { BoundingBox, BrowserTab, css, open_blank_tab, open_tab, role, wait }
+import test_tabs { BoundingBox, BrowserTab, TestColor, css, open_blank_tab, open_tab, role, wait }
 import ./cell { Cell }
 import ./disc
 import ./galaxy
@@ -1205,5 +1205,60 @@ test "a hold or a key pours what's yours, which lasts until you start over" {
     expect figures_shown(tab)[3] > before + 100_000_000
     start_over(tab, beginning)
     expect figures_shown(tab) == nothing and tab.is_visible(invitation)
+  }
+}
+
+fn is_fresh(color: TestColor) -> Bool { color.b > color.g > color.r and color.b > color.r + 35 }
+
+fn is_used(color: TestColor) -> Bool { color.r > color.b > color.g and color.r > color.g + 35 }
+
+fn is_starry(color: TestColor) -> Bool { color.r > color.g > color.b and color.r > color.b + 35 }
+
+fn has_your_colors(color: TestColor) -> Bool {
+  is_fresh(color) or is_used(color) or is_starry(color)
+}
+
+test "the Yours view is a dim galaxy, on which a tap's gas shows at once and a spark makes it gold" {
+  set_time_limit(6m)
+  (tab, at) = (open_galaxy(), Point { x: -25.0, y: 0.0 })
+  switch_to(tab, "Yours")
+  (core, space) = (color_around(tab, Point.zero()), color_around(tab, Point { x: -90.0, y: 20.0 }))
+  expect brightness(space) + 100 < brightness(core) < 260
+  expect not has_your_colors(core) and not has_your_colors(color_around(tab, at))
+
+  tap(tab, at)
+  watch(tab, 250ms)
+  expect is_fresh(color_around(tab, at)) and color_around(tab, at).b > 130
+
+  for _ in 0..2 { tap(tab, at) }
+  wait(1s)
+  tab.click("Spark")
+  tap(tab, at)
+  watch(tab, 2s)
+  expect [1.0, 2.0].flat_map(radius => colors_in_a_circle(tab, at, radius, 12)).any(is_starry)
+}
+
+test "after ten minutes, one tap is a ring in all three colors, where there'd have been none" {
+  set_time_limit(10m)
+  is_poured = each(true, false)
+  tab = open_galaxy()
+  tab.press("5")
+  if is_poured { tap(tab, Point { x: 55.0, y: 0.0 }) }
+  wait(500ms)
+  tab.press("f")
+  play_for(tab, 2m)
+  expect tab.is_visible("4,700 million years")
+  watch(tab, 500ms)
+
+  // The panels shade the top of the ring.
+  ring = [52.0, 55.0, 58.0]
+    .flat_map(radius => circle(Point.zero(), radius, 80))
+    .filter(at => at.y > 0.0 and at.y < 52.0)
+    .map(at => color_at(tab, at))
+  if is_poured {
+    expect ring.count(has_your_colors) > ring.size / 3
+    expect ring.any(is_fresh) and ring.any(is_used) and ring.any(is_starry)
+  } else {
+    expect not ring.any(has_your_colors)
   }
 }

@@ -1,7 +1,7 @@
 // The galaxy's smooth light, in each view: its gas, its dust and ash, and the stars that are too
 // many to tell apart.
-import shading { Rgb, Vec2, abs, black, exp, rgb, smoothstep, sqrt, vec3 }
-import ./maps { Maps, Sample }
+import shading { Rgb, Vec2, Vec3, abs, black, exp, rgb, smoothstep, sqrt, vec3 }
+import ./maps { Maps, Sample, Yours }
 import ./rings { ring_count }
 import ./stage { Exposure }
 import ./wisps { Wisps }
@@ -23,6 +23,11 @@ const iron: Rgb = rgb(1.2, 0.5, 0.03)
 const poor_gas: Rgb = rgb(0.2, 0.1, 0.7)
 const rich_gas: Rgb = rgb(0.01, 0.65, 0.2)
 
+const fresh_gas: Rgb = rgb(0.02, 0.42, 1)
+pub const used_gas: Rgb = rgb(1, 0.03, 0.36)
+pub const your_starlight: Rgb = rgb(1, 0.52, 0.06)
+pub const ghost_light: Rgb = rgb(0.62, 0.7, 1)
+
 // Dust stops more blue than red, so what shines through it looks brown.
 const dust_color: Rgb = rgb(0.6, 0.9, 1.25)
 
@@ -31,10 +36,14 @@ pub fn light_at(at: Vec2, maps: Maps, wisps: Wisps, exposure: Exposure) -> Rgb {
 
   wisp = wisps.at(at)
   here = maps.sample(at, wisp * 1.1)
-  starlight(here, wisp) * exposure.starlight
+  light = starlight(here, wisp) * exposure.starlight
     + gas_light(here, wisp) * exposure.gas
     + ash_light(here, wisp) * exposure.ash
     + soil_light(here, wisp) * exposure.planets
+  if not exposure.shows_yours() { return light }
+
+  yours = maps.sample_yours(at + wisp * 1.1)
+  light + (ghost(here, wisp) + your_light(here, yours, wisp)) * exposure.yours
 }
 
 fn starlight(here: Sample, wisp: Vec2) -> Rgb {
@@ -79,10 +88,14 @@ fn ash_light(here: Sample, wisp: Vec2) -> Rgb {
 // Mixing the three colors evenly would give gray. So they're marbled, and an element gets more room
 // where it makes up more of the ash than it does in the rest of the galaxy.
 fn ash_color(here: Sample, wisp: Vec2) -> Rgb {
-  swirl = vec3(wisp.x, wisp.y * -0.87 - wisp.x * 0.5, wisp.y * 0.87 - wisp.x * 0.5)
-  bids = here.blend * (swirl * 0.4).map(exp) + 0.0001
+  bids = here.blend * (swirl_of(wisp) * 0.4).map(exp) + 0.0001
   room = (bids / bids.max_abs_component()).map(amount => amount.powi(12))
   (oxygen * room.x + carbon * room.y + iron * room.z) / (room.x + room.y + room.z)
+}
+
+// Three amounts that take turns at being the largest.
+fn swirl_of(wisp: Vec2) -> Vec3 {
+  vec3(wisp.x, wisp.y * -0.87 - wisp.x * 0.5, wisp.y * 0.87 - wisp.x * 0.5)
 }
 
 // The gas that planets could be made from, with a line where it becomes rich enough. Only the cold
@@ -96,4 +109,30 @@ fn soil_light(here: Sample, wisp: Vec2) -> Rgb {
   glow = 0.025 + here.heat().powi(4) * 1.5 + smoothstep(1.4, 6, here.cold) * 0.5
   border = rich_gas * (smoothstep(0.05, 0, abs(richness - 1)) * 0.4)
   (color * (glow * exp(wisp.y * 0.8)) + border) * here.presence()
+}
+
+// The whole galaxy, dim and gray, so that any color is yours. Even its core stays faint, and even
+// gas that has no stars can be made out.
+fn ghost(here: Sample, wisp: Vec2) -> Rgb {
+  light = starlight(here, wisp)
+  amount = light.r + light.g + light.b
+  ghost_light * (amount * 0.048 / (1 + amount * 0.75) + here.presence() * 0.005 * exp(wisp.y))
+}
+
+// Adding the three colors would give white. So they're marbled, as the ash is, and each gets more
+// room where there's more of it.
+fn your_light(here: Sample, yours: Yours, wisp: Vec2) -> Rgb {
+  amounts = vec3(yours.fresh, yours.used, yours.stars)
+  bids = amounts * (swirl_of(wisp) * 2.2).map(exp) + 1e-9
+  room = (bids / bids.max_abs_component()).map(amount => amount.powi(3))
+  color =
+    (fresh_gas * room.x + used_gas * room.y + your_starlight * room.z) / (room.x + room.y + room.z)
+
+  // One tap spreads until it's a hundred times as thin, and a long pour is a hundred times as
+  // thick.
+  depth = sqrt(max(amounts.x + amounts.y + amounts.z, 0))
+  glow = depth * 0.8 / (1 + depth * 2.6)
+
+  // It's brightest where explosions have just stirred it, which picks out the arms.
+  color * (glow * (0.75 + here.heat().powi(3) * 4) * exp(wisp.y * 1.7))
 }

@@ -1,6 +1,6 @@
 // These follow a cell to its color on the CPU, where the thresholds can be tried closely.
 import ./cell { Cell }
-import ./maps { sample_amid }
+import ./maps { sample_amid, yours_amid }
 import ./matter { Matter }
 import ./samples { cloud }
 import ./sky
@@ -98,3 +98,47 @@ test "the Ash view shows oxygen as teal, carbon as magenta and iron as gold" {
 }
 
 expect in_planets_view(Cell()) == black and in_gas_view(Cell()) == black
+
+fn in_yours_view(cell: Cell, wisp: Vec2 = Vec2.zero()) -> Rgb {
+  your_light(sample_amid(cell), yours_amid(cell), wisp)
+}
+
+fn is_blue(light: Rgb) -> Bool { light.b > 2 * light.g > 10 * light.r }
+
+fn is_pink(light: Rgb) -> Bool { light.r > 2 * light.b > 10 * light.g }
+
+fn is_gold(light: Rgb) -> Bool { light.r > 1.5 * light.g > 6 * light.b }
+
+// Most of a heavy cloud is turned into stars, and the rest is blown away.
+fn your_stars_alone() -> Cell {
+  var cell = cloud(Matter { hydrogen: 5_000_000, yours: 5_000_000 })
+  expect cell.form_stars()
+  for _ in 0..20 { cell.explode() }
+  _ = cell.blow_out(1000)
+  cell
+}
+
+test "your fresh gas is blue, your used gas pink and your stars gold, however thin they are" {
+  wisp = Vec2 { x: each(F32(-0.8), 0, 0.8), y: each(F32(-0.8), 0, 0.8) }
+  expect is_gold(in_yours_view(your_stars_alone(), wisp))
+  for yours in [5_000, 3_000_000, 5_000_000_000] {
+    fresh = Matter { hydrogen: yours + 1_000_000, yours }
+    used = Matter { ..fresh, used: yours }
+    expect is_blue(in_yours_view(cloud(fresh), wisp))
+    expect is_blue(in_yours_view(cloud(Matter {}, fresh), wisp))
+    expect is_pink(in_yours_view(cloud(used), wisp))
+    expect is_pink(in_yours_view(cloud(Matter {}, used), wisp))
+  }
+}
+
+test "a cell that has nothing of yours is a dim gray, which a trace of your gas outshines" {
+  var cell = cloud(gas(each(1_000_000, 50_000_000), 200))
+  expect cell.form_stars()
+  agings = each(0, 30)
+  for _ in 0..agings { cell.age() }
+  gray = ghost(sample_amid(cell), Vec2.zero())
+  expect in_yours_view(cell) == black and sky.night.b < gray.b < 0.07 and gray.r > gray.b / 2
+
+  cell.add_cold_gas(Matter { hydrogen: 30_000, yours: 30_000 })
+  expect in_yours_view(cell).b > gray.b
+}

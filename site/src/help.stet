@@ -73,7 +73,9 @@ pub view Help() {
         </p>
         <ul>
           <li>"Pour for a few seconds near the edge, and then watch Planets on fast forward."</li>
-          <li>"Yours follows the gas that you pour, into stars, out of them, and into new ones."</li>
+          <li>
+            "Yours follows the gas that you pour, into stars, out of them, and into new ones."
+          </li>
           <li>
             "Scroll or pinch to zoom in, and drag with two fingers or the right button to look around."
           </li>

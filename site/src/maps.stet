@@ -5,6 +5,7 @@ import shading { Camera2d, Rgba, Vec2, Vec3, rgba, smoothstep, transparent, vec2
 import ./patches { Patch, Patches }
 import ./rings { cell_count, ring_count }
 import ./spots { Spot }
+import ./stage { Exposure }
 
 // A map is square, and has a margin that's always empty.
 const map_pixels = 384
@@ -13,13 +14,23 @@ const map_radius: F32 = F32(ring_count) + 4
 // Spots of this strength add up to 1.0 where they overlap.
 const spot_strength: F32 = 0.48
 
-pub type Maps { matter: Texture, ash: Texture, soil: Texture, usual_ash: Vec3 }
+pub type Maps { matter: Texture, ash: Texture, soil: Texture, yours: Texture, usual_ash: Vec3 }
 
-pub fn Maps.new(edit frame: Frame, patches: Patches, turns: gpu.Buffer<Vec2>) -> Maps {
+pub fn Maps.new(
+  edit frame: Frame,
+  patches: Patches,
+  turns: gpu.Buffer<Vec2>,
+  exposure: Exposure,
+) -> Maps {
   Maps {
     matter: draw_map(edit frame, patches, turns, matter_in),
     ash: draw_map(edit frame, patches, turns, ash_in),
     soil: draw_map(edit frame, patches, turns, soil_in),
+    yours: if exposure.shows_yours() {
+      draw_map(edit frame, patches, turns, yours_in)
+    } else {
+      frame.render_to_texture(1, 1, transparent, (edit _) => {})
+    },
     usual_ash: patches.usual_ash,
   }
 }
@@ -31,6 +42,10 @@ fn matter_in(patch: Patch) -> Rgba {
 fn ash_in(patch: Patch) -> Rgba { rgba(patch.oxygen, patch.carbon, patch.iron, 1) }
 
 fn soil_in(patch: Patch) -> Rgba { rgba(patch.cloud_richness, patch.burning, 0, 1) }
+
+fn yours_in(patch: Patch) -> Rgba {
+  rgba(patch.your_fresh_gas, patch.your_used_gas, patch.your_stars, 1)
+}
 
 // Each cell is drawn as a soft spot, and the spots overlap to make an even sheet.
 fn draw_map(
@@ -66,6 +81,13 @@ pub fn Maps.sample(self, at: Vec2, drift: Vec2) -> Sample {
   (here, drifted) = (uv_of(at), uv_of(at + drift))
   Sample(@matter.sample(drifted), @ash.sample(drifted), @soil.sample(here), @usual_ash)
 }
+
+// What's yours at one place, in a Patch's units.
+pub data Yours { fresh: F32, used: F32, stars: F32 }
+
+fn Yours.new(spots: Rgba) -> Yours { Yours { fresh: spots.r, used: spots.g, stars: spots.b } }
+
+pub fn Maps.sample_yours(self, at: Vec2) -> Yours { Yours(@yours.sample(uv_of(at))) }
 
 fn uv_of(at: Vec2) -> Vec2 { at / (2 * map_radius) + 0.5 }
 

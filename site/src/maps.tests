@@ -5,3 +5,5 @@ pub fn sample_amid(cell: Cell) -> Sample {
   patch = Patch.of(cell)
   Sample(matter_in(patch), ash_in(patch), soil_in(patch), Vec3.zero())
 }
+
+pub fn yours_amid(cell: Cell) -> Yours { Yours(yours_in(Patch.of(cell))) }

@@ -19,8 +19,7 @@ pub data Matter {
   iron: Mass = 0,
   yours: Mass = 0,
   used: Mass = 0,
-}
-  where used <= yours <= hydrogen + oxygen + carbon + iron
+} where used <= yours <= hydrogen + oxygen + carbon + iron
 
 pub fn Matter.ash(self) -> Int { @oxygen + @carbon + @iron }
 

@@ -49,3 +49,27 @@ test "a planetary system is drawn only in a cell that has planets" {
   expect cell.form_stars()
   expect planets.scatter().all(system => (system.presence(Patch.of(cell)) > 0) == has_ash)
 }
+
+test "a patch holds your fresh gas, your used gas and your stars" {
+  var cell = cloud(
+    Matter { hydrogen: 30_000_000, yours: 10_000_000, used: 1_000_000 },
+    Matter { hydrogen: 9_000_000, yours: 700_000, used: 500_000 },
+  )
+  expect cell.form_stars()
+
+  patch = Patch.of(cell)
+  expect is_near(patch.your_fresh_gas, 5_600_000, 1_000_000)
+  expect is_near(patch.your_used_gas, 1_100_000, 1_000_000)
+  expect is_near(patch.your_stars, 4_000_000, 1_000_000)
+}
+
+test "a star is drawn as yours only in a cell that has stars of yours" {
+  var cell = cloud(Matter { hydrogen: 50_000_000 })
+  expect cell.form_stars()
+  cell.add_cold_gas(Matter { hydrogen: 50_000, yours: 50_000 })
+  expect stars.scatter().all(star => star.your_presence(Patch.of(cell)) == 0)
+
+  cell.explode()
+  expect cell.form_stars()
+  expect stars.scatter().any(star => star.your_presence(Patch.of(cell)) > 0)
+}

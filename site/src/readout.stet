@@ -20,7 +20,11 @@ pub fn measure(world: World, pointer: Point?) {
   @reading = Reading {
     age: world.galaxy.age,
     all: Figures { ledger: disc.ledger(), planets: disc.planets() },
-    yours: Figures { ledger: disc.your_ledger(), planets: disc.your_planets(), reborn: disc.reborn() },
+    yours: Figures {
+      ledger: disc.your_ledger(),
+      planets: disc.your_planets(),
+      reborn: disc.reborn(),
+    },
     probed,
   }
 }
@@ -43,7 +47,12 @@ pub view Readout(is_yours: Bool) {
       <div><dt class="key gas">"Gas"</dt><dd>{ledger.gas.with_commas()}</dd></div>
       <div><dt class="key stars">"Stars"</dt><dd>{ledger.stars.with_commas()}</dd></div>
       <div><dt class="key remnants">"Remnants"</dt><dd>{ledger.remnants.with_commas()}</dd></div>
-      <div class="total"><dt>{if is_yours { "Suns poured" } else { "Suns supplied" }}</dt><dd>{ledger.supplied.with_commas()}</dd></div>
+      <div class="total">
+        <dt>
+          {if is_yours { "Suns poured" } else { "Suns supplied" }}
+        </dt>
+        <dd>{ledger.supplied.with_commas()}</dd>
+      </div>
     </dl>
     <dl class="tally">
       <div><dt class="key worlds">"With planets"</dt><dd>{planets.with_commas()}</dd></div>

@@ -47,7 +47,7 @@ pub fn Scene.follow(edit self, world: World, exposure: Exposure, seconds: F32) {
 pub fn Scene.draw(self, canvas: HTMLCanvasElement, world: World, stage: Stage, brush: Brush?) {
   var frame = Frame.new(canvas)
   (wisps, turns) = (Wisps(world.rotation()), ring_turns(world.rotation()))
-  maps = Maps(edit frame, @patches, turns)
+  maps = Maps(edit frame, @patches, turns, @exposure)
   light = frame.render_to_texture(frame.width, frame.height, sky.night.opaque(), (edit pass) => {
     pass.camera = stage.camera()
     pass.fill(
@@ -56,7 +56,7 @@ pub fn Scene.draw(self, canvas: HTMLCanvasElement, world: World, stage: Stage, b
     )
     sky.draw(edit pass, @specks, stage)
     guides.draw(edit pass, @patches.tiles, turns, stage, world.galaxy.disc.supplied)
-    stars.draw(edit pass, @stars, @patches.tiles, turns, stage, @exposure.starlight)
+    stars.draw(edit pass, @stars, @patches.tiles, turns, stage, @exposure)
     flares.draw(edit pass, world, stage, @exposure)
     if @exposure.planets > 0.01 {
       planets.draw(

@@ -18,8 +18,18 @@ pub fn Stage.to_galaxy(self, on_screen: Vec2) -> Vec2 {
 }
 
 // How much each view shows, from 0.0 to 1.0. One fades into the next.
-pub data Exposure { starlight: F32 = 0, gas: F32 = 0, ash: F32 = 0, planets: F32 = 0 }
+pub data Exposure {
+  starlight: F32 = 0,
+  gas: F32 = 0,
+  ash: F32 = 0,
+  planets: F32 = 0,
+  yours: F32 = 0,
+}
+
 pub Exposure is vector
+
+// The other views are spared the work of drawing what's yours.
+pub fn Exposure.shows_yours(self) -> Bool { @yours > 0.002 }
 
 // A place that's carried around by one ring. `start` is where it was before that began to turn.
 pub data Orbit { ring: u32, start: Vec2 }

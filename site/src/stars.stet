@@ -1,15 +1,18 @@
 // Single stars. Each cell has a few, which light up as it comes to hold enough of their age.
 import gpu
 import graphics { RenderPass }
-import shading { Rgb, Vec2, random, rgb, smoothstep }
+import shading { Rgb, Vec2, random, rgb, smoothstep, sqrt }
+import ./clouds { ghost_light }
 import ./patches { Patch, Tile }
 import ./rings { cell_count }
 import ./spots { Spot }
-import ./stage { Orbit, Stage }
+import ./stage { Exposure, Orbit, Stage }
 
 pub type Age = young | sun | elder
 
 const ages_in_a_cell: [Age; 6] = [:young, :young, :young, :sun, :sun, :elder]
+
+const your_light: Rgb = rgb(4, 2.4, 0.45)
 
 // Stars of a low `rank`, which is from 0.0 to 1.0, are the first to light up.
 pub data Star { cell: u32, orbit: Orbit, age: Age, rank: F32, light: Rgb }
@@ -45,22 +48,32 @@ pub fn Star.presence(self, patch: Patch) -> F32 {
   smoothstep(0.02, 0.3, plenty - @rank)
 }
 
+// The same, for the viewer's stars. A few light up even where those are spread very thin.
+pub fn Star.your_presence(self, patch: Patch) -> F32 {
+  smoothstep(0.01, 0.12, min(sqrt(max(patch.your_stars, 0)), 1) * 0.5 - @rank)
+}
+
 pub fn draw(
   edit pass: RenderPass,
   stars: gpu.Buffer<Star>,
   tiles: gpu.Buffer<Tile>,
   turns: gpu.Buffer<Vec2>,
   stage: Stage,
-  exposure: F32,
+  exposure: Exposure,
 ) {
   // In a small picture the stars crowd together, so each has to be fainter.
   radius = 1.45 + stage.scale * 0.04
-  strength = exposure * min(stage.scale * stage.scale * 0.045, 2.6)
+  strength = min(stage.scale * stage.scale * 0.045, 2.6)
   spots.draw(edit pass, stars.size, k => {
     star = stars.items()[k]
-    presence = star.presence(tiles.items()[star.cell].shown)
-    if presence == 0 { return none }
-    light = (star.light * (presence * strength)).opaque()
-    Spot { at: stage.to_screen(star.orbit.place(turns)), radius, light }
+    patch = tiles.items()[star.cell].shown
+    presence = star.presence(patch)
+    yours = if exposure.shows_yours() { star.your_presence(patch) } else { 0 }
+    if presence == 0 and yours == 0 { return none }
+
+    // In the Yours view, your stars are gold and all the others are a faint gray.
+    in_yours = (ghost_light * (presence * 0.07) + your_light * yours) * star.light.g
+    light = (star.light * (presence * exposure.starlight) + in_yours * exposure.yours) * strength
+    Spot { at: stage.to_screen(star.orbit.place(turns)), radius, light: light.opaque() }
   })
 }

@@ -44,13 +44,14 @@ fn legend_of(shown: View) -> List<Key> {
   }
 }
 
-// The other views keep a little starlight, so that the arms can still be found.
+// The other views keep a little starlight, so that the arms can still be found. Yours has its own,
+// with the colors taken out.
 table exposure_for(shown: View) -> Exposure {
   :starlight => Exposure { starlight: 1 }
   :gas       => Exposure { gas: 1, starlight: 0.08 }
   :ash       => Exposure { ash: 1, starlight: 0.12 }
   :planets   => Exposure { planets: 1, starlight: 0.025 }
-  :yours     => Exposure { starlight: 0.025 }
+  :yours     => Exposure { yours: 1 }
 }
 
 pub var chosen = View.starlight
