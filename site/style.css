@@ -26,13 +26,13 @@ h1 { font-size: 1.6rem; font-weight: 400; letter-spacing: 0.01em; }
 .caption { color: var(--muted-foreground); }
 .legend { display: grid; gap: 2px; margin: 0; padding: 0; list-style: none; }
 .legend li { margin: 0; }
-.invitation, .owner { color: #58c4f5; }
+.invitation, .owner { color: #58c4f5; white-space: nowrap; }
 
-.readout { position: fixed; top: 10px; right: 10px; padding: 14px; width: 244px; display: grid; gap: 8px; font-variant-numeric: tabular-nums; }
+.readout { position: fixed; top: 10px; right: 10px; padding: 14px; width: 244px; min-width: min-content; display: grid; gap: 8px; font-variant-numeric: tabular-nums; }
 h2 { font-family: var(--font-heading); font-size: 1.1rem; font-weight: 400; }
-.readout header { display: flex; flex-wrap: wrap; align-items: baseline; justify-content: space-between; gap: 0 8px; }
+.owner { margin-bottom: -4px; }
 .readout dl { display: grid; gap: 2px; margin: 0; }
-.readout dl > div { display: flex; align-items: baseline; justify-content: space-between; gap: 8px; }
+.readout dl > div { display: flex; align-items: baseline; justify-content: space-between; gap: 8px; white-space: nowrap; }
 .readout dt { color: var(--muted-foreground); font-weight: 400; }
 .readout dd { margin: 0 0 0 auto; }
 .total { margin-top: 3px; padding-top: 4px; border-top: 1px solid #ffffff26; }
@@ -71,6 +71,7 @@ h3 { font-family: var(--font-heading); font-size: 1rem; font-weight: 400; }
 .zoom { position: fixed; right: 8px; bottom: 48px; }
 
 .help { width: 38rem; pointer-events: auto; user-select: text; }
+.help .stack { --gap: 14px; }
 .help .shortcuts { display: block; columns: 2; column-gap: 28px; }
 .help ul { margin: 0; padding-left: 1.2em; }
 
@@ -95,11 +96,40 @@ h3 { font-family: var(--font-heading); font-size: 1rem; font-weight: 400; }
   .title [role=tabpanel] { width: auto; }
   .legend { display: flex; flex-wrap: wrap; gap: 0 12px; font-size: 0.85rem; }
   .readout { inset: auto 10px 92px; width: auto; padding: 6px; gap: 4px; }
-  .readout .ledger { grid-template-columns: auto auto; gap: 0 12px; }
-  .readout .ledger > div { flex-wrap: wrap; row-gap: 0; }
-  .readout :is(dt, dd) { font-size: 0.72rem; white-space: nowrap; }
+  .readout header { display: flex; align-items: baseline; justify-content: space-between; }
+
+  /* Two figures share a line if both fit on it with their names. */
+  .readout :is(.ledger, .tally) { display: flex; flex-wrap: wrap; gap: 0 12px; }
+  .readout dl > div { flex: 1 0 calc(50% - 6px); }
+  .readout :is(dt, dd) { font-size: 0.72rem; }
   .total { margin: 0; padding: 0; border: 0; }
   .toolbar { inset: auto 8px 10px; gap: 4px; }
   .playback { gap: 0; }
   .playback [aria-label=Help] { position: fixed; top: 4px; right: 8px; }
+}
+
+/* On a touch screen, the look makes words and buttons larger, so the toolbar is taller. */
+@media (pointer: coarse) {
+  .zoom { bottom: 56px; }
+}
+
+@media (pointer: coarse) and (max-width: 760px) and (orientation: portrait) {
+  .readout { bottom: 106px; }
+}
+
+/* The probe then needs all the height of a short one. */
+@media (pointer: coarse) and (min-height: 521px) and (max-height: 600px) {
+  .readout { font-size: var(--font-size); }
+  .zoom { right: 248px; bottom: 14px; }
+}
+
+/* The smallest phones have no room for the larger words, nor for such wide buttons. */
+@media (pointer: coarse) and (max-width: 374px) {
+  .title, .readout, .toolbar, :is(.title, .segmented) button { font-size: var(--font-size); }
+  .playback > button { width: 36px; min-width: 0; }
+  .segmented button { padding-inline: 9px; }
+}
+
+@media (pointer: coarse) and (max-height: 374px) {
+  .title, .readout, .readout dt, .toolbar, :is(.title, .segmented) button { font-size: var(--font-size); }
 }

@@ -1087,7 +1087,7 @@ test "a browser that has no GPU is told so" {
 
 // ## The Yours view
 
-const invitation = "Nothing is yours yet. Pour some gas."
+const invitation = "Pour some gas to follow it here."
 const nothing: List<Int> = [0, 0, 0, 0, 0, 0]
 
 test "Yours comes after Planets, and has a caption and a line in the help" {
@@ -1260,5 +1260,76 @@ test "after ten minutes, one tap is a ring in all three colors, where there'd ha
     expect ring.any(is_fresh) and ring.any(is_used) and ring.any(is_starry)
   } else {
     expect not ring.any(has_your_colors)
+  }
+}
+
+// Checks that each figure is on the line with its name, and that the figures, the tabs, the words
+// and the buttons are all in the window and clear of each other.
+fn expect_all_to_fit(tab: BrowserTab, width: Int, height: Int, figures: Int) {
+  names = tab.bounding_boxes(css(":is(.ledger, .tally) dt"))
+  numbers = tab.bounding_boxes(css(":is(.ledger, .tally) dd"))
+  expect names.size == numbers.size == figures
+  for k, name in names {
+    expect name.height < 24.0 and (name.y - numbers[k].y).abs() < 4.0 and name.x < numbers[k].x
+  }
+
+  (window, tabs) = (
+    BoundingBox { x: 0.0, y: 0.0, width: F64(width), height: F64(height) },
+    tab.bounding_boxes(role(:tab)),
+  )
+  expect tabs.size == 5 and not tab.overflows_horizontally(css("[role=tablist]"))
+  expect not tab.overflows_horizontally(css(".readout"))
+  others = css(".bar, h2, .owner, .invitation, .legend li, .probe, .hint, button")
+  boxes = (names + numbers + tab.bounding_boxes(others)).filter(box => box.width > 0.0)
+  for k, box in boxes {
+    expect is_inside(box, window)
+    expect (window, box, boxes[..k].filter(other => other.overlaps(box))) == (window, box, [])
+  }
+}
+
+test "on a phone, a finger can choose Yours, and each figure is on the line with its name" {
+  set_time_limit(6m)
+  (width, height) = each((390, 800), (320, 568), (568, 320))
+  tab = open_galaxy(has_touch_screen: true)
+  tab.resize(width, height)
+  tab.tap("Yours")
+  expect tab.is_visible(invitation) and tab.is_visible("What's yours")
+  expect_all_to_fit(tab, width, height, 6)
+
+  // Some time has to pass for every figure to be long.
+  for _ in 0..100 { tab.press("t") }
+  wait(500ms)
+  tab.press("f")
+  play_for(tab, 10s)
+  expect figures_shown(tab)[3] > 10_000_000_000
+    and figures_shown(tab).all(suns => suns > 100_000_000)
+  expect_all_to_fit(tab, width, height, 6)
+  for label in ["Starlight", "Gas", "Ash", "Planets"] {
+    tab.tap(role(:tab, label))
+    expect_all_to_fit(tab, width, height, 5)
+  }
+}
+
+// These sizes are on both sides of each limit in the styles.
+test "all the figures and the probe fit in windows of every shape" {
+  set_time_limit(10m)
+  tab = open_galaxy(has_touch_screen: each(false, true))
+  for taps in [0, 100] {
+    for _ in 0..taps { tab.press("t") }
+    for width in [320, 374, 375, 568, 760, 761, 1280] {
+      for height in [320, 374, 375, 520, 521, 568, 600, 601, 800] {
+        if width < 568 and height < 568 { continue }
+        tab.resize(width, height)
+        tab.point_at(css("canvas"), F64(width) / 2.0, F64(height) / 2.0)
+        wait(250ms)
+        expect tab.is_visible("Under the pointer") == (width > 760 and height > 520)
+
+        // The Gas view has the most lines in its legend.
+        for (shortcut, figures) in [("2", 5), ("5", 6)] {
+          tab.press(shortcut)
+          expect_all_to_fit(tab, width, height, figures)
+        }
+      }
+    }
   }
 }

@@ -6,8 +6,9 @@ import ./rings { Point }
 
 // In this window, a ring is four pixels wide, and the galaxy's center is at (400, 304). It opens
 // paused, as it does for anyone who asks for less motion.
-pub fn open_galaxy() -> BrowserTab {
+pub fn open_galaxy(has_touch_screen: Bool = false) -> BrowserTab {
   tab = open_blank_tab()
+  if has_touch_screen { tab.add_touch_screen() }
   tab.add_gpu()
   tab.resize(800, 608)
   tab.set_frame_rate(4)

@@ -75,7 +75,7 @@ pub view Chooser(has_poured: Bool) {
       for i, line in legend_of(@chosen) key i { <li class="key {line.swatch}">{line.meaning}</li> }
     </ul>
     if @chosen == :yours and not has_poured {
-      <p class="invitation">"Nothing is yours yet. Pour some gas."</p>
+      <p class="invitation">"Pour some gas to follow it here."</p>
     }
   </tabs.Panel>
 }
