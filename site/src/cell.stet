@@ -1,5 +1,5 @@
 // One cell of the galaxy, and all that can happen inside it.
-import ./matter { Element, Mass, Matter, Share, marked_in, whole }
+import ./matter { Element, Mass, Matter, Share, is_fair_share, marked_in, whole }
 
 // A cloud needs this many suns of cold gas before it can form stars.
 pub const enough_cold_gas = 1_000_000
@@ -34,6 +34,10 @@ const iron_yield: Share = 50
 data Hosts { young: Mass = 0, suns: Mass = 0, elders: Mass = 0 }
 
 fn Hosts.mass(self) -> Int { @young + @suns + @elders }
+
+spec fn Hosts.is_within(self, all: Hosts) -> Bool {
+  @young <= all.young and @suns <= all.suns and @elders <= all.elders
+}
 
 // Giants explode within a few million years of their birth. The other stars begin as `young`, and
 // slowly become `suns`, then `elders`, and at last `remnants`.
@@ -82,6 +86,25 @@ pub type Cell {
   claim every pub method except [blow_out] {
     every element: Element { @amount_of(element) >= old @amount_of(element) }
   }
+  // A part is never more than its whole. Matter's own rule covers gas, stars and remnants.
+  claim @reborn() <= @your_stars() and @your_planets() <= min(@your_stars(), @planets())
+  claim @your_hosts.is_within(@hosts) and @your_hosts.is_within(@yours_by_age())
+  // What's yours comes and goes only with gas, and nothing in a cell makes it fresh again.
+  claim every pub method except [add_cold_gas, add_hot_gas, blow_out] { @yours() == old @yours() }
+  claim every pub method except [add_cold_gas, add_hot_gas, blow_out, form_stars] {
+    @your_fresh_gas() == old @your_fresh_gas()
+  }
+  // Only a birth adds to your stars, to those with planets or without, or to those that are reborn.
+  claim every pub method except [form_stars] {
+    @your_stars() <= old @your_stars()
+      and @reborn() <= old @reborn()
+      and @your_stars() - @reborn() <= old @your_stars() - old @reborn()
+      and @your_barren() <= old @your_barren()
+  }
+  // Your planets fall by no more than the cell's do.
+  claim every pub method except [form_stars] {
+    0 <= old @your_planets() - @your_planets() <= old @planets() - @planets()
+  }
 
 pub fn Cell.new() -> Cell { Cell {} }
 
@@ -99,6 +122,8 @@ pub fn Cell.yours(self) -> Int { @your_gas() + @your_stars() + @remnants.yours }
 
 pub fn Cell.your_gas(self) -> Int { @cold.yours + @hot.yours }
 
+pub fn Cell.your_fresh_gas(self) -> Int { @cold.fresh() + @hot.fresh() }
+
 pub fn Cell.your_stars(self) -> Int { @giants.yours + @young.yours + @suns.yours + @elders.yours }
 
 pub fn Cell.your_planets(self) -> Int { @your_hosts.mass() }
@@ -108,6 +133,12 @@ pub fn Cell.reborn(self) -> Int { @giants.used + @young.used + @suns.used + @eld
 
 // The stars with no planets, apart from giants.
 spec fn Cell.barren(self) -> Int { @stars() - @giants.mass() - @planets() }
+
+spec fn Cell.yours_by_age(self) -> Hosts {
+  Hosts { young: @young.yours, suns: @suns.yours, elders: @elders.yours }
+}
+
+spec fn Cell.your_barren(self) -> Int { @your_stars() - @giants.yours - @your_planets() }
 
 pub spec fn Cell.in_stars(self, element: Element) -> Int {
   @giants.amount_of(element)
@@ -229,6 +260,21 @@ pub fn Cell.form_stars(edit self) -> Bool {
 
   claim if old @cold.ash() == 0 { @planets() == old @planets() }
 
+  // The new stars are yours in the same share as their cloud was, and what was used is reborn.
+  claim if result {
+    (cloud, born) = (old @cold, @stars() - old @stars())
+    is_fair_share(@your_stars() - old @your_stars(), cloud.yours, share, born, cloud.mass())
+      and is_fair_share(@reborn() - old @reborn(), cloud.used, share, born, cloud.mass())
+  }
+
+  claim @reborn() - old @reborn() == old @cold.used - @cold.used
+
+  // Yours have planets just if the others do.
+  claim {
+    born = @young.yours - old @young.yours
+    @your_planets() == old @your_planets() + (if old @has_ash_for_planets() { born } else { 0 })
+  }
+
   if not @can_form_stars() { return false }
   has_enough_ash = @cold.ash() * whole >= @cold.mass() * enough_ash
   var newborn = @cold.set_aside(birth_share(@cold.mass()))
@@ -244,6 +290,8 @@ pub fn Cell.form_stars(edit self) -> Bool {
 
 // A star throws out gas, of which it has burnt a share to ash. Whatever is yours in it is now used.
 fn thrown_out(take gas: Matter, burnt: Share, into: Element) -> Matter {
+  claim result.used == result.yours == gas.yours
+
   gas.fuse(burnt, into)
   gas.used = gas.yours
   gas
@@ -268,16 +316,46 @@ fn Cell.cooling_share(self) -> Share {
 }
 
 // The suns of stars that move on as a cell ages. Of those `swollen`, `new_elders` is what's left.
-data Aging { dead: Int, swollen: Int, new_elders: Int, matured: Int }
+data Aging { dead: Size, swollen: Size, new_elders: Size, matured: Size }
 
 // Hosts move on along with the stars that they're among.
 fn Hosts.follow(edit self, aging: Aging) {
+  claim @has_followed(old self, aging)
+
   swollen = marked_in(aging.swollen, swelling_share, @suns)
   matured = marked_in(aging.matured, maturing_share, @young)
   @elders -= marked_in(aging.dead, dying_share, @elders)
   @elders += marked_in(aging.new_elders, elder_share, swollen)
   @suns += matured - swollen
   @young -= matured
+}
+
+spec fn Hosts.has_followed(self, before: Hosts, aging: Aging) -> Bool {
+  dead = marked_in(aging.dead, dying_share, before.elders)
+  swollen = marked_in(aging.swollen, swelling_share, before.suns)
+  matured = marked_in(aging.matured, maturing_share, before.young)
+  @young == before.young - matured
+    and @suns == before.suns + matured - swollen
+    and @elders == before.elders - dead + marked_in(aging.new_elders, elder_share, swollen)
+}
+
+// Some stars that are among others stay among them, and lose no more than they do.
+proof fn stays_within(part: Hosts, all: Hosts, aged_part: Hosts, aged_all: Hosts, aging: Aging) {
+  require aged_part.has_followed(part, aging) and aged_all.has_followed(all, aging)
+  require part.is_within(all)
+
+  claim aged_part.is_within(aged_all)
+  claim 0 <= part.mass() - aged_part.mass() <= all.mass() - aged_all.mass()
+}
+
+spec fn Hosts.is_aged_from(self, before: Hosts) -> Bool {
+  Hosts { young, suns, elders } = before
+  matured = young * maturing_share / whole
+  swollen = suns * swelling_share / whole
+  dead = elders * dying_share / whole
+  (@young - (young - matured)).abs() <= 3
+    and (@suns - (suns + matured - swollen)).abs() <= 3
+    and (@elders - (elders + swollen * elder_share / whole - dead)).abs() <= 6
 }
 
 // Some hot gas cools, and some stars of each age move on to the next.
@@ -289,15 +367,12 @@ pub fn Cell.age(edit self) {
   claim if old @planets() == 0 { @planets() == 0 }
 
   // Stars with planets move on at the same rates as any others, give or take rounding.
-  claim {
-    Hosts { young, suns, elders } = old @hosts
-    matured = young * maturing_share / whole
-    swollen = suns * swelling_share / whole
-    dead = elders * dying_share / whole
-    (@hosts.young - (young - matured)).abs() <= 3
-      and (@hosts.suns - (suns + matured - swollen)).abs() <= 3
-      and (@hosts.elders - (elders + swollen * elder_share / whole - dead)).abs() <= 6
-  }
+  claim @hosts.is_aged_from(old @hosts)
+
+  // The same goes for yours.
+  claim if old @your_barren() == 0 { @your_barren() == 0 }
+  claim if old @your_hosts == old @hosts { @your_hosts == @hosts }
+  claim @your_hosts.is_aged_from(old @your_hosts)
 
   // Young stars lose nothing, so the count holds while they're the only ones with planets.
   claim if old @planets() == old @hosts.young { @planets() == old @planets() }
@@ -323,4 +398,61 @@ pub fn Cell.age(edit self) {
   aging = Aging { dead, swollen, new_elders: new_elders.mass(), matured: maturing.mass() }
   @hosts.follow(aging)
   @your_hosts.follow(aging)
+  proof stays_within(old @your_hosts, old @hosts, @your_hosts, @hosts, aging)
+  proof stays_within(old @your_hosts, old @yours_by_age(), @your_hosts, @yours_by_age(), aging)
+}
+
+// ## Following your gas changes nothing
+
+fn Cell.disowned(self) -> Cell {
+  Cell {
+    cold: @cold.disowned(),
+    hot: @hot.disowned(),
+    giants: @giants.disowned(),
+    young: @young.disowned(),
+    suns: @suns.disowned(),
+    elders: @elders.disowned(),
+    remnants: @remnants.disowned(),
+    hosts: @hosts,
+  }
+}
+
+pub type Change =
+  | add_cold_gas(Matter)
+  | add_hot_gas(Matter)
+  | blow_out(Share)
+  | form_stars
+  | explode
+  | age
+
+// Whatever happens to a cell, it ends up just as it would have if nothing in it were yours. This is
+// only here to be proved.
+pub fn is_unaffected_by_yours(cell: Cell, change: Change) -> Bool {
+  claim result
+
+  var followed = cell, plain = cell.disowned()
+  match change {
+    :add_cold_gas(gas) => {
+      followed.add_cold_gas(gas)
+      plain.add_cold_gas(gas.disowned())
+    }
+    :add_hot_gas(gas) => {
+      followed.add_hot_gas(gas)
+      plain.add_hot_gas(gas.disowned())
+    }
+    :blow_out(share) => if followed.blow_out(share).disowned() != plain.blow_out(share) {
+      return false
+    }
+    :form_stars => if followed.form_stars() != plain.form_stars() { return false }
+    :explode => {
+      followed.explode()
+      plain.explode()
+    }
+    :age => {
+      followed.age()
+      plain.age()
+    }
+  }
+
+  followed.disowned() == plain
 }

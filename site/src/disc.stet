@@ -1,7 +1,7 @@
 // All of the galaxy's matter. Other modules decide when things happen, but they can only change the
 // cells through these methods, so the rules here hold whatever they do.
 import ./cell { Cell }
-import ./matter { Element, Mass, Matter, Share, whole }
+import ./matter { Element, Mass, Matter, Share, is_fair_share, whole }
 import ./rings { CellId, cell_count }
 
 // Of the suns that have been `supplied`, `poured` are the viewer's.
@@ -71,6 +71,7 @@ pub fn Disc.supply(
   claim @supplied == old @supplied + hydrogen
   claim @poured == old @poured + (if is_yours { hydrogen } else { 0 })
   claim @cells[id].gas() == (old @cells)[id].gas() + hydrogen
+  claim @cells[id].your_fresh_gas() == (old @cells)[id].your_fresh_gas() + @poured - old @poured
   claim @cells[id].ash() == (old @cells)[id].ash()
   claim @cells[id].cold.mass()
     == (old @cells)[id].cold.mass() + (if temperature == :cold { hydrogen } else { 0 })
@@ -125,6 +126,14 @@ pub fn Disc.blow(edit self, from: CellId, to: CellId, share: Share) {
     spec moved = source.hydrogen * share / whole
     @cells[from].hot.hydrogen == source.hydrogen - moved
       and @cells[to].hot.hydrogen == target.hydrogen + moved
+  }
+
+  // It takes the same share of your gas, and of your used gas.
+  claim if from != to {
+    spec arrived = @cells[to].hot
+    spec moved = arrived.mass() - target.mass()
+    is_fair_share(arrived.yours - target.yours, source.yours, share, moved, source.mass())
+      and is_fair_share(arrived.used - target.used, source.used, share, moved, source.mass())
   }
 
   // Nothing else changes.

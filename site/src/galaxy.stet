@@ -55,12 +55,16 @@ pub type Galaxy {
   }
   // Gas comes only by infall and by pouring, so a spark supplies nothing.
   claim every pub method except [tick, pour] { @disc.supplied == old @disc.supplied }
+  // Only a pour is yours.
+  claim every pub method except [pour] { @disc.poured == old @disc.poured }
 
 // A galaxy with no matter in it.
 pub fn Galaxy.empty(seed: Int) -> Galaxy { Galaxy { rng: random.new(seed) } }
 
 // A disc of hydrogen that hasn't yet had any stars. Some cells are warmer than others.
 pub fn Galaxy.new(seed: Int) -> Galaxy {
+  claim result.disc.poured == 0
+
   var galaxy = Galaxy.empty(seed)
   for id in 0..cell_count {
     gas = starting_gas(rings.ring_of(id))
@@ -158,6 +162,7 @@ spec fn Galaxy.only_had_births_since(self, before: Galaxy) -> Bool {
   @age == before.age
     and @exploded == before.exploded
     and @disc.supplied == before.disc.supplied
+    and @disc.poured == before.disc.poured
     and @nurseries.size >= before.nurseries.size
     and (every at in 0..before.nurseries.size { @nurseries[at] == before.nurseries[at] })
     and every at in before.nurseries.size..@nurseries.size { @nurseries[at].born_at == @age }
@@ -193,6 +198,8 @@ fn Galaxy.give_birth(edit self, id: CellId) {
 // Drops the viewer's cold hydrogen around a point. A cell in the very middle gets `depth` suns, and
 // those farther out get less. Any that would land beyond the rim isn't supplied at all.
 pub fn Galaxy.pour(edit self, at: Point, reach: F64, depth: F64) {
+  claim @disc.poured - old @disc.poured == @disc.supplied - old @disc.supplied
+
   for id in @rotation.cells_near(at, reach) {
     nearness = 1.0 - (@rotation.center_of(id) - at).length_squared() / (reach * reach)
     @disc.supply(id, suns(depth * nearness * nearness), :cold, is_yours: true)

@@ -27,6 +27,9 @@ pub fn Matter.mass(self) -> Int { @hydrogen + @ash() }
 
 pub fn Matter.fresh(self) -> Int { @yours - @used }
 
+// The same matter, with nothing in it that's yours.
+pub fn Matter.disowned(self) -> Matter { Matter { ..self, yours: 0, used: 0 } }
+
 pub fn Matter.amount_of(self, element: Element) -> Mass {
   match element {
     :oxygen => @oxygen
@@ -54,7 +57,7 @@ pub fn Matter.add(edit self, more: Matter) {
 // A share of some matter has been set aside, and weighs `part`. This is how many of the matter's
 // `marked` suns go with it. Each element of a part is rounded down by itself, so it may be a few
 // suns short of its share.
-pub fn marked_in(part: Int, share: Share, marked: Mass) -> Mass {
+pub fn marked_in(part: Size, share: Share, marked: Mass) -> Mass {
   min(marked * share / whole, part)
 }
 
@@ -69,9 +72,9 @@ pub fn Matter.set_aside(edit self, share: Share) -> Matter {
 
   // What's yours is well mixed, and none of it is lost or invented.
   claim @yours + result.yours == old @yours and @used + result.used == old @used
-  claim is_fair_share(result.yours, old @yours, result.mass(), old @mass())
-  claim is_fair_share(result.used, old @used, result.mass(), old @mass())
-  claim is_fair_share(result.fresh(), old @fresh(), result.mass(), old @mass())
+  claim result.is_well_mixed(old self, share)
+  claim result.yours == marked_in(result.mass(), share, old @yours)
+  claim never panics
 
   var part = Matter {
     hydrogen: @hydrogen * share / whole,
@@ -95,12 +98,19 @@ pub fn Matter.set_aside(edit self, share: Share) -> Matter {
   part
 }
 
-// Whether `moved` is the same share of `marked` as `part` is of `all`. That has to be exact if all
-// or none is marked, and otherwise within four suns.
-pub spec fn is_fair_share(moved: Int, marked: Int, part: Int, all: Int) -> Bool {
+// Whether this share of some matter has the same share of what's yours in it, fresh and used.
+pub spec fn Matter.is_well_mixed(self, from: Matter, share: Share) -> Bool {
+  is_fair_share(@yours, from.yours, share, @mass(), from.mass())
+    and is_fair_share(@fresh(), from.fresh(), share, @mass(), from.mass())
+    and is_fair_share(@used, from.used, share, @mass(), from.mass())
+}
+
+// A `share` of `all` the suns has moved on, and weighs `part`. Of those that were `marked`, the
+// number that `moved` has to be exact if all or none were, and otherwise within four of that share.
+pub spec fn is_fair_share(moved: Int, marked: Int, share: Share, part: Int, all: Int) -> Bool {
   if marked == 0 { return moved == 0 }
   if marked == all { return moved == part }
-  (moved * all - marked * part).abs() <= 4 * all
+  (moved - marked * share / whole).abs() <= 4
 }
 
 // Burns a share of the hydrogen into one heavy element.

@@ -47,7 +47,7 @@ pub fn Patch.of(cell: Cell) -> Patch {
     iron: F32(cell.cold.iron + cell.hot.iron) / enough,
     cloud_richness: F32(cell.cloud_richness()) / 100,
     burning: if cell.giants.mass() > 0 { 1 } else { 0 },
-    your_fresh_gas: in_clouds(cell.cold.fresh() + cell.hot.fresh()),
+    your_fresh_gas: in_clouds(cell.your_fresh_gas()),
     your_used_gas: in_clouds(cell.cold.used + cell.hot.used),
     your_stars: in_clouds(cell.your_stars()),
   }

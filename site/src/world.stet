@@ -46,8 +46,11 @@ pub type World {
 
 spec fn World.supplied(self) -> Int { @galaxy.disc.supplied }
 
+spec fn World.poured(self) -> Int { @galaxy.disc.poured }
+
 pub fn World.new(beginning: Beginning, seed: Int, conditions: Conditions = Conditions {}) -> World {
   claim if beginning == :empty { result.supplied() == 0 }
+  claim result.poured() == 0
 
   var galaxy = if beginning == :empty { Galaxy.empty(seed) } else { Galaxy.new(seed) }
   if beginning == :spiral {
@@ -64,6 +67,7 @@ pub fn World.step(
   conditions: Conditions = Conditions {},
 ) {
   claim if not conditions.has_infall { @supplied() == old @supplied() }
+  claim @poured() == old @poured()
 
   before = @rotation()
   @progress += seconds * speed * ticks_a_second
@@ -97,6 +101,7 @@ pub fn World.cell_at(self, at: Point) -> Cell? { @galaxy.disc.cells[try @rotatio
 
 pub fn World.tap(edit self, brush: Brush) {
   claim if brush.tool == :spark { @supplied() == old @supplied() }
+  claim @poured() - old @poured() == @supplied() - old @supplied()
 
   @apply(brush, 1.0)
   @splashes.push(Splash { brush, strength: 1.0 })
@@ -104,6 +109,7 @@ pub fn World.tap(edit self, brush: Brush) {
 
 pub fn World.hold(edit self, brush: Brush, seconds: F64) {
   claim if brush.tool == :spark { @supplied() == old @supplied() }
+  claim @poured() - old @poured() == @supplied() - old @supplied()
 
   @apply(brush, seconds * taps_a_second)
   if @splashes.all(splash => splash.age > 0.08) { @splashes.push(Splash { brush, strength: 0.45 }) }
