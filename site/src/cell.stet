@@ -322,6 +322,8 @@ data Aging { dead: Size, swollen: Size, new_elders: Size, matured: Size }
 fn Hosts.follow(edit self, aging: Aging) {
   claim @has_followed(old self, aging)
 
+  // Most cells have none.
+  if @mass() == 0 { return }
   swollen = marked_in(aging.swollen, swelling_share, @suns)
   matured = marked_in(aging.matured, maturing_share, @young)
   @elders -= marked_in(aging.dead, dying_share, @elders)
