@@ -3,7 +3,8 @@
 A spiral galaxy in the browser, written in Stet and drawn by WebGPU. It's 19,200 cells in 80 rings that turn at different rates. Cold clouds collapse into stars, the giants among them explode and squeeze the clouds next door, and the rotation stretches each chain of births into a ragged arm. Dying stars leave oxygen, carbon and iron in the gas, and stars that are born with enough of that ash have planets. They begin in the core, and spread outward over some minutes.
 
 - **Pour** fresh gas by tapping or holding, or **spark** a cold cloud by tapping or dragging across it. A heavy cloud burns through one generation of stars after another, and makes an island of planets in a minute or so.
-- **Switch views** between starlight, gas, ash and planets, and point at a cell to read what it holds. A small window has no room for that probe.
+- **Switch views** between starlight, gas, ash, planets and what's yours, and point at a cell to read what it holds. A small window has no room for that probe.
+- **Follow your gas** in the Yours view. It's blue while it's fresh, gold while it's in stars, and pink once a star has thrown it out, over a gray galaxy.
 - **Zoom** by the wheel or a pinch. The camera then rides along with the rings, and close up you can see supernovas' shells, and worlds in their orbits.
 - **Experiment.** Pause or fast forward, change the spin, cut off the gas that drifts in, or start over from unlit gas or an empty sky. `?` lists the keys.
 - **With only a keyboard,** Tab to the galaxy. The arrows aim the tool and the probe, Enter taps, and Shift with an arrow looks around.
@@ -51,6 +52,14 @@ Matter is counted in whole suns, so the last few hundred suns of a cell's stars 
 - The galaxy never loses any oxygen, carbon or iron, so none turns into another. Only explosions make oxygen, only aging makes carbon and iron, and a cell with no stars makes none of them.
 - When hot gas is blown from one cell to another, the same share of every element leaves, just that arrives, and nothing else changes.
 
+**Proved about what's yours**
+- Your gas, stars and remnants always add up to the suns that you poured, and so do the figures that are worked out for your ledger. All that a tap or a hold supplies is yours, and nothing else is. Every new world begins with nothing of yours.
+- No cell has more stars with planets of yours than it has in all. Neither Reborn nor your With planets exceeds your Stars, in a cell or in the galaxy. That no gas, stars or remnants have more of yours than their mass is checked whenever they change, and it's proved that taking a share of them can't break it.
+- Whenever a share is taken from some gas or stars, it has the same share of yours, fresh and used. That's exact if all or none of it is yours, and otherwise within four suns. The same holds of what a birth adds to your Stars and to Reborn, and of what a blast delivers.
+- Explosions and aging leave a cell with just as much fresh gas as it had. So all that your stars throw out is used, and gas that's only heated or cooled stays as it was.
+- Your Stars, Reborn and your With planets rise only at a birth. Reborn then rises by just the used gas that the cloud lost, and your new stars have planets just if the others do. Your stars with planets age at the same rates as any others, give or take a few suns, and fall by no more than your stars do or the cell's planets do.
+- Whatever happens to a cell, its matter and its planets end up just as they would have if nothing in it were yours. That the same births and explosions then happen across the galaxy is only tested.
+
 **Proved about time and the tools**
 - A spark supplies nothing, and nor does any time that passes with the infall off. An empty sky begins with nothing.
 - Every cell with giants has exactly one nursery, which is the record of when they'll explode, and no other cell has any. That's 8 to 17 million years after their birth, and they explode then and no sooner, whatever the tools do.
@@ -75,14 +84,15 @@ Matter is counted in whole suns, so the last few hundred suns of a cell's stars 
 - That the camera can't lose the galaxy, and that the galaxy outlives a hidden tab and a lost GPU.
 - The controls: the infall's switch, the spin, the three ways to start over, and the keys.
 - The figures, the ledger's bar, the legends and the probe's words, which site/src/app.tests reads from the page.
-- That With planets shows in windows of every shape, down to 320 by 568, whole and clear of the other figures and the buttons.
+- Your figures over a cell's whole history, against a model that has no rounding. That they're the ones that the Yours view and the probe show, and that they outlive a hidden tab and a lost GPU.
+- That the five views and every figure show in windows of every shape, down to 320 by 568, with a mouse or a touch screen. Each figure is whole, on the line with its name, and clear of the others and the buttons.
 - All that's drawn. clouds.tests and patches.tests follow a cell to its color and its stars on the CPU. app.tests opens the page on a GPU that's drawn in software, and looks in the picture for each kind of thing, and on both sides of each view's threshold.
 
-It hasn't been run on a real GPU, so its frame rate there is unknown. A drag with the right button is tested with made-up events, and not in a browser. A press also ends when the window loses the focus, which the tests' browser can't bring about.
+It hasn't been run on a real GPU, so its frame rate there is unknown. Following your gas was timed by hand in Chromium: the rules take about 1.2 times as long to grow the first galaxy, and 1.5 times as long to run one with your gas in every cell. A drag with the right button is tested with made-up events, and not in a browser. A press also ends when the window loses the focus, which the tests' browser can't bring about.
 
 The probe is exact for its cell, but the picture blurs each cell into its neighbors. The Gas view brightens between 0.9 and 1.1 million suns of cold gas, and is pink where giants are holding the cloud up. The Planets view's border covers 0.95% to 1.05% ash in the cold gas. Those figures are of the blur, so a cell that's very unlike its neighbors takes their color. In an older galaxy, that puts one or two in a hundred of the cells that can be sparked on the wrong side of the Planets border, mostly with 0.8% to 1.2% ash, and less at the edge of a fresh pour.
 
-The cells are the only state. The wisps in the clouds, the single stars and the little planetary systems are drawn from what the cells hold, but are not themselves simulated. The colors of ash are exaggerated: each element is compared with its mean over the galaxy.
+The cells are the only state. The wisps in the clouds, the single stars and the little planetary systems are drawn from what the cells hold, but are not themselves simulated. The colors of ash are exaggerated: each element is compared with its mean over the galaxy. The Yours view exaggerates thin gas, and marbles its three colors where a cell has more than one. Your remnants give no light, so only the ledger and the probe show them.
 
 ## The code
 
@@ -95,4 +105,4 @@ It's all in site/src.
 | The picture | scene draws it, from patches, maps, clouds, wisps, stars, flares, planets, splashes, guides and sky, with stage, spots and film to help |
 | The page | app, session, pointer, hand, lens, controls, views, readout, probe, help |
 
-The page uses Stet's look, icons, tabs, menus, tooltips, dialog, shortcuts, gestures and zoom buttons. It leaves out two parts that might have fit. `Zoomable` enlarges a finished picture and takes every drag, but here a drag pours gas and the galaxy is drawn afresh at each scale. extra/data_table is for rows to sort and filter, and the ledger is four fixed figures.
+The page uses Stet's look, icons, tabs, menus, tooltips, dialog, shortcuts, gestures and zoom buttons. It leaves out two parts that might have fit. `Zoomable` enlarges a finished picture and takes every drag, but here a drag pours gas and the galaxy is drawn afresh at each scale. extra/data_table is for rows to sort and filter, and the ledger is a few fixed figures.
