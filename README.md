@@ -2,7 +2,7 @@
 
 A spiral galaxy in the browser, written in Stet and drawn by WebGPU. It's 19,200 cells in 80 rings that turn at different rates. Cold clouds collapse into stars, the giants among them explode and squeeze the clouds next door, and the rotation stretches each chain of births into a ragged arm. Dying stars leave oxygen, carbon and iron in the gas, and stars that are born with enough of that ash have planets. They begin in the core, and spread outward over some minutes.
 
-- **Pour** fresh gas by tapping or holding, or **spark** a cold cloud by tapping or dragging across it. A heavy cloud burns through one generation of stars after another, and makes an island of planets in a minute or so.
+- **Pour** fresh gas by tapping or holding, or **spark** a cold cloud by tapping or dragging across it. Where no cloud is ready, a tap of Spark chills a hot one and lights it. A heavy cloud burns through one generation of stars after another, and makes an island of planets in a minute or so.
 - **Switch views** between starlight, gas, ash, planets and what's yours, and point at a cell to read what it holds. A small window has no room for that probe.
 - **Follow your gas** in the Yours view. It's blue while it's fresh, gold while it's in stars, and pink once a star has thrown it out, over a gray galaxy.
 - **Zoom** by the wheel or a pinch. The camera then rides along with the rings, and close up you can see supernovas' shells, and worlds in their orbits.
@@ -23,6 +23,15 @@ These must always hold, along with the spec's rules about matter:
 - Your gas, stars and remnants always add up exactly to the suns that you poured.
 - A part is never more than its whole. No cell has more gas, stars, remnants or stars with planets of yours than it has in all, and neither Reborn nor your With planets exceeds your Stars.
 - Following your gas changes nothing that happens in the galaxy.
+- Chilling only turns hot gas cold. It neither makes nor loses any gas, any ash or anything of yours, and supplies nothing.
+- One tap chills one cell at most, and only when no cell in its circle is ready.
+
+These say what a tap of Spark does when no cell in its circle is ready:
+- It picks the cell in the circle with the most gas, hot and cold together, and of equals the one nearest the tap. It passes over cells where giants are burning and cells with no gas, and does nothing if that leaves none.
+- All of that cell's hot gas turns cold, with its ash. What's yours stays yours, fresh or used as it was.
+- The cell then has a birth at once, even while paused. Its size, its planets and Reborn go by the chilled cloud, and its giants are like any others.
+- A cell with under a million suns of gas in all is chilled, but has no birth, since the spec lets stars form only where there's enough cold gas.
+- Enter and T are taps too. Holding or dragging chills nothing, but its release is a tap if the press never moved or took under half a second. That tap goes by what's ready at the release, so it may chill a cell after the same press has lit all that were ready.
 
 These say what's yours:
 - Every sun that Pour supplies is yours, wherever it's blown and whatever it becomes, until you start over. The starting gas and the gas that drifts in are not, and Spark makes nothing yours.
@@ -33,7 +42,7 @@ These say what's yours:
 - In the Yours view, the ledger and its bar are yours in place of the galaxy's. In every view, the probe's Yours is all of that cell's suns that are yours, remnants included.
 
 These are by design:
-- Planets go by the ash of the cold cloud. Hot gas doesn't count.
+- Planets go by the ash of the cold cloud. Hot gas doesn't count until it has cooled or been chilled, so the probe and the Planets view don't foretell the planets of a cloud that a tap chills.
 - A galaxy isn't saved, and Start over doesn't ask first.
 - The Gas and Planets views are soft. The probe is the exact reading.
 - Small windows, up to 760 pixels wide or 520 high, have no probe.
