@@ -192,6 +192,25 @@ pub fn Cell.blow_out(edit self, share: Share) -> Matter {
   @hot.set_aside(share)
 }
 
+// Turns all of the hot gas cold.
+pub fn Cell.chill(edit self) {
+  claim @is_chilled_from(old self)
+
+  @cold.add(replace(edit @hot, Matter {}))
+}
+
+// All that was hot is now cold, down to each element and what's yours, and nothing else is changed.
+pub spec fn Cell.is_chilled_from(self, before: Cell) -> Bool {
+  (cold, hot) = (before.cold, before.hot)
+  self == Cell { ..before, cold: @cold, hot: Matter {} }
+    and @cold.hydrogen == cold.hydrogen + hot.hydrogen
+    and @cold.yours == cold.yours + hot.yours
+    and @cold.used == cold.used + hot.used
+    and every element: Element {
+      @cold.amount_of(element) == cold.amount_of(element) + hot.amount_of(element)
+    }
+}
+
 // While giants shine, their light holds up the rest of their cloud.
 pub fn Cell.can_form_stars(self) -> Bool { @cold.mass() >= enough_cold_gas and @giants.mass() == 0 }
 
@@ -423,6 +442,7 @@ pub type Change =
   | add_cold_gas(Matter)
   | add_hot_gas(Matter)
   | blow_out(Share)
+  | chill
   | form_stars
   | explode
   | age
@@ -444,6 +464,10 @@ pub fn is_unaffected_by_yours(cell: Cell, change: Change) -> Bool {
     }
     :blow_out(share) => if followed.blow_out(share).disowned() != plain.blow_out(share) {
       return false
+    }
+    :chill => {
+      followed.chill()
+      plain.chill()
     }
     :form_stars => if followed.form_stars() != plain.form_stars() { return false }
     :explode => {

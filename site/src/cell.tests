@@ -82,6 +82,20 @@ test "hot gas cools in time" {
   expect cell.cold.mass() > 950_000
 }
 
+test "chilling turns all the hot gas cold, with its ash and what's yours" {
+  var cell = cloud_of(Matter { hydrogen: 400_000, oxygen: 30, iron: 1, yours: 900, used: 200 })
+  cell.add_hot_gas(Matter { hydrogen: 700_001, oxygen: 7, carbon: 5, yours: 60, used: 59 })
+  cell.chill()
+  expect cell == cloud_of(Matter {
+    hydrogen: 1_100_001,
+    oxygen: 37,
+    carbon: 5,
+    iron: 1,
+    yours: 960,
+    used: 259,
+  })
+}
+
 test "stars have planets once a hundredth of their cloud is ash" {
   var poor = cloud_of(Matter { hydrogen: 1_980_100, oxygen: 19_900 })
   expect poor.form_stars() and poor.planets() == 0
@@ -388,6 +402,7 @@ fn as_in_the_model(cell: Cell) -> List<Int> {
 type Event =
   | pour(Hydrogen)
   | give(Hydrogen, has_ash: Bool)
+  | chill
   | birth
   | explosion
   | age(Agings)
@@ -408,6 +423,10 @@ fn follow(edit cell: Cell, edit model: Model, event: Event) {
     :give(hydrogen, has_ash) => {
       ash = if has_ash { hydrogen / 20 } else { 0 }
       cell.add_cold_gas(Matter { hydrogen, oxygen: ash, carbon: ash / 2, iron: ash / 3 })
+    }
+    :chill => {
+      cell.chill()
+      model.hot.move(1.0, edit model.cold)
     }
     :birth => if cell.form_stars() {
       model.form_stars(share_of(cold - cell.cold.mass(), cold), cell.planets() > planets)

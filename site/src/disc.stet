@@ -86,6 +86,14 @@ pub fn Disc.supply(
   @poured += gas.yours
 }
 
+// Turns one cell's hot gas cold.
+pub fn Disc.chill(edit self, id: CellId) {
+  claim @cells[id].is_chilled_from((old @cells)[id])
+  claim every other in 0..cell_count { other == id or @cells[other] == (old @cells)[other] }
+
+  @cells[id].chill()
+}
+
 pub fn Disc.form_stars(edit self, id: CellId) -> Bool {
   claim result == (old @cells)[id].can_form_stars()
   claim result == (@cells[id].stars() > (old @cells)[id].stars())

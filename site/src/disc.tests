@@ -5,6 +5,7 @@ type Millions = Int where 0 <= it <= 5
 type Step =
   | supply(Place, Millions, Temperature)
   | pour(Place, Millions)
+  | chill(Place)
   | form_stars(Place)
   | explode(Place)
   | age(Place)
@@ -23,6 +24,7 @@ test "the ledger accounts for all that was supplied, after any steps" (steps: Li
         supplied += millions * 1_000_000
         poured += millions * 1_000_000
       }
+      :chill(id) => disc.chill(id)
       :form_stars(id) => _ = disc.form_stars(id)
       :explode(id) => disc.explode(id)
       :age(id) => disc.age(id)
