@@ -1,3 +1,10 @@
+// A disc that's empty but for these cells, for other files' tests.
+pub fn disc_of(placed: [(CellId, Cell)]) -> Disc {
+  var cells = List.filled(cell_count, Cell())
+  for (id, cell) in placed { cells[id] = cell }
+  Disc { cells, supplied: cells.sum(cell => cell.mass()), poured: cells.sum(cell => cell.yours()) }
+}
+
 // There are few places, so that steps often meet in the same cell.
 type Place = Int where 0 <= it < 3
 type Millions = Int where 0 <= it <= 5

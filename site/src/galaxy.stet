@@ -212,3 +212,20 @@ pub fn Galaxy.spark(edit self, at: Point, reach: F64) -> Int {
   for id in @rotation.cells_near(at, reach) { @give_birth(id) }
   @nurseries.size - before
 }
+
+// Sparks the clouds around a point. If none is ready, it chills the heaviest and sparks that, which
+// still has no birth if it's too thin.
+pub fn Galaxy.spark_or_chill(edit self, at: Point, reach: F64) {
+  if @spark(at, reach) > 0 { return }
+  id = @cloud_to_chill(at, reach) else return
+  @disc.chill(id)
+  @give_birth(id)
+}
+
+// The cell around a point that has the most gas and no giants, and of equals the nearest.
+fn Galaxy.cloud_to_chill(self, at: Point, reach: F64) -> CellId? {
+  cells = @disc.cells
+  @rotation.cells_near(at, reach)
+    .filter(id => cells[id].gas() > 0 and cells[id].giants.mass() == 0)
+    .max_by(id => (cells[id].gas(), -(@rotation.center_of(id) - at).length()))
+}

@@ -1,4 +1,7 @@
 import vectors { vec2 }
+import ./cell { Cell }
+import ./matter { Matter }
+import ./samples { cloud }
 
 fn run(edit galaxy: Galaxy, ticks: Int) {
   for _ in 0..ticks { galaxy.tick() }
@@ -132,7 +135,7 @@ const places: [Point; 3] = [vec2(0.0, 0.0), vec2(3.0, 1.0), vec2(78.0, 0.0)]
 
 type Place = Int where 0 <= it < 3
 type Ticks = Int where 1 <= it <= 20
-type Step = pour(Place) | spark(Place) | wait(Ticks)
+type Step = pour(Place) | spark(Place) | tap(Place) | wait(Ticks)
 type Steps = List<Step> where it.size <= 12
 
 test "the nurseries are just the cells with giants, whatever the viewer does" (steps: Steps) {
@@ -143,6 +146,7 @@ test "the nurseries are just the cells with giants, whatever the viewer does" (s
     match step {
       :pour(place) => galaxy.pour(places[place], 4.0, 6_000_000.0)
       :spark(place) => _ = galaxy.spark(places[place], 2.5)
+      :tap(place) => galaxy.spark_or_chill(places[place], 2.5)
       :wait(ticks) => for _ in 0..ticks { galaxy.tick(Conditions { has_infall: false }) }
     }
 
@@ -232,4 +236,171 @@ test "a galaxy does just the same whether or not its gas is yours" {
   expect followed.disc.your_planets() > 0 and plain.disc.your_ledger() == disc.Ledger {}
   expect followed.nurseries == plain.nurseries
   expect followed.disc.cells.map(substance_of) == plain.disc.cells.map(substance_of)
+}
+
+// ## A tap of Spark
+
+// Three cells side by side in the thirtieth ring. A tap on any of them reaches them all.
+const a: CellId = 2705
+const b: CellId = 2706
+const c: CellId = 2707
+
+fn hydrogen(cold: Mass, hot: Mass) -> Cell {
+  cloud(Matter { hydrogen: cold }, Matter { hydrogen: hot })
+}
+
+fn sky_with(placed: [(CellId, Cell)]) -> Galaxy {
+  Galaxy { disc: disc.disc_of(placed), rng: random.new(1) }
+}
+
+fn tap_on(edit galaxy: Galaxy, id: CellId) {
+  galaxy.spark_or_chill(galaxy.rotation.center_of(id), 3.5)
+}
+
+fn is_alike(one: Galaxy, other: Galaxy) -> Bool {
+  one.disc == other.disc and one.nurseries == other.nurseries
+}
+
+// A cell's stars, cold gas and hot gas.
+fn figures_of(galaxy: Galaxy, id: CellId) -> (Int, Int, Int) {
+  held = galaxy.disc.cells[id]
+  (held.stars(), held.cold.mass(), held.hot.mass())
+}
+
+test "a tap chills a hot cloud and lights it, and its giants explode like any others" {
+  var galaxy = sky_with([(a, hydrogen(400_000, 2_100_000))])
+  tap_on(edit galaxy, b)
+  expect figures_of(galaxy, a) == (500_000, 2_000_000, 0)
+  expect galaxy.disc.cells[a].giants.mass() == 200_000 and galaxy.disc.supplied == 2_500_000
+
+  while galaxy.disc.cells[a].giants.mass() > 0 and galaxy.age < 99 {
+    galaxy.tick(Conditions { has_infall: false })
+  }
+
+  expect 8 <= galaxy.age <= 17 and galaxy.exploded.map(nursery => nursery.id) == [a]
+}
+
+test "each tap chills the one cell with the most gas, and passes over burning giants" {
+  var galaxy = sky_with([
+    (a, hydrogen(900_000, 600_000)),
+    (b, hydrogen(100_000, 1_900_000)),
+    (c, hydrogen(1_000_000, 5_000_000)),
+  ])
+  galaxy.give_birth(c)
+  before = copy galaxy.disc.cells
+
+  tap_on(edit galaxy, c)
+  expect figures_of(galaxy, b) == (320_000, 1_680_000, 0)
+  expect galaxy.disc.cells[a] == before[a] and galaxy.disc.cells[c] == before[c]
+
+  tap_on(edit galaxy, c)
+  expect figures_of(galaxy, a) == (180_000, 1_320_000, 0) and galaxy.disc.cells[c] == before[c]
+
+  lit = copy galaxy
+  tap_on(edit galaxy, c)
+  expect is_alike(galaxy, lit)
+}
+
+test "a tap that finds a ready cell chills nothing" {
+  var galaxy = sky_with([(a, hydrogen(1_250_000, 500_000)), (b, hydrogen(0, 5_000_000))])
+  tap_on(edit galaxy, b)
+  expect figures_of(galaxy, a) == (125_000, 1_125_000, 500_000)
+  expect galaxy.disc.cells[b] == hydrogen(0, 5_000_000)
+}
+
+test "of two cells with equal gas, a tap chills the nearer" {
+  (tapped, near, far) = each((a - 1, a, b), (c, b, a))
+  var galaxy = sky_with([(a, hydrogen(0, 2_500_000)), (b, hydrogen(0, 2_500_000))])
+  tap_on(edit galaxy, tapped)
+  expect figures_of(galaxy, near) == (500_000, 2_000_000, 0)
+  expect galaxy.disc.cells[far] == hydrogen(0, 2_500_000)
+}
+
+test "it's the ash of the whole chilled cloud that decides on planets" {
+  (cold, hot, oxygen, planets) = each(
+    (Matter { hydrogen: 500_000 }, Matter { hydrogen: 1_975_000, oxygen: 25_000 }, 5_000, 300_000),
+    (Matter { hydrogen: 480_000, oxygen: 20_000 }, Matter { hydrogen: 2_000_000 }, 4_000, 0),
+  )
+  var galaxy = sky_with([(a, cloud(cold, hot))])
+  tap_on(edit galaxy, a)
+  lit = galaxy.disc.cells[a]
+  expect lit.stars() == 500_000 and lit.giants.oxygen + lit.young.oxygen == oxygen
+  expect galaxy.disc.planets() == planets
+}
+
+test "your chilled gas stays yours, and the part that's used is reborn" {
+  var galaxy = Galaxy.empty(1)
+  galaxy.disc.supply(a, 5_000_000, :cold, is_yours: true)
+  expect galaxy.disc.form_stars(a)
+  galaxy.disc.explode(a)
+  expect figures_of(galaxy, a) == (1_200_000, 750_000, 2_930_000)
+
+  tap_on(edit galaxy, a)
+  expect galaxy.disc.your_ledger()
+    == disc.Ledger { gas: 2_598_081, stars: 2_281_919, remnants: 120_000, supplied: 5_000_000 }
+  expect (galaxy.disc.reborn() - 199_920).abs() <= 100
+}
+
+test "a chilled cloud has a birth only if it has a million suns" {
+  (hot, figures) = each((599_999, (0, 999_999, 0)), (600_000, (100_000, 900_000, 0)))
+  var galaxy = sky_with([(a, hydrogen(400_000, hot))])
+  tap_on(edit galaxy, a)
+  expect figures_of(galaxy, a) == figures
+  expect galaxy.nurseries.size == (if figures.0 > 0 { 1 } else { 0 })
+}
+
+test "a tap does nothing where its circle has no gas, or lies beyond the rim" {
+  before = sky_with([(a, hydrogen(0, 5_000_000))])
+  var galaxy = copy before
+  galaxy.spark_or_chill(each(galaxy.rotation.center_of(a + 4), vec2(90.0, 0.0)), 3.5)
+  expect is_alike(galaxy, before)
+}
+
+// What a tap does, by the ticket's words, looking at every cell in the galaxy.
+fn tap_slowly(edit galaxy: Galaxy, at: Point, reach: F64) {
+  var best: CellId? = none, most = 0, nearest = 0.0
+  for id in 0..cell_count {
+    (held, distance) = (galaxy.disc.cells[id], (galaxy.rotation.center_of(id) - at).length())
+    if distance > reach or held.giants.mass() > 0 { continue }
+    if held.cold.mass() >= 1_000_000 {
+      _ = galaxy.spark(at, reach)
+      return
+    }
+
+    gas = held.cold.mass() + held.hot.mass()
+    if gas > most or (gas == most and distance < nearest) {
+      (best, most, nearest) = (id, gas, distance)
+    }
+  }
+
+  id = best else return
+  galaxy.disc.chill(id)
+  galaxy.give_birth(id)
+}
+
+// Gas comes in few amounts, so that cells often have just the same.
+type Portions = Int where 0 <= it <= 2
+type Offset = Int where -20 <= it <= 20
+data Spot { x: Offset, y: Offset }
+data Puff { spot: Spot, cold: Portions, hot: Portions }
+type Puffs = List<Puff> where it.size <= 16
+type Taps = List<Spot> where it.size <= 5
+
+fn Spot.near(self, place: Point) -> Point { place + vec2(F64(@x) * 0.11, F64(@y) * 0.13) }
+
+test "taps do what a slow model does" (place: Place, puffs: Puffs, taps: Taps) {
+  var galaxy = Galaxy.empty(1)
+  galaxy.rotation.traveled = 100.0
+  for puff in puffs {
+    id = galaxy.rotation.cell_at(puff.spot.near(places[place])) else continue
+    galaxy.disc.supply(id, puff.cold * 500_000, :cold)
+    galaxy.disc.supply(id, puff.hot * 500_000, :hot, is_yours: true)
+  }
+
+  var model = copy galaxy
+  for spot in taps {
+    galaxy.spark_or_chill(spot.near(places[place]), 2.5)
+    tap_slowly(edit model, spot.near(places[place]), 2.5)
+    expect is_alike(galaxy, model)
+  }
 }
