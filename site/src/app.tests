@@ -1333,3 +1333,104 @@ test "all the figures and the probe fit in windows of every shape" {
     }
   }
 }
+
+// ## A tap of Spark on hot gas
+
+// This is 560 pixels from the left and 244 from the top. No cell in Spark's reach of it is ready.
+const hot_spot = Point { x: 40.0, y: -15.0 }
+
+const once_lit: List<Int> = [
+  24_663_502_740, 3_788_624_486, 962_230_278, 29_414_357_504, 861_667_713,
+]
+
+test "a tap of Spark lights a hot cloud while paused, by a mouse, a finger or Enter" {
+  set_time_limit(6m)
+  pointer: Pointer? = each(some(Pointer.mouse), some(Pointer.finger), none)
+  tab = open_galaxy()
+  tab.click("Spark")
+  if pointer is some(used) {
+    used.press(tab, hot_spot)
+    used.release(tab)
+  } else {
+    point_at(tab, hot_spot)
+    tab.press_in(css("canvas"), "enter")
+  }
+
+  wait(500ms)
+  expect figures_shown(tab) == once_lit and tab.is_visible("1,100 million years")
+}
+
+test "a still hold chills nothing until its release, and nothing at all once the tab is hidden" {
+  set_time_limit(6m)
+  (tab, is_hidden) = (open_galaxy(), each(false, true))
+  before = figures_shown(tab)
+  tab.click("Spark")
+  Pointer.mouse.press(tab, hot_spot)
+  wait(2s)
+  expect figures_shown(tab) == before and before[..2] == [24_663_773_185, 3_788_354_041]
+
+  if is_hidden { change_tab_and_return(tab) }
+  tab.pointer_up()
+  wait(500ms)
+  expect figures_shown(tab) == (if is_hidden { before } else { once_lit })
+}
+
+test "a slow drag chills nothing, and nor does the tap that closes a panel, but a slip is a tap" {
+  set_time_limit(6m)
+  tab = open_galaxy()
+  before = figures_shown(tab)
+  tab.click("Spark")
+  tab.click("Conditions")
+  tap(tab, hot_spot)
+  wait(500ms)
+  expect figures_shown(tab) == before
+
+  // A first drag lights all that's ready along the way.
+  aside = hot_spot + Point { x: 4.0, y: 0.0 }
+  var dragged = List<List<Int>>()
+  for _ in 0..2 {
+    Pointer.mouse.press(tab, aside)
+    wait(500ms)
+    point_at(tab, hot_spot)
+    wait(500ms)
+    tab.pointer_up()
+    wait(500ms)
+    dragged.push(figures_shown(tab))
+  }
+
+  expect dragged[1] == dragged[0]
+  flick(tab, aside, hot_spot)
+  wait(500ms)
+  expect figures_shown(tab)[1] - dragged[1][1] == once_lit[1] - before[1]
+}
+
+// Drags to and fro over all the places where T may tap, and returns the figures that follow.
+fn sweep(tab: BrowserTab) -> List<Int> {
+  Pointer.mouse.press(tab, Point { x: 0.0, y: -72.0 })
+  for row in -9..=9 {
+    y = F64(row) * 8.0
+    half_width = (74.0 * 74.0 - y * y).sqrt()
+    for x in [-half_width, half_width] { Pointer.mouse.drag(tab, Point { x, y }) }
+  }
+
+  wait(1s)
+  tab.pointer_up()
+  wait(500ms)
+  figures_shown(tab)
+}
+
+test "T lights a cloud where dragging has left none that's ready" {
+  set_time_limit(6m)
+  tab = open_galaxy()
+  pinch_open(tab, hot_spot)
+  tab.click("Spark")
+  (opened, swept) = (figures_shown(tab), sweep(tab))
+  expect swept != opened and sweep(tab) == swept
+
+  for _ in 0..5 {
+    stars = ledger_shown(tab).stars
+    tab.press("t")
+    wait(500ms)
+    expect ledger_shown(tab).stars > stars
+  }
+}

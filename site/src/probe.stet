@@ -9,7 +9,7 @@ table Verdict | words: Str {
   ready       | "Ready to spark."
 }
 
-// The viewer is told that a cloud is ready just when a spark would light it.
+// The viewer is told that a cloud is ready just when a spark would light it with no chilling.
 fn verdict_on(cell: Cell) -> Verdict {
   claim (result == :ready) == cell.can_form_stars()
 

@@ -103,7 +103,7 @@ pub fn World.tap(edit self, brush: Brush) {
   claim if brush.tool == :spark { @supplied() == old @supplied() }
   claim @poured() - old @poured() == @supplied() - old @supplied()
 
-  @apply(brush, 1.0)
+  @apply(brush, 1.0, may_chill: true)
   @splashes.push(Splash { brush, strength: 1.0 })
 }
 
@@ -115,11 +115,12 @@ pub fn World.hold(edit self, brush: Brush, seconds: F64) {
   if @splashes.all(splash => splash.age > 0.08) { @splashes.push(Splash { brush, strength: 0.45 }) }
 }
 
-fn World.apply(edit self, brush: Brush, taps: F64) {
+fn World.apply(edit self, brush: Brush, taps: F64, may_chill: Bool = false) {
   // The viewer aims at the rings as they're shown, which is a little ahead of the last tick.
   at = @rotation().carry(brush.at, @galaxy.rotation)
   match brush.tool {
     :pour => @galaxy.pour(at, brush.reach, toss_depth * taps)
+    :spark if may_chill => @galaxy.spark_or_chill(at, brush.reach)
     :spark => _ = @galaxy.spark(at, brush.reach)
   }
 

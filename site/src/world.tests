@@ -121,6 +121,25 @@ test "the probe and a spark go to the cell that's shown under the pointer" (id: 
   expect world.galaxy.nurseries.map(nursery => nursery.id) == [id]
 }
 
+test "a tap chills the cell that's shown under the pointer, and a hold doesn't" (id: rings.CellId) {
+  fast = Conditions { spin: 2.0, has_infall: false }
+  var world = World(:unlit, 1, fast)
+  world.step(0.49, conditions: fast)
+  brush = Brush { tool: :spark, at: world.rotation().center_of(id), reach: 0.4 }
+  (supplied, cell) = (world.galaxy.disc.supplied, copy world.galaxy.disc.cells[id])
+
+  // Half a second of holding would pour just as much as a tap.
+  world.hold(brush, 0.5)
+  expect world.galaxy.disc.cells[id].hot == cell.hot
+  is_burning = world.galaxy.disc.cells[id].giants.mass() > 0
+
+  world.tap(brush)
+  tapped = world.galaxy.disc.cells[id]
+  expect tapped.hot.mass() == (if is_burning { cell.hot.mass() } else { 0 })
+  expect (tapped.giants.mass() > 0) == (is_burning or cell.gas() >= 1_000_000)
+  expect world.galaxy.disc.supplied == supplied
+}
+
 test "what Pour supplies is yours, by a tap or a hold, and nothing else is" {
   var world = World(each(Beginning.all), 1)
   world.tap(brush_at(:spark, 0.0))
