@@ -70,7 +70,7 @@ h3 { font-family: var(--font-heading); font-size: 1rem; font-weight: 400; }
 
 .zoom { position: fixed; right: 8px; bottom: 48px; }
 
-.help { width: 38rem; pointer-events: auto; user-select: text; }
+.help { width: 44rem; pointer-events: auto; user-select: text; }
 .help .stack { --gap: 14px; }
 .help .shortcuts { display: block; columns: 2; column-gap: 28px; }
 .help ul { margin: 0; padding-left: 1.2em; }

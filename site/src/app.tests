@@ -1343,6 +1343,12 @@ const once_lit: List<Int> = [
   24_663_502_740, 3_788_624_486, 962_230_278, 29_414_357_504, 861_667_713,
 ]
 
+test "the help says that a tap can chill a cloud" {
+  tab = open_tab("/")
+  tab.press("?")
+  expect tab.is_visible("A tap of Spark can chill a hot cloud and light it.")
+}
+
 test "a tap of Spark lights a hot cloud while paused, by a mouse, a finger or Enter" {
   set_time_limit(6m)
   pointer: Pointer? = each(some(Pointer.mouse), some(Pointer.finger), none)

@@ -73,6 +73,7 @@ pub view Help() {
         </p>
         <ul>
           <li>"Pour for a few seconds near the edge, and then watch Planets on fast forward."</li>
+          <li>"A tap of Spark can chill a hot cloud and light it."</li>
           <li>
             "Yours follows the gas that you pour, into stars, out of them, and into new ones."
           </li>
