@@ -57,6 +57,12 @@ pub type Galaxy {
   claim every pub method except [tick, pour] { @disc.supplied == old @disc.supplied }
   // Only a pour is yours.
   claim every pub method except [pour] { @disc.poured == old @disc.poured }
+  // No other tool touches hot gas.
+  claim every pub method except [tick, spark_or_chill] { @has_hot_gas_of(old self) }
+
+pub spec fn Galaxy.has_hot_gas_of(self, before: Galaxy) -> Bool {
+  every id in 0..cell_count { @disc.cells[id].hot == before.disc.cells[id].hot }
+}
 
 // A galaxy with no matter in it.
 pub fn Galaxy.empty(seed: Int) -> Galaxy { Galaxy { rng: random.new(seed) } }
@@ -208,22 +214,115 @@ pub fn Galaxy.pour(edit self, at: Point, reach: F64, depth: F64) {
 
 // Squeezes every cloud around a point, and returns how many of them formed stars.
 pub fn Galaxy.spark(edit self, at: Point, reach: F64) -> Int {
+  claim (result > 0) == old @has_ready_cell(at, reach)
+  claim if result <= 0 {
+    @disc == old @disc and @nurseries.size == old @nurseries.size
+  }
+
+  claim @has_matter_of(old self)
+
   before = @nurseries.size
-  for id in @rotation.cells_near(at, reach) { @give_birth(id) }
+  circle = @rotation.cells_near(at, reach)
+  for done, id in circle {
+    invariant @nurseries.size >= before
+    invariant (@nurseries.size > before)
+      == any k in 0..done { (old @disc.cells)[circle[k]].can_form_stars() }
+    invariant if @nurseries.size == before { @disc == old @disc }
+    invariant @has_matter_of(old self)
+
+    @give_birth(id)
+  }
+
   @nurseries.size - before
+}
+
+// No cell has gained or lost any matter, any ash or anything of yours.
+spec fn Galaxy.has_matter_of(self, before: Galaxy) -> Bool {
+  every id in 0..cell_count {
+    (was, now) = (before.disc.cells[id], @disc.cells[id])
+    now.mass() == was.mass() and now.ash() == was.ash() and now.yours() == was.yours()
+  }
+}
+
+spec fn Galaxy.has_ready_cell(self, at: Point, reach: F64) -> Bool {
+  any id in @rotation.cells_near(at, reach) { @disc.cells[id].can_form_stars() }
 }
 
 // Sparks the clouds around a point. If none is ready, it chills the heaviest and sparks that, which
 // still has no birth if it's too thin.
 pub fn Galaxy.spark_or_chill(edit self, at: Point, reach: F64) {
+  spec circle = (old @rotation).cells_near(at, reach)
+  spec before = old @disc.cells
+
+  // If a cell is ready then none is chilled, and otherwise no more than one cell changes at all.
+  claim if old @has_ready_cell(at, reach) {
+    @has_hot_gas_of(old self)
+  } else {
+    every id in 0..cell_count {
+      every other in 0..id {
+        @disc.cells[id] == before[id] or @disc.cells[other] == before[other]
+      }
+    }
+  }
+
+  // A cell that's chilled is in the circle, and has the most gas of those with no giants. It keeps
+  // no hot gas, and has a birth just if it has a million suns of gas.
+  claim every id in 0..cell_count {
+    if @disc.cells[id].hot != before[id].hot {
+      circle.has(id)
+        and before[id].giants.mass() == 0
+        and @disc.cells[id].hot.mass() == 0
+        and (@disc.cells[id].stars() > before[id].stars()) == (before[id].gas() >= 1_000_000)
+        and every other in circle {
+          before[other].giants.mass() > 0 or before[other].gas() <= before[id].gas()
+        }
+    }
+  }
+
+  // A tap is never wasted on a cloud that's heavy enough, however hot it is.
+  claim if circle.any(id => before[id].giants.mass() == 0 and before[id].gas() >= 1_000_000) {
+    @nurseries.size > old @nurseries.size
+  }
+
+  claim @has_matter_of(old self)
+
   if @spark(at, reach) > 0 { return }
+  prove not old @has_ready_cell(at, reach)
+  prove every other in 0..cell_count { @disc.cells[other] == before[other] }
   id = @cloud_to_chill(at, reach) else return
+  prove circle.has(id)
+  prove every other in circle {
+    before[other].giants.mass() > 0 or before[other].gas() <= before[id].gas()
+  }
+
   @disc.chill(id)
   @give_birth(id)
+  prove every other in 0..cell_count { other == id or @disc.cells[other] == before[other] }
 }
 
 // The cell around a point that has the most gas and no giants, and of equals the nearest.
 fn Galaxy.cloud_to_chill(self, at: Point, reach: F64) -> CellId? {
+  spec circle = @rotation.cells_near(at, reach)
+
+  claim if result is some(id) {
+    circle.has(id) and @disc.cells[id].giants.mass() == 0 and @disc.cells[id].gas() > 0
+  }
+
+  claim every other in circle {
+    rival = @disc.cells[other]
+    rival.giants.mass() > 0
+      or rival.gas() <= (if result is some(id) { @disc.cells[id].gas() } else { 0 })
+  }
+
+  claim if result is some(id) {
+    every other in circle {
+      rival = @disc.cells[other]
+      if rival.giants.mass() == 0 and rival.gas() == @disc.cells[id].gas() {
+        (@rotation.center_of(id) - at).length() <= (@rotation.center_of(other) - at).length()
+      }
+    }
+  }
+
   cells = @disc.cells
   @rotation.cells_near(at, reach)
     .filter(id => cells[id].gas() > 0 and cells[id].giants.mass() == 0)

@@ -94,6 +94,8 @@ pub fn Rotation.neighbors(self, id: CellId) -> List<CellId> {
 
 // The cells whose centers are within `reach` of a point.
 pub fn Rotation.cells_near(self, point: Point, reach: F64) -> List<CellId> {
+  claim every id in result { (@center_of(id) - point).length() <= reach }
+
   innermost = (point.length() - reach).to_int_clamped(0, ring_count - 1)
   outermost = (point.length() + reach).to_int_clamped(0, ring_count - 1)
   var found = List<CellId>()

@@ -110,6 +110,7 @@ pub fn World.tap(edit self, brush: Brush) {
 pub fn World.hold(edit self, brush: Brush, seconds: F64) {
   claim if brush.tool == :spark { @supplied() == old @supplied() }
   claim @poured() - old @poured() == @supplied() - old @supplied()
+  claim @galaxy.has_hot_gas_of(old @galaxy)
 
   @apply(brush, seconds * taps_a_second)
   if @splashes.all(splash => splash.age > 0.08) { @splashes.push(Splash { brush, strength: 0.45 }) }
