@@ -1381,6 +1381,22 @@ test "a still hold chills nothing until its release, and nothing at all once the
   expect figures_shown(tab) == (if is_hidden { before } else { once_lit })
 }
 
+test "a hold that has lit all the ready cells chills one more at its release" {
+  set_time_limit(6m)
+  (tab, at) = (open_galaxy(), Point { x: 20.0, y: 0.0 })
+  var expected = first_world().galaxy
+  tab.click("Spark")
+  Pointer.mouse.press(tab, at)
+  wait(1s)
+  expect expected.spark(at, 3.5) > 0 and ledger_shown(tab) == expected.disc.ledger()
+
+  lit = expected.nurseries.size
+  expected.spark_or_chill(at, 3.5)
+  tab.pointer_up()
+  wait(500ms)
+  expect expected.nurseries.size == lit + 1 and ledger_shown(tab) == expected.disc.ledger()
+}
+
 test "a slow drag chills nothing, and nor does the tap that closes a panel, but a slip is a tap" {
   set_time_limit(6m)
   tab = open_galaxy()

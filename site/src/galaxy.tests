@@ -349,6 +349,12 @@ test "a chilled cloud has a birth only if it has a million suns" {
   expect galaxy.nurseries.size == (if figures.0 > 0 { 1 } else { 0 })
 }
 
+test "a tap lights the heaviest cloud that there can be" {
+  var galaxy = sky_with([(a, hydrogen(999_999, 1_000_000_000_000_000 - 999_999))])
+  tap_on(edit galaxy, a)
+  expect figures_of(galaxy, a) == (400_000_000_000_000, 600_000_000_000_000, 0)
+}
+
 test "a tap does nothing where its circle has no gas, or lies beyond the rim" {
   before = sky_with([(a, hydrogen(0, 5_000_000))])
   var galaxy = copy before
