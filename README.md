@@ -75,9 +75,16 @@ Matter is counted in whole suns, so the last few hundred suns of a cell's stars 
 - No cell is listed twice among another's neighbors.
 - Whenever a world's cells change, so does the number that tells the picture to catch up.
 
+**Proved about chilling**
+- Chilling a cell moves all of its hot gas into its cold gas: each element, what's yours and what's used. Nothing else changes, in that cell or any other, and nothing is supplied.
+- A tap of Spark leaves every cell with just as much matter, ash and matter of yours as it had. If a cell in its circle is ready, it touches no hot gas. Otherwise it changes one cell at most.
+- The cell that a tap chills is in its circle and has no giants. Of those cells it has the most gas, and of equals it's the nearest. It has a birth just if it has a million suns of gas.
+- A tap always brings a birth if its circle has a cell with a million suns of gas and no giants. That a thinner cloud is still chilled, and that the circle has all the cells within reach, are only tested.
+- Holding a tool down touches no hot gas, and nor does Pour. Which presses are taps and which are holds is only tested.
+
 **Proved about what the viewer is told**
 - The probe's verdict on a cell is "ready" just when that cell can form stars.
-- The probe's ash for a cold cloud reads under 1% just when a birth there would make no planets.
+- The probe's ash for a cold cloud reads under 1% just when a birth from that cloud, as it stands, would make no planets.
 - The figures that the Gas view gets for a cell say that it's ready just when it can form stars. The one that the Planets view gets reaches 1.0 just when the cold gas has enough ash for planets.
 
 **Where the proofs stop**
@@ -88,6 +95,7 @@ Matter is counted in whole suns, so the last few hundred suns of a cell's stars 
 - When and where things happen: that every cell ages and gets its infall, that blasts carry the right share of gas to the right neighbors and set off births, that rotation stretches a burst into an arm, and that the galaxy keeps forming stars and its planets spread outward.
 - How much ash each kind of star makes, how fast gas cools, and what the rates of aging are.
 - That the pointer's gas, sparks and probe go to the cells under it, all along a drag, and that a splash stays with its cell. A press of under half a second is a tap even if it moves.
+- That a tap chills by a mouse, a finger, Enter or T, and by the release of a still hold, and that a slow drag doesn't. What taps do to the cells is also compared with a slow model.
 - That a press ends when the tab is hidden, whether it's using a tool or moving the camera. What it has poured stays, and neither it nor a later release is a tap.
 - That a press on the galaxy that closes a menu or a panel does nothing else, however long it's held and wherever it's dragged, and nor does a finger that joins it. No press is lost if the panel was closed in another way.
 - That the camera can't lose the galaxy, and that the galaxy outlives a hidden tab and a lost GPU.
