@@ -78,9 +78,9 @@ Matter is counted in whole suns, so the last few hundred suns of a cell's stars 
 **Proved about chilling**
 - Chilling a cell moves all of its hot gas into its cold gas: each element, what's yours and what's used. Nothing else changes, in that cell or any other, and nothing is supplied.
 - A tap of Spark leaves every cell with just as much matter, ash and matter of yours as it had. If a cell in its circle is ready, it touches no hot gas. Otherwise it changes one cell at most.
-- The cell that a tap chills is in its circle and has no giants. Of those cells it has the most gas, and of equals it's the nearest. It has a birth just if it has a million suns of gas.
+- The cell that a tap chills is in its circle and has no giants. Of those cells it has the most gas, and it has a birth just if that's a million suns. The search for it picks the nearest of equals.
 - A tap always brings a birth if its circle has a cell with a million suns of gas and no giants. That a thinner cloud is still chilled, and that the circle has all the cells within reach, are only tested.
-- Holding a tool down touches no hot gas, and nor does Pour. Which presses are taps and which are holds is only tested.
+- Holding a tool down touches no hot gas, and nor does Pour. Which presses are taps, and that each reaches the galaxy as just one tap, is only tested.
 
 **Proved about what the viewer is told**
 - The probe's verdict on a cell is "ready" just when that cell can form stars.
