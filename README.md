@@ -53,47 +53,54 @@ Matter is counted in whole suns, so the last few hundred suns of a cell's stars 
 
 **Proved about matter**
 - Gas, stars and remnants always add up to the mass supplied, and so do the four figures that are worked out for the ledger. Only adding fresh hydrogen changes that total.
-- A cell never gains stars unless it has a million suns of cold gas. When asked to, it forms them just if it has that much and no giants are alive in it.
+- A cell never gains stars unless it has a million suns of cold gas. Whenever a birth is tried, it happens if the cell has that much and no living giants, and otherwise doesn't.
 - Outside a birth, stars only grow older, so none forms out of what others throw off. Remnants come only from stars, and last forever.
 - A birth sets aside the same share of every element in the cloud, from a tenth to two fifths, rounded down to whole suns. The new stars get exactly that, and the cloud loses exactly that.
-- The stars that outlast a birth's giants get planets just if a hundredth of their cold cloud was ash. Their own ash is on the same side of a hundredth, give or take three suns of rounding. Nothing else makes planets, only aging takes them away, a cloud with no ash makes none, and a cell never counts more stars with planets than it has suns of stars.
-- A star keeps its planets for life, and one that's born without never gets any: outside a birth, neither the suns of stars with planets nor the suns of stars without them ever rise. Where all of a cell's stars but its giants have planets, or none do, the count stays exact. In a mixed cell, stars with planets move from age to age at the same rates as any others, give or take a few suns at each aging.
+- New stars, apart from giants, get planets if at least a hundredth of their cold cloud was ash, and otherwise get none. Their own ash is on the same side of a hundredth, give or take three suns of rounding.
+- Only a birth makes planets, and only aging takes them away. A cell's With planets never exceeds its Stars.
+- A star keeps its planets for life, and one that's born without never gets any. The count is exact where all of a cell's stars but its giants have planets, or none do. In a mixed cell, those with planets age at the same rates as the others, give or take a few suns each time.
 - The galaxy never loses any oxygen, carbon or iron, so none turns into another. Only explosions make oxygen, only aging makes carbon and iron, and a cell with no stars makes none of them.
 - When hot gas is blown from one cell to another, the same share of every element leaves, just that arrives, and nothing else changes.
 
 **Proved about what's yours**
 - Your gas, stars and remnants always add up to the suns that you poured, and so do the figures that are worked out for your ledger. All that a tap or a hold supplies is yours, and nothing else is. Every new world begins with nothing of yours.
-- No cell has more stars with planets of yours than it has in all. Neither Reborn nor your With planets exceeds your Stars, in a cell or in the galaxy. That no gas, stars or remnants have more of yours than their mass is checked whenever they change, and it's proved that taking a share of them can't break it.
+- No cell has more stars with planets of yours than it has in all. Neither Reborn nor your With planets exceeds your Stars, in a cell or in the galaxy.
+- Taking a share of some gas, stars or remnants never leaves more of yours than there is in all. At every other change, that's checked as the page runs.
 - Whenever a share is taken from some gas or stars, it has the same share of yours, fresh and used. That's exact if all or none of it is yours, and otherwise within four suns. The same holds of what a birth adds to your Stars and to Reborn, and of what a blast delivers.
-- Explosions and aging leave a cell with just as much fresh gas as it had. So all that your stars throw out is used, and gas that's only heated or cooled stays as it was.
-- Your Stars, Reborn and your With planets rise only at a birth. Reborn then rises by just the used gas that the cloud lost, and your new stars have planets just if the others do. Your stars with planets age at the same rates as any others, give or take a few suns, and fall by no more than your stars do or the cell's planets do.
+- All that your stars throw out is used. Gas that's only heated or cooled stays fresh or used, as it was.
+- Your Stars, Reborn and your With planets rise only at a birth. Reborn then rises by exactly the used gas that the cloud lost, and your new stars have planets exactly when the others born with them do.
+- Your stars with planets age at the same rates as any others, give or take a few suns. Your With planets falls by no more than your Stars do, nor than the cell's With planets does.
 - Whatever happens to a cell, its matter and its planets end up just as they would have if nothing in it were yours. That the same births and explosions then happen across the galaxy is only tested.
 
 **Proved about time and the tools**
 - A spark supplies nothing, and nor does any time that passes with the infall off. An empty sky begins with nothing.
-- Every cell with giants has exactly one nursery, which is the record of when they'll explode, and no other cell has any. That's 8 to 17 million years after their birth, and they explode then and no sooner, whatever the tools do.
-- No cell is listed twice among another's neighbors.
-- Whenever a world's cells change, so does the number that tells the picture to catch up.
+- All giants explode on time, 8 to 17 million years after their birth, whatever the tools do.
+- The list of neighbors that a blast goes to has no cell twice.
+- Every change to the cells is marked, so that the picture can tell when to catch up.
 
 **Proved about chilling**
 - Chilling a cell moves all of its hot gas into its cold gas: each element, what's yours and what's used. Nothing else changes, in that cell or any other, and nothing is supplied.
-- A tap of Spark leaves every cell with just as much matter, ash and matter of yours as it had. If a cell in its circle is ready, it touches no hot gas. Otherwise it changes one cell at most.
-- The cell that a tap chills is in its circle and has no giants. Of those cells it has the most gas, and it has a birth just if that's a million suns. The search for it picks the nearest of equals.
-- A tap always brings a birth if its circle has a cell with a million suns of gas and no giants. That a thinner cloud is still chilled, and that the circle has all the cells within reach, are only tested.
-- Holding a tool down touches no hot gas, and nor does Pour. Which presses are taps, and that each reaches the galaxy as just one tap, is only tested.
+- A tap of Spark leaves every cell with just as much matter, ash and matter of yours as it had.
+- If a cell in its circle is ready, a tap chills nothing. Otherwise it changes one cell at most.
+- A tap chills only a cell in its circle that has no giants, and of those the one with the most gas. That cell has a birth if it has at least a million suns, and otherwise has none. The search for it picks the nearest of equals.
+- A tap always brings a birth if its circle has a cell with a million suns of gas and no giants. That a thinner cloud is still chilled is only tested.
+- Pour chills nothing, and nor does Spark while it's held down.
+
+In these rules a tap is the moment of release, and not the whole click. A click of over 0.12 seconds is a hold first, so it can light the ready cells and then chill one more. Which presses are taps, that each reaches the galaxy as one tap, and that the circle has all the cells within reach, are only tested.
 
 **Proved about what the viewer is told**
-- The probe's verdict on a cell is "ready" just when that cell can form stars.
-- The probe's ash for a cold cloud reads under 1% just when a birth from that cloud, as it stands, would make no planets.
-- The figures that the Gas view gets for a cell say that it's ready just when it can form stars. The one that the Planets view gets reaches 1.0 just when the cold gas has enough ash for planets.
+- The probe says "Ready to spark" exactly when the cell can form stars with no chilling.
+- The probe's ash reads under 1% exactly when a birth with no chilling would make no planets.
+- The Gas view is given the right answer to whether each cell is ready, and the Planets view to whether its cold gas has enough ash. The picture then blurs those answers, as described below.
 
 **Where the proofs stop**
-- They're about calls that return. Any one amount is limited to 10^15 suns, and going over that, or near it with a cloud's ash, would stop the page with a panic. That limit is checked at run time.
-- They end at the values that are handed to the page and the GPU. No proof covers the markup, the shaders, or what the buttons and the pointer ask the world to do.
+- The proofs hold for as long as the page runs, and don't say that it can't stop. Any one amount is limited to 10^15 suns, which is checked as it runs. Going over that, or near it with a cloud's ash, would stop the page with an error.
+- The rules about planets and what's yours are proved cell by cell. In the ledger, it's proved that your Gas, Stars and Remnants add up to Suns poured, and that With planets and Reborn never exceed Stars. That each of those five is the right total over the cells is only tested.
+- The proofs end at the values that are handed to the page and the GPU. No proof covers the markup, the shaders, or what the buttons and the pointer ask the world to do.
 
 **Only tested**
 - When and where things happen: that every cell ages and gets its infall, that blasts carry the right share of gas to the right neighbors and set off births, that rotation stretches a burst into an arm, and that the galaxy keeps forming stars and its planets spread outward.
-- How much ash each kind of star makes, how fast gas cools, and what the rates of aging are.
+- How much gas Pour supplies, how much ash each kind of star makes, how fast gas cools, and what the rates of aging are.
 - That the pointer's gas, sparks and probe go to the cells under it, all along a drag, and that a splash stays with its cell. A press of under half a second is a tap even if it moves.
 - That a tap chills by a mouse, a finger, Enter or T, and by the release of a still hold, and that a slow drag doesn't. What taps do to the cells is also compared with a slow model.
 - That a press ends when the tab is hidden, whether it's using a tool or moving the camera. What it has poured stays, and neither it nor a later release is a tap.
