@@ -13,7 +13,7 @@ import ./sky
 import ./viewer {
   Pointer, brightness, change_tab_and_return, color_around, color_at, colors_in_a_circle, flick,
   figures_shown, flip_infall, ledger_shown, open_galaxy, pinch_open, play_for, point_at,
-  set_in_view, start_over, switch_to, tap, watch,
+  set_in_view, start_over, suns_poured, switch_to, tap, watch,
 }
 import ./wisps { Wisps }
 
@@ -1455,4 +1455,65 @@ test "T lights a cloud where dragging has left none that's ready" {
     wait(500ms)
     expect ledger_shown(tab).stars > stars
   }
+}
+
+// ## A double click on a button that goes away
+
+test "a double click on Back to the galaxy pours nothing, but a later or a farther click does" {
+  set_time_limit(6m)
+  tab = open_galaxy()
+  tab.resize(1440, 900)
+  for (pause, held, is_elsewhere, pours) in [
+    (120ms, 0s, false, false),
+    (120ms, 2s, false, false),
+    (1s, 0s, false, true),
+    (120ms, 0s, true, true),
+  ] {
+    before = suns_poured(tab)
+    tab.click("Help")
+    back = Pointer.mouse.click_on(tab, "Back to the galaxy")
+    wait(pause)
+    second = if is_elsewhere { Point { x: 720.0, y: 450.0 } } else { back }
+    Pointer.mouse.click_pixel(tab, second, held: held)
+    expect tab.count(css("dialog")) == 0
+    poured = suns_poured(tab) - before
+    expect if pours { 107_000_000 < poured < 109_000_000 } else { poured == 0 }
+  }
+}
+
+fn click_twice(tab: BrowserTab, pixel: Point) {
+  Pointer.mouse.click_pixel(tab, pixel)
+  wait(120ms)
+  Pointer.mouse.click_pixel(tab, pixel)
+  wait(500ms)
+}
+
+test "a double click on An empty sky leaves it empty" {
+  set_time_limit(6m)
+  tab = open_galaxy()
+  tab.resize(1440, 900)
+  for _ in 0..2 { tab.press("=") }
+  tab.click("Start over")
+  click_twice(tab, Point { x: 1287.0, y: 828.0 })
+  expect ledger_shown(tab) == disc.Ledger {}
+}
+
+test "a double tap on A grown spiral pours nothing" {
+  set_time_limit(6m)
+  tab = open_galaxy(has_touch_screen: true)
+  tab.resize(390, 664)
+  first = ledger_shown(tab)
+  tab.tap("Start over")
+  item = Pointer.finger.click_on(tab, "A grown spiral")
+  wait(120ms)
+  Pointer.finger.click_pixel(tab, item)
+  wait(500ms)
+  expect ledger_shown(tab).stars != first.stars and suns_poured(tab) == 0
+}
+
+test "a double click on the galaxy is two taps" {
+  set_time_limit(6m)
+  tab = open_galaxy()
+  click_twice(tab, Point { x: 480.0, y: 304.0 })
+  expect suns_poured(tab) == 215_979_418
 }

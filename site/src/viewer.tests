@@ -59,10 +59,35 @@ pub type Pointer = mouse | finger
 
 // This presses whatever is at a place, which may be the backdrop of a menu.
 pub fn Pointer.press(self, tab: BrowserTab, at: Point) {
-  (x, y) = (400.0 + at.x * 4.0, 304.0 + at.y * 4.0)
-  if self == :finger { return tab.finger_down(css("body"), x, y) }
-  tab.point_at(css("body"), x, y)
+  @press_pixel(tab, Point { x: 400.0 + at.x * 4.0, y: 304.0 + at.y * 4.0 })
+}
+
+// A `pixel` is measured from the top left corner of a window of any size.
+pub fn Pointer.press_pixel(self, tab: BrowserTab, pixel: Point) {
+  if self == :finger { return tab.finger_down(css("body"), pixel.x, pixel.y) }
+  tab.point_at(css("body"), pixel.x, pixel.y)
   tab.pointer_down()
+}
+
+pub fn Pointer.click_pixel(self, tab: BrowserTab, pixel: Point, held: Duration = 0s) {
+  @press_pixel(tab, pixel)
+  wait(held)
+  @release(tab)
+}
+
+// Clicks the middle of a button, and returns that pixel.
+pub fn Pointer.click_on(self, tab: BrowserTab, button: Str) -> Point {
+  box = tab.bounding_box(button)
+  (x, y) = (box.width / 2.0, box.height / 2.0)
+  if self == :finger {
+    tab.finger_down(button, x, y)
+  } else {
+    tab.point_at(button, x, y)
+    tab.pointer_down()
+  }
+
+  @release(tab)
+  Point { x: box.x + x, y: box.y + y }
 }
 
 pub fn Pointer.drag(self, tab: BrowserTab, to: Point) {
@@ -110,6 +135,13 @@ pub fn figures_shown(tab: BrowserTab) -> List<Int> {
 pub fn ledger_shown(tab: BrowserTab) -> disc.Ledger {
   figures = figures_shown(tab)
   disc.Ledger { gas: figures[0], stars: figures[1], remnants: figures[2], supplied: figures[3] }
+}
+
+// Reads Suns poured in the Yours view, once the figures have caught up.
+pub fn suns_poured(tab: BrowserTab) -> Int {
+  tab.press("5")
+  wait(500ms)
+  ledger_shown(tab).supplied
 }
 
 pub fn switch_to(tab: BrowserTab, label: Str) {
