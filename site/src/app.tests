@@ -1517,3 +1517,53 @@ test "a double click on the galaxy is two taps" {
   click_twice(tab, Point { x: 480.0, y: 304.0 })
   expect suns_poured(tab) == 215_979_418
 }
+
+// The galaxy fills this window, and there are no zoom buttons to get in the way.
+fn open_close_up() -> BrowserTab {
+  tab = open_galaxy()
+  tab.resize(700, 500)
+  for _ in 0..2 { tab.press("=") }
+  tab
+}
+
+test "whichever button goes away, just the presses that are soon and near use no tool" {
+  set_time_limit(10m)
+  (pointer, tab) = (each(Pointer.all), open_close_up())
+  for (opener, inside) in [("Start over", "[role=menu] button"), ("Help", "dialog button")] {
+    tab.click(role(:button, opener))
+    buttons = tab.texts(css(inside))
+    expect not buttons.is_empty()
+    tab.press("escape")
+    for button in buttons {
+      for (pause, pixels, held, pours) in [
+        (490ms, 29.0, 1s, false),
+        (510ms, 0.0, 0s, true),
+        (10ms, 31.0, 0s, true),
+      ] {
+        before = if opener == "Start over" { 0 } else { suns_poured(tab) }
+        tab.click(role(:button, opener))
+        tab.focus(button)
+        released = pointer.click_on(tab, button)
+        wait(pause)
+        pointer.click_pixel(tab, released - Point { x: 0.6, y: 0.8 } * pixels, held: held)
+        expect (button, pause, suns_poured(tab) > before) == (button, pause, pours)
+      }
+    }
+  }
+}
+
+test "no press is lost to a button that stays, or to one that a key has put away" {
+  set_time_limit(6m)
+  (tab, above) = (open_close_up(), Point { x: 0.0, y: -28.0 })
+  for pointer in Pointer.all {
+    before = suns_poured(tab)
+    pointer.click_pixel(tab, pointer.click_on(tab, "Pour") + above)
+    between = suns_poured(tab)
+    expect between > before
+
+    opener = pointer.click_on(tab, role(:button, "Help"))
+    tab.press_in("Back to the galaxy", "enter")
+    pointer.click_pixel(tab, opener + above)
+    expect suns_poured(tab) > between
+  }
+}
