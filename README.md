@@ -26,6 +26,9 @@ These must always hold, along with the spec's rules about matter:
 - Chilling only turns hot gas cold. It neither makes nor loses any gas, any ash or anything of yours, and supplies nothing.
 - One tap chills one cell at most, and only when no cell in its circle is ready.
 
+These say which presses are meant for the galaxy:
+- After a click or tap on a button or menu item that then goes away, a press that begins within half a second and 30 pixels of that release uses no tool, however long it's held. So a double click on one does no more than a click.
+
 These say what a tap of Spark does when no cell in its circle is ready:
 - It picks the cell in the circle with the most gas, hot and cold together, and of equals the one nearest the tap. It passes over cells where giants are burning and cells with no gas, and does nothing if that leaves none.
 - All of that cell's hot gas turns cold, with its ash. What's yours stays yours, fresh or used as it was.
@@ -105,6 +108,7 @@ In these rules a tap is the moment of release, and not the whole click. A click 
 - That a tap chills by a mouse, a finger, Enter or T, and by the release of a still hold, and that a slow drag doesn't. What taps do to the cells is also compared with a slow model.
 - That a press ends when the tab is hidden, whether it's using a tool or moving the camera. What it has poured stays, and neither it nor a later release is a tap.
 - That a press on the galaxy that closes a menu or a panel does nothing else, however long it's held and wherever it's dragged, and nor does a finger that joins it. No press is lost if the panel was closed in another way.
+- That a press uses no tool just after a click on a button that went away, and that later or farther presses do.
 - That the camera can't lose the galaxy, and that the galaxy outlives a hidden tab and a lost GPU.
 - The controls: the infall's switch, the spin, the three ways to start over, and the keys.
 - The figures, the ledger's bar, the legends and the probe's words, which site/src/app.tests reads from the page.

@@ -62,7 +62,12 @@ task play {
 }
 
 view Page() {
-  <main class="dark" class.zoomed={lens.zoom > 1.2} on.keydown={help.press(event)}>
+  <main
+    class="dark"
+    class.zoomed={lens.zoom > 1.2}
+    on.keydown={help.press(event)}
+    on.pointerup={pointer.note_release(event)}
+  >
     <pointer.Canvas/>
     <header class="title">
       <h1>"Ashes of the Galaxy"</h1>

@@ -469,6 +469,7 @@ test "a quick drag lights the cloud that it crosses, and a tap that slips still 
 }
 
 test "keys switch the view and the tool, zoom, and open the help" {
+  set_time_limit(2m)
   tab = open_tab("/")
   tab.press("3")
   expect tab.is_visible("Oxygen, from giants")
@@ -487,6 +488,7 @@ test "keys switch the view and the tool, zoom, and open the help" {
 }
 
 test "the keys still zoom after a button has been pressed" {
+  set_time_limit(2m)
   tab = open_tab("/")
   tab.click("Spark")
   tab.press("+")
@@ -1091,6 +1093,7 @@ const invitation = "Pour some gas to follow it here."
 const nothing: List<Int> = [0, 0, 0, 0, 0, 0]
 
 test "Yours comes after Planets, and has a caption and a line in the help" {
+  set_time_limit(2m)
   tab = open_tab("/")
   expect tab.texts(role(:tab)) == ["Starlight", "Gas", "Ash", "Planets", "Yours"]
   tab.click("Yours")

@@ -12,6 +12,18 @@ const toss_milliseconds = 500.0
 // A drag uses the tool at places this far apart, which is a spark's reach on the smallest phone.
 const spacing: F32 = 7
 
+// A press that begins this soon after a click, and this near it, may be half of a double click.
+const double_click_milliseconds = 500.0
+const double_click_pixels: F32 = 30
+
+// Where and when a pointer was lifted.
+pub data Release { at: Vec2, time: F64 }
+
+fn Release.is_doubled_by(self, event: PointerEvent) -> Bool {
+  event.time_stamp - @time <= double_click_milliseconds
+    and (place_of(event) - @at).length() <= double_click_pixels
+}
+
 // A press of the tool. Its `trail` has the places that it's passed since the tool was last used.
 data Press { id: Int, began_at: F64, at: Vec2, trail: List<Vec2> = [] }
 
@@ -26,31 +38,39 @@ fn Press.take_trail(edit self) -> List<Vec2> { replace(edit @trail, []) + [@at] 
 // What the tool is to do in one frame: where it was tapped, and where it was held down.
 pub data Work { taps: List<Vec2> = [], held: List<Vec2> = [] }
 
+// What the pointers that are down on the canvas are for. A `stray` press wasn't meant for the
+// galaxy, but may still become a pinch. One that has closed a panel is `spent`, and so is any
+// finger that joins it.
+type Grip = tool(Press) | camera | stray | spent
+
 // `at` is none while no pointer is over the canvas. A press may begin and end between two frames,
-// so its `work` is kept until the next one. The pointers that are down `are_spent` if one of them
-// has closed a panel.
+// so its `work` is kept until the next one. `uncovered_by` is the latest click on a button that
+// then went away.
 pub type Hand {
   pub at: Vec2? = none,
-  pressed: Press? = none,
+  pub uncovered_by: Release? = none,
+  grip: Grip = :camera,
   work: Work = Work {},
   pointers: Pointers = Pointers.new(),
-  are_spent: Bool = false,
 }
 
 pub fn Hand.new() -> Hand { Hand {} }
 
 fn place_of(event: PointerEvent) -> Vec2 { vec2(F32(event.x), F32(event.y)) }
 
-// One finger or the main button uses the tool. A press that closes a panel does nothing else, and
-// nor does a finger that joins it.
+// One finger or the main button uses the tool.
 pub fn Hand.press(edit self, event: PointerEvent, closes_panel: Bool = false) {
   @pointers.press(event)
-  @are_spent = closes_panel or (@are_spent and @pointers.count() > 1)
   @at = place_of(event)
-  @pressed = if @pointers.count() == 1 and event.button == 0 and not @are_spent {
-    Press { id: event.id, began_at: event.time_stamp, at: place_of(event) }
+  is_alone = @pointers.count() == 1
+  @grip = if closes_panel or (@grip is :spent and not is_alone) {
+    :spent
+  } else if not is_alone or event.button != 0 {
+    :camera
+  } else if @uncovered_by is some(click) and click.is_doubled_by(event) {
+    :stray
   } else {
-    none
+    :tool(Press { id: event.id, began_at: event.time_stamp, at: place_of(event) })
   }
 }
 
@@ -58,13 +78,16 @@ pub fn Hand.press(edit self, event: PointerEvent, closes_panel: Bool = false) {
 pub fn Hand.move(edit self, event: PointerEvent) -> Motion? {
   @at = place_of(event)
   motion = @pointers.move(event)
-  if edit @pressed is some(press) and press.id == event.id { press.go_to(place_of(event)) }
-  if @pressed is none and not @are_spent { motion } else { none }
+  if edit @grip is :tool(press) and press.id == event.id { press.go_to(place_of(event)) }
+  if @grip is :camera { motion } else { none }
 }
 
 // Ends the press of the tool, if it's this pointer's.
 fn Hand.take_press(edit self, event: PointerEvent) -> Press? {
-  if @pressed?.id == event.id { @pressed.take() } else { none }
+  :tool(press) = copy @grip else return none
+  if press.id != event.id { return none }
+  @grip = :camera
+  press
 }
 
 pub fn Hand.lift(edit self, event: PointerEvent) {
@@ -82,13 +105,13 @@ pub fn Hand.cancel(edit self, event: PointerEvent) {
 // Ends every press, with no tap. Nothing comes of those pointers until they're pressed again.
 pub fn Hand.let_go(edit self) {
   @pointers = Pointers.new()
-  @pressed = none
+  @grip = :camera
 }
 
 pub fn Hand.tap(edit self, at: Vec2) { @work.taps.push(at) }
 
 pub fn Hand.take_work(edit self, now: F64) -> Work {
-  if edit @pressed is some(press) and now - press.began_at > hold_milliseconds {
+  if edit @grip is :tool(press) and now - press.began_at > hold_milliseconds {
     @work.held.extend(press.take_trail())
   }
 

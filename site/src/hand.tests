@@ -140,3 +140,40 @@ test "two fingers use no tool, even if the first has begun to move" (steps: Step
   expect outcome.taps.is_empty() and outcome.held.is_empty()
   expect hand.take_work(9000.0) == Work {}
 }
+
+type Delay = Int where 0 <= it <= 1000
+
+test "a press is stray just if it's within half a second and 30 pixels of a button that went" (
+  x: Pixels,
+  y: Pixels,
+  delay: Delay,
+  steps: Steps,
+) {
+  (dx, dy, time) = each((x, y, delay), (18, -24, 500), (18, -24, 501), (19, -24, 0))
+  var hand = Hand(), fresh = Hand()
+  hand.uncovered_by = Release { at: vec2(100, 200), time: 7000.0 }
+  start = PointerEvent {
+    x: F64(100 + dx),
+    y: F64(200 + dy),
+    time_stamp: F64(7000 + time),
+    touch: each(false, true),
+    button: each(0, 2),
+  }
+
+  // The right button uses no tool, and so has nothing to lose.
+  (outcome, usual) = (drag(edit hand, start, steps), drag(edit fresh, start, steps))
+  is_stray = time <= 500 and dx * dx + dy * dy <= 900
+  expect outcome == if is_stray { Outcome { ..usual, taps: [], held: [] } } else { usual }
+}
+
+test "the third of three quick clicks is stray too, and a pinch that begins there still zooms" {
+  var hand = Hand()
+  hand.uncovered_by = Release { at: Vec2.zero(), time: 0.0 }
+  for time_stamp in [120.0, 240.0] {
+    expect drag(edit hand, PointerEvent { time_stamp }, []).taps.is_empty()
+  }
+
+  hand.press(PointerEvent { id: 1, touch: true, time_stamp: 300.0 })
+  hand.press(PointerEvent { id: 2, touch: true, x: 50.0, time_stamp: 300.0 })
+  expect hand.move(PointerEvent { id: 2, touch: true, x: 100.0, time_stamp: 400.0 })?.scale == 2.0
+}

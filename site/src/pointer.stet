@@ -2,7 +2,7 @@
 import browser
 import shading { Vec2, vec2 }
 import extra/gestures
-import ./hand { Hand, Work }
+import ./hand { Hand, Release, Work }
 import ./lens
 import ./stage { Stage }
 
@@ -16,6 +16,10 @@ pub live at = @viewer.at
 
 // Whether a menu or a panel was open when the latest press began.
 var was_panel_open = false
+
+// The latest release anywhere on the page, and the latest button that one has clicked.
+var released: Release? = none
+var clicked: (Element, Release)? = none
 
 pub fn take_work(now: F64) -> Work { @viewer.take_work(now) }
 
@@ -68,6 +72,27 @@ fn watch_panels() {
   )
 }
 
+pub fn note_release(event: PointerEvent) {
+  @released = Release { at: vec2(F32(event.client_x), F32(event.client_y)), time: event.time_stamp }
+}
+
+// A key clicks a button too, but then the `detail` is 0.
+fn note_click(event: browser.PointerEvent) {
+  button = event.target?.as<Element>()?.closest("button") else return
+  if event.detail > 0 and @released is some(release) { @clicked = (button, release) }
+}
+
+// Tells the hand, as a press begins, if the button that was last clicked has gone away.
+fn watch_buttons() {
+  window.on_click(event => note_click(event), capture: true)
+  window.on_pointerdown(
+    _ => if @clicked is some((button, release)) and not button.is_connected {
+      @viewer.uncovered_by = release
+    },
+    capture: true,
+  )
+}
+
 pub view Canvas() {
   <canvas
     role="img"
@@ -76,6 +101,7 @@ pub view Canvas() {
     on.mount={
       @canvas = element
       watch_panels()
+      watch_buttons()
     }
     on.keydown={press_key(event)}
     on.pointerdown={@viewer.press(event, closes_panel: @was_panel_open)}
