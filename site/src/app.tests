@@ -1384,20 +1384,50 @@ test "a still hold chills nothing until its release, and nothing at all once the
   expect figures_shown(tab) == (if is_hidden { before } else { once_lit })
 }
 
-test "a hold that has lit all the ready cells chills one more at its release" {
-  set_time_limit(6m)
-  (tab, at) = (open_galaxy(), Point { x: 20.0, y: 0.0 })
-  var expected = first_world().galaxy
-  tab.click("Spark")
-  Pointer.mouse.press(tab, at)
-  wait(1s)
-  expect expected.spark(at, 3.5) > 0 and ledger_shown(tab) == expected.disc.ledger()
+// Some cells in Spark's reach of this are ready. It's 480 pixels from the left and 304 from the
+// top.
+const ready_spot = Point { x: 20.0, y: 0.0 }
 
-  lit = expected.nurseries.size
-  expected.spark_or_chill(at, 3.5)
-  tab.pointer_up()
+// The tests' usual frames are too far apart to see a short hold.
+fn open_with_spark() -> BrowserTab {
+  tab = open_galaxy()
+  tab.click("Spark")
+  tab.set_frame_rate(20)
+  wait(250ms)
+  tab
+}
+
+fn gas_and_stars(tab: BrowserTab) -> List<Int> {
   wait(500ms)
-  expect expected.nurseries.size == lit + 1 and ledger_shown(tab) == expected.disc.ledger()
+  figures_shown(tab)[..2]
+}
+
+test "a click chills only if it has lit nothing, however slow it is, and the next click still can" {
+  set_time_limit(6m)
+  (held, tab) = (each(30ms, 200ms, 2s), open_with_spark())
+  Pointer.mouse.press(tab, ready_spot)
+  wait(held)
+  tab.pointer_up()
+  expect gas_and_stars(tab) == [24_661_718_088, 3_790_409_138]
+
+  tap(tab, ready_spot)
+  expect gas_and_stars(tab)[1] == 3_790_824_523
+
+  // The two places are far apart, so this adds as many stars as it would in a fresh galaxy.
+  Pointer.mouse.press(tab, hot_spot)
+  wait(held)
+  tab.pointer_up()
+  expect gas_and_stars(tab)[1] - 3_790_824_523 == 3_788_624_486 - 3_788_354_041
+}
+
+test "a press that lights cells along its way chills none at its end, however soon that is" {
+  set_time_limit(6m)
+  (held, tab) = (each(0s, 300ms, 1s), open_with_spark())
+  Pointer.mouse.press(tab, ready_spot)
+  point_at(tab, hot_spot)
+  wait(held)
+  tab.pointer_up()
+  expect gas_and_stars(tab) == [24_656_843_951, 3_795_283_275]
 }
 
 test "a slow drag chills nothing, and nor does the tap that closes a panel, but a slip is a tap" {
