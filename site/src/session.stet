@@ -8,6 +8,7 @@ import ./lens
 import ./pointer
 import ./readout
 import ./scene { Scene }
+import ./tools
 import ./views
 import ./world { Brush, Tool, World }
 
@@ -48,8 +49,7 @@ pub fn Session.play_frame(
   @world.step(seconds, controls.speed, controls.conditions)
   lens.ride(before, @world.rotation())
 
-  for at in work.taps { @world.tap(brush_at(at)) }
-  for at in work.held { @world.hold(brush_at(at), seconds / F64(work.held.size)) }
+  tools.apply(edit @world, work, seconds, at => brush_at(at))
 
   if now >= @next_reading {
     @measure()
