@@ -24,17 +24,18 @@ These must always hold, along with the spec's rules about matter:
 - A part is never more than its whole. No cell has more gas, stars, remnants or stars with planets of yours than it has in all, and neither Reborn nor your With planets exceeds your Stars.
 - Following your gas changes nothing that happens in the galaxy.
 - Chilling only turns hot gas cold. It neither makes nor loses any gas, any ash or anything of yours, and supplies nothing.
-- One tap chills one cell at most, and only when no cell in its circle is ready.
+- One press chills one cell at most, and never both lights a ready cell and chills.
 
 These say which presses are meant for the galaxy:
 - After a click or tap on a button or menu item that then goes away, a press that begins within half a second and 30 pixels of that release uses no tool, however long it's held. So a double click on one does no more than a click.
 
-These say what a tap of Spark does when no cell in its circle is ready:
+A tap of Spark chills only when no cell in its circle is ready. These say what it does then:
 - It picks the cell in the circle with the most gas, hot and cold together, and of equals the one nearest the tap. It passes over cells where giants are burning and cells with no gas, and does nothing if that leaves none.
 - All of that cell's hot gas turns cold, with its ash. What's yours stays yours, fresh or used as it was.
 - The cell then has a birth at once, even while paused. Its size, its planets and Reborn go by the chilled cloud, and its giants are like any others.
 - A cell with under a million suns of gas in all is chilled, but has no birth, since the spec lets stars form only where there's enough cold gas.
-- Enter and T are taps too. Holding or dragging chills nothing, but its release is a tap if the press never moved or took under half a second. That tap goes by what's ready at the release, so it may chill a cell after the same press has lit all that were ready.
+- Enter and T are taps too. Holding or dragging chills nothing, but its release is a tap if the press never moved or took under half a second.
+- A press that lights any ready cell, while it's held or along its way, chills nothing. Its release still lights whatever is ready there.
 
 These say what's yours:
 - Every sun that Pour supplies is yours, wherever it's blown and whatever it becomes, until you start over. The starting gas and the gas that drifts in are not, and Spark makes nothing yours.
@@ -86,10 +87,11 @@ Matter is counted in whole suns, so the last few hundred suns of a cell's stars 
 - A tap of Spark leaves every cell with just as much matter, ash and matter of yours as it had.
 - If a cell in its circle is ready, a tap chills nothing. Otherwise it changes one cell at most.
 - A tap chills only a cell in its circle that has no giants, and of those the one with the most gas. That cell has a birth if it has at least a million suns, and otherwise has none. The search for it picks the nearest of equals.
-- A tap always brings a birth if its circle has a cell with a million suns of gas and no giants. That a thinner cloud is still chilled is only tested.
+- A tap that may chill always brings a birth if its circle has a cell with a million suns of gas and no giants. That a thinner cloud is still chilled is only tested.
 - Pour chills nothing, and nor does Spark while it's held down.
+- A press is marked just when it's held on a ready cell with Spark. The tap of a marked press chills nothing, and still brings a birth if a cell in its circle is ready.
 
-In these rules a tap is the moment of release, and not the whole click. A click of over 0.12 seconds is a hold first, so it can light the ready cells and then chill one more. Which presses are taps, that each reaches the galaxy as one tap, and that the circle has all the cells within reach, are only tested.
+In these rules a tap is the moment of release, and not the whole click. These are only tested: which presses are taps, that each reaches the galaxy as its holds and then one tap at most, that the tap of an unmarked press may chill, and that the circle has all the cells within reach.
 
 **Proved about what the viewer is told**
 - The probe says "Ready to spark" exactly when the cell can form stars with no chilling.
@@ -105,7 +107,7 @@ In these rules a tap is the moment of release, and not the whole click. A click 
 - When and where things happen: that every cell ages and gets its infall, that blasts carry the right share of gas to the right neighbors and set off births, that rotation stretches a burst into an arm, and that the galaxy keeps forming stars and its planets spread outward.
 - How much gas Pour supplies, how much ash each kind of star makes, how fast gas cools, and what the rates of aging are.
 - That the pointer's gas, sparks and probe go to the cells under it, all along a drag, and that a splash stays with its cell. A press of under half a second is a tap even if it moves.
-- That a tap chills by a mouse, a finger, Enter or T, and by the release of a still hold, and that a slow drag doesn't. What taps do to the cells is also compared with a slow model.
+- That a tap chills by a mouse, a finger, Enter or T, and by the release of a still hold, and that a slow drag doesn't. That no whole press both lights a ready cell and chills, whatever its path and timing. What taps do to the cells is also compared with a slow model.
 - That a press ends when the tab is hidden, whether it's using a tool or moving the camera. What it has poured stays, and neither it nor a later release is a tap.
 - That a press on the galaxy that closes a menu or a panel does nothing else, however long it's held and wherever it's dragged, and nor does a finger that joins it. No press is lost if the panel was closed in another way.
 - That a press uses no tool just after a click on a button that went away, and that later or farther presses do.
@@ -129,7 +131,7 @@ It's all in site/src.
 | Part | Files |
 |-|-|
 | The rules, in whole numbers | matter, cell, disc |
-| Where and when things happen | rings, galaxy, world, camera |
+| Where and when things happen | rings, galaxy, world, tools, camera |
 | The picture | scene draws it, from patches, maps, clouds, wisps, stars, flares, planets, splashes, guides and sky, with stage, spots and film to help |
 | The page | app, session, pointer, hand, lens, controls, views, readout, probe, help |
 

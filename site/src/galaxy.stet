@@ -244,7 +244,7 @@ spec fn Galaxy.has_matter_of(self, before: Galaxy) -> Bool {
   }
 }
 
-spec fn Galaxy.has_ready_cell(self, at: Point, reach: F64) -> Bool {
+pub spec fn Galaxy.has_ready_cell(self, at: Point, reach: F64) -> Bool {
   any id in @rotation.cells_near(at, reach) { @disc.cells[id].can_form_stars() }
 }
 

@@ -24,8 +24,9 @@ fn Release.is_doubled_by(self, event: PointerEvent) -> Bool {
     and (place_of(event) - @at).length() <= double_click_pixels
 }
 
-// A press of the tool. Its `trail` has the places that it's passed since the tool was last used.
-data Press { id: Int, began_at: F64, at: Vec2, trail: List<Vec2> = [] }
+// A press of the tool, by the pointer that has this `id`. Its `trail` has the places that it's
+// passed since the tool was last used.
+data Press { id: Int, number: Int, began_at: F64, at: Vec2, trail: List<Vec2> = [] }
 
 fn Press.go_to(edit self, to: Vec2) {
   count = ((to - @at).length() / spacing).ceil().to_int() else panic("a pointer is nowhere")
@@ -33,10 +34,16 @@ fn Press.go_to(edit self, to: Vec2) {
   @at = to
 }
 
-fn Press.take_trail(edit self) -> List<Vec2> { replace(edit @trail, []) + [@at] }
+// The tool is tapped at a place, or else held down there. Each `press` has a number of its own,
+// and a tap is its last use.
+pub data Use { press: Int, at: Vec2, is_tap: Bool }
 
-// What the tool is to do in one frame: where it was tapped, and where it was held down.
-pub data Work { taps: List<Vec2> = [], held: List<Vec2> = [] }
+fn Press.take_trail(edit self) -> List<Use> {
+  (replace(edit @trail, []) + [@at]).map(at => Use { press: @number, at, is_tap: false })
+}
+
+// What the tool is to do in one frame, in order.
+pub data Work { uses: List<Use> = [] }
 
 // What the pointers that are down on the canvas are for. A `stray` press wasn't meant for the
 // galaxy, but may still become a pinch. One that has closed a panel is `spent`, and so is any
@@ -51,6 +58,7 @@ pub type Hand {
   pub uncovered_by: Release? = none,
   grip: Grip = :camera,
   work: Work = Work {},
+  presses: Int = 0,
   pointers: Pointers = Pointers.new(),
 }
 
@@ -70,7 +78,8 @@ pub fn Hand.press(edit self, event: PointerEvent, closes_panel: Bool = false) {
   } else if @uncovered_by is some(click) and click.is_doubled_by(event) {
     :stray
   } else {
-    :tool(Press { id: event.id, began_at: event.time_stamp, at: place_of(event) })
+    @presses += 1
+    :tool(Press { id: event.id, number: @presses, began_at: event.time_stamp, at: place_of(event) })
   }
 }
 
@@ -93,8 +102,10 @@ fn Hand.take_press(edit self, event: PointerEvent) -> Press? {
 pub fn Hand.lift(edit self, event: PointerEvent) {
   went_nowhere = @pointers.lift(event)
   var press = @take_press(event) else return
-  if not press.trail.is_empty() { @work.held.extend(press.take_trail()) }
-  if went_nowhere or event.time_stamp - press.began_at < toss_milliseconds { @tap(press.at) }
+  if not press.trail.is_empty() { @work.uses.extend(press.take_trail()) }
+  if went_nowhere or event.time_stamp - press.began_at < toss_milliseconds {
+    @work.uses.push(Use { press: press.number, at: press.at, is_tap: true })
+  }
 }
 
 pub fn Hand.cancel(edit self, event: PointerEvent) {
@@ -108,11 +119,15 @@ pub fn Hand.let_go(edit self) {
   @grip = :camera
 }
 
-pub fn Hand.tap(edit self, at: Vec2) { @work.taps.push(at) }
+// A key's tap is a press of its own.
+pub fn Hand.tap(edit self, at: Vec2) {
+  @presses += 1
+  @work.uses.push(Use { press: @presses, at, is_tap: true })
+}
 
 pub fn Hand.take_work(edit self, now: F64) -> Work {
   if edit @grip is :tool(press) and now - press.began_at > hold_milliseconds {
-    @work.held.extend(press.take_trail())
+    @work.uses.extend(press.take_trail())
   }
 
   replace(edit @work, Work {})

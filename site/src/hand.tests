@@ -9,8 +9,9 @@ type Steps = List<Step> where it.size <= 8
 data Outcome { path: List<Vec2>, taps: List<Vec2>, held: List<Vec2>, panned: Vec2 }
 
 fn Outcome.add(edit self, work: Work) {
-  @taps.extend(work.taps)
-  @held.extend(work.held)
+  for use in work.uses {
+    if use.is_tap { @taps.push(use.at) } else { @held.push(use.at) }
+  }
 }
 
 fn drag(
@@ -106,7 +107,7 @@ test "a pointer that was let go of can't end another's press" {
   hand.let_go()
   hand.press(PointerEvent { id: 2, touch: true, x: 30.0 })
   if each(false, true) { hand.lift(stale) } else { hand.cancel(stale) }
-  expect hand.take_work(200.0) == Work { held: [vec2(30, 0)] }
+  expect hand.take_work(200.0).uses.map(use => (use.at, use.is_tap)) == [(vec2(30, 0), false)]
 }
 
 test "a press that closes a panel does nothing else, and the next is as usual" (steps: Steps) {

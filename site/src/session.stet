@@ -8,7 +8,7 @@ import ./lens
 import ./pointer
 import ./readout
 import ./scene { Scene }
-import ./tools
+import ./tools { Tools }
 import ./views
 import ./world { Brush, Tool, World }
 
@@ -21,7 +21,13 @@ const milliseconds_between_readings = 200.0
 // The clouds are costly to draw, and too soft to need every pixel of a large, fine screen.
 const most_pixels = 3_000_000
 
-pub type Session { world: World, scene: Scene? = none, gpus_lost: Int = 0, next_reading: F64 = 0.0 }
+pub type Session {
+  world: World,
+  tools: Tools = Tools(),
+  scene: Scene? = none,
+  gpus_lost: Int = 0,
+  next_reading: F64 = 0.0,
+}
 
 pub fn Session.new() -> Session { Session { world: World(:spiral, first_seed) } }
 
@@ -49,7 +55,7 @@ pub fn Session.play_frame(
   @world.step(seconds, controls.speed, controls.conditions)
   lens.ride(before, @world.rotation())
 
-  tools.apply(edit @world, work, seconds, at => brush_at(at))
+  @tools.apply(edit @world, work, seconds, at => brush_at(at))
 
   if now >= @next_reading {
     @measure()

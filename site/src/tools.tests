@@ -1,3 +1,4 @@
+import shading { vec2 }
 import ./hand { Hand }
 import ./rings { Point, cell_count }
 
@@ -13,10 +14,15 @@ fn brush_at(pixel: Vec2) -> Brush {
   Brush { tool: :spark, at: Point { x: 58.0, y: 0.0 } + pixel.to_f64() / 4.0, reach: 0.9 }
 }
 
-data Viewer { world: World = World(:unlit, 1), hand: Hand = Hand(), now: F64 = 0.0 }
+data Viewer {
+  world: World = World(:unlit, 1),
+  hand: Hand = Hand(),
+  tools: Tools = Tools(),
+  now: F64 = 0.0,
+}
 
 fn Viewer.frame(edit self) {
-  apply(edit @world, @hand.take_work(@now), 0.1, pixel => brush_at(pixel))
+  @tools.apply(edit @world, @hand.take_work(@now), 0.1, pixel => brush_at(pixel))
 }
 
 // Returns the event of its release, which no frame has yet seen.
@@ -87,4 +93,33 @@ test "two presses do the same whether or not a frame comes between them" (
 
   quick.frame()
   expect quick.world.galaxy.disc.ledger() == slow.world.galaxy.disc.ledger()
+}
+
+// The first pixel of the middle row where a tap would chill a cell, or else where it would light
+// one.
+fn first_pixel(chills: Bool) -> Vec2 {
+  before = World(:unlit, 1)
+  for x in -40..40 {
+    var tapped = copy before
+    tapped.tap(brush_at(vec2(F32(x), 0)))
+    (lit, chilled) = lit_and_chilled(before, tapped)
+    if (if chills { chilled } else { lit }) > 0 { return vec2(F32(x), 0) }
+  }
+
+  panic("no such pixel")
+}
+
+test "a key's tap is a press of its own, even while a pointer is held down" {
+  (ready, hot) = (first_pixel(false), first_pixel(true))
+  (held, tapped) = each((ready, hot), (hot, ready))
+  var viewer = Viewer {}
+  (before, event) = (copy viewer.world, PointerEvent { x: F64(held.x) })
+  viewer.hand.press(event)
+  viewer.now = 200.0
+  viewer.frame()
+  viewer.hand.tap(tapped)
+  viewer.hand.lift(event)
+  viewer.frame()
+  (lit, chilled) = lit_and_chilled(before, viewer.world)
+  expect lit > 0 and chilled == 1
 }

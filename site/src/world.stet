@@ -99,11 +99,17 @@ pub fn World.rotation(self) -> Rotation {
 // The cell that's shown at a place, or none if that's beyond the rim.
 pub fn World.cell_at(self, at: Point) -> Cell? { @galaxy.disc.cells[try @rotation().cell_at(at)] }
 
-pub fn World.tap(edit self, brush: Brush) {
+// Whether the brush is Spark's, and has a ready cell in its circle.
+pub spec fn World.would_light(self, brush: Brush) -> Bool {
+  brush.tool == :spark
+    and @galaxy.has_ready_cell(@rotation().carry(brush.at, @galaxy.rotation), brush.reach)
+}
+
+pub fn World.tap(edit self, brush: Brush, may_chill: Bool = true) {
   claim if brush.tool == :spark { @supplied() == old @supplied() }
   claim @poured() - old @poured() == @supplied() - old @supplied()
 
-  @apply(brush, 1.0, may_chill: true)
+  @apply(brush, 1.0, may_chill: may_chill)
   @splashes.push(Splash { brush, strength: 1.0 })
 }
 
@@ -111,6 +117,7 @@ pub fn World.hold(edit self, brush: Brush, seconds: F64) {
   claim if brush.tool == :spark { @supplied() == old @supplied() }
   claim @poured() - old @poured() == @supplied() - old @supplied()
   claim @galaxy.has_hot_gas_of(old @galaxy)
+  claim (@galaxy.nurseries.size > old @galaxy.nurseries.size) == old @would_light(brush)
 
   @apply(brush, seconds * taps_a_second)
   if @splashes.all(splash => splash.age > 0.08) { @splashes.push(Splash { brush, strength: 0.45 }) }
