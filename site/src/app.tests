@@ -1600,3 +1600,34 @@ test "no press is lost to a button that stays, or to one that a key has put away
     expect suns_poured(tab) > between
   }
 }
+
+// ## A finger on a button, and another on the galaxy
+
+fn open_on_a_phone() -> BrowserTab {
+  tab = open_galaxy(has_touch_screen: true)
+  tab.resize(390, 664)
+  tab
+}
+
+test "a pinch with one finger on a button pours nothing, and a tap after it does" {
+  set_time_limit(6m)
+  (tab, page) = (open_on_a_phone(), css("body"))
+  for button in ["Pour", "Play", role(:tab, "Gas")] {
+    for (is_spread, lag) in [(true, 0s), (false, 0s), (true, 1s)] {
+      before = suns_poured(tab)
+      tab.finger_down(button, 15.0, 15.0, 1)
+      tab.finger_down(page, 180.0, 400.0, 2)
+      if is_spread {
+        wait(300ms)
+        tab.finger_move(page, 280.0, 200.0, 2)
+        wait(300ms)
+      }
+
+      tab.finger_up(1)
+      wait(lag)
+      tab.finger_up(2)
+      expect suns_poured(tab) == before
+      expect Pointer.finger.tap_works(tab, Point { x: -55.0, y: 24.0 })
+    }
+  }
+}
