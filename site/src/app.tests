@@ -1631,3 +1631,42 @@ test "a pinch with one finger on a button pours nothing, and a tap after it does
     }
   }
 }
+
+test "a finger stops when a second is on any button, whichever lands or lifts first" {
+  set_time_limit(10m)
+  (tab, page, is_galaxy_first) = (open_on_a_phone(), css("body"), each(false, true))
+
+  buttons = tab.bounding_boxes(css("button")).filter(box => box.width > 0.0)
+  expect buttons.size >= 12
+  for box in buttons {
+    for (first_up, last_up) in [(1, 2), (2, 1)] {
+      before = suns_poured(tab)
+      if is_galaxy_first {
+        tab.finger_down(page, 180.0, 400.0, 1)
+        wait(500ms)
+      }
+
+      tab.finger_down(page, box.x + box.width / 2.0, box.y + box.height / 2.0, 2)
+      if not is_galaxy_first { tab.finger_down(page, 180.0, 400.0, 1) }
+      alone = suns_poured(tab)
+      expect (alone > before) == is_galaxy_first
+
+      tab.finger_up(first_up)
+      wait(250ms)
+      tab.finger_up(last_up)
+      expect suns_poured(tab) == alone
+    }
+  }
+}
+
+test "a finger that rests on a button stops every tap, and two more on the galaxy still zoom it" {
+  set_time_limit(6m)
+  tab = open_galaxy()
+  tab.finger_down("Pour", 15.0, 15.0, 3)
+  for _ in 0..2 { expect not Pointer.finger.tap_works(tab, Point.zero()) }
+  pinch_open(tab, Point.zero())
+  expect not tab.is_disabled("Zoom out")
+
+  tab.finger_up(3)
+  expect Pointer.finger.tap_works(tab, Point.zero())
+}
