@@ -28,6 +28,7 @@ These must always hold, along with the spec's rules about matter:
 
 These say which presses are meant for the galaxy:
 - After a click or tap on a button or menu item that then goes away, a press that begins within half a second and 30 pixels of that release uses no tool, however long it's held. So a double click on one does no more than a click.
+- A finger uses no tool once a second is down anywhere on the page, whichever landed or lifts first. What it had poured alone stays. A pinch with one finger on a button does nothing: it takes two on the galaxy to zoom.
 
 A tap of Spark chills only when no cell in its circle is ready. These say what it does then:
 - It picks the cell in the circle with the most gas, hot and cold together, and of equals the one nearest the tap. It passes over cells where giants are burning and cells with no gas, and does nothing if that leaves none.
@@ -80,6 +81,7 @@ Matter is counted in whole suns, so the last few hundred suns of a cell's stars 
 - A spark supplies nothing, and nor does any time that passes with the infall off. An empty sky begins with nothing.
 - All giants explode on time, 8 to 17 million years after their birth, whatever the tools do.
 - The list of neighbors that a blast goes to has no cell twice.
+- A finger has no hold of a tool once a second has been counted. Counting them is only tested.
 - Every change to the cells is marked, so that the picture can tell when to catch up.
 
 **Proved about chilling**
@@ -111,6 +113,7 @@ In these rules a tap is the moment of release, and not the whole click. These ar
 - That a press ends when the tab is hidden, whether it's using a tool or moving the camera. What it has poured stays, and neither it nor a later release is a tap.
 - That a press on the galaxy that closes a menu or a panel does nothing else, however long it's held and wherever it's dragged, and nor does a finger that joins it. No press is lost if the panel was closed in another way.
 - That a press uses no tool just after a click on a button that went away, and that later or farther presses do.
+- That a second finger on any button stops the first, in each order of landing and lifting.
 - That the camera can't lose the galaxy, and that the galaxy outlives a hidden tab and a lost GPU.
 - The controls: the infall's switch, the spin, the three ways to start over, and the keys.
 - The figures, the ledger's bar, the legends and the probe's words, which site/src/app.tests reads from the page.

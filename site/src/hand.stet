@@ -26,7 +26,14 @@ fn Release.is_doubled_by(self, event: PointerEvent) -> Bool {
 
 // A press of the tool, by the pointer that has this `id`. Its `trail` has the places that it's
 // passed since the tool was last used.
-data Press { id: Int, number: Int, began_at: F64, at: Vec2, trail: List<Vec2> = [] }
+data Press {
+  id: Int,
+  is_finger: Bool,
+  number: Int,
+  began_at: F64,
+  at: Vec2,
+  trail: List<Vec2> = [],
+}
 
 fn Press.go_to(edit self, to: Vec2) {
   count = ((to - @at).length() / spacing).ceil().to_int() else panic("a pointer is nowhere")
@@ -52,7 +59,7 @@ type Grip = tool(Press) | camera | stray | spent
 
 // `at` is none while no pointer is over the canvas. A press may begin and end between two frames,
 // so its `work` is kept until the next one. `uncovered_by` is the latest click on a button that
-// then went away.
+// then went away. `fingers` counts those that have landed on the page since it last had none.
 pub type Hand {
   pub at: Vec2? = none,
   pub uncovered_by: Release? = none,
@@ -60,11 +67,20 @@ pub type Hand {
   work: Work = Work {},
   presses: Int = 0,
   pointers: Pointers = Pointers.new(),
+  fingers: Int = 0,
 }
+  // A finger has no tool once a second has landed.
+  claim if @grip is :tool(press) and press.is_finger { @fingers <= 1 }
 
 pub fn Hand.new() -> Hand { Hand {} }
 
 fn place_of(event: PointerEvent) -> Vec2 { vec2(F32(event.x), F32(event.y)) }
+
+// A finger has landed anywhere on the page. If that's on the canvas, `press` comes next.
+pub fn Hand.add_finger(edit self, is_alone: Bool) {
+  @fingers = if is_alone { 1 } else { @fingers + 1 }
+  if @fingers > 1 and @grip is :tool(press) and press.is_finger { @grip = :stray }
+}
 
 // One finger or the main button uses the tool.
 pub fn Hand.press(edit self, event: PointerEvent, closes_panel: Bool = false) {
@@ -75,11 +91,19 @@ pub fn Hand.press(edit self, event: PointerEvent, closes_panel: Bool = false) {
     :spent
   } else if not is_alone or event.button != 0 {
     :camera
+  } else if event.touch and @fingers > 1 {
+    :stray
   } else if @uncovered_by is some(click) and click.is_doubled_by(event) {
     :stray
   } else {
     @presses += 1
-    :tool(Press { id: event.id, number: @presses, began_at: event.time_stamp, at: place_of(event) })
+    :tool(Press {
+      id: event.id,
+      is_finger: event.touch,
+      number: @presses,
+      began_at: event.time_stamp,
+      at: place_of(event),
+    })
   }
 }
 
@@ -116,6 +140,7 @@ pub fn Hand.cancel(edit self, event: PointerEvent) {
 // Ends every press, with no tap. Nothing comes of those pointers until they're pressed again.
 pub fn Hand.let_go(edit self) {
   @pointers = Pointers.new()
+  @fingers = 0
   @grip = :camera
 }
 

@@ -178,3 +178,27 @@ test "the third of three quick clicks is stray too, and a pinch that begins ther
   hand.press(PointerEvent { id: 2, touch: true, x: 50.0, time_stamp: 300.0 })
   expect hand.move(PointerEvent { id: 2, touch: true, x: 100.0, time_stamp: 400.0 })?.scale == 2.0
 }
+
+test "a finger does nothing while another is off the canvas, but a mouse is as usual" (
+  steps: Steps,
+) {
+  var hand = Hand(), fresh = Hand()
+  start = PointerEvent { touch: each(false, true) }
+  hand.add_finger(true)
+  hand.add_finger(false)
+  (outcome, usual) = (drag(edit hand, start, steps), drag(edit fresh, start, steps))
+  expect outcome == if start.touch { Outcome { ..usual, taps: [], held: [] } } else { usual }
+
+  hand.add_finger(true)
+  expect drag(edit hand, start, steps) == usual
+}
+
+test "a second finger off the canvas ends a finger's hold, and not a mouse's" {
+  var hand = Hand()
+  start = PointerEvent { touch: each(false, true) }
+  hand.add_finger(true)
+  hand.press(start)
+  hand.add_finger(false)
+  expect hand.move(PointerEvent { ..start, x: 90.0, time_stamp: 200.0 }) is none
+  expect hand.take_work(300.0).uses.is_empty() == start.touch
+}

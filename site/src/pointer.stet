@@ -93,6 +93,14 @@ fn watch_buttons() {
   )
 }
 
+// A finger `is_primary` if no other was down when it landed.
+fn watch_fingers() {
+  window.on_pointerdown(
+    event => if event.pointer_type == "touch" { @viewer.add_finger(event.is_primary) },
+    capture: true,
+  )
+}
+
 pub view Canvas() {
   <canvas
     role="img"
@@ -102,6 +110,7 @@ pub view Canvas() {
       @canvas = element
       watch_panels()
       watch_buttons()
+      watch_fingers()
     }
     on.keydown={press_key(event)}
     on.pointerdown={@viewer.press(event, closes_panel: @was_panel_open)}
