@@ -14,12 +14,14 @@ The galaxy opens paused for anyone whose device asks for less motion.
     stet run      # serves it at http://127.0.0.1:8080
     stet prove    # proves the claims
     stet test     # runs the tests, some of them in Chromium
+    stet test --scripts    # and the scripts in test/, which need Python
 
 ## Its rules
 
 These must always hold, along with the spec's rules about matter:
 - A star that was born with planets keeps them until it dies, and one that was born without never gets any. With planets is in suns of stars, and falls only by the mass that those very stars lose. The ledger, the probe and the Planets view all go by that count.
 - A tool is used only by a press or a key that the viewer meant for the galaxy.
+- No pinch leaves the controls out of reach.
 - Your gas, stars and remnants always add up exactly to the suns that you poured.
 - A part is never more than its whole. No cell has more gas, stars, remnants or stars with planets of yours than it has in all, and neither Reborn nor your With planets exceeds your Stars.
 - Following your gas changes nothing that happens in the galaxy.
@@ -50,6 +52,7 @@ These are by design:
 - Planets go by the ash of the cold cloud. Hot gas doesn't count until it has cooled or been chilled, so the probe and the Planets view don't foretell the planets of a cloud that a tap chills.
 - A galaxy isn't saved, and Start over doesn't ask first.
 - The Gas and Planets views are soft. The probe is the exact reading.
+- No pinch magnifies the page, by fingers or on a trackpad, even in the help. Nor does the wheel with Ctrl, which is how a trackpad's pinch arrives. The browser's own zoom is left to its keys and its menu.
 - Small windows, up to 760 pixels wide or 520 high, have no probe.
 - Down to 320 by 568, all five views and every figure show, and each figure is on the line with its name.
 - Each way to start over sets "Gas drifts in": off for an empty sky, and on for the other two.
@@ -114,6 +117,7 @@ In these rules a tap is the moment of release, and not the whole click. These ar
 - That a press on the galaxy that closes a menu or a panel does nothing else, however long it's held and wherever it's dragged, and nor does a finger that joins it. No press is lost if the panel was closed in another way.
 - That a press uses no tool just after a click on a button that went away, and that later or farther presses do.
 - That a second finger on any button stops the first, in each order of landing and lifting.
+- That no pinch magnifies the page, wherever it begins, and that one finger still scrolls the help and moves the spin's slider.
 - That the camera can't lose the galaxy, and that the galaxy outlives a hidden tab and a lost GPU.
 - The controls: the infall's switch, the spin, the three ways to start over, and the keys.
 - The figures, the ledger's bar, the legends and the probe's words, which site/src/app.tests reads from the page.
@@ -129,7 +133,7 @@ The cells are the only state. The wisps in the clouds, the single stars and the 
 
 ## The code
 
-It's all in site/src.
+It's all in site/src. The scripts in test/ drive the built page in Chromium, for what a page test can't do or see.
 
 | Part | Files |
 |-|-|

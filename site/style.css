@@ -10,7 +10,10 @@
 
 html, body { height: 100%; overflow: hidden; background: #04050d; }
 
-canvas { position: fixed; inset: 0; width: 100%; height: 100%; touch-action: none; cursor: crosshair; outline-offset: -3px; }
+/* A pinch on the galaxy couldn't undo one that magnified the page. Boxes that scroll still do. */
+html { touch-action: none; }
+
+canvas { position: fixed; inset: 0; width: 100%; height: 100%; cursor: crosshair; outline-offset: -3px; }
 
 /* The panels float over the galaxy, and shade it so that they can be read. */
 main { --shade: #06081273; }

@@ -25,7 +25,7 @@ window.runFrames = async (count, milliseconds) => {
     await new Promise(resolve => setTimeout(resolve));
   }
 };
-GPUQueue.prototype.submit = () => {};
+GPURenderPassEncoder.prototype.draw = GPURenderPassEncoder.prototype.drawIndexed = () => {};
 """
 
 FRAME_MILLISECONDS = 100
@@ -127,6 +127,7 @@ def open_galaxy(width, height, has_touch_screen=False):
                 os.environ.get("CHROME_PATH") or shutil.which("chromium") or "google-chrome",
                 "--headless", "--remote-debugging-pipe", f"--user-data-dir={profile}",
                 "--enable-unsafe-webgpu", "--use-webgpu-adapter=swiftshader",
+                "--enable-features=Vulkan", "--use-vulkan=swiftshader", "--use-angle=swiftshader",
                 "--disable-background-networking", "--force-prefers-reduced-motion",
                 # Root can't have Chromium's sandbox.
                 *(["--no-sandbox"] if os.geteuid() == 0 else []),

@@ -23,6 +23,8 @@ def a_pinch_on_two_buttons_does_nothing_and_one_on_the_galaxy_zooms_it():
 
         spread(tab, (160, 330), (230, 330))
         assert tab.is_zoomed_in() and magnification(tab) == 1 and tab.suns_poured() == 0
+        tab.slide([(160, 330)], [(160, 330)])
+        assert tab.suns_poured() > 0
 
 
 # Each panel's button, and what shows while it's open.

@@ -67,6 +67,8 @@ view Page() {
     class.zoomed={lens.zoom > 1.2}
     on.keydown={help.press(event)}
     on.pointerup={pointer.note_release(event)}
+    // A pinch on a trackpad comes as the wheel with Ctrl, and would magnify the page.
+    on.wheel={if event.ctrl { event.prevent_default() }}
   >
     <pointer.Canvas/>
     <header class="title">
