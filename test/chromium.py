@@ -29,12 +29,13 @@ GPURenderPassEncoder.prototype.draw = GPURenderPassEncoder.prototype.drawIndexed
 """
 
 FRAME_MILLISECONDS = 100
+BUTTONS = {"left": 1, "right": 2, "middle": 4}
 
 
 class Tab:
     def __init__(self, commands, replies):
         self.commands, self.replies, self.unread, self.sent = commands, replies, b"", 0
-        self.session = {}
+        self.session, self.place, self.buttons = {}, (0, 0), []
         target = self.call("Target.createTarget", url="about:blank")
         self.session = self.call("Target.attachToTarget", flatten=True, **target)
 
@@ -81,12 +82,38 @@ class Tab:
         self.wait(0.3)
         return int(self.text(".total dd").replace(",", ""))
 
+    def probe_at(self, x, y):
+        self.point_at(x, y)
+        self.wait(0.3)
+        return self.text(".probe dl")
+
     def is_zoomed_in(self):
         return self.text("[aria-label='Zoom out'][aria-disabled=false]") is not None
 
     def press_key(self, key):
         for kind in ["keyDown", "keyUp"]:
             self.call("Input.dispatchKeyEvent", type=kind, key=key)
+
+    def mouse(self, kind, button):
+        x, y = self.place
+        buttons = sum(BUTTONS[name] for name in self.buttons)
+        clicks = int(kind != "mouseMoved")
+        self.call(
+            "Input.dispatchMouseEvent",
+            type=kind, x=x, y=y, button=button, buttons=buttons, clickCount=clicks,
+        )
+
+    def point_at(self, x, y):
+        self.place = (x, y)
+        self.mouse("mouseMoved", self.buttons[0] if self.buttons else "none")
+
+    def button_down(self, button):
+        self.buttons.append(button)
+        self.mouse("mousePressed", button)
+
+    def button_up(self, button):
+        self.buttons.remove(button)
+        self.mouse("mouseReleased", button)
 
     def touch(self, kind, places):
         points = [{"id": finger, "x": x, "y": y} for finger, (x, y) in enumerate(places)]
