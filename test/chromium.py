@@ -3,6 +3,7 @@ import contextlib
 import functools
 import http.server
 import json
+import math
 import os
 import shutil
 import subprocess
@@ -28,7 +29,6 @@ window.runFrames = async (count, milliseconds) => {
 GPURenderPassEncoder.prototype.draw = GPURenderPassEncoder.prototype.drawIndexed = () => {};
 """
 
-FRAME_MILLISECONDS = 100
 BUTTONS = {"left": 1, "right": 2, "middle": 4}
 
 
@@ -61,7 +61,9 @@ class Tab:
         return reply["result"].get("value")
 
     def wait(self, seconds):
-        self.ask(f"runFrames({round(seconds * 1000 / FRAME_MILLISECONDS)}, {FRAME_MILLISECONDS})")
+        """There are four frames a second, and the figures are read afresh in each whole one."""
+        frames = math.ceil(seconds * 4)
+        self.ask(f"runFrames({frames}, {seconds * 1000 / frames})")
 
     def ask_when_settled(self, code):
         """The browser scrolls and magnifies on another thread, and tells the page a frame later."""
@@ -79,12 +81,12 @@ class Tab:
 
     def suns_poured(self):
         self.press_key("5")
-        self.wait(0.3)
+        self.wait(0.25)
         return int(self.text(".total dd").replace(",", ""))
 
     def probe_at(self, x, y):
         self.point_at(x, y)
-        self.wait(0.3)
+        self.wait(0.25)
         return self.text(".probe dl")
 
     def is_zoomed_in(self):
