@@ -20,7 +20,7 @@ The galaxy opens paused for anyone whose device asks for less motion.
 
 These must always hold, along with the spec's rules about matter:
 - A star that was born with planets keeps them until it dies, and one that was born without never gets any. With planets is in suns of stars, and falls only by the mass that those very stars lose. The ledger, the probe and the Planets view all go by that count.
-- A tool is used only by a press or a key that the viewer meant for the galaxy.
+- A tool is used only by a press or a key that the viewer meant for the galaxy, and only until that press ends.
 - No pinch leaves the controls out of reach.
 - Your gas, stars and remnants always add up exactly to the suns that you poured.
 - A part is never more than its whole. No cell has more gas, stars, remnants or stars with planets of yours than it has in all, and neither Reborn nor your With planets exceeds your Stars.
@@ -28,9 +28,10 @@ These must always hold, along with the spec's rules about matter:
 - Chilling only turns hot gas cold. It neither makes nor loses any gas, any ash or anything of yours, and supplies nothing.
 - One press chills one cell at most, and never both lights a ready cell and chills.
 
-These say which presses are meant for the galaxy:
+These say which presses are meant for the galaxy, and when they end:
 - After a click or tap on a button or menu item that then goes away, a press that begins within half a second and 30 pixels of that release uses no tool, however long it's held. So a double click on one does no more than a click.
 - A finger uses no tool once a second is down anywhere on the page, whichever landed or lifts first. What it had poured alone stays. A pinch with one finger on a button does nothing: it takes two on the galaxy to zoom.
+- Releasing the left button ends its press, whichever other button is down. If one is, there's no tap, and dragging on with it looks around.
 
 A tap of Spark chills only when no cell in its circle is ready. These say what it does then:
 - It picks the cell in the circle with the most gas, hot and cold together, and of equals the one nearest the tap. It passes over cells where giants are burning and cells with no gas, and does nothing if that leaves none.
@@ -117,6 +118,7 @@ In these rules a tap is the moment of release, and not the whole click. These ar
 - That a press on the galaxy that closes a menu or a panel does nothing else, however long it's held and wherever it's dragged, and nor does a finger that joins it. No press is lost if the panel was closed in another way.
 - That a press uses no tool just after a click on a button that went away, and that later or farther presses do.
 - That a second finger on any button stops the first, in each order of landing and lifting.
+- That a press ends with the left button, in any order of pressing and releasing the mouse's three.
 - That no pinch magnifies the page, wherever it begins, and that one finger still scrolls the help and moves the spin's slider.
 - That the camera can't lose the galaxy, and that the galaxy outlives a hidden tab and a lost GPU.
 - The controls: the infall's switch, the spin, the three ways to start over, and the keys.
@@ -125,7 +127,7 @@ In these rules a tap is the moment of release, and not the whole click. These ar
 - That the five views and every figure show in windows of every shape, down to 320 by 568, with a mouse or a touch screen. Each figure is whole, on the line with its name, and clear of the others and the buttons.
 - All that's drawn. clouds.tests and patches.tests follow a cell to its color and its stars on the CPU. app.tests opens the page on a GPU that's drawn in software, and looks in the picture for each kind of thing, and on both sides of each view's threshold.
 
-It hasn't been run on a real GPU, so its frame rate there is unknown. Following your gas was timed by hand in Chromium: the rules take about 1.2 times as long to grow the first galaxy, and 1.5 times as long to run one with your gas in every cell. A drag with the right button is tested with made-up events, and not in a browser. A press also ends when the window loses the focus, which the tests' browser can't bring about.
+It hasn't been run on a real GPU, so its frame rate there is unknown. Following your gas was timed by hand in Chromium: the rules take about 1.2 times as long to grow the first galaxy, and 1.5 times as long to run one with your gas in every cell. A press also ends when the window loses the focus, which the tests' browser can't bring about.
 
 The probe is exact for its cell, but the picture blurs each cell into its neighbors. The Gas view brightens between 0.9 and 1.1 million suns of cold gas, and is pink where giants are holding the cloud up. The Planets view's border covers 0.95% to 1.05% ash in the cold gas. Those figures are of the blur, so a cell that's very unlike its neighbors takes their color. In an older galaxy, that puts one or two in a hundred of the cells that can be sparked on the wrong side of the Planets border, mostly with 0.8% to 1.2% ash, and less at the edge of a fresh pour.
 

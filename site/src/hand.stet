@@ -55,7 +55,7 @@ pub data Work { uses: List<Use> = [] }
 // What the pointers that are down on the canvas are for. A `stray` press wasn't meant for the
 // galaxy, but may still become a pinch. One that has closed a panel is `spent`, and so is any
 // finger that joins it.
-type Grip = tool(Press) | camera | stray | spent
+type Grip = tool(Press) | camera | stray(id: Int) | spent
 
 // `at` is none while no pointer is over the canvas. A press may begin and end between two frames,
 // so its `work` is kept until the next one. `uncovered_by` is the latest click on a button that
@@ -79,7 +79,7 @@ fn place_of(event: PointerEvent) -> Vec2 { vec2(F32(event.x), F32(event.y)) }
 // A finger has landed anywhere on the page. If that's on the canvas, `press` comes next.
 pub fn Hand.add_finger(edit self, is_alone: Bool) {
   @fingers = if is_alone { 1 } else { @fingers + 1 }
-  if @fingers > 1 and @grip is :tool(press) and press.is_finger { @grip = :stray }
+  if @fingers > 1 and @grip is :tool(press) and press.is_finger { @grip = :stray(press.id) }
 }
 
 // One finger or the main button uses the tool.
@@ -92,9 +92,9 @@ pub fn Hand.press(edit self, event: PointerEvent, closes_panel: Bool = false) {
   } else if not is_alone or event.button != 0 {
     :camera
   } else if event.touch and @fingers > 1 {
-    :stray
+    :stray(event.id)
   } else if @uncovered_by is some(click) and click.is_doubled_by(event) {
-    :stray
+    :stray(event.id)
   } else {
     @presses += 1
     :tool(Press {
@@ -123,10 +123,23 @@ fn Hand.take_press(edit self, event: PointerEvent) -> Press? {
   press
 }
 
+// The same, but the tool is first used along the last of its way.
+fn Hand.finish_press(edit self, event: PointerEvent) -> Press? {
+  var press = try @take_press(event)
+  if not press.trail.is_empty() { @work.uses.extend(press.take_trail()) }
+  press
+}
+
+// The main button is up, though the pointer hasn't been lifted. That ends its press with no tap,
+// and leaves any other button to move the camera.
+pub fn Hand.lose_main_button(edit self, event: PointerEvent) {
+  _ = @finish_press(event)
+  if @grip is :stray(id) and id == event.id { @grip = :camera }
+}
+
 pub fn Hand.lift(edit self, event: PointerEvent) {
   went_nowhere = @pointers.lift(event)
-  var press = @take_press(event) else return
-  if not press.trail.is_empty() { @work.uses.extend(press.take_trail()) }
+  press = @finish_press(event) else return
   if went_nowhere or event.time_stamp - press.began_at < toss_milliseconds {
     @work.uses.push(Use { press: press.number, at: press.at, is_tap: true })
   }

@@ -202,3 +202,27 @@ test "a second finger off the canvas ends a finger's hold, and not a mouse's" {
   expect hand.move(PointerEvent { ..start, x: 90.0, time_stamp: 200.0 }) is none
   expect hand.take_work(300.0).uses.is_empty() == start.touch
 }
+
+test "a press ends with the main button, with no tap, and another then moves the camera" {
+  var hand = Hand()
+  is_stray = each(false, true)
+  if is_stray { hand.uncovered_by = Release { at: Vec2.zero(), time: 0.0 } }
+  moved = PointerEvent { x: 14.0, time_stamp: 50.0 }
+  hand.press(PointerEvent {})
+  _ = hand.move(moved)
+  hand.lose_main_button(moved)
+  expect hand.take_work(60.0).uses.map(use => (use.at.x, use.is_tap))
+    == if is_stray { [] } else { [(0, false), (7, false), (14, false)] }
+
+  dragged = PointerEvent { x: 114.0, button: 2, time_stamp: 300.0 }
+  expect hand.move(dragged)?.dx == 100.0
+  hand.lift(dragged)
+  expect hand.take_work(400.0) == Work {}
+}
+
+test "a mouse that passes over the canvas doesn't end a finger's press" {
+  var hand = Hand()
+  hand.press(PointerEvent { id: 2, touch: true })
+  hand.lose_main_button(PointerEvent { id: 1 })
+  expect hand.take_work(200.0).uses.size == 1
+}

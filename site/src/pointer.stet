@@ -9,6 +9,9 @@ import ./stage { Stage }
 // A key that's held down moves the aim at least this far each time.
 const pixels_a_repeat: F32 = 8
 
+// This is its bit in an event's `buttons`.
+const main_button = 1
+
 pub var canvas: HTMLCanvasElement? = none
 
 var viewer = Hand()
@@ -63,6 +66,13 @@ pub fn press_key(event: KeyEvent) {
   }
 }
 
+// Only the last button's release lifts a pointer. Any other's comes as a move.
+fn move(event: PointerEvent) {
+  mouse = browser.event_of(event.handle)?.as<MouseEvent>() else panic("a move has no buttons")
+  if not event.touch and (mouse.buttons & main_button) == 0 { @viewer.lose_main_button(event) }
+  if @viewer.move(event) is some(motion) { lens.follow(motion) }
+}
+
 // A panel has already closed by the time that the canvas hears the press. This listener hears it
 // sooner, since it's there before any panel has opened.
 fn watch_panels() {
@@ -114,7 +124,7 @@ pub view Canvas() {
     }
     on.keydown={press_key(event)}
     on.pointerdown={@viewer.press(event, closes_panel: @was_panel_open)}
-    on.pointermove={if @viewer.move(event) is some(motion) { lens.follow(motion) }}
+    on.pointermove={move(event)}
     on.pointerup={@viewer.lift(event)}
     on.pointercancel={@viewer.cancel(event)}
     on.pointerleave={@viewer.at = none}
