@@ -29,7 +29,7 @@ These must always hold, along with the spec's rules about matter:
 - One press chills one cell at most, and never both lights a ready cell and chills.
 
 These say which presses are meant for the galaxy, and when they end:
-- After a click or tap on a button or menu item that then goes away, a press that begins within half a second and 30 pixels of that release uses no tool, however long it's held. So a double click on one does no more than a click.
+- After a click or tap on a button or menu item that then goes away, a press that begins within half a second and 30 pixels of that release uses no tool, however long it's held. So a double click on one neither pours nor sparks.
 - A finger uses no tool once a second is down anywhere on the page, whichever landed or lifts first. What it had poured alone stays. A pinch with one finger on a button does nothing: it takes two on the galaxy to zoom.
 - Releasing the left button ends its press, whichever other button is down. If one is, there's no tap, and dragging on with it looks around.
 
@@ -57,6 +57,10 @@ These are by design:
 - Small windows, up to 760 pixels wide or 520 high, have no probe.
 - Down to 320 by 568, all five views and every figure show, and each figure is on the line with its name.
 - Each way to start over sets "Gas drifts in": off for an empty sky, and on for the other two.
+- The probe speaks only of the cell under the pointer, so it can say "Too hot to form stars yet." after a tap that lit another. Spark's hint says "a cold cloud", though a tap can light a hot one.
+- The questions in REVIEWS.md that these rules don't answer are settled with no change.
+
+It's a known limit that in some short windows, such as 844 by 390, the help opens scrolled down.
 
 Matter is counted in whole suns, so the last few hundred suns of a cell's stars never die, and keep any planets that they have. Only the methods in disc.stet can change the cells, so the rules about matter hold whatever the rest of the program does, and whenever it does it.
 
@@ -85,7 +89,7 @@ Matter is counted in whole suns, so the last few hundred suns of a cell's stars 
 - A spark supplies nothing, and nor does any time that passes with the infall off. An empty sky begins with nothing.
 - All giants explode on time, 8 to 17 million years after their birth, whatever the tools do.
 - The list of neighbors that a blast goes to has no cell twice.
-- A finger has no hold of a tool once a second has been counted. Counting them is only tested.
+- A finger's press of a tool ends once a second finger has been counted, and no finger can begin one then. Counting them is only tested.
 - Every change to the cells is marked, so that the picture can tell when to catch up.
 
 **Proved about chilling**
@@ -127,7 +131,7 @@ In these rules a tap is the moment of release, and not the whole click. These ar
 - That the five views and every figure show in windows of every shape, down to 320 by 568, with a mouse or a touch screen. Each figure is whole, on the line with its name, and clear of the others and the buttons.
 - All that's drawn. clouds.tests and patches.tests follow a cell to its color and its stars on the CPU. app.tests opens the page on a GPU that's drawn in software, and looks in the picture for each kind of thing, and on both sides of each view's threshold.
 
-It hasn't been run on a real GPU, so its frame rate there is unknown. Following your gas was timed by hand in Chromium: the rules take about 1.2 times as long to grow the first galaxy, and 1.5 times as long to run one with your gas in every cell. A press also ends when the window loses the focus, which the tests' browser can't bring about.
+It hasn't been run on a real GPU, so its frame rate there is unknown. Fingers and trackpads have only been emulated, in Chromium. Following your gas was timed by hand in Chromium: the rules take about 1.2 times as long to grow the first galaxy, and 1.5 times as long to run one with your gas in every cell. A press also ends when the window loses the focus, which the tests' browser can't bring about.
 
 The probe is exact for its cell, but the picture blurs each cell into its neighbors. The Gas view brightens between 0.9 and 1.1 million suns of cold gas, and is pink where giants are holding the cloud up. The Planets view's border covers 0.95% to 1.05% ash in the cold gas. Those figures are of the blur, so a cell that's very unlike its neighbors takes their color. In an older galaxy, that puts one or two in a hundred of the cells that can be sparked on the wrong side of the Planets border, mostly with 0.8% to 1.2% ash, and less at the edge of a fresh pour.
 
