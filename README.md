@@ -30,7 +30,7 @@ These must always hold, along with the spec's rules about matter:
 
 These say which presses are meant for the galaxy, and when they end:
 - After a click or tap on a button or menu item that then goes away, a press that begins within half a second and 30 pixels of that release uses no tool, however long it's held. So a double click on one neither pours nor sparks.
-- A finger uses no tool once a second is down anywhere on the page, whichever landed or lifts first. What it had poured alone stays. A pinch with one finger on a button does nothing: it takes two on the galaxy to zoom.
+- A finger uses no tool once a second is down anywhere on the page, whichever landed or lifts first. What it had poured alone stays. A pinch with one finger on a button does nothing: it takes two on the galaxy to zoom. Fingers that were down when the tab was hidden no longer count.
 - Releasing the left button ends its press, whichever other button is down. If one is, there's no tap, and dragging on with it looks around.
 
 A tap of Spark chills only when no cell in its circle is ready. These say what it does then:
