@@ -1,8 +1,9 @@
-// What a viewer does and sees, for app.tests. Places are in the galaxy, before any zooming.
+// What a viewer does and sees, for the page's tests. Places are in the galaxy, before any zooming.
 import test_tabs { BrowserTab, TestColor, css, open_blank_tab, wait }
-import ./disc
+import ../cell { Cell }
+import ../disc
+import ../rings { Point }
 import ./landmarks { circle }
-import ./rings { Point }
 
 // In this window, a ring is four pixels wide, and the galaxy's center is at (400, 304). It opens
 // paused, as it does for anyone who asks for less motion.
@@ -188,3 +189,24 @@ pub fn pinch_open(tab: BrowserTab, at: Point) {
   tab.finger_up(1)
   tab.finger_up(2)
 }
+
+pub fn click_twice(tab: BrowserTab, pixel: Point) {
+  Pointer.mouse.click_pixel(tab, pixel)
+  wait(120ms)
+  Pointer.mouse.click_pixel(tab, pixel)
+  wait(500ms)
+}
+
+// The figures under the pointer, as they should be written.
+pub fn figures_of(cell: Cell) -> List<Text> {
+  percent = (F64(cell.cold.ash()) / F64(cell.cold.mass()) * 10_000.0).floor() / 100.0
+  [
+    cell.cold.mass().with_commas(),
+    "{percent.to_fixed(2)}%",
+    cell.stars().with_commas(),
+    cell.planets().with_commas(),
+    cell.yours().with_commas(),
+  ]
+}
+
+pub const invitation = "Pour some gas to follow it here."

@@ -1,13 +1,13 @@
-// Finds where things should be on the first screen, for app.tests to look at.
+// Finds where things should be on the first screen, for the page's tests to look at.
 import math
-import ./cell { Cell }
-import ./flares { Flare }
-import ./patches
-import ./rings { CellId, Point }
-import ./session
-import ./stage
-import ./stars
-import ./world { World }
+import ../cell { Cell }
+import ../flares { Flare }
+import ../patches
+import ../rings { CellId, Point }
+import ../session
+import ../stage
+import ../stars
+import ../world { World }
 
 // The world on the first screen. Tests look in it to learn where things should be drawn.
 pub fn first_world() -> World { World(:spiral, session.first_seed) }
@@ -69,4 +69,9 @@ pub fn some_places(world: World, count: Size, fits: fn(CellId) -> Bool) -> List<
 pub fn is_amid(world: World, id: CellId, fits: fn(Cell) -> Bool) -> Bool {
   cells = world.galaxy.disc.cells
   fits(cells[id]) and world.rotation().neighbors(id).all(other => fits(cells[other]))
+}
+
+// Whether a cell could be sparked, and has this many hundredths of a percent of ash in its cloud.
+pub fn is_ready_with(cell: Cell, least: Int, most: Int) -> Bool {
+  cell.can_form_stars() and least <= cell.cold.ash() * 10_000 / cell.cold.mass() <= most
 }

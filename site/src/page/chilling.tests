@@ -1,0 +1,154 @@
+// A tap of Spark on hot gas.
+import test_tabs { BrowserTab, css, wait }
+import ../rings { Point }
+import ./viewer {
+  Pointer, change_tab_and_return, figures_shown, flick, ledger_shown, open_galaxy, pinch_open,
+  point_at, tap,
+}
+
+with test_tabs
+
+// This is 560 pixels from the left and 244 from the top. No cell in Spark's reach of it is ready.
+const hot_spot = Point { x: 40.0, y: -15.0 }
+
+// Some cells in Spark's reach of this are ready. It's 480 pixels from the left and 304 from the
+// top.
+const ready_spot = Point { x: 20.0, y: 0.0 }
+
+const once_lit: List<Int> = [
+  24_663_502_740, 3_788_624_486, 962_230_278, 29_414_357_504, 861_667_713,
+]
+
+// The tests' usual frames are too far apart to see a short hold.
+fn open_with_spark() -> BrowserTab {
+  tab = open_galaxy()
+  tab.click("Spark")
+  tab.set_frame_rate(20)
+  wait(250ms)
+  tab
+}
+
+fn gas_and_stars(tab: BrowserTab) -> List<Int> {
+  wait(500ms)
+  figures_shown(tab)[..2]
+}
+
+// Drags to and fro over all the places where T may tap, and returns the figures that follow.
+fn sweep(tab: BrowserTab) -> List<Int> {
+  Pointer.mouse.press(tab, Point { x: 0.0, y: -72.0 })
+  for row in -9..=9 {
+    y = F64(row) * 8.0
+    half_width = (74.0 * 74.0 - y * y).sqrt()
+    for x in [-half_width, half_width] { Pointer.mouse.drag(tab, Point { x, y }) }
+  }
+
+  wait(1s)
+  tab.pointer_up()
+  wait(500ms)
+  figures_shown(tab)
+}
+
+test "a tap of Spark lights a hot cloud while paused, by a mouse, a finger or Enter" {
+  set_time_limit(6m)
+  pointer: Pointer? = each(some(Pointer.mouse), some(Pointer.finger), none)
+  tab = open_galaxy()
+  tab.click("Spark")
+  if pointer is some(used) {
+    used.press(tab, hot_spot)
+    used.release(tab)
+  } else {
+    point_at(tab, hot_spot)
+    tab.press_in(css("canvas"), "enter")
+  }
+
+  wait(500ms)
+  expect figures_shown(tab) == once_lit and tab.is_visible("1,100 million years")
+}
+
+test "a still hold chills nothing until its release, and nothing at all once the tab is hidden" {
+  set_time_limit(6m)
+  (tab, is_hidden) = (open_galaxy(), each(false, true))
+  before = figures_shown(tab)
+  tab.click("Spark")
+  Pointer.mouse.press(tab, hot_spot)
+  wait(2s)
+  expect figures_shown(tab) == before and before[..2] == [24_663_773_185, 3_788_354_041]
+
+  if is_hidden { change_tab_and_return(tab) }
+  tab.pointer_up()
+  wait(500ms)
+  expect figures_shown(tab) == (if is_hidden { before } else { once_lit })
+}
+
+test "a click chills only if it has lit nothing, however slow it is, and the next click still can" {
+  set_time_limit(6m)
+  (held, tab) = (each(30ms, 200ms, 2s), open_with_spark())
+  Pointer.mouse.press(tab, ready_spot)
+  wait(held)
+  tab.pointer_up()
+  expect gas_and_stars(tab) == [24_661_718_088, 3_790_409_138]
+
+  tap(tab, ready_spot)
+  expect gas_and_stars(tab)[1] == 3_790_824_523
+
+  // The two places are far apart, so this adds as many stars as it would in a fresh galaxy.
+  Pointer.mouse.press(tab, hot_spot)
+  wait(held)
+  tab.pointer_up()
+  expect gas_and_stars(tab)[1] - 3_790_824_523 == 3_788_624_486 - 3_788_354_041
+}
+
+test "a press that lights cells along its way chills none at its end, however soon that is" {
+  set_time_limit(6m)
+  (held, tab) = (each(0s, 300ms, 1s), open_with_spark())
+  Pointer.mouse.press(tab, ready_spot)
+  point_at(tab, hot_spot)
+  wait(held)
+  tab.pointer_up()
+  expect gas_and_stars(tab) == [24_656_843_951, 3_795_283_275]
+}
+
+test "a slow drag chills nothing, and nor does the tap that closes a panel, but a slip is a tap" {
+  set_time_limit(6m)
+  tab = open_galaxy()
+  before = figures_shown(tab)
+  tab.click("Spark")
+  tab.click("Conditions")
+  tap(tab, hot_spot)
+  wait(500ms)
+  expect figures_shown(tab) == before
+
+  // A first drag lights all that's ready along the way.
+  aside = hot_spot + Point { x: 4.0, y: 0.0 }
+  var dragged = List<List<Int>>()
+  for _ in 0..2 {
+    Pointer.mouse.press(tab, aside)
+    wait(500ms)
+    point_at(tab, hot_spot)
+    wait(500ms)
+    tab.pointer_up()
+    wait(500ms)
+    dragged.push(figures_shown(tab))
+  }
+
+  expect dragged[1] == dragged[0]
+  flick(tab, aside, hot_spot)
+  wait(500ms)
+  expect figures_shown(tab)[1] - dragged[1][1] == once_lit[1] - before[1]
+}
+
+test "T lights a cloud where dragging has left none that's ready" {
+  set_time_limit(6m)
+  tab = open_galaxy()
+  pinch_open(tab, hot_spot)
+  tab.click("Spark")
+  (opened, swept) = (figures_shown(tab), sweep(tab))
+  expect swept != opened and sweep(tab) == swept
+
+  for _ in 0..5 {
+    stars = ledger_shown(tab).stars
+    tab.press("t")
+    wait(500ms)
+    expect ledger_shown(tab).stars > stars
+  }
+}

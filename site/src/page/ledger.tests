@@ -1,0 +1,182 @@
+// The ledger's figures and its bar.
+import test_tabs { css, wait }
+import ../disc
+import ../rings { Point }
+import ./landmarks { first_world }
+import ./viewer {
+  Pointer, change_tab_and_return, figures_shown, flip_infall, invitation, ledger_shown, open_galaxy,
+  play_for, start_over, tap,
+}
+
+with test_tabs
+
+const nothing: List<Int> = [0, 0, 0, 0, 0, 0]
+
+// ## The galaxy's
+
+test "the first galaxy always opens with the same figures" {
+  set_time_limit(6m)
+  tab = open_galaxy()
+  expect tab.is_visible("1,100 million years")
+  expect tab.texts(css(".ledger dd"))
+    == ["24,663,773,185", "3,788,354,041", "962,230,278", "29,414,357,504"]
+}
+
+test "the ledger's bar is shared out as its figures are" {
+  set_time_limit(6m)
+  tab = open_galaxy()
+  ledger = ledger_shown(tab)
+  widths = ["gas", "stars", "remnants"].map(part => tab.bounding_box(css(".bar .{part}")).width)
+  total = widths[0] + widths[1] + widths[2]
+  expect total > 200.0
+  for k, mass in [ledger.gas, ledger.stars, ledger.remnants] {
+    expect (widths[k] - total * F64(mass) / F64(ledger.supplied)).abs() < 0.5
+  }
+}
+
+test "the ledger shows the galaxy's mass, and adds up after gas is poured and time passes" {
+  set_time_limit(6m)
+  (tab, before) = (open_galaxy(), first_world().galaxy.disc.ledger())
+  expect tab.texts(css(".ledger dt")) == ["Gas", "Stars", "Remnants", "Suns supplied"]
+  expect ledger_shown(tab) == before
+
+  // A toss covers about 108 cells, with a million suns in each on average.
+  tap(tab, Point { x: 40.0, y: 0.0 })
+  wait(500ms)
+  tossed = ledger_shown(tab)
+  expect 100_000_000 < tossed.supplied - before.supplied < 116_000_000
+  expect tossed.supplied - before.supplied == tossed.gas - before.gas
+  expect tab.is_visible("1,100 million years")
+
+  // A second of holding is worth two taps, and letting go is a third.
+  tab.pointer_down()
+  wait(1s)
+  tab.pointer_up()
+  wait(500ms)
+  expect 270_000_000 < ledger_shown(tab).supplied - tossed.supplied < 380_000_000
+
+  held = ledger_shown(tab)
+  tab.press("t")
+  wait(500ms)
+  expect ledger_shown(tab).supplied > held.supplied + 100_000_000
+
+  tab.click("Fast forward")
+  tab.click("Play")
+  wait(10s)
+  tab.click("Pause")
+  wait(500ms)
+  expect tab.is_visible("1,400 million years")
+  later = ledger_shown(tab)
+  expect later.gas + later.stars + later.remnants == later.supplied > tossed.supplied
+  expect later.remnants > tossed.remnants
+}
+
+// ## Yours
+
+test "the Yours view has your figures in place of the galaxy's, and asks for gas until there's some" {
+  set_time_limit(6m)
+  tab = open_galaxy()
+  expect not tab.is_visible(invitation)
+  tab.press("5")
+  expect tab.texts(css(".readout dt"))
+    == ["Gas", "Stars", "Remnants", "Suns poured", "With planets", "Reborn"]
+  expect tab.is_visible("What's yours") and tab.is_visible("1,100 million years")
+  expect figures_shown(tab) == nothing and tab.is_visible(invitation)
+
+  // Neither a spark nor a pour that misses the galaxy makes anything yours.
+  tab.click("Spark")
+  tap(tab, Point.zero())
+  wait(500ms)
+  expect tab.is_visible("Giants are burning here.")
+  tab.click("Pour")
+  tap(tab, Point { x: -90.0, y: 20.0 })
+  wait(500ms)
+  expect figures_shown(tab) == nothing and tab.is_visible(invitation)
+
+  tap(tab, Point { x: -25.0, y: 0.0 })
+  wait(500ms)
+  expect figures_shown(tab) == [107_978_941, 0, 0, 107_978_941, 0, 0]
+  expect tab.texts(css(".probe dd"))[4] == "2,938,310" and not tab.is_visible(invitation)
+
+  tab.press("1")
+  expect tab.texts(css(".total :is(dt, dd)")) == ["Suns supplied", "29,522,336,445"]
+  expect figures_shown(tab).size == 5 and not tab.is_visible("What's yours")
+}
+
+test "your figures and their bar are those of your pour, and not of the galaxy around it" {
+  set_time_limit(6m)
+  (tab, at) = (open_galaxy(), Point { x: 20.0, y: 0.0 })
+  tab.press("5")
+  for _ in 0..3 { tap(tab, at) }
+  wait(500ms)
+  tab.press("f")
+  play_for(tab, 5s)
+  expect tab.is_visible("1,250 million years")
+
+  var pour = first_world().galaxy
+  for _ in 0..3 { pour.pour(at, 6.0, 3_000_000.0) }
+  for _ in 0..150 { pour.tick() }
+  disc.Ledger { gas, stars, remnants, supplied } = pour.disc.your_ledger()
+  figures = [gas, stars, remnants, supplied, pour.disc.your_planets(), pour.disc.reborn()]
+  expect figures_shown(tab) == figures and figures.all(suns => suns > 0)
+
+  widths = tab.bounding_boxes(css(".bar span")).map(box => box.width)
+  total = widths[0] + widths[1] + widths[2]
+  expect total > 200.0
+  for k, width in widths {
+    expect (width - total * F64(figures[k]) / F64(supplied)).abs() < 0.5
+  }
+}
+
+test "in a sky that you've filled, everything is yours until gas drifts in" {
+  set_time_limit(6m)
+  (tab, at) = (open_galaxy(), Point { x: 30.0, y: 0.0 })
+  start_over(tab, "An empty sky")
+  for _ in 0..6 { tap(tab, at) }
+  wait(500ms)
+  tab.press("s")
+  tap(tab, at)
+  play_for(tab, 1m)
+  all = figures_shown(tab)
+  tab.press("5")
+  yours = figures_shown(tab)
+  expect yours[..5] == all and yours[4] > 0 and yours[5] > 0
+
+  flip_infall(tab)
+  play_for(tab, 2s)
+  expect figures_shown(tab)[3] == yours[3]
+  tab.press("1")
+  expect figures_shown(tab)[3] > all[3]
+
+  tab.press("5")
+  start_over(tab, "A grown spiral")
+  expect figures_shown(tab) == nothing
+}
+
+test "a hold or a key pours what's yours, which lasts until you start over" {
+  set_time_limit(6m)
+  tab = open_galaxy()
+  tab.press("5")
+  Pointer.mouse.press(tab, Point { x: 40.0, y: 0.0 })
+  wait(1s)
+  change_tab_and_return(tab)
+  tab.pointer_up()
+  held = figures_shown(tab)
+  expect held[3] > 150_000_000
+
+  tab.hide()
+  wait(10m)
+  tab.show()
+  tab.lose_gpu(3s)
+  wait(6s)
+  expect figures_shown(tab) == held
+
+  for beginning in ["Unlit gas", "An empty sky", "A grown spiral"] {
+    before = figures_shown(tab)[3]
+    tab.press("t")
+    wait(500ms)
+    expect figures_shown(tab)[3] > before + 100_000_000
+    start_over(tab, beginning)
+    expect figures_shown(tab) == nothing and tab.is_visible(invitation)
+  }
+}

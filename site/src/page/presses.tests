@@ -1,0 +1,138 @@
+// What a press on the galaxy does, and when it ends.
+import test_tabs { css, wait }
+import ../rings { Point }
+import ./landmarks { best_place, first_world }
+import ./viewer {
+  Pointer, change_tab_and_return, click_twice, flick, ledger_shown, open_galaxy, pinch_open,
+  point_at, start_over, suns_poured, tap,
+}
+
+with test_tabs
+
+test "a quick drag lights the cloud that it crosses, and a tap that slips still tosses gas" {
+  set_time_limit(6m)
+  (tab, world) = (open_galaxy(), first_world())
+  tab.set_frame_rate(60)
+  wait(250ms)
+  (cloud, aside) = (best_place(world, cell => cell.cold.mass()), Point { x: 10.0, y: 0.0 })
+  tab.click("Spark")
+  flick(tab, cloud - aside, cloud + aside)
+  point_at(tab, cloud)
+  wait(250ms)
+  expect tab.is_visible("Giants are burning here.")
+
+  before = ledger_shown(tab)
+  tab.click("Pour")
+  flick(tab, Point.zero(), Point { x: 4.0, y: 0.0 })
+  wait(250ms)
+  expect 100_000_000 < ledger_shown(tab).supplied - before.supplied < 140_000_000
+}
+
+test "a double click on the galaxy is two taps" {
+  set_time_limit(6m)
+  tab = open_galaxy()
+  click_twice(tab, Point { x: 480.0, y: 304.0 })
+  expect suns_poured(tab) == 215_979_418
+}
+
+test "nothing is poured by the right button, a canceled touch, or a tap that's made with no GPU" {
+  set_time_limit(6m)
+  (tab, at) = (open_galaxy(), Point { x: 40.0, y: 0.0 })
+  before = ledger_shown(tab)
+  tab.right_click(css("canvas"))
+  wait(1s)
+  expect ledger_shown(tab) == before
+
+  tab.finger_down(css("canvas"), 560.0, 304.0)
+  tab.cancel_touch()
+  point_at(tab, at)
+  wait(1s)
+  expect ledger_shown(tab) == before
+
+  tab.lose_gpu(1s)
+  wait(500ms)
+  tap(tab, at)
+  wait(5s)
+  expect ledger_shown(tab) == before
+
+  tap(tab, at)
+  wait(500ms)
+  expect ledger_shown(tab).supplied > before.supplied
+}
+
+test "the pouring stops when the tab is hidden, even if no release is heard" {
+  set_time_limit(6m)
+  (tab, at) = (open_galaxy(), Point { x: 40.0, y: 0.0 })
+  before = ledger_shown(tab)
+  point_at(tab, at)
+  tab.pointer_down()
+  wait(1s)
+  change_tab_and_return(tab)
+  poured = ledger_shown(tab)
+  expect poured.supplied > before.supplied
+  wait(5s)
+  expect ledger_shown(tab) == poured
+
+  point_at(tab, Point { x: 20.0, y: 10.0 })
+  wait(1s)
+  expect ledger_shown(tab) == poured
+  tab.pointer_up()
+  wait(1s)
+  expect ledger_shown(tab) == poured
+
+  tap(tab, at)
+  wait(500ms)
+  expect ledger_shown(tab).supplied > poured.supplied
+}
+
+test "any press ends when the tab is hidden, and the next one works" {
+  set_time_limit(6m)
+  tab = open_galaxy()
+
+  // Each press has a row of its own, where no cloud has been lit.
+  start_over(tab, "Unlit gas")
+  var y = -48.0
+  for tool in ["Pour", "Spark"] {
+    tab.click(tool)
+    for pointer in Pointer.all {
+      for (held, is_dragged) in [(0s, false), (1s, false), (1s, true)] {
+        before = ledger_shown(tab)
+        pointer.press(tab, Point { x: -20.0, y })
+        wait(held)
+        change_tab_and_return(tab)
+        used = ledger_shown(tab)
+        expect (used == before) == (held == 0s)
+
+        if is_dragged { pointer.drag(tab, Point { x: 20.0, y }) }
+        wait(held)
+        pointer.release(tab)
+        wait(500ms)
+        expect ledger_shown(tab) == used
+        expect pointer.tap_works(tab, Point { x: 0.0, y })
+        y += 8.0
+      }
+    }
+  }
+}
+
+test "fingers that were down when the tab was hidden move no camera, and hinder no new press" {
+  set_time_limit(6m)
+  (tab, canvas) = (open_galaxy(), css("canvas"))
+  before = ledger_shown(tab)
+  tab.finger_down(canvas, 390.0, 304.0, 1)
+  tab.finger_down(canvas, 410.0, 304.0, 2)
+  change_tab_and_return(tab)
+  tab.finger_move(canvas, 500.0, 304.0, 2)
+  expect tab.is_disabled("Zoom out")
+
+  // A second of holding is worth two taps, and letting go is a third.
+  tab.finger_down(canvas, 400.0, 400.0, 3)
+  for finger in [1, 2, 3] {
+    tab.finger_up(finger)
+    wait(500ms)
+  }
+
+  expect 270_000_000 < ledger_shown(tab).supplied - before.supplied < 380_000_000
+  pinch_open(tab, Point.zero())
+  expect not tab.is_disabled("Zoom out")
+}

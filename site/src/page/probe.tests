@@ -1,0 +1,82 @@
+// What the probe says of the cell under the pointer.
+import test_tabs { css, wait }
+import ../rings { Point }
+import ./landmarks { best_place, first_world, is_ready_with, some_places }
+import ./viewer { figures_of, ledger_shown, open_galaxy, point_at, tap }
+
+with test_tabs
+
+test "the probe describes the cell under the pointer" {
+  set_time_limit(6m)
+  (tab, world) = (open_galaxy(), first_world())
+  at = best_place(world, cell => cell.cold.mass())
+  cell = world.cell_at(at) else panic("that's beyond the rim")
+  point_at(tab, at)
+  wait(500ms)
+  shown = tab.texts(css(".probe dd"))
+  expect shown[0] == cell.cold.mass().with_commas() and shown[2] == cell.stars().with_commas()
+  expect tab.is_visible("Ready to spark.")
+
+  expect tab.count(css(".verdict.is-ready")) == 1
+
+  supplied = ledger_shown(tab).supplied
+  tab.click("Spark")
+  tap(tab, at)
+  wait(500ms)
+  expect tab.is_visible("Giants are burning here.")
+  expect tab.count(css(".verdict.is-ready")) == 0 and ledger_shown(tab).supplied == supplied
+
+  point_at(tab, Point { x: 85.0, y: 0.0 })
+  wait(500ms)
+  expect tab.count(css(".probe")) == 0
+
+  point_at(tab, at)
+  wait(500ms)
+  expect tab.count(css(".probe")) == 1
+  tab.hover("Pour")
+  wait(500ms)
+  expect tab.count(css(".probe")) == 0
+}
+
+test "the probe's figures foretell whether a spark adds to a cell's planets" {
+  set_time_limit(6m)
+  (tab, world) = (open_galaxy(), first_world())
+  cells = world.galaxy.disc.cells
+
+  // Both are ready to spark, and have a hundredth of ash if their hot gas is counted.
+  has_ash_in_all = cells.map(cell => (cell.cold.ash() + cell.hot.ash()) * 100 >= cell.gas())
+  rich = some_places(world, 1, id => has_ash_in_all[id] and is_ready_with(cells[id], 100, 100))[0]
+  poor = some_places(world, 2, id => has_ash_in_all[id] and is_ready_with(cells[id], 99, 99))[1]
+  tab.click("Spark")
+  for (at, percent) in [(rich, "1.00%"), (poor, "0.99%")] {
+    cell = world.cell_at(at) else panic("that's beyond the rim")
+    point_at(tab, at)
+    wait(500ms)
+    expect tab.texts(css(".probe dt"))
+      == ["Cold gas", "Ash in it", "Stars", "With planets", "Yours"]
+    before = tab.texts(css(".probe dd"))
+    expect before == figures_of(cell) and before[1] == percent
+
+    tap(tab, at)
+    wait(500ms)
+    after = tab.texts(css(".probe dd"))
+    expect after[2] != before[2] and (after[3] != before[3]) == (percent == "1.00%")
+  }
+}
+
+test "in every view, the probe gives all that's yours in a cell, whatever it has become" {
+  set_time_limit(6m)
+  (tab, at) = (open_galaxy(), Point { x: -25.0, y: 0.0 })
+  tap(tab, at)
+  wait(500ms)
+  expect tab.texts(css(".probe dd"))[4] == "2,938,310"
+
+  tab.press("s")
+  tap(tab, at)
+  for shortcut in ["1", "2", "3", "4", "5"] {
+    tab.press(shortcut)
+    wait(500ms)
+    expect tab.is_visible("Giants are burning here.")
+      and tab.texts(css(".probe dd"))[4] == "2,938,310"
+  }
+}
