@@ -6,7 +6,7 @@ import ../rings { Point }
 import ./landmarks { carried }
 import ./viewer {
   brightness, color_around, color_at, flip_infall, ledger_shown, open_galaxy, play_for, point_at,
-  start_over, tap, watch,
+  set_spin, start_over, suns_poured, tap, watch,
 }
 
 with test_tabs
@@ -50,6 +50,25 @@ test "the galaxy can start over from unlit gas, or from another grown spiral" {
   expect another.stars > first.stars / 2
 }
 
+test "starting over keeps the pause, the view, the tool, the speed, the spin and the zoom" {
+  set_time_limit(6m)
+  tab = open_galaxy()
+  for name in ["5", "s", "f", "=", "="] { tab.press(name) }
+  set_spin(tab, 50)
+  start_over(tab, "An empty sky")
+  expect tab.is_visible("Play") and tab.is_visible("0 million years")
+  expect tab.texts(css("[role=tab][aria-selected=true]")) == ["Yours"]
+  for label in ["Spark", "Fast forward"] { expect tab.attribute(label, "aria-pressed") == "true" }
+  tab.click("Conditions")
+  expect tab.value("Spin") == "50"
+  tab.press("escape")
+
+  // At four times the size, a tap has a quarter of the area.
+  tab.press("g")
+  tap(tab, Point.zero())
+  expect suns_poured(tab) == 27_895_824
+}
+
 // ## Conditions
 
 test "gas drifts in just while its switch is on" {
@@ -77,10 +96,7 @@ test "gas drifts in just while its switch is on" {
 test "with no spin, a cloud stays where it was tossed" {
   set_time_limit(6m)
   (tab, rim) = (open_galaxy(), Point { x: 74.0, y: 0.0 })
-  tab.click("Conditions")
-  tab.type("Spin", "0")
-  expect tab.has_text(css("main"), "Spin: 0%")
-  tab.press("escape")
+  set_spin(tab, 0)
   tap(tab, rim)
   tab.click("Play")
   watch(tab, 2s)
@@ -90,9 +106,7 @@ test "with no spin, a cloud stays where it was tossed" {
 test "at twice the spin, the rings go twice as far" {
   set_time_limit(6m)
   (tab, rim) = (open_galaxy(), Point { x: 74.0, y: 0.0 })
-  tab.click("Conditions")
-  tab.type("Spin", "200")
-  tab.press("escape")
+  set_spin(tab, 200)
   tap(tab, rim)
   play_for(tab, 2s)
 

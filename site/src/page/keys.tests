@@ -2,7 +2,10 @@
 import test_tabs { BrowserTab, css, open_tab, wait }
 import ../rings { Point }
 import ./landmarks { first_world }
-import ./viewer { brightness, colors_in_a_circle, figures_of, ledger_shown, open_galaxy, watch }
+import ./viewer {
+  brightness, colors_in_a_circle, figures_of, ledger_shown, open_galaxy, point_at, suns_poured,
+  watch,
+}
 
 with test_tabs
 
@@ -11,6 +14,20 @@ fn choices_shown(tab: BrowserTab) -> (List<Text>, Bool) {
   chosen =
     tab.texts(css(".caption, .hint")) + tab.texts(css("[aria-pressed=true], [aria-label=Play]"))
   (chosen, tab.is_disabled("Zoom out"))
+}
+
+// The galaxy has the focus, and the mouse is 480 pixels from the left and 304 from the top.
+fn open_and_aim() -> BrowserTab {
+  tab = open_galaxy()
+  tab.press("tab")
+  point_at(tab, Point { x: 20.0, y: 0.0 })
+  tab
+}
+
+fn hold_key(tab: BrowserTab, name: Str, repeats: Int) {
+  tab.key_down(name)
+  for _ in 0..repeats { tab.key_repeat(name) }
+  tab.key_up(name)
 }
 
 // ## Shortcuts
@@ -54,11 +71,18 @@ test "keys turn fast forward on and off, and bring back the tool that pours" {
   expect tab.is_visible("Tap the galaxy to toss in gas, or hold to pour.")
 }
 
+test "fast forward leaves a paused galaxy paused" {
+  set_time_limit(6m)
+  tab = open_galaxy()
+  tab.press("f")
+  wait(2s)
+  expect tab.attribute("Fast forward", "aria-pressed") == "true" and tab.is_visible("Play")
+  expect tab.is_visible("1,100 million years") and ledger_shown(tab).stars == 3_788_354_041
+}
+
 test "holding P down pauses the galaxy, and leaves it paused" {
   tab = open_tab("/")
-  tab.key_down("p")
-  tab.key_repeat("p")
-  tab.key_up("p")
+  hold_key(tab, "p", 1)
   expect tab.is_visible("Play")
 }
 
@@ -70,9 +94,7 @@ test "a key does the same wherever the focus is, and holding it down doesn't und
     for name in ["2", "3", "4", "5", "1", "s", "g", "p", "p", "f", "f", "+", "-", "=", "0"] {
       before = choices_shown(plain)
       plain.press(name)
-      tab.key_down(name)
-      tab.key_repeat(name)
-      tab.key_up(name)
+      hold_key(tab, name, 1)
       expect choices_shown(tab) == choices_shown(plain) and choices_shown(plain) != before
     }
   }
@@ -120,9 +142,7 @@ test "the keys can aim wherever a mouse can point, and look around" {
     ("down", 30, 20.0, 76.0),
     ("up", 5, 20.0, 65.5),
   ] {
-    tab.key_down(name)
-    for _ in 0..repeats { tab.key_repeat(name) }
-    tab.key_up(name)
+    hold_key(tab, name, repeats)
     wait(250ms)
     cell = world.cell_at(Point { x, y }) else panic("that's beyond the rim")
     expect tab.texts(css(".probe dd")) == figures_of(cell)
@@ -134,4 +154,27 @@ test "the keys can aim wherever a mouse can point, and look around" {
   cell = world.cell_at(Point { x: 20.0, y: 32.75 }) else panic("that's beyond the rim")
   expect tab.texts(css(".probe dd")) == figures_of(cell)
   expect ledger_shown(tab) == world.galaxy.disc.ledger()
+}
+
+test "Enter taps once however long it's held, and T taps at each repeat" {
+  set_time_limit(6m)
+  tab = open_and_aim()
+  hold_key(tab, "enter", 9)
+  expect suns_poured(tab) == 107_989_709
+
+  hold_key(tab, "t", 9)
+  expect 1_000_000_000 < suns_poured(tab) - 107_989_709 < 1_160_000_000
+}
+
+test "a key does nothing while Ctrl, Alt or Meta is held" {
+  set_time_limit(6m)
+  tab = open_and_aim()
+  tab.press("5")
+  for modifier in ["ctrl", "alt", "meta"] {
+    for name in ["enter", "t", "2"] { tab.press("{modifier}+{name}") }
+    expect tab.is_visible("What's yours") and suns_poured(tab) == 0
+  }
+
+  tab.press("enter")
+  expect suns_poured(tab) == 107_989_709
 }

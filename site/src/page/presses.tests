@@ -1,5 +1,5 @@
 // What a press on the galaxy does, and when it ends.
-import test_tabs { css, wait }
+import test_tabs { BoundingBox, css, wait }
 import ../rings { Point }
 import ./landmarks { best_place, first_world }
 import ./viewer {
@@ -33,6 +33,17 @@ test "a double click on the galaxy is two taps" {
   tab = open_galaxy()
   click_twice(tab, Point { x: 480.0, y: 304.0 })
   expect suns_poured(tab) == 215_979_418
+}
+
+test "a press on the ledger reaches the galaxy behind it" {
+  set_time_limit(6m)
+  (tab, pixel) = (open_galaxy(), Point { x: 1380.0, y: 90.0 })
+  tab.resize(1440, 900)
+  for _ in 0..2 { tab.press("=") }
+  speck = BoundingBox { x: pixel.x, y: pixel.y, width: 1.0, height: 1.0 }
+  expect tab.bounding_box(css(".ledger")).overlaps(speck)
+  Pointer.mouse.click_pixel(tab, pixel)
+  expect suns_poured(tab) == 27_067_202
 }
 
 test "nothing is poured by the right button, a canceled touch, or a tap that's made with no GPU" {

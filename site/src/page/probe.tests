@@ -1,8 +1,10 @@
 // What the probe says of the cell under the pointer.
 import test_tabs { css, wait }
+import ../galaxy
 import ../rings { Point }
+import ../world { Brush }
 import ./landmarks { best_place, first_world, is_ready_with, some_places }
-import ./viewer { figures_of, ledger_shown, open_galaxy, point_at, tap }
+import ./viewer { figures_of, ledger_shown, open_galaxy, play_for, point_at, set_spin, tap }
 
 with test_tabs
 
@@ -79,4 +81,34 @@ test "in every view, the probe gives all that's yours in a cell, whatever it has
     expect tab.is_visible("Giants are burning here.")
       and tab.texts(css(".probe dd"))[4] == "2,938,310"
   }
+}
+
+test "the probe's Yours adds up a cell's gas, stars and remnants" {
+  set_time_limit(6m)
+  (tab, at) = (open_galaxy(), Point { x: -24.5, y: 0.0 })
+  set_spin(tab, 0)
+  play_for(tab, 1s)
+  expect tab.is_visible("1,106 million years")
+  tap(tab, at)
+  wait(500ms)
+  tab.click("Spark")
+  tap(tab, at)
+  wait(500ms)
+  play_for(tab, 4s)
+  expect tab.is_visible("1,130 million years")
+  point_at(tab, at)
+  wait(500ms)
+  shown = tab.texts(css(".probe dd"))
+  expect (shown[0], shown[2], shown[4]) == ("1,623,408", "1,337,256", "3,215,955")
+
+  // The page doesn't show the three parts, so the same steps are taken here without it.
+  still = galaxy.Conditions { spin: 0.0 }
+  var world = first_world()
+  world.step(1.0, conditions: still)
+  world.tap(Brush { tool: :pour, at, reach: 6.0 })
+  world.tap(Brush { tool: :spark, at, reach: 3.5 })
+  world.step(4.0, conditions: still)
+  cell = world.cell_at(at) else panic("that's beyond the rim")
+  expect shown == figures_of(cell)
+  expect (cell.your_gas(), cell.your_stars(), cell.remnants.yours) == (2_458_206, 695_101, 62_648)
 }

@@ -173,6 +173,13 @@ pub fn change_tab_and_return(tab: BrowserTab) {
   tab.show()
 }
 
+pub fn set_spin(tab: BrowserTab, percent: Int) {
+  tab.click("Conditions")
+  tab.type("Spin", "{percent}")
+  expect tab.has_text(css("main"), "Spin: {percent}%")
+  tab.press("escape")
+}
+
 pub fn flip_infall(tab: BrowserTab) {
   tab.click("Conditions")
   tab.click("Gas drifts in")
