@@ -3,7 +3,7 @@
 import test_tabs { css, open_tab, wait }
 import ./rings { Point }
 import ./page/viewer {
-  brightness, color_around, ledger_shown, open_galaxy, set_in_view, tap, watch,
+  brightness, color_around, ledger_shown, mouse, open_galaxy, pixel_of, set_in_view, watch,
 }
 
 with test_tabs
@@ -17,7 +17,7 @@ test "a browser that has no GPU is told so" {
 test "the galaxy is just as it was after the GPU is lost and comes back" {
   set_time_limit(6m)
   tab = open_galaxy()
-  tap(tab, Point { x: 40.0, y: 0.0 })
+  mouse.tap(tab, pixel_of(Point { x: 40.0, y: 0.0 }))
   wait(500ms)
   before = ledger_shown(tab)
 
@@ -59,7 +59,7 @@ test "the viewer's galaxy outlives the GPU, whichever of its comings and goings 
         tab.show()
         wait(500ms)
         expect ledger_shown(tab) == before
-        tap(tab, Point { x: 40.0, y: 0.0 })
+        mouse.tap(tab, pixel_of(Point { x: 40.0, y: 0.0 }))
         wait(500ms)
         expect ledger_shown(tab).supplied > before.supplied
       }

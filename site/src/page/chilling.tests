@@ -2,8 +2,8 @@
 import test_tabs { BrowserTab, css, wait }
 import ../rings { Point }
 import ./viewer {
-  Pointer, change_tab_and_return, figures_shown, flick, ledger_shown, open_galaxy, pinch_open,
-  point_at, tap,
+  Pointer, change_tab_and_return, figures_shown, finger, ledger_shown, mouse, open_galaxy,
+  pinch_open, pixel_of,
 }
 
 with test_tabs
@@ -35,29 +35,28 @@ fn gas_and_stars(tab: BrowserTab) -> List<Int> {
 
 // Drags to and fro over all the places where T may tap, and returns the figures that follow.
 fn sweep(tab: BrowserTab) -> List<Int> {
-  Pointer.mouse.press(tab, Point { x: 0.0, y: -72.0 })
+  mouse.press(tab, pixel_of(Point { x: 0.0, y: -72.0 }))
   for row in -9..=9 {
     y = F64(row) * 8.0
     half_width = (74.0 * 74.0 - y * y).sqrt()
-    for x in [-half_width, half_width] { Pointer.mouse.drag(tab, Point { x, y }) }
+    for x in [-half_width, half_width] { mouse.move(tab, pixel_of(Point { x, y })) }
   }
 
   wait(1s)
-  tab.pointer_up()
+  mouse.release(tab)
   wait(500ms)
   figures_shown(tab)
 }
 
 test "a tap of Spark lights a hot cloud while paused, by a mouse, a finger or Enter" {
   set_time_limit(6m)
-  pointer: Pointer? = each(some(Pointer.mouse), some(Pointer.finger), none)
+  pointer: Pointer? = each(some(mouse), some(finger), none)
   tab = open_galaxy()
   tab.click("Spark")
   if pointer is some(used) {
-    used.press(tab, hot_spot)
-    used.release(tab)
+    used.tap(tab, pixel_of(hot_spot))
   } else {
-    point_at(tab, hot_spot)
+    mouse.move(tab, pixel_of(hot_spot))
     tab.press_in(css("canvas"), "enter")
   }
 
@@ -70,12 +69,12 @@ test "a still hold chills nothing until its release, and nothing at all once the
   (tab, is_hidden) = (open_galaxy(), each(false, true))
   before = figures_shown(tab)
   tab.click("Spark")
-  Pointer.mouse.press(tab, hot_spot)
+  mouse.press(tab, pixel_of(hot_spot))
   wait(2s)
   expect figures_shown(tab) == before and before[..2] == [24_663_773_185, 3_788_354_041]
 
   if is_hidden { change_tab_and_return(tab) }
-  tab.pointer_up()
+  mouse.release(tab)
   wait(500ms)
   expect figures_shown(tab) == (if is_hidden { before } else { once_lit })
 }
@@ -83,28 +82,24 @@ test "a still hold chills nothing until its release, and nothing at all once the
 test "a click chills only if it has lit nothing, however slow it is, and the next click still can" {
   set_time_limit(6m)
   (held, tab) = (each(30ms, 200ms, 2s), open_with_spark())
-  Pointer.mouse.press(tab, ready_spot)
-  wait(held)
-  tab.pointer_up()
+  mouse.tap(tab, pixel_of(ready_spot), held: held)
   expect gas_and_stars(tab) == [24_661_718_088, 3_790_409_138]
 
-  tap(tab, ready_spot)
+  mouse.tap(tab, pixel_of(ready_spot))
   expect gas_and_stars(tab)[1] == 3_790_824_523
 
   // The two places are far apart, so this adds as many stars as it would in a fresh galaxy.
-  Pointer.mouse.press(tab, hot_spot)
-  wait(held)
-  tab.pointer_up()
+  mouse.tap(tab, pixel_of(hot_spot), held: held)
   expect gas_and_stars(tab)[1] - 3_790_824_523 == 3_788_624_486 - 3_788_354_041
 }
 
 test "a press that lights cells along its way chills none at its end, however soon that is" {
   set_time_limit(6m)
   (held, tab) = (each(0s, 300ms, 1s), open_with_spark())
-  Pointer.mouse.press(tab, ready_spot)
-  point_at(tab, hot_spot)
+  mouse.press(tab, pixel_of(ready_spot))
+  mouse.move(tab, pixel_of(hot_spot))
   wait(held)
-  tab.pointer_up()
+  mouse.release(tab)
   expect gas_and_stars(tab) == [24_656_843_951, 3_795_283_275]
 }
 
@@ -114,7 +109,7 @@ test "a slow drag chills nothing, and nor does the tap that closes a panel, but 
   before = figures_shown(tab)
   tab.click("Spark")
   tab.click("Conditions")
-  tap(tab, hot_spot)
+  mouse.tap(tab, pixel_of(hot_spot))
   wait(500ms)
   expect figures_shown(tab) == before
 
@@ -122,17 +117,17 @@ test "a slow drag chills nothing, and nor does the tap that closes a panel, but 
   aside = hot_spot + Point { x: 4.0, y: 0.0 }
   var dragged = List<List<Int>>()
   for _ in 0..2 {
-    Pointer.mouse.press(tab, aside)
+    mouse.press(tab, pixel_of(aside))
     wait(500ms)
-    point_at(tab, hot_spot)
+    mouse.move(tab, pixel_of(hot_spot))
     wait(500ms)
-    tab.pointer_up()
+    mouse.release(tab)
     wait(500ms)
     dragged.push(figures_shown(tab))
   }
 
   expect dragged[1] == dragged[0]
-  flick(tab, aside, hot_spot)
+  mouse.flick(tab, pixel_of(aside), pixel_of(hot_spot))
   wait(500ms)
   expect figures_shown(tab)[1] - dragged[1][1] == once_lit[1] - before[1]
 }

@@ -5,8 +5,8 @@ import ../galaxy
 import ../rings { Point }
 import ./landmarks { carried }
 import ./viewer {
-  brightness, color_around, color_at, flip_infall, ledger_shown, open_galaxy, play_for, point_at,
-  set_spin, start_over, suns_poured, tap, watch,
+  brightness, color_around, color_at, flip_infall, ledger_shown, mouse, open_galaxy, pixel_of,
+  play_for, set_spin, start_over, suns_poured, watch,
 }
 
 with test_tabs
@@ -65,7 +65,7 @@ test "starting over keeps the pause, the view, the tool, the speed, the spin and
 
   // At four times the size, a tap has a quarter of the area.
   tab.press("g")
-  tap(tab, Point.zero())
+  mouse.tap(tab, pixel_of(Point.zero()))
   expect suns_poured(tab) == 27_895_824
 }
 
@@ -97,7 +97,7 @@ test "with no spin, a cloud stays where it was tossed" {
   set_time_limit(6m)
   (tab, rim) = (open_galaxy(), Point { x: 74.0, y: 0.0 })
   set_spin(tab, 0)
-  tap(tab, rim)
+  mouse.tap(tab, pixel_of(rim))
   tab.click("Play")
   watch(tab, 2s)
   expect color_around(tab, rim).b > 110
@@ -107,11 +107,11 @@ test "at twice the spin, the rings go twice as far" {
   set_time_limit(6m)
   (tab, rim) = (open_galaxy(), Point { x: 74.0, y: 0.0 })
   set_spin(tab, 200)
-  tap(tab, rim)
+  mouse.tap(tab, pixel_of(rim))
   play_for(tab, 2s)
 
   // The first of the twelve ticks was still at the usual spin.
-  point_at(tab, carried(rim, 23.0 / 6.0))
+  mouse.move(tab, pixel_of(carried(rim, 23.0 / 6.0)))
   wait(500ms)
   cold = tab.texts(css(".probe dd"))[0].replace(",", "").to_int() else panic("not a number")
   expect cold > 3_000_000

@@ -4,8 +4,8 @@ import ../disc
 import ../rings { Point }
 import ./landmarks { best_place, first_world }
 import ./viewer {
-  Pointer, click_twice, ledger_shown, open_galaxy, pinch_open, point_at, start_over, suns_poured,
-  tap,
+  Pixel, Pointer, finger, ledger_shown, mouse, open_galaxy, pinch_open, pixel_of, start_over,
+  suns_poured,
 }
 
 with test_tabs
@@ -24,6 +24,8 @@ fn open_on_a_phone() -> BrowserTab {
   tab
 }
 
+fn moved(from: Pixel, x: F64, y: F64) -> Pixel { Pixel { x: from.x + x, y: from.y + y } }
+
 // ## A press that closes a panel
 
 test "the tap or the drag that closes Conditions uses no tool" {
@@ -33,11 +35,11 @@ test "the tap or the drag that closes Conditions uses no tool" {
   before = ledger_shown(tab)
   tab.click("Conditions")
   expect tab.is_visible("Gas drifts in")
-  tap(tab, cloud)
+  mouse.tap(tab, pixel_of(cloud))
   wait(500ms)
   expect not tab.is_visible("Gas drifts in") and ledger_shown(tab) == before
 
-  tap(tab, cloud)
+  mouse.tap(tab, pixel_of(cloud))
   wait(500ms)
   poured = ledger_shown(tab)
   expect poured.supplied > before.supplied
@@ -45,11 +47,11 @@ test "the tap or the drag that closes Conditions uses no tool" {
   tab.click("Spark")
   tab.click("Conditions")
   for is_closing in [true, false] {
-    Pointer.mouse.press(tab, cloud - aside)
+    mouse.press(tab, pixel_of(cloud - aside))
     wait(1s)
-    point_at(tab, cloud + aside)
+    mouse.move(tab, pixel_of(cloud + aside))
     wait(1s)
-    tab.pointer_up()
+    mouse.release(tab)
     wait(500ms)
     expect (ledger_shown(tab).stars == poured.stars) == is_closing
   }
@@ -61,7 +63,7 @@ test "no tap is lost after Escape has closed Conditions" {
   before = ledger_shown(tab)
   tab.click("Conditions")
   tab.press("escape")
-  tap(tab, Point.zero())
+  mouse.tap(tab, pixel_of(Point.zero()))
   wait(500ms)
   expect ledger_shown(tab).supplied > before.supplied
 }
@@ -72,7 +74,7 @@ test "no press that closes a menu or a panel uses a tool, and the next one does"
 
   // Each press has a row of its own, where no cloud has been lit.
   start_over(tab, "Unlit gas")
-  var y = -60.0
+  var y = 64.0
   for tool in ["Pour", "Spark"] {
     tab.click(tool)
     for (opener, inside) in [("Conditions", "Gas drifts in"), ("Start over", "An empty sky")] {
@@ -81,10 +83,10 @@ test "no press that closes a menu or a panel uses a tool, and the next one does"
           before = ledger_shown(tab)
           tab.click(role(:button, opener))
           expect tab.is_visible(inside)
-          pointer.press(tab, Point { x: -20.0, y })
+          pointer.press(tab, Pixel { x: 320.0, y })
           if is_dragged {
             wait(500ms)
-            pointer.drag(tab, Point { x: 20.0, y })
+            pointer.move(tab, Pixel { x: 480.0, y })
             wait(500ms)
           }
 
@@ -96,8 +98,8 @@ test "no press that closes a menu or a panel uses a tool, and the next one does"
           stays_open = opener == "Start over" and pointer == :finger and is_dragged
           expect tab.is_visible(inside) == stays_open
           if stays_open { tab.press("escape") }
-          expect pointer.tap_works(tab, Point { x: 0.0, y })
-          y += 8.0
+          expect pointer.tap_works(tab, Pixel { x: 400.0, y })
+          y += 32.0
         }
       }
     }
@@ -110,18 +112,12 @@ test "the tap that closes the help pours nothing, and the next one does" {
   for pointer in Pointer.all {
     before = ledger_shown(tab)
     tab.press("?")
-    (dialog, x, y) = (css("dialog"), -10.0, 304.0 - tab.bounding_box(css("dialog")).y)
-    if pointer == :finger {
-      tab.finger_down(dialog, x, y)
-    } else {
-      tab.point_at(dialog, x, y)
-      tab.pointer_down()
-    }
-
+    dialog = css("dialog")
+    pointer.press_on(tab, dialog, -10.0, 304.0 - tab.bounding_box(dialog).y)
     pointer.release(tab)
     wait(500ms)
     expect tab.count(dialog) == 0 and ledger_shown(tab) == before
-    expect pointer.tap_works(tab, Point { x: -69.0, y: 0.0 })
+    expect pointer.tap_works(tab, pixel_of(Point { x: -69.0, y: 0.0 }))
   }
 }
 
@@ -146,23 +142,23 @@ test "no press is lost to a panel that was closed in another way, or to a toolti
     for other in [conditions, "Pour"] {
       tab.click(conditions)
       tab.click(other)
-      expect pointer.tap_works(tab, Point.zero())
+      expect pointer.tap_works(tab, pixel_of(Point.zero()))
     }
 
     tab.click(conditions)
     for _ in 0..3 { tab.press("tab") }
-    expect pointer.tap_works(tab, Point.zero())
+    expect pointer.tap_works(tab, pixel_of(Point.zero()))
 
     for opener in ["Conditions", "Start over", "Help"] {
       tab.press_in(role(:button, opener), "enter")
       tab.press("escape")
-      expect pointer.tap_works(tab, Point.zero())
+      expect pointer.tap_works(tab, pixel_of(Point.zero()))
     }
 
     tab.hover(conditions)
     wait(500ms)
     expect tab.count(role(:tooltip)) == 1
-    expect pointer.tap_works(tab, Point.zero())
+    expect pointer.tap_works(tab, pixel_of(Point.zero()))
   }
 }
 
@@ -180,10 +176,10 @@ test "a double click on Back to the galaxy pours nothing, but a later or a farth
   ] {
     before = suns_poured(tab)
     tab.click("Help")
-    back = Pointer.mouse.click_on(tab, "Back to the galaxy")
+    back = mouse.tap_on(tab, "Back to the galaxy")
     wait(pause)
-    second = if is_elsewhere { Point { x: 720.0, y: 450.0 } } else { back }
-    Pointer.mouse.click_pixel(tab, second, held: held)
+    second = if is_elsewhere { Pixel { x: 720.0, y: 450.0 } } else { back }
+    mouse.tap(tab, second, held: held)
     expect tab.count(css("dialog")) == 0
     poured = suns_poured(tab) - before
     expect if pours { 107_000_000 < poured < 109_000_000 } else { poured == 0 }
@@ -196,7 +192,7 @@ test "a double click on An empty sky leaves it empty" {
   tab.resize(1440, 900)
   for _ in 0..2 { tab.press("=") }
   tab.click("Start over")
-  click_twice(tab, Point { x: 1287.0, y: 828.0 })
+  mouse.tap_twice(tab, Pixel { x: 1287.0, y: 828.0 })
   expect ledger_shown(tab) == disc.Ledger {}
 }
 
@@ -206,9 +202,9 @@ test "a double tap on A grown spiral pours nothing" {
   tab.resize(390, 664)
   first = ledger_shown(tab)
   tab.tap("Start over")
-  item = Pointer.finger.click_on(tab, "A grown spiral")
+  item = finger.tap_on(tab, "A grown spiral")
   wait(120ms)
-  Pointer.finger.click_pixel(tab, item)
+  finger.tap(tab, item)
   wait(500ms)
   expect ledger_shown(tab).stars != first.stars and suns_poured(tab) == 0
 }
@@ -230,9 +226,9 @@ test "whichever button goes away, just the presses that are soon and near use no
         before = if opener == "Start over" { 0 } else { suns_poured(tab) }
         tab.click(role(:button, opener))
         tab.focus(button)
-        released = pointer.click_on(tab, button)
+        released = pointer.tap_on(tab, button)
         wait(pause)
-        pointer.click_pixel(tab, released - Point { x: 0.6, y: 0.8 } * pixels, held: held)
+        pointer.tap(tab, moved(released, -0.6 * pixels, -0.8 * pixels), held: held)
         expect (button, pause, suns_poured(tab) > before) == (button, pause, pours)
       }
     }
@@ -241,16 +237,16 @@ test "whichever button goes away, just the presses that are soon and near use no
 
 test "no press is lost to a button that stays, or to one that a key has put away" {
   set_time_limit(6m)
-  (tab, above) = (open_close_up(), Point { x: 0.0, y: -28.0 })
+  tab = open_close_up()
   for pointer in Pointer.all {
     before = suns_poured(tab)
-    pointer.click_pixel(tab, pointer.click_on(tab, "Pour") + above)
+    pointer.tap(tab, moved(pointer.tap_on(tab, "Pour"), 0.0, -28.0))
     between = suns_poured(tab)
     expect between > before
 
-    opener = pointer.click_on(tab, role(:button, "Help"))
+    opener = pointer.tap_on(tab, role(:button, "Help"))
     tab.press_in("Back to the galaxy", "enter")
-    pointer.click_pixel(tab, opener + above)
+    pointer.tap(tab, moved(opener, 0.0, -28.0))
     expect suns_poured(tab) > between
   }
 }
@@ -275,7 +271,7 @@ test "a pinch with one finger on a button pours nothing, and a tap after it does
       wait(lag)
       tab.finger_up(2)
       expect suns_poured(tab) == before
-      expect Pointer.finger.tap_works(tab, Point { x: -55.0, y: 24.0 })
+      expect finger.tap_works(tab, Pixel { x: 180.0, y: 400.0 })
     }
   }
 }
@@ -311,10 +307,10 @@ test "a finger that rests on a button stops every tap, and two more on the galax
   set_time_limit(6m)
   tab = open_galaxy()
   tab.finger_down("Pour", 15.0, 15.0, 3)
-  for _ in 0..2 { expect not Pointer.finger.tap_works(tab, Point.zero()) }
+  for _ in 0..2 { expect not finger.tap_works(tab, pixel_of(Point.zero())) }
   pinch_open(tab, Point.zero())
   expect not tab.is_disabled("Zoom out")
 
   tab.finger_up(3)
-  expect Pointer.finger.tap_works(tab, Point.zero())
+  expect finger.tap_works(tab, pixel_of(Point.zero()))
 }

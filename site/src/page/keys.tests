@@ -3,8 +3,8 @@ import test_tabs { BrowserTab, css, open_tab, wait }
 import ../rings { Point }
 import ./landmarks { first_world }
 import ./viewer {
-  brightness, colors_in_a_circle, figures_of, ledger_shown, open_galaxy, point_at, suns_poured,
-  watch,
+  brightness, colors_in_a_circle, figures_of, ledger_shown, mouse, open_galaxy, pixel_of,
+  suns_poured, watch,
 }
 
 with test_tabs
@@ -20,7 +20,7 @@ fn choices_shown(tab: BrowserTab) -> (List<Text>, Bool) {
 fn open_and_aim() -> BrowserTab {
   tab = open_galaxy()
   tab.press("tab")
-  point_at(tab, Point { x: 20.0, y: 0.0 })
+  mouse.move(tab, pixel_of(Point { x: 20.0, y: 0.0 }))
   tab
 }
 

@@ -4,8 +4,8 @@ import ../disc
 import ../rings { Point }
 import ./landmarks { first_world }
 import ./viewer {
-  Pointer, change_tab_and_return, figures_shown, flip_infall, invitation, ledger_shown, open_galaxy,
-  play_for, start_over, tap,
+  change_tab_and_return, figures_shown, flip_infall, invitation, ledger_shown, mouse, open_galaxy,
+  pixel_of, play_for, start_over,
 }
 
 with test_tabs
@@ -41,7 +41,8 @@ test "the ledger shows the galaxy's mass, and adds up after gas is poured and ti
   expect ledger_shown(tab) == before
 
   // A toss covers about 108 cells, with a million suns in each on average.
-  tap(tab, Point { x: 40.0, y: 0.0 })
+  at = Point { x: 40.0, y: 0.0 }
+  mouse.tap(tab, pixel_of(at))
   wait(500ms)
   tossed = ledger_shown(tab)
   expect 100_000_000 < tossed.supplied - before.supplied < 116_000_000
@@ -49,9 +50,7 @@ test "the ledger shows the galaxy's mass, and adds up after gas is poured and ti
   expect tab.is_visible("1,100 million years")
 
   // A second of holding is worth two taps, and letting go is a third.
-  tab.pointer_down()
-  wait(1s)
-  tab.pointer_up()
+  mouse.tap(tab, pixel_of(at), held: 1s)
   wait(500ms)
   expect 270_000_000 < ledger_shown(tab).supplied - tossed.supplied < 380_000_000
 
@@ -85,15 +84,15 @@ test "the Yours view has your figures in place of the galaxy's, and asks for gas
 
   // Neither a spark nor a pour that misses the galaxy makes anything yours.
   tab.click("Spark")
-  tap(tab, Point.zero())
+  mouse.tap(tab, pixel_of(Point.zero()))
   wait(500ms)
   expect tab.is_visible("Giants are burning here.")
   tab.click("Pour")
-  tap(tab, Point { x: -90.0, y: 20.0 })
+  mouse.tap(tab, pixel_of(Point { x: -90.0, y: 20.0 }))
   wait(500ms)
   expect figures_shown(tab) == nothing and tab.is_visible(invitation)
 
-  tap(tab, Point { x: -25.0, y: 0.0 })
+  mouse.tap(tab, pixel_of(Point { x: -25.0, y: 0.0 }))
   wait(500ms)
   expect figures_shown(tab) == [107_978_941, 0, 0, 107_978_941, 0, 0]
   expect tab.texts(css(".probe dd"))[4] == "2,938,310" and not tab.is_visible(invitation)
@@ -107,7 +106,7 @@ test "your figures and their bar are those of your pour, and not of the galaxy a
   set_time_limit(6m)
   (tab, at) = (open_galaxy(), Point { x: 20.0, y: 0.0 })
   tab.press("5")
-  for _ in 0..3 { tap(tab, at) }
+  for _ in 0..3 { mouse.tap(tab, pixel_of(at)) }
   wait(500ms)
   tab.press("f")
   play_for(tab, 5s)
@@ -132,10 +131,10 @@ test "in a sky that you've filled, everything is yours until gas drifts in" {
   set_time_limit(6m)
   (tab, at) = (open_galaxy(), Point { x: 30.0, y: 0.0 })
   start_over(tab, "An empty sky")
-  for _ in 0..6 { tap(tab, at) }
+  for _ in 0..6 { mouse.tap(tab, pixel_of(at)) }
   wait(500ms)
   tab.press("s")
-  tap(tab, at)
+  mouse.tap(tab, pixel_of(at))
   play_for(tab, 1m)
   all = figures_shown(tab)
   tab.press("5")
@@ -157,10 +156,10 @@ test "a hold or a key pours what's yours, which lasts until you start over" {
   set_time_limit(6m)
   tab = open_galaxy()
   tab.press("5")
-  Pointer.mouse.press(tab, Point { x: 40.0, y: 0.0 })
+  mouse.press(tab, pixel_of(Point { x: 40.0, y: 0.0 }))
   wait(1s)
   change_tab_and_return(tab)
-  tab.pointer_up()
+  mouse.release(tab)
   held = figures_shown(tab)
   expect held[3] > 150_000_000
 

@@ -10,8 +10,8 @@ import ./landmarks {
   place_of, some_places,
 }
 import ./viewer {
-  brightness, color_around, color_at, colors_in_a_circle, open_galaxy, play_for, point_at,
-  start_over, switch_to, tap, watch,
+  brightness, color_around, color_at, colors_in_a_circle, mouse, open_galaxy, pixel_of, play_for,
+  start_over, switch_to, watch,
 }
 
 with test_tabs
@@ -79,7 +79,7 @@ test "tossed gas shows as a blue cloud that turns with the galaxy, and a spark l
   (tab, rim) = (open_galaxy(), Point { x: 74.0, y: 0.0 })
   expect brightness(color_around(tab, carried(rim, 2.0))) < 110
 
-  tap(tab, rim)
+  mouse.tap(tab, pixel_of(rim))
   tab.click("Play")
   watch(tab, 2s)
   cloud = color_around(tab, carried(rim, 2.0))
@@ -87,7 +87,7 @@ test "tossed gas shows as a blue cloud that turns with the galaxy, and a spark l
   expect brightness(color_around(tab, rim)) < 110
 
   tab.click("Spark")
-  tap(tab, carried(rim, 2.0))
+  mouse.tap(tab, pixel_of(carried(rim, 2.0)))
   watch(tab, 1s)
   expect color_around(tab, carried(rim, 2.75)).r > cloud.r + 80
 }
@@ -95,19 +95,19 @@ test "tossed gas shows as a blue cloud that turns with the galaxy, and a spark l
 test "each tool shows its reach around the pointer, and a splash where it's used" {
   set_time_limit(6m)
   (tab, at) = (open_galaxy(), Point { x: -90.0, y: 20.0 })
-  point_at(tab, at)
+  mouse.move(tab, pixel_of(at))
   watch(tab, 250ms)
   expect colors_in_a_circle(tab, at, 6.0).count(color => color.b > color.r + 25) > 20
   expect colors_in_a_circle(tab, at, 3.5).count(color => brightness(color) < 90) > 20
 
-  tap(tab, at)
+  mouse.tap(tab, pixel_of(at))
   watch(tab, 500ms)
   expect colors_in_a_circle(tab, at, 3.5).count(color => color.b > 80) > 6
 
   tab.click("Spark")
   wait(1s)
-  tap(tab, at)
-  point_at(tab, Point.zero())
+  mouse.tap(tab, pixel_of(at))
+  mouse.move(tab, pixel_of(Point.zero()))
   watch(tab, 250ms)
   expect colors_in_a_circle(tab, at, 3.7).count(color => color.r > color.b + 60) > 20
 }
@@ -175,14 +175,14 @@ test "the Gas view is dark just under a million suns of cold gas, and bright jus
 test "a cloud that has just been sparked is no longer shown as ready to spark" {
   set_time_limit(6m)
   (tab, rim) = (open_galaxy(), Point { x: 0.0, y: 70.0 })
-  for _ in 0..2 { tap(tab, rim) }
+  for _ in 0..2 { mouse.tap(tab, pixel_of(rim)) }
   wait(1s)
   switch_to(tab, "Gas")
   ready = color_around(tab, rim)
   expect ready.g > ready.r + 40
 
   tab.click("Spark")
-  tap(tab, rim)
+  mouse.tap(tab, pixel_of(rim))
   watch(tab, 2s)
   expect tab.is_visible("Giants are burning here.")
   burning = color_around(tab, rim)
@@ -194,7 +194,7 @@ test "fresh gas leaves a dark patch in the ash" {
   (tab, at) = (open_galaxy(), Point { x: 0.0, y: -14.0 })
   switch_to(tab, "Ash")
   before = brightness(color_around(tab, at))
-  for _ in 0..3 { tap(tab, at) }
+  for _ in 0..3 { mouse.tap(tab, pixel_of(at)) }
   watch(tab, 2s)
   expect brightness(color_around(tab, at)) < before * 2 / 3
 }
@@ -221,7 +221,7 @@ test "a cloud that's poured in the Planets view shows as gas with too little ash
   (tab, at) = (open_galaxy(), Point { x: 14.0, y: 0.0 })
   start_over(tab, "An empty sky")
   tab.click("Planets")
-  for _ in 0..3 { tap(tab, at) }
+  for _ in 0..3 { mouse.tap(tab, pixel_of(at)) }
   watch(tab, 2s)
   cloud = color_around(tab, at)
   expect cloud.b > 70 and cloud.b > cloud.r > cloud.g
@@ -237,14 +237,14 @@ test "the Yours view is a dim galaxy, on which a tap's gas shows at once and a s
   expect brightness(space) + 100 < brightness(core) < 260
   expect not has_your_colors(core) and not has_your_colors(color_around(tab, at))
 
-  tap(tab, at)
+  mouse.tap(tab, pixel_of(at))
   watch(tab, 250ms)
   expect is_fresh(color_around(tab, at)) and color_around(tab, at).b > 130
 
-  for _ in 0..2 { tap(tab, at) }
+  for _ in 0..2 { mouse.tap(tab, pixel_of(at)) }
   wait(1s)
   tab.click("Spark")
-  tap(tab, at)
+  mouse.tap(tab, pixel_of(at))
   watch(tab, 2s)
   expect [1.0, 2.0].flat_map(radius => colors_in_a_circle(tab, at, radius, 12)).any(is_starry)
 }
@@ -254,7 +254,7 @@ test "after ten minutes, one tap is a ring in all three colors, where there'd ha
   is_poured = each(true, false)
   tab = open_galaxy()
   tab.press("5")
-  if is_poured { tap(tab, Point { x: 55.0, y: 0.0 }) }
+  if is_poured { mouse.tap(tab, pixel_of(Point { x: 55.0, y: 0.0 })) }
   wait(500ms)
   tab.press("f")
   play_for(tab, 2m)

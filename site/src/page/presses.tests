@@ -3,8 +3,8 @@ import test_tabs { BoundingBox, css, wait }
 import ../rings { Point }
 import ./landmarks { best_place, first_world }
 import ./viewer {
-  Pointer, change_tab_and_return, click_twice, flick, ledger_shown, open_galaxy, pinch_open,
-  point_at, start_over, suns_poured, tap,
+  Pixel, Pointer, change_tab_and_return, finger, ledger_shown, mouse, open_galaxy, pinch_open,
+  pixel_of, start_over, suns_poured,
 }
 
 with test_tabs
@@ -16,14 +16,14 @@ test "a quick drag lights the cloud that it crosses, and a tap that slips still 
   wait(250ms)
   (cloud, aside) = (best_place(world, cell => cell.cold.mass()), Point { x: 10.0, y: 0.0 })
   tab.click("Spark")
-  flick(tab, cloud - aside, cloud + aside)
-  point_at(tab, cloud)
+  mouse.flick(tab, pixel_of(cloud - aside), pixel_of(cloud + aside))
+  mouse.move(tab, pixel_of(cloud))
   wait(250ms)
   expect tab.is_visible("Giants are burning here.")
 
   before = ledger_shown(tab)
   tab.click("Pour")
-  flick(tab, Point.zero(), Point { x: 4.0, y: 0.0 })
+  mouse.flick(tab, pixel_of(Point.zero()), pixel_of(Point { x: 4.0, y: 0.0 }))
   wait(250ms)
   expect 100_000_000 < ledger_shown(tab).supplied - before.supplied < 140_000_000
 }
@@ -31,18 +31,18 @@ test "a quick drag lights the cloud that it crosses, and a tap that slips still 
 test "a double click on the galaxy is two taps" {
   set_time_limit(6m)
   tab = open_galaxy()
-  click_twice(tab, Point { x: 480.0, y: 304.0 })
+  mouse.tap_twice(tab, Pixel { x: 480.0, y: 304.0 })
   expect suns_poured(tab) == 215_979_418
 }
 
 test "a press on the ledger reaches the galaxy behind it" {
   set_time_limit(6m)
-  (tab, pixel) = (open_galaxy(), Point { x: 1380.0, y: 90.0 })
+  (tab, pixel) = (open_galaxy(), Pixel { x: 1380.0, y: 90.0 })
   tab.resize(1440, 900)
   for _ in 0..2 { tab.press("=") }
   speck = BoundingBox { x: pixel.x, y: pixel.y, width: 1.0, height: 1.0 }
   expect tab.bounding_box(css(".ledger")).overlaps(speck)
-  Pointer.mouse.click_pixel(tab, pixel)
+  mouse.tap(tab, pixel)
   expect suns_poured(tab) == 27_067_202
 }
 
@@ -54,19 +54,19 @@ test "nothing is poured by the right button, a canceled touch, or a tap that's m
   wait(1s)
   expect ledger_shown(tab) == before
 
-  tab.finger_down(css("canvas"), 560.0, 304.0)
+  finger.press(tab, pixel_of(at))
   tab.cancel_touch()
-  point_at(tab, at)
+  mouse.move(tab, pixel_of(at))
   wait(1s)
   expect ledger_shown(tab) == before
 
   tab.lose_gpu(1s)
   wait(500ms)
-  tap(tab, at)
+  mouse.tap(tab, pixel_of(at))
   wait(5s)
   expect ledger_shown(tab) == before
 
-  tap(tab, at)
+  mouse.tap(tab, pixel_of(at))
   wait(500ms)
   expect ledger_shown(tab).supplied > before.supplied
 }
@@ -75,8 +75,7 @@ test "the pouring stops when the tab is hidden, even if no release is heard" {
   set_time_limit(6m)
   (tab, at) = (open_galaxy(), Point { x: 40.0, y: 0.0 })
   before = ledger_shown(tab)
-  point_at(tab, at)
-  tab.pointer_down()
+  mouse.press(tab, pixel_of(at))
   wait(1s)
   change_tab_and_return(tab)
   poured = ledger_shown(tab)
@@ -84,14 +83,14 @@ test "the pouring stops when the tab is hidden, even if no release is heard" {
   wait(5s)
   expect ledger_shown(tab) == poured
 
-  point_at(tab, Point { x: 20.0, y: 10.0 })
+  mouse.move(tab, pixel_of(Point { x: 20.0, y: 10.0 }))
   wait(1s)
   expect ledger_shown(tab) == poured
-  tab.pointer_up()
+  mouse.release(tab)
   wait(1s)
   expect ledger_shown(tab) == poured
 
-  tap(tab, at)
+  mouse.tap(tab, pixel_of(at))
   wait(500ms)
   expect ledger_shown(tab).supplied > poured.supplied
 }
@@ -108,18 +107,18 @@ test "any press ends when the tab is hidden, and the next one works" {
     for pointer in Pointer.all {
       for (held, is_dragged) in [(0s, false), (1s, false), (1s, true)] {
         before = ledger_shown(tab)
-        pointer.press(tab, Point { x: -20.0, y })
+        pointer.press(tab, pixel_of(Point { x: -20.0, y }))
         wait(held)
         change_tab_and_return(tab)
         used = ledger_shown(tab)
         expect (used == before) == (held == 0s)
 
-        if is_dragged { pointer.drag(tab, Point { x: 20.0, y }) }
+        if is_dragged { pointer.move(tab, pixel_of(Point { x: 20.0, y })) }
         wait(held)
         pointer.release(tab)
         wait(500ms)
         expect ledger_shown(tab) == used
-        expect pointer.tap_works(tab, Point { x: 0.0, y })
+        expect pointer.tap_works(tab, pixel_of(Point { x: 0.0, y }))
         y += 8.0
       }
     }
@@ -138,8 +137,8 @@ test "fingers that were down when the tab was hidden move no camera, and hinder 
 
   // A second of holding is worth two taps, and letting go is a third.
   tab.finger_down(canvas, 400.0, 400.0, 3)
-  for finger in [1, 2, 3] {
-    tab.finger_up(finger)
+  for number in [1, 2, 3] {
+    tab.finger_up(number)
     wait(500ms)
   }
 

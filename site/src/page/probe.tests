@@ -4,7 +4,7 @@ import ../galaxy
 import ../rings { Point }
 import ../world { Brush }
 import ./landmarks { best_place, first_world, is_ready_with, some_places }
-import ./viewer { figures_of, ledger_shown, open_galaxy, play_for, point_at, set_spin, tap }
+import ./viewer { figures_of, ledger_shown, mouse, open_galaxy, pixel_of, play_for, set_spin }
 
 with test_tabs
 
@@ -13,7 +13,7 @@ test "the probe describes the cell under the pointer" {
   (tab, world) = (open_galaxy(), first_world())
   at = best_place(world, cell => cell.cold.mass())
   cell = world.cell_at(at) else panic("that's beyond the rim")
-  point_at(tab, at)
+  mouse.move(tab, pixel_of(at))
   wait(500ms)
   shown = tab.texts(css(".probe dd"))
   expect shown[0] == cell.cold.mass().with_commas() and shown[2] == cell.stars().with_commas()
@@ -23,16 +23,16 @@ test "the probe describes the cell under the pointer" {
 
   supplied = ledger_shown(tab).supplied
   tab.click("Spark")
-  tap(tab, at)
+  mouse.tap(tab, pixel_of(at))
   wait(500ms)
   expect tab.is_visible("Giants are burning here.")
   expect tab.count(css(".verdict.is-ready")) == 0 and ledger_shown(tab).supplied == supplied
 
-  point_at(tab, Point { x: 85.0, y: 0.0 })
+  mouse.move(tab, pixel_of(Point { x: 85.0, y: 0.0 }))
   wait(500ms)
   expect tab.count(css(".probe")) == 0
 
-  point_at(tab, at)
+  mouse.move(tab, pixel_of(at))
   wait(500ms)
   expect tab.count(css(".probe")) == 1
   tab.hover("Pour")
@@ -52,14 +52,14 @@ test "the probe's figures foretell whether a spark adds to a cell's planets" {
   tab.click("Spark")
   for (at, percent) in [(rich, "1.00%"), (poor, "0.99%")] {
     cell = world.cell_at(at) else panic("that's beyond the rim")
-    point_at(tab, at)
+    mouse.move(tab, pixel_of(at))
     wait(500ms)
     expect tab.texts(css(".probe dt"))
       == ["Cold gas", "Ash in it", "Stars", "With planets", "Yours"]
     before = tab.texts(css(".probe dd"))
     expect before == figures_of(cell) and before[1] == percent
 
-    tap(tab, at)
+    mouse.tap(tab, pixel_of(at))
     wait(500ms)
     after = tab.texts(css(".probe dd"))
     expect after[2] != before[2] and (after[3] != before[3]) == (percent == "1.00%")
@@ -69,12 +69,12 @@ test "the probe's figures foretell whether a spark adds to a cell's planets" {
 test "in every view, the probe gives all that's yours in a cell, whatever it has become" {
   set_time_limit(6m)
   (tab, at) = (open_galaxy(), Point { x: -25.0, y: 0.0 })
-  tap(tab, at)
+  mouse.tap(tab, pixel_of(at))
   wait(500ms)
   expect tab.texts(css(".probe dd"))[4] == "2,938,310"
 
   tab.press("s")
-  tap(tab, at)
+  mouse.tap(tab, pixel_of(at))
   for shortcut in ["1", "2", "3", "4", "5"] {
     tab.press(shortcut)
     wait(500ms)
@@ -89,14 +89,14 @@ test "the probe's Yours adds up a cell's gas, stars and remnants" {
   set_spin(tab, 0)
   play_for(tab, 1s)
   expect tab.is_visible("1,106 million years")
-  tap(tab, at)
+  mouse.tap(tab, pixel_of(at))
   wait(500ms)
   tab.click("Spark")
-  tap(tab, at)
+  mouse.tap(tab, pixel_of(at))
   wait(500ms)
   play_for(tab, 4s)
   expect tab.is_visible("1,130 million years")
-  point_at(tab, at)
+  mouse.move(tab, pixel_of(at))
   wait(500ms)
   shown = tab.texts(css(".probe dd"))
   expect (shown[0], shown[2], shown[4]) == ("1,623,408", "1,337,256", "3,215,955")

@@ -1,12 +1,12 @@
-// What a viewer does and sees, for the page's tests. Places are in the galaxy, before any zooming.
+// What a viewer does and sees, for the page's tests. A Point is a place in the galaxy, before any
+// zooming.
 import test_tabs { BrowserTab, TestColor, css, open_blank_tab, wait }
 import ../cell { Cell }
 import ../disc
 import ../rings { Point }
 import ./landmarks { circle }
 
-// In this window, a ring is four pixels wide, and the galaxy's center is at (400, 304). It opens
-// paused, as it does for anyone who asks for less motion.
+// It opens paused, as it does for anyone who asks for less motion.
 pub fn open_galaxy(has_touch_screen: Bool = false) -> BrowserTab {
   tab = open_blank_tab()
   if has_touch_screen { tab.add_touch_screen() }
@@ -20,8 +20,95 @@ pub fn open_galaxy(has_touch_screen: Bool = false) -> BrowserTab {
   tab
 }
 
+// This is measured from the top left corner of a window of any size. A pointer there meets whatever
+// is on top, such as a menu's backdrop, but its step fails if that isn't `within` this selector.
+pub data Pixel { x: F64, y: F64, within: Text = "body" }
+
+// Where a place is in the window that `open_galaxy` makes. Nothing may cover the galaxy there.
+pub fn pixel_of(at: Point) -> Pixel {
+  Pixel { x: 400.0 + at.x * 4.0, y: 304.0 + at.y * 4.0, within: "canvas" }
+}
+
+// ## The mouse and fingers
+
+pub type Pointer = mouse | finger
+pub const mouse = Pointer.mouse
+pub const finger = Pointer.finger
+
+pub fn Pointer.move(self, tab: BrowserTab, to: Pixel) {
+  (element, x, y) = (css(to.within), to.x, to.y)
+  if self == :finger { tab.finger_move(element, x, y) } else { tab.point_at(element, x, y) }
+}
+
+pub fn Pointer.press(self, tab: BrowserTab, at: Pixel) {
+  @press_on(tab, css(at.within), at.x, at.y)
+}
+
+pub fn Pointer.press_on(self, tab: BrowserTab, element: Str, x: F64, y: F64) {
+  if self == :finger { return tab.finger_down(element, x, y) }
+  tab.point_at(element, x, y)
+  tab.pointer_down()
+}
+
+pub fn Pointer.release(self, tab: BrowserTab) {
+  if self == :finger { tab.finger_up() } else { tab.pointer_up() }
+}
+
+pub fn Pointer.tap(self, tab: BrowserTab, at: Pixel, held: Duration = 0s) {
+  @press(tab, at)
+  wait(held)
+  @release(tab)
+}
+
+pub fn Pointer.tap_twice(self, tab: BrowserTab, at: Pixel) {
+  @tap(tab, at)
+  wait(120ms)
+  @tap(tab, at)
+  wait(500ms)
+}
+
+// Taps the middle of a button, and returns that pixel.
+pub fn Pointer.tap_on(self, tab: BrowserTab, button: Str) -> Pixel {
+  box = tab.bounding_box(button)
+  (x, y) = (box.width / 2.0, box.height / 2.0)
+  @press_on(tab, button, x, y)
+  @release(tab)
+  Pixel { x: box.x + x, y: box.y + y }
+}
+
+// Whether a tap changes the ledger.
+pub fn Pointer.tap_works(self, tab: BrowserTab, at: Pixel) -> Bool {
+  before = ledger_shown(tab)
+  @tap(tab, at)
+  wait(500ms)
+  ledger_shown(tab) != before
+}
+
+// A drag that takes a tenth of a second.
+pub fn Pointer.flick(self, tab: BrowserTab, from: Pixel, to: Pixel) {
+  @press(tab, from)
+  wait(50ms)
+  @move(tab, to)
+  wait(50ms)
+  @release(tab)
+}
+
+// Spreads two fingers, which magnifies four times about a place.
+pub fn pinch_open(tab: BrowserTab, at: Point) {
+  (canvas, Pixel { x, y, .. }) = (css("canvas"), pixel_of(at))
+  tab.finger_down(canvas, x - 12.0, y, 1)
+  tab.finger_down(canvas, x + 12.0, y, 2)
+  tab.finger_move(canvas, x - 48.0, y, 1)
+  tab.finger_move(canvas, x + 48.0, y, 2)
+  tab.finger_up(1)
+  tab.finger_up(2)
+}
+
+// ## The picture
+
 pub fn color_at(tab: BrowserTab, at: Point) -> TestColor {
-  tab.color_at(css("canvas"), 400.0 + at.x * 4.0, 304.0 + at.y * 4.0)
+  Pixel { x, y, .. } = pixel_of(at)
+  tab.color_at(css("canvas"), x, y)
 }
 
 pub fn brightness(color: TestColor) -> Int { color.r + color.g + color.b }
@@ -46,79 +133,6 @@ pub fn colors_in_a_circle(
   circle(center, radius, count).map(at => color_at(tab, at))
 }
 
-pub fn point_at(tab: BrowserTab, at: Point) {
-  tab.point_at(css("canvas"), 400.0 + at.x * 4.0, 304.0 + at.y * 4.0)
-}
-
-pub fn tap(tab: BrowserTab, at: Point) {
-  point_at(tab, at)
-  tab.pointer_down()
-  tab.pointer_up()
-}
-
-pub type Pointer = mouse | finger
-
-// This presses whatever is at a place, which may be the backdrop of a menu.
-pub fn Pointer.press(self, tab: BrowserTab, at: Point) {
-  @press_pixel(tab, Point { x: 400.0 + at.x * 4.0, y: 304.0 + at.y * 4.0 })
-}
-
-// A `pixel` is measured from the top left corner of a window of any size.
-pub fn Pointer.press_pixel(self, tab: BrowserTab, pixel: Point) {
-  if self == :finger { return tab.finger_down(css("body"), pixel.x, pixel.y) }
-  tab.point_at(css("body"), pixel.x, pixel.y)
-  tab.pointer_down()
-}
-
-pub fn Pointer.click_pixel(self, tab: BrowserTab, pixel: Point, held: Duration = 0s) {
-  @press_pixel(tab, pixel)
-  wait(held)
-  @release(tab)
-}
-
-// Clicks the middle of a button, and returns that pixel.
-pub fn Pointer.click_on(self, tab: BrowserTab, button: Str) -> Point {
-  box = tab.bounding_box(button)
-  (x, y) = (box.width / 2.0, box.height / 2.0)
-  if self == :finger {
-    tab.finger_down(button, x, y)
-  } else {
-    tab.point_at(button, x, y)
-    tab.pointer_down()
-  }
-
-  @release(tab)
-  Point { x: box.x + x, y: box.y + y }
-}
-
-pub fn Pointer.drag(self, tab: BrowserTab, to: Point) {
-  (x, y) = (400.0 + to.x * 4.0, 304.0 + to.y * 4.0)
-  if self == :finger { tab.finger_move(css("body"), x, y) } else { tab.point_at(css("body"), x, y) }
-}
-
-pub fn Pointer.release(self, tab: BrowserTab) {
-  if self == :finger { tab.finger_up() } else { tab.pointer_up() }
-}
-
-// Whether a tap changes the ledger.
-pub fn Pointer.tap_works(self, tab: BrowserTab, at: Point) -> Bool {
-  before = ledger_shown(tab)
-  @press(tab, at)
-  @release(tab)
-  wait(500ms)
-  ledger_shown(tab) != before
-}
-
-// A drag that takes a tenth of a second.
-pub fn flick(tab: BrowserTab, from: Point, to: Point) {
-  point_at(tab, from)
-  tab.pointer_down()
-  wait(50ms)
-  point_at(tab, to)
-  wait(50ms)
-  tab.pointer_up()
-}
-
 // Lets time pass. Only the last frame is drawn, since the tests' GPU is slow.
 pub fn watch(tab: BrowserTab, time: Duration) {
   wait(time - 250ms)
@@ -127,23 +141,7 @@ pub fn watch(tab: BrowserTab, time: Duration) {
   tab.set_gpu_drawing(false)
 }
 
-// The ledger's four figures, then With planets, and then Reborn if it's there.
-pub fn figures_shown(tab: BrowserTab) -> List<Int> {
-  tab.texts(css(":is(.ledger, .tally) dd"))
-    .map(text => text.replace(",", "").to_int() else panic("not a number"))
-}
-
-pub fn ledger_shown(tab: BrowserTab) -> disc.Ledger {
-  figures = figures_shown(tab)
-  disc.Ledger { gas: figures[0], stars: figures[1], remnants: figures[2], supplied: figures[3] }
-}
-
-// Reads Suns poured in the Yours view, once the figures have caught up.
-pub fn suns_poured(tab: BrowserTab) -> Int {
-  tab.press("5")
-  wait(500ms)
-  ledger_shown(tab).supplied
-}
+// ## The controls and the tab
 
 pub fn switch_to(tab: BrowserTab, label: Str) {
   tab.click(label)
@@ -186,22 +184,24 @@ pub fn flip_infall(tab: BrowserTab) {
   tab.press("escape")
 }
 
-// Spreads two fingers, which magnifies four times about a place.
-pub fn pinch_open(tab: BrowserTab, at: Point) {
-  (canvas, x, y) = (css("canvas"), 400.0 + at.x * 4.0, 304.0 + at.y * 4.0)
-  tab.finger_down(canvas, x - 12.0, y, 1)
-  tab.finger_down(canvas, x + 12.0, y, 2)
-  tab.finger_move(canvas, x - 48.0, y, 1)
-  tab.finger_move(canvas, x + 48.0, y, 2)
-  tab.finger_up(1)
-  tab.finger_up(2)
+// ## The figures
+
+// The ledger's four figures, then With planets, and then Reborn if it's there.
+pub fn figures_shown(tab: BrowserTab) -> List<Int> {
+  tab.texts(css(":is(.ledger, .tally) dd"))
+    .map(text => text.replace(",", "").to_int() else panic("not a number"))
 }
 
-pub fn click_twice(tab: BrowserTab, pixel: Point) {
-  Pointer.mouse.click_pixel(tab, pixel)
-  wait(120ms)
-  Pointer.mouse.click_pixel(tab, pixel)
+pub fn ledger_shown(tab: BrowserTab) -> disc.Ledger {
+  figures = figures_shown(tab)
+  disc.Ledger { gas: figures[0], stars: figures[1], remnants: figures[2], supplied: figures[3] }
+}
+
+// Reads Suns poured in the Yours view, once the figures have caught up.
+pub fn suns_poured(tab: BrowserTab) -> Int {
+  tab.press("5")
   wait(500ms)
+  ledger_shown(tab).supplied
 }
 
 // The figures under the pointer, as they should be written.

@@ -6,8 +6,8 @@ import ../planets
 import ../rings { Point }
 import ./landmarks { brightest_flare, first_world, place_of }
 import ./viewer {
-  brightness, color_around, colors_in_a_circle, ledger_shown, open_galaxy, pinch_open, start_over,
-  switch_to, tap, watch,
+  brightness, color_around, colors_in_a_circle, ledger_shown, mouse, open_galaxy, pinch_open,
+  pixel_of, start_over, switch_to, watch,
 }
 
 with test_tabs
@@ -22,7 +22,7 @@ test "close up, a supernova's shell shows, and a tap still lands under the point
   on_rim = colors_in_a_circle(tab, blast, 4.1)
   expect on_rim.count(color => color.g > 90 and color.g > color.r + 20) >= 8
 
-  for _ in 0..3 { tap(tab, blast + Point { x: 12.0, y: 0.0 }) }
+  for _ in 0..3 { mouse.tap(tab, pixel_of(blast + Point { x: 12.0, y: 0.0 })) }
   tab.click("Show all")
   switch_to(tab, "Gas")
   watch(tab, 1s)
@@ -35,9 +35,9 @@ test "at four times the size, each tool reaches half as far" {
   tab = open_galaxy()
   start_over(tab, "An empty sky")
   pinch_open(tab, Point.zero())
-  for _ in 0..2 { tap(tab, Point.zero()) }
+  for _ in 0..2 { mouse.tap(tab, pixel_of(Point.zero())) }
   tab.click("Spark")
-  tap(tab, Point.zero())
+  mouse.tap(tab, pixel_of(Point.zero()))
   wait(500ms)
 
   var expected = galaxy.Galaxy.empty(1)
