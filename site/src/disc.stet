@@ -158,53 +158,57 @@ pub fn Disc.blow(edit self, from: CellId, to: CellId, share: Share) {
   @cells[to].add_hot_gas(gas)
 }
 
-// The figures that the viewer is shown.
-pub data Ledger { gas: Int = 0, stars: Int = 0, remnants: Int = 0, supplied: Int = 0 }
+// The figures that the viewer is shown, for the whole galaxy or for their part of it. Only theirs
+// has `reborn`, and its `supplied` is the suns that they poured.
+pub data Ledger {
+  gas: Int = 0,
+  stars: Int = 0,
+  remnants: Int = 0,
+  supplied: Int = 0,
+  planets: Int = 0,
+  reborn: Int? = none,
+}
 
+// Both ledgers are worked out five times a second, so each goes over the cells just once.
 pub fn Disc.ledger(self) -> Ledger {
   claim result.gas == @cells.sum(cell => cell.gas())
   claim result.stars == @cells.sum(cell => cell.stars())
-  claim result.supplied == @supplied
-  claim result.gas + result.stars + result.remnants == result.supplied
+  claim result.planets == @cells.sum(cell => cell.planets())
+  claim result.gas + result.stars + result.remnants == result.supplied == @supplied
+  claim result.planets <= result.stars
 
-  var ledger = Ledger { supplied: @supplied }
+  var gas = 0, stars = 0, remnants = 0, planets = 0
   for at, cell in @cells {
-    invariant ledger.gas + ledger.stars + ledger.remnants == @cells[..at].sum(done => done.mass())
+    invariant gas + stars + remnants == @cells[..at].sum(done => done.mass())
 
-    ledger.gas += cell.gas()
-    ledger.stars += cell.stars()
-    ledger.remnants += cell.remnants.mass()
+    gas += cell.gas()
+    stars += cell.stars()
+    remnants += cell.remnants.mass()
+    planets += cell.planets()
   }
 
-  ledger
+  Ledger { gas, stars, remnants, supplied: @supplied, planets }
 }
 
-pub fn Disc.planets(self) -> Int {
-  claim result <= @cells.sum(cell => cell.stars())
-
-  @cells.sum(cell => cell.planets())
-}
-
-// The viewer's part of the ledger, in which `supplied` is the suns that they poured.
 pub fn Disc.your_ledger(self) -> Ledger {
+  claim result.gas == @cells.sum(cell => cell.your_gas())
+  claim result.stars == @cells.sum(cell => cell.your_stars())
+  claim result.planets == @cells.sum(cell => cell.your_planets())
+  claim result.reborn == some(@cells.sum(cell => cell.reborn()))
   claim result.gas + result.stars + result.remnants == result.supplied == @poured
+  claim result.planets <= min(result.stars, @cells.sum(cell => cell.planets()))
+  claim result.reborn is some(suns) and suns <= result.stars
 
-  Ledger {
-    gas: @cells.sum(cell => cell.your_gas()),
-    stars: @cells.sum(cell => cell.your_stars()),
-    remnants: @cells.sum(cell => cell.remnants.yours),
-    supplied: @poured,
+  var gas = 0, stars = 0, remnants = 0, planets = 0, reborn = 0
+  for at, cell in @cells {
+    invariant gas + stars + remnants == @cells[..at].sum(done => done.yours())
+
+    gas += cell.your_gas()
+    stars += cell.your_stars()
+    remnants += cell.remnants.yours
+    planets += cell.your_planets()
+    reborn += cell.reborn()
   }
-}
 
-pub fn Disc.your_planets(self) -> Int {
-  claim result <= @your_ledger().stars and result <= @planets()
-
-  @cells.sum(cell => cell.your_planets())
-}
-
-pub fn Disc.reborn(self) -> Int {
-  claim result <= @your_ledger().stars
-
-  @cells.sum(cell => cell.reborn())
+  Ledger { gas, stars, remnants, supplied: @poured, planets, reborn }
 }

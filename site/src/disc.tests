@@ -5,6 +5,12 @@ pub fn disc_of(placed: [(CellId, Cell)]) -> Disc {
   Disc { cells, supplied: cells.sum(cell => cell.mass()), poured: cells.sum(cell => cell.yours()) }
 }
 
+// Whether two ledgers are the same, but for Reborn, which may be off by this many suns.
+pub fn is_about(ledger: Ledger, expected: Ledger, within: Int) -> Bool {
+  (some(reborn), some(wanted)) = (ledger.reborn, expected.reborn) else return false
+  Ledger { ..ledger, reborn: wanted } == expected and (reborn - wanted).abs() <= within
+}
+
 // There are few places, so that steps often meet in the same cell.
 type Place = Int where 0 <= it < 3
 type Millions = Int where 0 <= it <= 5
@@ -47,7 +53,7 @@ test "the ledger accounts for all that was supplied, after any steps" (steps: Li
   expect yours.gas <= ledger.gas
     and yours.stars <= ledger.stars
     and yours.remnants <= ledger.remnants
-  expect max(disc.reborn(), disc.your_planets()) <= yours.stars
+  expect yours.reborn is some(reborn) and max(reborn, yours.planets) <= yours.stars
 }
 
 test "a blast carries hot gas and its ash to another cell" {
@@ -75,7 +81,7 @@ test "the tally of planets counts each cell's once" {
     }
   }
 
-  expect disc.planets() == 2 * disc.cells[0].planets() > 0
+  expect disc.ledger().planets == 2 * disc.cells[0].planets() > 0
 }
 
 test "your figures count what's yours in each cell, and nothing else" {
@@ -91,7 +97,14 @@ test "your figures count what's yours in each cell, and nothing else" {
     disc.blow(id, 3, 45)
   }
 
-  expect disc.your_ledger()
-    == Ledger { gas: 6_523_912, stars: 3_236_020, remnants: 240_068, supplied: 10_000_000 }
-  expect (disc.reborn() - 2 * 66_435).abs() <= 200 and disc.your_planets() == 0
+  expected = Ledger {
+    gas: 6_523_912,
+    stars: 3_236_020,
+    remnants: 240_068,
+    supplied: 10_000_000,
+    planets: 0,
+    reborn: 2 * 66_435,
+  }
+
+  expect is_about(disc.your_ledger(), expected, 200)
 }

@@ -199,7 +199,7 @@ fn planets_beyond(galaxy: Galaxy, ring: Ring) -> Int {
 test "planets begin in the core, and spread outward" {
   var galaxy = Galaxy.new(1)
   run(edit galaxy, 1100)
-  expect galaxy.disc.planets() > 0 and planets_beyond(galaxy, 35) == 0
+  expect galaxy.disc.ledger().planets > 0 and planets_beyond(galaxy, 35) == 0
 
   run(edit galaxy, 3000)
   expect planets_beyond(galaxy, 35) > 0
@@ -233,7 +233,8 @@ test "a galaxy does just the same whether or not its gas is yours" {
     run(edit plain, 150)
   }
 
-  expect followed.disc.your_planets() > 0 and plain.disc.your_ledger() == disc.Ledger {}
+  expect followed.disc.your_ledger().planets > 0
+    and plain.disc.your_ledger() == disc.Ledger { reborn: 0 }
   expect followed.nurseries == plain.nurseries
   expect followed.disc.cells.map(substance_of) == plain.disc.cells.map(substance_of)
 }
@@ -325,7 +326,7 @@ test "it's the ash of the whole chilled cloud that decides on planets" {
   tap_on(edit galaxy, a)
   lit = galaxy.disc.cells[a]
   expect lit.stars() == 500_000 and lit.giants.oxygen + lit.young.oxygen == oxygen
-  expect galaxy.disc.planets() == planets
+  expect galaxy.disc.ledger().planets == planets
 }
 
 test "your chilled gas stays yours, and the part that's used is reborn" {
@@ -336,9 +337,15 @@ test "your chilled gas stays yours, and the part that's used is reborn" {
   expect figures_of(galaxy, a) == (1_200_000, 750_000, 2_930_000)
 
   tap_on(edit galaxy, a)
-  expect galaxy.disc.your_ledger()
-    == disc.Ledger { gas: 2_598_081, stars: 2_281_919, remnants: 120_000, supplied: 5_000_000 }
-  expect (galaxy.disc.reborn() - 199_920).abs() <= 100
+  expected = disc.Ledger {
+    gas: 2_598_081,
+    stars: 2_281_919,
+    remnants: 120_000,
+    supplied: 5_000_000,
+    reborn: 199_920,
+  }
+
+  expect disc.is_about(galaxy.disc.your_ledger(), expected, 100)
 }
 
 test "a chilled cloud has a birth only if it has a million suns" {

@@ -5,33 +5,26 @@ import ./probe { Probe }
 import ./rings { Point }
 import ./world { World }
 
-// The galaxy's figures, or the viewer's. Only the viewer's have any that are `reborn`.
-data Figures { ledger: Ledger, planets: Int, reborn: Int? = none }
-
 // `age` is in millions of years.
-data Reading { age: Int, all: Figures, yours: Figures, probed: Cell? }
+data Reading { age: Int, all: Ledger, yours: Ledger, probed: Cell? }
 
 var reading: Reading? = none
-pub live has_poured = @reading is some(latest) and latest.yours.ledger.supplied > 0
+pub live has_poured = @reading is some(latest) and latest.yours.supplied > 0
 
 pub fn measure(world: World, pointer: Point?) {
   disc = world.galaxy.disc
   probed = if pointer is some(at) { world.cell_at(at) } else { none }
   @reading = Reading {
     age: world.galaxy.age,
-    all: Figures { ledger: disc.ledger(), planets: disc.planets() },
-    yours: Figures {
-      ledger: disc.your_ledger(),
-      planets: disc.your_planets(),
-      reborn: disc.reborn(),
-    },
+    all: disc.ledger(),
+    yours: disc.your_ledger(),
     probed,
   }
 }
 
 pub view Readout(is_yours: Bool) {
   Reading { age, all, yours, probed } = @reading else return
-  Figures { ledger, planets, reborn } = if is_yours { yours } else { all }
+  ledger = if is_yours { yours } else { all }
 
   <section class="readout" aria-label={if is_yours { "What's yours" } else { "The galaxy's mass" }}>
     <header>
@@ -55,8 +48,8 @@ pub view Readout(is_yours: Bool) {
       </div>
     </dl>
     <dl class="tally">
-      <div><dt class="key worlds">"With planets"</dt><dd>{planets.with_commas()}</dd></div>
-      if reborn is some(suns) {
+      <div><dt class="key worlds">"With planets"</dt><dd>{ledger.planets.with_commas()}</dd></div>
+      if ledger.reborn is some(suns) {
         <div><dt class="key used">"Reborn"</dt><dd>{suns.with_commas()}</dd></div>
       }
     </dl>

@@ -145,13 +145,13 @@ test "what Pour supplies is yours, by a tap or a hold, and nothing else is" {
   world.tap(brush_at(:spark, 0.0))
   world.hold(brush_at(:spark, 3.0), 0.1)
   world.step(5.0)
-  expect world.galaxy.disc.your_ledger() == disc.Ledger {}
+  expect world.galaxy.disc.your_ledger() == disc.Ledger { reborn: 0 }
 
   before = world.galaxy.disc.supplied
   world.tap(brush_at(:pour, 30.0))
   world.hold(brush_at(:pour, 79.0), 0.1)
   poured = world.galaxy.disc.supplied - before
-  expect world.galaxy.disc.your_ledger() == disc.Ledger { gas: poured, supplied: poured }
+  expect world.galaxy.disc.your_ledger() == disc.Ledger { gas: poured, supplied: poured, reborn: 0 }
   world.step(5.0)
   expect world.galaxy.disc.poured == poured > 0
 }
@@ -165,20 +165,19 @@ test "one tap is followed for ten minutes, and the galaxy goes on as it did befo
   var world = World(:spiral, 2)
   world.tap(Brush { tool: :pour, at: Point { x: 55.0, y: 0.0 }, reach: 6.0 })
   run_until(edit world, 1700)
-  expect world.galaxy.disc.planets() == 1_451_570_582
   expect world.galaxy.disc.ledger() == disc.Ledger {
     gas: 24_951_557_294,
     stars: 4_478_698_368,
     remnants: 1_819_616_808,
     supplied: 31_249_872_470,
+    planets: 1_451_570_582,
   }
 
   for age in [1700, 4700] {
     run_until(edit world, age)
     yours = world.galaxy.disc.your_ledger()
     expect yours.gas + yours.stars + yours.remnants == yours.supplied == 107_978_241
-    expect [yours.gas, yours.stars, yours.remnants, world.galaxy.disc.reborn()].all(
-      suns => suns > 0
-    )
+    expect yours.reborn is some(reborn)
+      and [yours.gas, yours.stars, yours.remnants, reborn].all(suns => suns > 0)
   }
 }

@@ -1,9 +1,9 @@
 // A tap of Spark on hot gas.
 import test_tabs { BrowserTab, css, wait }
+import ../disc { Ledger }
 import ../rings { Point }
 import ./viewer {
-  Pointer, change_tab_and_return, figures_shown, finger, ledger_shown, mouse, open_galaxy,
-  pinch_open, pixel_of,
+  Pointer, change_tab_and_return, finger, ledger_shown, mouse, open_galaxy, pinch_open, pixel_of,
 }
 
 with test_tabs
@@ -15,9 +15,14 @@ const hot_spot = Point { x: 40.0, y: -15.0 }
 // top.
 const ready_spot = Point { x: 20.0, y: 0.0 }
 
-const once_lit: List<Int> = [
-  24_663_502_740, 3_788_624_486, 962_230_278, 29_414_357_504, 861_667_713,
-]
+// The first galaxy, after a tap on the hot spot.
+const once_lit = Ledger {
+  gas: 24_663_502_740,
+  stars: 3_788_624_486,
+  remnants: 962_230_278,
+  supplied: 29_414_357_504,
+  planets: 861_667_713,
+}
 
 // The tests' usual frames are too far apart to see a short hold.
 fn open_with_spark() -> BrowserTab {
@@ -28,13 +33,15 @@ fn open_with_spark() -> BrowserTab {
   tab
 }
 
-fn gas_and_stars(tab: BrowserTab) -> List<Int> {
+fn ledger_soon(tab: BrowserTab) -> Ledger {
   wait(500ms)
-  figures_shown(tab)[..2]
+  ledger_shown(tab)
 }
 
+fn gas_and_stars(ledger: Ledger) -> (Int, Int) { (ledger.gas, ledger.stars) }
+
 // Drags to and fro over all the places where T may tap, and returns the figures that follow.
-fn sweep(tab: BrowserTab) -> List<Int> {
+fn sweep(tab: BrowserTab) -> Ledger {
   mouse.press(tab, pixel_of(Point { x: 0.0, y: -72.0 }))
   for row in -9..=9 {
     y = F64(row) * 8.0
@@ -45,7 +52,7 @@ fn sweep(tab: BrowserTab) -> List<Int> {
   wait(1s)
   mouse.release(tab)
   wait(500ms)
-  figures_shown(tab)
+  ledger_shown(tab)
 }
 
 test "a tap of Spark lights a hot cloud while paused, by a mouse, a finger or Enter" {
@@ -61,36 +68,36 @@ test "a tap of Spark lights a hot cloud while paused, by a mouse, a finger or En
   }
 
   wait(500ms)
-  expect figures_shown(tab) == once_lit and tab.is_visible("1,100 million years")
+  expect ledger_shown(tab) == once_lit and tab.is_visible("1,100 million years")
 }
 
 test "a still hold chills nothing until its release, and nothing at all once the tab is hidden" {
   set_time_limit(6m)
   (tab, is_hidden) = (open_galaxy(), each(false, true))
-  before = figures_shown(tab)
+  before = ledger_shown(tab)
   tab.click("Spark")
   mouse.press(tab, pixel_of(hot_spot))
   wait(2s)
-  expect figures_shown(tab) == before and before[..2] == [24_663_773_185, 3_788_354_041]
+  expect ledger_shown(tab) == before and gas_and_stars(before) == (24_663_773_185, 3_788_354_041)
 
   if is_hidden { change_tab_and_return(tab) }
   mouse.release(tab)
   wait(500ms)
-  expect figures_shown(tab) == (if is_hidden { before } else { once_lit })
+  expect ledger_shown(tab) == (if is_hidden { before } else { once_lit })
 }
 
 test "a click chills only if it has lit nothing, however slow it is, and the next click still can" {
   set_time_limit(6m)
   (held, tab) = (each(30ms, 200ms, 2s), open_with_spark())
   mouse.tap(tab, pixel_of(ready_spot), held: held)
-  expect gas_and_stars(tab) == [24_661_718_088, 3_790_409_138]
+  expect gas_and_stars(ledger_soon(tab)) == (24_661_718_088, 3_790_409_138)
 
   mouse.tap(tab, pixel_of(ready_spot))
-  expect gas_and_stars(tab)[1] == 3_790_824_523
+  expect ledger_soon(tab).stars == 3_790_824_523
 
   // The two places are far apart, so this adds as many stars as it would in a fresh galaxy.
   mouse.tap(tab, pixel_of(hot_spot), held: held)
-  expect gas_and_stars(tab)[1] - 3_790_824_523 == 3_788_624_486 - 3_788_354_041
+  expect ledger_soon(tab).stars - 3_790_824_523 == 3_788_624_486 - 3_788_354_041
 }
 
 test "a press that lights cells along its way chills none at its end, however soon that is" {
@@ -100,22 +107,22 @@ test "a press that lights cells along its way chills none at its end, however so
   mouse.move(tab, pixel_of(hot_spot))
   wait(held)
   mouse.release(tab)
-  expect gas_and_stars(tab) == [24_656_843_951, 3_795_283_275]
+  expect gas_and_stars(ledger_soon(tab)) == (24_656_843_951, 3_795_283_275)
 }
 
 test "a slow drag chills nothing, and nor does the tap that closes a panel, but a slip is a tap" {
   set_time_limit(6m)
   tab = open_galaxy()
-  before = figures_shown(tab)
+  before = ledger_shown(tab)
   tab.click("Spark")
   tab.click("Conditions")
   mouse.tap(tab, pixel_of(hot_spot))
   wait(500ms)
-  expect figures_shown(tab) == before
+  expect ledger_shown(tab) == before
 
   // A first drag lights all that's ready along the way.
   aside = hot_spot + Point { x: 4.0, y: 0.0 }
-  var dragged = List<List<Int>>()
+  var dragged = List<Ledger>()
   for _ in 0..2 {
     mouse.press(tab, pixel_of(aside))
     wait(500ms)
@@ -123,13 +130,13 @@ test "a slow drag chills nothing, and nor does the tap that closes a panel, but 
     wait(500ms)
     mouse.release(tab)
     wait(500ms)
-    dragged.push(figures_shown(tab))
+    dragged.push(ledger_shown(tab))
   }
 
   expect dragged[1] == dragged[0]
   mouse.flick(tab, pixel_of(aside), pixel_of(hot_spot))
   wait(500ms)
-  expect figures_shown(tab)[1] - dragged[1][1] == once_lit[1] - before[1]
+  expect ledger_shown(tab).stars - dragged[1].stars == once_lit.stars - before.stars
 }
 
 test "T lights a cloud where dragging has left none that's ready" {
@@ -137,7 +144,7 @@ test "T lights a cloud where dragging has left none that's ready" {
   tab = open_galaxy()
   pinch_open(tab, hot_spot)
   tab.click("Spark")
-  (opened, swept) = (figures_shown(tab), sweep(tab))
+  (opened, swept) = (ledger_shown(tab), sweep(tab))
   expect swept != opened and sweep(tab) == swept
 
   for _ in 0..5 {

@@ -1,6 +1,6 @@
 // The buttons, the menus and the help.
 import test_tabs { css, open_tab, role, wait }
-import ../disc
+import ../disc { Ledger }
 import ../galaxy
 import ../rings { Point }
 import ./landmarks { carried }
@@ -23,7 +23,7 @@ test "the galaxy can start over from an empty sky, where dots mark the rings" {
 
   dot = rings.Rotation {}.center_of(rings.first_cell(79))
   expect color_at(tab, dot).b > color_at(tab, dot * 1.03).b + 50
-  expect ledger_shown(tab) == disc.Ledger {}
+  expect ledger_shown(tab) == Ledger {}
 
   tab.click("Conditions")
   expect not tab.is_checked("Gas drifts in")
@@ -38,7 +38,7 @@ test "the galaxy can start over from unlit gas, or from another grown spiral" {
   start_over(tab, "An empty sky")
   start_over(tab, "Unlit gas")
   gas = galaxy.Galaxy.new(1).disc.supplied
-  expect ledger_shown(tab) == disc.Ledger { gas, supplied: gas }
+  expect ledger_shown(tab) == Ledger { gas, supplied: gas }
   expect tab.is_visible("0 million years")
   play_for(tab, 2s)
   expect ledger_shown(tab).supplied > gas
@@ -86,7 +86,7 @@ test "gas drifts in just while its switch is on" {
 
   start_over(tab, "An empty sky")
   play_for(tab, 2s)
-  expect tab.is_visible("12 million years") and ledger_shown(tab) == disc.Ledger {}
+  expect tab.is_visible("12 million years") and ledger_shown(tab) == Ledger {}
 
   flip_infall(tab)
   play_for(tab, 2s)

@@ -1,6 +1,6 @@
 // Presses that weren't meant for the galaxy, and those like them that were.
 import test_tabs { BrowserTab, css, role, wait }
-import ../disc
+import ../disc { Ledger }
 import ../rings { Point }
 import ./landmarks { best_place, first_world }
 import ./viewer {
@@ -193,7 +193,7 @@ test "a double click on An empty sky leaves it empty" {
   for _ in 0..2 { tab.press("=") }
   tab.click("Start over")
   mouse.tap_twice(tab, Pixel { x: 1287.0, y: 828.0 })
-  expect ledger_shown(tab) == disc.Ledger {}
+  expect ledger_shown(tab) == Ledger {}
 }
 
 test "a double tap on A grown spiral pours nothing" {

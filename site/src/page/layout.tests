@@ -1,7 +1,7 @@
 // That everything fits, in windows of every shape.
 import test_tabs { BoundingBox, BrowserTab, css, open_blank_tab, role, wait }
 import ./landmarks { first_world }
-import ./viewer { figures_shown, invitation, open_galaxy, play_for }
+import ./viewer { invitation, is_all_over, ledger_shown, open_galaxy, play_for }
 
 with test_tabs
 
@@ -75,7 +75,7 @@ test "every figure shows in full in any window" {
 test "an upright phone shows the same With planets as a wide window" {
   set_time_limit(6m)
   tab = open_galaxy()
-  figure = first_world().galaxy.disc.planets().with_commas()
+  figure = first_world().galaxy.disc.ledger().planets.with_commas()
   for (width, height) in [(1280, 800), (390, 800), (320, 568)] {
     tab.resize(width, height)
     expect tab.texts(css(".tally :is(dt, dd)")) == ["With planets", figure]
@@ -124,8 +124,7 @@ test "on a phone, a finger can choose Yours, and each figure is on the line with
   wait(500ms)
   tab.press("f")
   play_for(tab, 10s)
-  expect figures_shown(tab)[3] > 10_000_000_000
-    and figures_shown(tab).all(suns => suns > 100_000_000)
+  expect ledger_shown(tab).supplied > 10_000_000_000 and is_all_over(ledger_shown(tab), 100_000_000)
   expect_all_to_fit(tab, width, height, 6)
   for label in ["Starlight", "Gas", "Ash", "Planets"] {
     tab.tap(role(:tab, label))

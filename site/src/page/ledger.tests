@@ -1,16 +1,26 @@
 // The ledger's figures and its bar.
-import test_tabs { css, wait }
-import ../disc
+import test_tabs { BrowserTab, css, wait }
+import ../disc { Ledger }
 import ../rings { Point }
 import ./landmarks { first_world }
 import ./viewer {
-  change_tab_and_return, figures_shown, flip_infall, invitation, ledger_shown, mouse, open_galaxy,
+  change_tab_and_return, flip_infall, invitation, is_all_over, ledger_shown, mouse, open_galaxy,
   pixel_of, play_for, start_over,
 }
 
 with test_tabs
 
-const nothing: List<Int> = [0, 0, 0, 0, 0, 0]
+const nothing = Ledger { reborn: 0 }
+
+fn expect_bar_to_match_the_figures(tab: BrowserTab) {
+  ledger = ledger_shown(tab)
+  boxes = ["gas", "stars", "remnants"].map(part => tab.bounding_box(css(".bar .{part}")))
+  total = boxes[0].width + boxes[1].width + boxes[2].width
+  expect total > 200.0 and boxes == tab.bounding_boxes(css(".bar span"))
+  for k, mass in [ledger.gas, ledger.stars, ledger.remnants] {
+    expect (boxes[k].width - total * F64(mass) / F64(ledger.supplied)).abs() < 0.5
+  }
+}
 
 // ## The galaxy's
 
@@ -24,14 +34,7 @@ test "the first galaxy always opens with the same figures" {
 
 test "the ledger's bar is shared out as its figures are" {
   set_time_limit(6m)
-  tab = open_galaxy()
-  ledger = ledger_shown(tab)
-  widths = ["gas", "stars", "remnants"].map(part => tab.bounding_box(css(".bar .{part}")).width)
-  total = widths[0] + widths[1] + widths[2]
-  expect total > 200.0
-  for k, mass in [ledger.gas, ledger.stars, ledger.remnants] {
-    expect (widths[k] - total * F64(mass) / F64(ledger.supplied)).abs() < 0.5
-  }
+  expect_bar_to_match_the_figures(open_galaxy())
 }
 
 test "the ledger shows the galaxy's mass, and adds up after gas is poured and time passes" {
@@ -80,7 +83,7 @@ test "the Yours view has your figures in place of the galaxy's, and asks for gas
   expect tab.texts(css(".readout dt"))
     == ["Gas", "Stars", "Remnants", "Suns poured", "With planets", "Reborn"]
   expect tab.is_visible("What's yours") and tab.is_visible("1,100 million years")
-  expect figures_shown(tab) == nothing and tab.is_visible(invitation)
+  expect ledger_shown(tab) == nothing and tab.is_visible(invitation)
 
   // Neither a spark nor a pour that misses the galaxy makes anything yours.
   tab.click("Spark")
@@ -90,16 +93,16 @@ test "the Yours view has your figures in place of the galaxy's, and asks for gas
   tab.click("Pour")
   mouse.tap(tab, pixel_of(Point { x: -90.0, y: 20.0 }))
   wait(500ms)
-  expect figures_shown(tab) == nothing and tab.is_visible(invitation)
+  expect ledger_shown(tab) == nothing and tab.is_visible(invitation)
 
   mouse.tap(tab, pixel_of(Point { x: -25.0, y: 0.0 }))
   wait(500ms)
-  expect figures_shown(tab) == [107_978_941, 0, 0, 107_978_941, 0, 0]
+  expect ledger_shown(tab) == Ledger { ..nothing, gas: 107_978_941, supplied: 107_978_941 }
   expect tab.texts(css(".probe dd"))[4] == "2,938,310" and not tab.is_visible(invitation)
 
   tab.press("1")
   expect tab.texts(css(".total :is(dt, dd)")) == ["Suns supplied", "29,522,336,445"]
-  expect figures_shown(tab).size == 5 and not tab.is_visible("What's yours")
+  expect ledger_shown(tab).reborn is none and not tab.is_visible("What's yours")
 }
 
 test "your figures and their bar are those of your pour, and not of the galaxy around it" {
@@ -115,16 +118,8 @@ test "your figures and their bar are those of your pour, and not of the galaxy a
   var pour = first_world().galaxy
   for _ in 0..3 { pour.pour(at, 6.0, 3_000_000.0) }
   for _ in 0..150 { pour.tick() }
-  disc.Ledger { gas, stars, remnants, supplied } = pour.disc.your_ledger()
-  figures = [gas, stars, remnants, supplied, pour.disc.your_planets(), pour.disc.reborn()]
-  expect figures_shown(tab) == figures and figures.all(suns => suns > 0)
-
-  widths = tab.bounding_boxes(css(".bar span")).map(box => box.width)
-  total = widths[0] + widths[1] + widths[2]
-  expect total > 200.0
-  for k, width in widths {
-    expect (width - total * F64(figures[k]) / F64(supplied)).abs() < 0.5
-  }
+  expect ledger_shown(tab) == pour.disc.your_ledger() and is_all_over(ledger_shown(tab), 0)
+  expect_bar_to_match_the_figures(tab)
 }
 
 test "in a sky that you've filled, everything is yours until gas drifts in" {
@@ -136,20 +131,20 @@ test "in a sky that you've filled, everything is yours until gas drifts in" {
   tab.press("s")
   mouse.tap(tab, pixel_of(at))
   play_for(tab, 1m)
-  all = figures_shown(tab)
+  all = ledger_shown(tab)
   tab.press("5")
-  yours = figures_shown(tab)
-  expect yours[..5] == all and yours[4] > 0 and yours[5] > 0
+  yours = ledger_shown(tab)
+  expect Ledger { ..yours, reborn: none } == all and is_all_over(yours, 0)
 
   flip_infall(tab)
   play_for(tab, 2s)
-  expect figures_shown(tab)[3] == yours[3]
+  expect ledger_shown(tab).supplied == yours.supplied
   tab.press("1")
-  expect figures_shown(tab)[3] > all[3]
+  expect ledger_shown(tab).supplied > all.supplied
 
   tab.press("5")
   start_over(tab, "A grown spiral")
-  expect figures_shown(tab) == nothing
+  expect ledger_shown(tab) == nothing
 }
 
 test "a hold or a key pours what's yours, which lasts until you start over" {
@@ -160,22 +155,22 @@ test "a hold or a key pours what's yours, which lasts until you start over" {
   wait(1s)
   change_tab_and_return(tab)
   mouse.release(tab)
-  held = figures_shown(tab)
-  expect held[3] > 150_000_000
+  held = ledger_shown(tab)
+  expect held.supplied > 150_000_000
 
   tab.hide()
   wait(10m)
   tab.show()
   tab.lose_gpu(3s)
   wait(6s)
-  expect figures_shown(tab) == held
+  expect ledger_shown(tab) == held
 
   for beginning in ["Unlit gas", "An empty sky", "A grown spiral"] {
-    before = figures_shown(tab)[3]
+    before = ledger_shown(tab).supplied
     tab.press("t")
     wait(500ms)
-    expect figures_shown(tab)[3] > before + 100_000_000
+    expect ledger_shown(tab).supplied > before + 100_000_000
     start_over(tab, beginning)
-    expect figures_shown(tab) == nothing and tab.is_visible(invitation)
+    expect ledger_shown(tab) == nothing and tab.is_visible(invitation)
   }
 }

@@ -141,7 +141,7 @@ test "the other views show cold and hot gas, ash, and where there's enough for p
   (rich, poor) = (color_around(tab, Point { x: 14.0, y: 0.0 }), color_around(tab, hottest))
   expect rich.g > rich.r + 15 and rich.g > rich.b + 15
   expect poor.b > poor.g + 25
-  expect tab.texts(css(".tally dd")) == [world.galaxy.disc.planets().with_commas()]
+  expect tab.texts(css(".tally dd")) == [world.galaxy.disc.ledger().planets.with_commas()]
 
   systems = planets.scatter().filter(system => system.rank < 0.3 and system.orbit.ring > 8)
   has_planets = systems.map(system => world.galaxy.disc.cells[system.cell].planets() > 0)

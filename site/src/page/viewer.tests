@@ -2,7 +2,7 @@
 // zooming.
 import test_tabs { BrowserTab, TestColor, css, open_blank_tab, wait }
 import ../cell { Cell }
-import ../disc
+import ../disc { Ledger }
 import ../rings { Point }
 import ./landmarks { circle }
 
@@ -186,15 +186,33 @@ pub fn flip_infall(tab: BrowserTab) {
 
 // ## The figures
 
-// The ledger's four figures, then With planets, and then Reborn if it's there.
-pub fn figures_shown(tab: BrowserTab) -> List<Int> {
-  tab.texts(css(":is(.ledger, .tally) dd"))
-    .map(text => text.replace(",", "").to_int() else panic("not a number"))
+// The figures in one part of the page, by their names.
+fn figures_in(tab: BrowserTab, part: Str) -> Map<Text, Text> {
+  texts = tab.texts(css("{part} :is(dt, dd)"))
+  Map.of(List.filled_by(texts.size / 2, k => (texts[2 * k], texts[2 * k + 1])), pair => pair)
 }
 
-pub fn ledger_shown(tab: BrowserTab) -> disc.Ledger {
-  figures = figures_shown(tab)
-  disc.Ledger { gas: figures[0], stars: figures[1], remnants: figures[2], supplied: figures[3] }
+pub fn suns_in(figure: Str) -> Int { figure.replace(",", "").to_int() else panic("not a number") }
+
+// The galaxy's ledger, or in the Yours view the viewer's.
+pub fn ledger_shown(tab: BrowserTab) -> Ledger {
+  figures = figures_in(tab, ":is(.ledger, .tally)")
+  reborn = figures.get("Reborn").map(figure => suns_in(figure))
+  expect figures.size == if reborn is none { 5 } else { 6 }
+  Ledger {
+    gas: suns_in(figures["Gas"]),
+    stars: suns_in(figures["Stars"]),
+    remnants: suns_in(figures["Remnants"]),
+    supplied: suns_in(figures[if reborn is none { "Suns supplied" } else { "Suns poured" }]),
+    planets: suns_in(figures["With planets"]),
+    reborn,
+  }
+}
+
+// Whether every figure of the viewer's ledger is more than this.
+pub fn is_all_over(yours: Ledger, least: Int) -> Bool {
+  Ledger { gas, stars, remnants, supplied, planets, reborn } = yours
+  reborn is some(suns) and [gas, stars, remnants, supplied, planets, suns].all(it => it > least)
 }
 
 // Reads Suns poured in the Yours view, once the figures have caught up.
