@@ -6,7 +6,7 @@ import ../rings { Point }
 import ./landmarks { carried }
 import ./viewer {
   brightness, color_around, color_at, flip_infall, ledger_shown, mouse, open_galaxy, pixel_of,
-  play_for, set_spin, start_over, suns_poured, watch,
+  play_for, probe_shown, set_spin, start_over, suns_in, suns_poured, watch,
 }
 
 with test_tabs
@@ -113,8 +113,7 @@ test "at twice the spin, the rings go twice as far" {
   // The first of the twelve ticks was still at the usual spin.
   mouse.move(tab, pixel_of(carried(rim, 23.0 / 6.0)))
   wait(500ms)
-  cold = tab.texts(css(".probe dd"))[0].replace(",", "").to_int() else panic("not a number")
-  expect cold > 3_000_000
+  expect suns_in(probe_shown(tab)["Cold gas"]) > 3_000_000
 }
 
 // ## The views and the help

@@ -4,7 +4,7 @@ import ../rings { Point }
 import ./landmarks { first_world }
 import ./viewer {
   brightness, colors_in_a_circle, figures_of, ledger_shown, mouse, open_galaxy, pixel_of,
-  suns_poured, watch,
+  probe_shown, suns_poured, watch,
 }
 
 with test_tabs
@@ -110,7 +110,7 @@ test "with only a keyboard, the viewer can aim at a cloud, read it and spark it"
   tab.press("tab")
   for name in ["right", "right", "up"] { tab.press(name) }
   wait(500ms)
-  expect tab.texts(css(".probe dd")) == figures_of(cell)
+  expect probe_shown(tab) == figures_of(cell)
 
   // The aim shows even against the bright core.
   watch(tab, 250ms)
@@ -145,14 +145,14 @@ test "the keys can aim wherever a mouse can point, and look around" {
     hold_key(tab, name, repeats)
     wait(250ms)
     cell = world.cell_at(Point { x, y }) else panic("that's beyond the rim")
-    expect tab.texts(css(".probe dd")) == figures_of(cell)
+    expect probe_shown(tab) == figures_of(cell)
   }
 
   // At twice the size, the camera moves by ten rings.
   for name in ["+", "shift+right"] { tab.press(name) }
   wait(250ms)
   cell = world.cell_at(Point { x: 20.0, y: 32.75 }) else panic("that's beyond the rim")
-  expect tab.texts(css(".probe dd")) == figures_of(cell)
+  expect probe_shown(tab) == figures_of(cell)
   expect ledger_shown(tab) == world.galaxy.disc.ledger()
 }
 

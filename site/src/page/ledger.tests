@@ -5,7 +5,7 @@ import ../rings { Point }
 import ./landmarks { first_world }
 import ./viewer {
   change_tab_and_return, flip_infall, invitation, is_all_over, ledger_shown, mouse, open_galaxy,
-  pixel_of, play_for, start_over,
+  pixel_of, play_for, probe_shown, start_over,
 }
 
 with test_tabs
@@ -98,7 +98,7 @@ test "the Yours view has your figures in place of the galaxy's, and asks for gas
   mouse.tap(tab, pixel_of(Point { x: -25.0, y: 0.0 }))
   wait(500ms)
   expect ledger_shown(tab) == Ledger { ..nothing, gas: 107_978_941, supplied: 107_978_941 }
-  expect tab.texts(css(".probe dd"))[4] == "2,938,310" and not tab.is_visible(invitation)
+  expect probe_shown(tab)["Yours"] == "2,938,310" and not tab.is_visible(invitation)
 
   tab.press("1")
   expect tab.texts(css(".total :is(dt, dd)")) == ["Suns supplied", "29,522,336,445"]

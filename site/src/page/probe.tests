@@ -4,7 +4,9 @@ import ../galaxy
 import ../rings { Point }
 import ../world { Brush }
 import ./landmarks { best_place, first_world, is_ready_with, some_places }
-import ./viewer { figures_of, ledger_shown, mouse, open_galaxy, pixel_of, play_for, set_spin }
+import ./viewer {
+  figures_of, ledger_shown, mouse, open_galaxy, pixel_of, play_for, probe_shown, set_spin,
+}
 
 with test_tabs
 
@@ -15,8 +17,9 @@ test "the probe describes the cell under the pointer" {
   cell = world.cell_at(at) else panic("that's beyond the rim")
   mouse.move(tab, pixel_of(at))
   wait(500ms)
-  shown = tab.texts(css(".probe dd"))
-  expect shown[0] == cell.cold.mass().with_commas() and shown[2] == cell.stars().with_commas()
+  shown = probe_shown(tab)
+  expect shown["Cold gas"] == cell.cold.mass().with_commas()
+    and shown["Stars"] == cell.stars().with_commas()
   expect tab.is_visible("Ready to spark.")
 
   expect tab.count(css(".verdict.is-ready")) == 1
@@ -56,13 +59,14 @@ test "the probe's figures foretell whether a spark adds to a cell's planets" {
     wait(500ms)
     expect tab.texts(css(".probe dt"))
       == ["Cold gas", "Ash in it", "Stars", "With planets", "Yours"]
-    before = tab.texts(css(".probe dd"))
-    expect before == figures_of(cell) and before[1] == percent
+    before = probe_shown(tab)
+    expect before == figures_of(cell) and before["Ash in it"] == percent
 
     mouse.tap(tab, pixel_of(at))
     wait(500ms)
-    after = tab.texts(css(".probe dd"))
-    expect after[2] != before[2] and (after[3] != before[3]) == (percent == "1.00%")
+    after = probe_shown(tab)
+    expect after["Stars"] != before["Stars"]
+      and (after["With planets"] != before["With planets"]) == (percent == "1.00%")
   }
 }
 
@@ -71,15 +75,14 @@ test "in every view, the probe gives all that's yours in a cell, whatever it has
   (tab, at) = (open_galaxy(), Point { x: -25.0, y: 0.0 })
   mouse.tap(tab, pixel_of(at))
   wait(500ms)
-  expect tab.texts(css(".probe dd"))[4] == "2,938,310"
+  expect probe_shown(tab)["Yours"] == "2,938,310"
 
   tab.press("s")
   mouse.tap(tab, pixel_of(at))
   for shortcut in ["1", "2", "3", "4", "5"] {
     tab.press(shortcut)
     wait(500ms)
-    expect tab.is_visible("Giants are burning here.")
-      and tab.texts(css(".probe dd"))[4] == "2,938,310"
+    expect tab.is_visible("Giants are burning here.") and probe_shown(tab)["Yours"] == "2,938,310"
   }
 }
 
@@ -98,8 +101,9 @@ test "the probe's Yours adds up a cell's gas, stars and remnants" {
   expect tab.is_visible("1,130 million years")
   mouse.move(tab, pixel_of(at))
   wait(500ms)
-  shown = tab.texts(css(".probe dd"))
-  expect (shown[0], shown[2], shown[4]) == ("1,623,408", "1,337,256", "3,215,955")
+  shown = probe_shown(tab)
+  expect (shown["Cold gas"], shown["Stars"], shown["Yours"])
+    == ("1,623,408", "1,337,256", "3,215,955")
 
   // The page doesn't show the three parts, so the same steps are taken here without it.
   still = galaxy.Conditions { spin: 0.0 }

@@ -222,16 +222,18 @@ pub fn suns_poured(tab: BrowserTab) -> Int {
   ledger_shown(tab).supplied
 }
 
-// The figures under the pointer, as they should be written.
-pub fn figures_of(cell: Cell) -> List<Text> {
+pub fn probe_shown(tab: BrowserTab) -> Map<Text, Text> { figures_in(tab, ".probe") }
+
+// The probe's figures for a cell, as they should be written.
+pub fn figures_of(cell: Cell) -> Map<Text, Text> {
   percent = (F64(cell.cold.ash()) / F64(cell.cold.mass()) * 10_000.0).floor() / 100.0
-  [
-    cell.cold.mass().with_commas(),
-    "{percent.to_fixed(2)}%",
-    cell.stars().with_commas(),
-    cell.planets().with_commas(),
-    cell.yours().with_commas(),
-  ]
+  var figures = Map<Text, Text>()
+  figures["Cold gas"] = cell.cold.mass().with_commas()
+  figures["Ash in it"] = "{percent.to_fixed(2)}%"
+  figures["Stars"] = cell.stars().with_commas()
+  figures["With planets"] = cell.planets().with_commas()
+  figures["Yours"] = cell.yours().with_commas()
+  figures
 }
 
 pub const invitation = "Pour some gas to follow it here."
