@@ -3,6 +3,7 @@ import gpu
 import widgets/tooltips
 import ./controls
 import ./help
+import ./intent
 import ./lens
 import ./pointer
 import ./readout
@@ -66,19 +67,20 @@ view Page() {
     class="dark"
     class.zoomed={lens.zoom > 1.2}
     on.keydown={help.press(event)}
-    on.pointerup={pointer.note_release(event)}
     // A pinch on a trackpad comes as the wheel with Ctrl, and would magnify the page.
     on.wheel={if event.ctrl { event.prevent_default() }}
   >
-    <pointer.Canvas/>
-    <header class="title">
-      <h1>"Ashes of the Galaxy"</h1>
-      <views.Chooser has_poured={readout.has_poured}/>
-    </header>
-    <readout.Readout is_yours={views.chosen == :yours}/>
-    <lens.ZoomButtons/>
-    <controls.Toolbar><help.Help/></controls.Toolbar>
-    <tooltips.Tooltips/>
-    if @has_gpu == false { <p class="trouble">"This page needs WebGPU."</p> }
+    <intent.Lookout on.landing={pointer.note(value)}>
+      <pointer.Canvas/>
+      <header class="title">
+        <h1>"Ashes of the Galaxy"</h1>
+        <views.Chooser has_poured={readout.has_poured}/>
+      </header>
+      <readout.Readout is_yours={views.chosen == :yours}/>
+      <lens.ZoomButtons/>
+      <controls.Toolbar><help.Help/></controls.Toolbar>
+      <tooltips.Tooltips/>
+      if @has_gpu == false { <p class="trouble">"This page needs WebGPU."</p> }
+    </intent.Lookout>
   </main>
 }

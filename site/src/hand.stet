@@ -2,6 +2,7 @@
 // in milliseconds, on the clock that frames use.
 import shading { Vec2, vec2 }
 import extra/gestures { Motion, Pointers }
+import ./intent { Context, Intent, Landing }
 
 // A press takes a moment to become a hold, since it may yet turn out to be a tap or a pinch.
 const hold_milliseconds = 120.0
@@ -12,21 +13,10 @@ const toss_milliseconds = 500.0
 // A drag uses the tool at places this far apart, which is a spark's reach on the smallest phone.
 const spacing: F32 = 7
 
-// A press that begins this soon after a click, and this near it, may be half of a double click.
-const double_click_milliseconds = 500.0
-const double_click_pixels: F32 = 30
-
-// Where and when a pointer was lifted.
-pub data Release { at: Vec2, time: F64 }
-
-fn Release.is_doubled_by(self, event: PointerEvent) -> Bool {
-  event.time_stamp - @time <= double_click_milliseconds
-    and (place_of(event) - @at).length() <= double_click_pixels
-}
-
-// A press of the tool, by the pointer that has this `id`. Its `trail` has the places that it's
+// A press on the canvas, by the pointer that has this `id`. Its `trail` has the places that it's
 // passed since the tool was last used.
 data Press {
+  intent: Intent,
   id: Int,
   is_finger: Bool,
   number: Int,
@@ -52,90 +42,84 @@ fn Press.take_trail(edit self) -> List<Use> {
 // What the tool is to do in one frame, in order.
 pub data Work { uses: List<Use> = [] }
 
-// What the pointers that are down on the canvas are for. A `stray` press wasn't meant for the
-// galaxy, but may still become a pinch. One that has closed a panel is `spent`, and so is any
-// finger that joins it.
-type Grip = tool(Press) | camera | stray(id: Int) | spent
-
-// `at` is none while no pointer is over the canvas. A press may begin and end between two frames,
-// so its `work` is kept until the next one. `uncovered_by` is the latest click on a button that
-// then went away. `fingers` counts those that have landed on the page since it last had none.
+// `at` is none while no pointer is over the canvas, and `latest` while none is down on it. That
+// press's intent goes for all that are. A press may begin and end between two frames, so its `work`
+// is kept until the next one.
 pub type Hand {
   pub at: Vec2? = none,
-  pub uncovered_by: Release? = none,
-  grip: Grip = :camera,
+  latest: Press? = none,
   work: Work = Work {},
   presses: Int = 0,
   pointers: Pointers = Pointers.new(),
-  fingers: Int = 0,
+  context: Context = Context(),
 }
   // A finger has no tool once a second has landed.
-  claim if @grip is :tool(press) and press.is_finger { @fingers <= 1 }
+  claim if @latest is some(press) and press.intent == :tool and press.is_finger {
+    @context.fingers <= 1
+  }
 
 pub fn Hand.new() -> Hand { Hand {} }
 
 fn place_of(event: PointerEvent) -> Vec2 { vec2(F32(event.x), F32(event.y)) }
 
-// A finger has landed anywhere on the page. If that's on the canvas, `press` comes next.
-pub fn Hand.add_finger(edit self, is_alone: Bool) {
-  @fingers = if is_alone { 1 } else { @fingers + 1 }
-  if @fingers > 1 and @grip is :tool(press) and press.is_finger { @grip = :stray(press.id) }
-}
-
-// One finger or the main button uses the tool.
-pub fn Hand.press(edit self, event: PointerEvent, closes_panel: Bool = false) {
-  @pointers.press(event)
-  @at = place_of(event)
-  is_alone = @pointers.count() == 1
-  @grip = if closes_panel or (@grip is :spent and not is_alone) {
-    :spent
-  } else if not is_alone or event.button != 0 {
-    :camera
-  } else if event.touch and @fingers > 1 {
-    :stray(event.id)
-  } else if @uncovered_by is some(click) and click.is_doubled_by(event) {
-    :stray(event.id)
-  } else {
-    @presses += 1
-    :tool(Press {
-      id: event.id,
-      is_finger: event.touch,
-      number: @presses,
-      began_at: event.time_stamp,
-      at: place_of(event),
-    })
+// A pointer has landed anywhere on the page. If that's on the canvas, `press` comes next.
+pub fn Hand.note(edit self, landing: Landing) {
+  @context.note(landing)
+  if edit @latest is some(press) and press.intent == :tool and press.is_finger {
+    if @context.has_second_finger() { press.intent = :stray }
   }
 }
 
-// Any other drag moves the camera, by the motion that this returns.
+pub fn Hand.press(edit self, event: PointerEvent) {
+  @pointers.press(event)
+  @at = place_of(event)
+  @presses += 1
+  joined = if @pointers.count() > 1 { @latest?.intent } else { none }
+  @latest = Press {
+    intent: @context.intent_of(event, joined),
+    id: event.id,
+    is_finger: event.touch,
+    number: @presses,
+    began_at: event.time_stamp,
+    at: place_of(event),
+  }
+}
+
+// Returns the motion of a drag that's meant for the camera.
 pub fn Hand.move(edit self, event: PointerEvent) -> Motion? {
   @at = place_of(event)
   motion = @pointers.move(event)
-  if edit @grip is :tool(press) and press.id == event.id { press.go_to(place_of(event)) }
-  if @grip is :camera { motion } else { none }
+  if edit @latest is some(press) and press.intent == :tool and press.id == event.id {
+    press.go_to(place_of(event))
+  }
+
+  if @latest?.intent == Intent.camera { motion } else { none }
 }
 
-// Ends the press of the tool, if it's this pointer's.
-fn Hand.take_press(edit self, event: PointerEvent) -> Press? {
-  :tool(press) = copy @grip else return none
-  if press.id != event.id { return none }
-  @grip = :camera
-  press
+// Ends this pointer's press, and returns it if it had the tool. Whatever is still down then moves
+// the camera, unless it's spent.
+fn Hand.end_press(edit self, event: PointerEvent) -> Press? {
+  press = try copy @latest
+  is_ending = press.id == event.id and press.intent != :spent
+  if @pointers.count() == 0 {
+    @latest = none
+  } else if is_ending {
+    @latest = Press { ..press, intent: :camera }
+  }
+
+  if is_ending and press.intent == :tool { press } else { none }
 }
 
 // The same, but the tool is first used along the last of its way.
 fn Hand.finish_press(edit self, event: PointerEvent) -> Press? {
-  var press = try @take_press(event)
+  var press = try @end_press(event)
   if not press.trail.is_empty() { @work.uses.extend(press.take_trail()) }
   press
 }
 
 // The main button is up, though the pointer hasn't been lifted. That ends its press with no tap,
 // and leaves any other button to move the camera.
-pub fn Hand.lose_main_button(edit self, event: PointerEvent) {
-  _ = @finish_press(event)
-  if @grip is :stray(id) and id == event.id { @grip = :camera }
-}
+pub fn Hand.lose_main_button(edit self, event: PointerEvent) { _ = @finish_press(event) }
 
 pub fn Hand.lift(edit self, event: PointerEvent) {
   went_nowhere = @pointers.lift(event)
@@ -147,14 +131,14 @@ pub fn Hand.lift(edit self, event: PointerEvent) {
 
 pub fn Hand.cancel(edit self, event: PointerEvent) {
   @pointers.cancel(event)
-  _ = @take_press(event)
+  _ = @end_press(event)
 }
 
 // Ends every press, with no tap. Nothing comes of those pointers until they're pressed again.
 pub fn Hand.let_go(edit self) {
   @pointers = Pointers.new()
-  @fingers = 0
-  @grip = :camera
+  @latest = none
+  @context.forget_fingers()
 }
 
 // A key's tap is a press of its own.
@@ -164,8 +148,8 @@ pub fn Hand.tap(edit self, at: Vec2) {
 }
 
 pub fn Hand.take_work(edit self, now: F64) -> Work {
-  if edit @grip is :tool(press) and now - press.began_at > hold_milliseconds {
-    @work.uses.extend(press.take_trail())
+  if edit @latest is some(press) and press.intent == :tool {
+    if now - press.began_at > hold_milliseconds { @work.uses.extend(press.take_trail()) }
   }
 
   replace(edit @work, Work {})

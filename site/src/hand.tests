@@ -1,3 +1,5 @@
+import ./intent { Release }
+
 type Pixels = Int where -60 <= it <= 60
 type Milliseconds = Int where 1 <= it <= 200
 
@@ -22,7 +24,8 @@ fn drag(
 ) -> Outcome {
   var event = copy start
   var outcome = Outcome { path: [place_of(event)], taps: [], held: [], panned: Vec2.zero() }
-  hand.press(event, closes_panel: closes_panel)
+  hand.note(Landing { closes_panel })
+  hand.press(event)
   for step in steps {
     event.x += F64(step.dx)
     event.y += F64(step.dy)
@@ -117,13 +120,18 @@ test "a press that closes a panel does nothing else, and the next is as usual" (
   expect outcome.taps.is_empty() and outcome.held.is_empty() and outcome.panned == Vec2.zero()
 
   // That holds even after a press whose release was never heard.
-  if each(false, true) { hand.press(start, closes_panel: true) }
+  if each(false, true) {
+    hand.note(Landing { closes_panel: true })
+    hand.press(start)
+  }
+
   expect drag(edit hand, start, steps) == drag(edit fresh, start, steps)
 }
 
 test "a finger that joins one that closed a panel does nothing either" (steps: Steps) {
   var hand = Hand()
-  hand.press(PointerEvent { id: 1, touch: true, x: 200.0 }, closes_panel: true)
+  hand.note(Landing { closes_panel: true })
+  hand.press(PointerEvent { id: 1, touch: true, x: 200.0 })
   outcome = drag(edit hand, PointerEvent { id: 2, touch: true }, steps)
   expect outcome.taps.is_empty() and outcome.held.is_empty() and outcome.panned == Vec2.zero()
 }
@@ -152,7 +160,7 @@ test "a press is stray just if it's within half a second and 30 pixels of a butt
 ) {
   (dx, dy, time) = each((x, y, delay), (18, -24, 500), (18, -24, 501), (19, -24, 0))
   var hand = Hand(), fresh = Hand()
-  hand.uncovered_by = Release { at: vec2(100, 200), time: 7000.0 }
+  hand.note(Landing { uncovered_by: Release { at: vec2(100, 200), time: 7000.0 } })
   start = PointerEvent {
     x: F64(100 + dx),
     y: F64(200 + dy),
@@ -169,7 +177,7 @@ test "a press is stray just if it's within half a second and 30 pixels of a butt
 
 test "the third of three quick clicks is stray too, and a pinch that begins there still zooms" {
   var hand = Hand()
-  hand.uncovered_by = Release { at: Vec2.zero(), time: 0.0 }
+  hand.note(Landing { uncovered_by: Release { at: Vec2.zero(), time: 0.0 } })
   for time_stamp in [120.0, 240.0] {
     expect drag(edit hand, PointerEvent { time_stamp }, []).taps.is_empty()
   }
@@ -184,21 +192,21 @@ test "a finger does nothing while another is off the canvas, but a mouse is as u
 ) {
   var hand = Hand(), fresh = Hand()
   start = PointerEvent { touch: each(false, true) }
-  hand.add_finger(true)
-  hand.add_finger(false)
+  hand.note(Landing { finger: :first })
+  hand.note(Landing { finger: :another })
   (outcome, usual) = (drag(edit hand, start, steps), drag(edit fresh, start, steps))
   expect outcome == if start.touch { Outcome { ..usual, taps: [], held: [] } } else { usual }
 
-  hand.add_finger(true)
+  hand.note(Landing { finger: :first })
   expect drag(edit hand, start, steps) == usual
 }
 
 test "a second finger off the canvas ends a finger's hold, and not a mouse's" {
   var hand = Hand()
   start = PointerEvent { touch: each(false, true) }
-  hand.add_finger(true)
+  hand.note(Landing { finger: :first })
   hand.press(start)
-  hand.add_finger(false)
+  hand.note(Landing { finger: :another })
   expect hand.move(PointerEvent { ..start, x: 90.0, time_stamp: 200.0 }) is none
   expect hand.take_work(300.0).uses.is_empty() == start.touch
 }
@@ -206,7 +214,10 @@ test "a second finger off the canvas ends a finger's hold, and not a mouse's" {
 test "a press ends with the main button, with no tap, and another then moves the camera" {
   var hand = Hand()
   is_stray = each(false, true)
-  if is_stray { hand.uncovered_by = Release { at: Vec2.zero(), time: 0.0 } }
+  if is_stray {
+    hand.note(Landing { uncovered_by: Release { at: Vec2.zero(), time: 0.0 } })
+  }
+
   moved = PointerEvent { x: 14.0, time_stamp: 50.0 }
   hand.press(PointerEvent {})
   _ = hand.move(moved)

@@ -2,7 +2,8 @@
 import browser
 import shading { Vec2, vec2 }
 import extra/gestures
-import ./hand { Hand, Release, Work }
+import ./hand { Hand, Work }
+import ./intent { Landing }
 import ./lens
 import ./stage { Stage }
 
@@ -17,12 +18,7 @@ pub var canvas: HTMLCanvasElement? = none
 var viewer = Hand()
 pub live at = @viewer.at
 
-// Whether a menu or a panel was open when the latest press began.
-var was_panel_open = false
-
-// The latest release anywhere on the page, and the latest button that one has clicked.
-var released: Release? = none
-var clicked: (Element, Release)? = none
+pub fn note(landing: Landing) { @viewer.note(landing) }
 
 pub fn take_work(now: F64) -> Work { @viewer.take_work(now) }
 
@@ -73,57 +69,14 @@ fn move(event: PointerEvent) {
   if @viewer.move(event) is some(motion) { lens.follow(motion) }
 }
 
-// A panel has already closed by the time that the canvas hears the press. This listener hears it
-// sooner, since it's there before any panel has opened.
-fn watch_panels() {
-  window.on_pointerdown(
-    _ => @was_panel_open = document.query_selector("[aria-expanded=true]") is not none,
-    capture: true,
-  )
-}
-
-pub fn note_release(event: PointerEvent) {
-  @released = Release { at: vec2(F32(event.client_x), F32(event.client_y)), time: event.time_stamp }
-}
-
-// A key clicks a button too, but then the `detail` is 0.
-fn note_click(event: browser.PointerEvent) {
-  button = event.target?.as<Element>()?.closest("button") else return
-  if event.detail > 0 and @released is some(release) { @clicked = (button, release) }
-}
-
-// Tells the hand, as a press begins, if the button that was last clicked has gone away.
-fn watch_buttons() {
-  window.on_click(event => note_click(event), capture: true)
-  window.on_pointerdown(
-    _ => if @clicked is some((button, release)) and not button.is_connected {
-      @viewer.uncovered_by = release
-    },
-    capture: true,
-  )
-}
-
-// A finger `is_primary` if no other was down when it landed.
-fn watch_fingers() {
-  window.on_pointerdown(
-    event => if event.pointer_type == "touch" { @viewer.add_finger(event.is_primary) },
-    capture: true,
-  )
-}
-
 pub view Canvas() {
   <canvas
     role="img"
     aria-label="A turning spiral galaxy. The arrow keys aim, and Enter uses the tool."
     tabindex="0"
-    on.mount={
-      @canvas = element
-      watch_panels()
-      watch_buttons()
-      watch_fingers()
-    }
+    on.mount={@canvas = element}
     on.keydown={press_key(event)}
-    on.pointerdown={@viewer.press(event, closes_panel: @was_panel_open)}
+    on.pointerdown={@viewer.press(event)}
     on.pointermove={move(event)}
     on.pointerup={@viewer.lift(event)}
     on.pointercancel={@viewer.cancel(event)}
