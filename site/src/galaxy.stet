@@ -287,16 +287,17 @@ pub fn Galaxy.spark_or_chill(edit self, at: Point, reach: F64) {
   claim @has_matter_of(old self)
 
   if @spark(at, reach) > 0 { return }
-  prove not old @has_ready_cell(at, reach)
-  prove every other in 0..cell_count { @disc.cells[other] == before[other] }
   id = @cloud_to_chill(at, reach) else return
-  prove circle.has(id)
+  @disc.chill(id)
+  @give_birth(id)
+
+  // The claims speak of the cells as they were before the spark. These steps say that this one was
+  // the heaviest then, and is the only one to have changed. Without them the proof is a long
+  // search.
   prove every other in circle {
     before[other].giants.mass() > 0 or before[other].gas() <= before[id].gas()
   }
 
-  @disc.chill(id)
-  @give_birth(id)
   prove every other in 0..cell_count { other == id or @disc.cells[other] == before[other] }
 }
 

@@ -28,14 +28,12 @@ pub fn Tools.apply(
 }
 
 fn Tools.hold(edit self, edit world: World, press: Int, brush: Brush, seconds: F64) {
-  // A hold chills nothing, and its press is marked just when it sparks a ready cell.
+  // A hold chills nothing, and its press is remembered just when it sparks a ready cell.
   claim world.galaxy.has_hot_gas_of(old world.galaxy)
   claim @last_to_light
     == if old world.would_light(brush) { some(press) } else { old @last_to_light }
 
-  before = world.galaxy.nurseries.size
-  world.hold(brush, seconds)
-  if world.galaxy.nurseries.size > before { @last_to_light = press }
+  if world.hold(brush, seconds) { @last_to_light = press }
 }
 
 fn Tools.tap(self, edit world: World, press: Int, brush: Brush) {

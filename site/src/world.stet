@@ -105,32 +105,40 @@ pub spec fn World.would_light(self, brush: Brush) -> Bool {
     and @galaxy.has_ready_cell(@rotation().carry(brush.at, @galaxy.rotation), brush.reach)
 }
 
+// The viewer aims at the rings as they're shown, which is a little ahead of the last tick.
+fn World.aim_of(self, brush: Brush) -> Point { @rotation().carry(brush.at, @galaxy.rotation) }
+
 pub fn World.tap(edit self, brush: Brush, may_chill: Bool = true) {
   claim if brush.tool == :spark { @supplied() == old @supplied() }
   claim @poured() - old @poured() == @supplied() - old @supplied()
 
-  @apply(brush, 1.0, may_chill: may_chill)
-  @splashes.push(Splash { brush, strength: 1.0 })
-}
-
-pub fn World.hold(edit self, brush: Brush, seconds: F64) {
-  claim if brush.tool == :spark { @supplied() == old @supplied() }
-  claim @poured() - old @poured() == @supplied() - old @supplied()
-  claim @galaxy.has_hot_gas_of(old @galaxy)
-  claim (@galaxy.nurseries.size > old @galaxy.nurseries.size) == old @would_light(brush)
-
-  @apply(brush, seconds * taps_a_second)
-  if @splashes.all(splash => splash.age > 0.08) { @splashes.push(Splash { brush, strength: 0.45 }) }
-}
-
-fn World.apply(edit self, brush: Brush, taps: F64, may_chill: Bool = false) {
-  // The viewer aims at the rings as they're shown, which is a little ahead of the last tick.
-  at = @rotation().carry(brush.at, @galaxy.rotation)
+  at = @aim_of(brush)
   match brush.tool {
-    :pour => @galaxy.pour(at, brush.reach, toss_depth * taps)
+    :pour => @galaxy.pour(at, brush.reach, toss_depth)
     :spark if may_chill => @galaxy.spark_or_chill(at, brush.reach)
     :spark => _ = @galaxy.spark(at, brush.reach)
   }
 
   @revision += 1
+  @splashes.push(Splash { brush, strength: 1.0 })
+}
+
+// Returns whether it lit a cell.
+pub fn World.hold(edit self, brush: Brush, seconds: F64) -> ignorable Bool {
+  claim if brush.tool == :spark { @supplied() == old @supplied() }
+  claim @poured() - old @poured() == @supplied() - old @supplied()
+  claim @galaxy.has_hot_gas_of(old @galaxy)
+  claim (@galaxy.nurseries.size > old @galaxy.nurseries.size) == old @would_light(brush)
+  claim result == old @would_light(brush)
+
+  at = @aim_of(brush)
+  var lit = 0
+  match brush.tool {
+    :pour => @galaxy.pour(at, brush.reach, toss_depth * (seconds * taps_a_second))
+    :spark => lit = @galaxy.spark(at, brush.reach)
+  }
+
+  @revision += 1
+  if @splashes.all(splash => splash.age > 0.08) { @splashes.push(Splash { brush, strength: 0.45 }) }
+  lit > 0
 }
