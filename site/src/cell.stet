@@ -1,6 +1,8 @@
 // One cell of the galaxy, and all that can happen inside it.
 import ./matter { Element, Mass, Matter, Share, is_fair_share, marked_in, whole }
 
+part hosts
+
 // A cloud needs this many suns of cold gas before it can form stars.
 pub const enough_cold_gas = 1_000_000
 
@@ -28,16 +30,6 @@ const elder_share: Share = 700
 const oxygen_yield: Share = 36
 const carbon_yield: Share = 32
 const iron_yield: Share = 50
-
-// How much of the stars of each age have planets. The planets themselves weigh too little to be in
-// the ledger.
-data Hosts { young: Mass = 0, suns: Mass = 0, elders: Mass = 0 }
-
-fn Hosts.mass(self) -> Int { @young + @suns + @elders }
-
-spec fn Hosts.is_within(self, all: Hosts) -> Bool {
-  @young <= all.young and @suns <= all.suns and @elders <= all.elders
-}
 
 // Giants explode within a few million years of their birth. The other stars begin as `young`, and
 // slowly become `suns`, then `elders`, and at last `remnants`.
@@ -332,51 +324,6 @@ pub fn Cell.explode(edit self) {
 fn Cell.cooling_share(self) -> Share {
   thickness = min(@gas() / 150_000, 32)
   max(thickness * thickness * 3 / 10, 30)
-}
-
-// The suns of stars that move on as a cell ages. Of those `swollen`, `new_elders` is what's left.
-data Aging { dead: Size, swollen: Size, new_elders: Size, matured: Size }
-
-// Hosts move on along with the stars that they're among.
-fn Hosts.follow(edit self, aging: Aging) {
-  claim @has_followed(old self, aging)
-
-  // Most cells have none.
-  if @mass() == 0 { return }
-  swollen = marked_in(aging.swollen, swelling_share, @suns)
-  matured = marked_in(aging.matured, maturing_share, @young)
-  @elders -= marked_in(aging.dead, dying_share, @elders)
-  @elders += marked_in(aging.new_elders, elder_share, swollen)
-  @suns += matured - swollen
-  @young -= matured
-}
-
-spec fn Hosts.has_followed(self, before: Hosts, aging: Aging) -> Bool {
-  dead = marked_in(aging.dead, dying_share, before.elders)
-  swollen = marked_in(aging.swollen, swelling_share, before.suns)
-  matured = marked_in(aging.matured, maturing_share, before.young)
-  @young == before.young - matured
-    and @suns == before.suns + matured - swollen
-    and @elders == before.elders - dead + marked_in(aging.new_elders, elder_share, swollen)
-}
-
-// Some stars that are among others stay among them, and lose no more than they do.
-proof fn stays_within(part: Hosts, all: Hosts, aged_part: Hosts, aged_all: Hosts, aging: Aging) {
-  require aged_part.has_followed(part, aging) and aged_all.has_followed(all, aging)
-  require part.is_within(all)
-
-  claim aged_part.is_within(aged_all)
-  claim 0 <= part.mass() - aged_part.mass() <= all.mass() - aged_all.mass()
-}
-
-spec fn Hosts.is_aged_from(self, before: Hosts) -> Bool {
-  Hosts { young, suns, elders } = before
-  matured = young * maturing_share / whole
-  swollen = suns * swelling_share / whole
-  dead = elders * dying_share / whole
-  (@young - (young - matured)).abs() <= 3
-    and (@suns - (suns + matured - swollen)).abs() <= 3
-    and (@elders - (elders + swollen * elder_share / whole - dead)).abs() <= 6
 }
 
 // Some hot gas cools, and some stars of each age move on to the next.

@@ -1,11 +1,7 @@
-fn cloud_of(gas: Matter) -> Cell {
-  var cell = Cell()
-  cell.add_cold_gas(gas)
-  cell
-}
+import ./samples { cloud }
 
 test "a cloud forms stars only once it has a million suns of cold gas" {
-  var cell = cloud_of(Matter { hydrogen: 999_999 })
+  var cell = cloud(Matter { hydrogen: 999_999 })
   cell.add_hot_gas(Matter { hydrogen: 5_000_000 })
   expect not cell.form_stars()
 
@@ -14,7 +10,7 @@ test "a cloud forms stars only once it has a million suns of cold gas" {
 }
 
 test "new stars inherit a tenth of each element in their cloud" {
-  var cell = cloud_of(Matter { hydrogen: 1_000_000, oxygen: 30_000, carbon: 5_009, iron: 700 })
+  var cell = cloud(Matter { hydrogen: 1_000_000, oxygen: 30_000, carbon: 5_009, iron: 700 })
   expect cell.form_stars()
   expect cell.giants == Matter { hydrogen: 40_000, oxygen: 1_200, carbon: 200, iron: 28 }
   expect cell.young == Matter { hydrogen: 60_000, oxygen: 1_800, carbon: 300, iron: 42 }
@@ -22,14 +18,14 @@ test "new stars inherit a tenth of each element in their cloud" {
 }
 
 test "a heavy cloud turns more of itself into stars, up to two fifths" {
-  var heavy = cloud_of(Matter { hydrogen: 2_500_000 })
-  var huge = cloud_of(Matter { hydrogen: 50_000_000 })
+  var heavy = cloud(Matter { hydrogen: 2_500_000 })
+  var huge = cloud(Matter { hydrogen: 50_000_000 })
   expect heavy.form_stars() and heavy.stars() == 500_000
   expect huge.form_stars() and huge.stars() == 20_000_000
 }
 
 test "a cloud waits for its giants to explode before it forms stars again" {
-  var cell = cloud_of(Matter { hydrogen: 9_000_000 })
+  var cell = cloud(Matter { hydrogen: 9_000_000 })
   expect cell.form_stars()
   expect not cell.form_stars()
 
@@ -38,7 +34,7 @@ test "a cloud waits for its giants to explode before it forms stars again" {
 }
 
 test "an explosion makes oxygen, leaves remnants and heats the cloud" {
-  var cell = cloud_of(Matter { hydrogen: 1_000_000 })
+  var cell = cloud(Matter { hydrogen: 1_000_000 })
   expect cell.form_stars()
   cell.explode()
   expect cell.remnants.mass() == 6_000
@@ -47,7 +43,7 @@ test "an explosion makes oxygen, leaves remnants and heats the cloud" {
 }
 
 test "stars pass through every age, making carbon and then iron" {
-  var cell = cloud_of(Matter { hydrogen: 100_000_000 })
+  var cell = cloud(Matter { hydrogen: 100_000_000 })
   expect cell.form_stars()
 
   cell.age()
@@ -59,7 +55,7 @@ test "stars pass through every age, making carbon and then iron" {
 }
 
 test "each kind of star burns its own share of what it throws out" {
-  var cell = cloud_of(Matter { hydrogen: 10_000_000_000 })
+  var cell = cloud(Matter { hydrogen: 10_000_000_000 })
   expect cell.form_stars()
   for _ in 0..2 { cell.age() }
 
@@ -83,48 +79,41 @@ test "hot gas cools in time" {
 }
 
 test "chilling turns all the hot gas cold, with its ash and what's yours" {
-  var cell = cloud_of(Matter { hydrogen: 400_000, oxygen: 30, iron: 1, yours: 900, used: 200 })
+  var cell = cloud(Matter { hydrogen: 400_000, oxygen: 30, iron: 1, yours: 900, used: 200 })
   cell.add_hot_gas(Matter { hydrogen: 700_001, oxygen: 7, carbon: 5, yours: 60, used: 59 })
   cell.chill()
-  expect cell == cloud_of(Matter {
-    hydrogen: 1_100_001,
-    oxygen: 37,
-    carbon: 5,
-    iron: 1,
-    yours: 960,
-    used: 259,
-  })
+  expect cell
+    == cloud(Matter { hydrogen: 1_100_001, oxygen: 37, carbon: 5, iron: 1, yours: 960, used: 259 })
 }
 
 test "stars have planets once a hundredth of their cloud is ash" {
-  var poor = cloud_of(Matter { hydrogen: 1_980_100, oxygen: 19_900 })
+  var poor = cloud(Matter { hydrogen: 1_980_100, oxygen: 19_900 })
   expect poor.form_stars() and poor.planets() == 0
 
-  var rich = cloud_of(Matter { hydrogen: 1_980_000, oxygen: 10_000, carbon: 5_000, iron: 5_000 })
+  var rich = cloud(Matter { hydrogen: 1_980_000, oxygen: 10_000, carbon: 5_000, iron: 5_000 })
   expect rich.form_stars() and rich.planets() == 192_000
 }
 
 test "it's the cloud's ash that decides on planets, however the stars' share of it is rounded" {
-  var just_enough =
-    cloud_of(Matter { hydrogen: 990_000, oxygen: 5_009, carbon: 3_009, iron: 1_982 })
+  var just_enough = cloud(Matter { hydrogen: 990_000, oxygen: 5_009, carbon: 3_009, iron: 1_982 })
   expect just_enough.form_stars() and just_enough.planets() == just_enough.young.mass() > 0
 
-  var just_short = cloud_of(Matter { hydrogen: 990_009, oxygen: 9_999 })
+  var just_short = cloud(Matter { hydrogen: 990_009, oxygen: 9_999 })
   expect just_short.form_stars() and just_short.planets() == 0
 }
 
 test "ash in the hot gas makes no planets, and hot hydrogen prevents none" {
-  var poor = cloud_of(Matter { hydrogen: 1_000_000, oxygen: 9_000 })
+  var poor = cloud(Matter { hydrogen: 1_000_000, oxygen: 9_000 })
   poor.add_hot_gas(Matter { oxygen: 500_000 })
   expect poor.form_stars() and poor.planets() == 0
 
-  var rich = cloud_of(Matter { hydrogen: 990_000, oxygen: 10_000 })
+  var rich = cloud(Matter { hydrogen: 990_000, oxygen: 10_000 })
   rich.add_hot_gas(Matter { hydrogen: 5_000_000 })
   expect rich.form_stars() and rich.planets() == 60_000
 }
 
 test "planets go in the end, as their stars die" {
-  var cell = cloud_of(Matter { hydrogen: 1_000_000, iron: 50_000 })
+  var cell = cloud(Matter { hydrogen: 1_000_000, iron: 50_000 })
   expect cell.form_stars()
   cell.age()
   expect cell.planets() > 60_000
@@ -263,7 +252,7 @@ fn is_about(figures: [Int], expected: [Int], within: Int = 100) -> Bool {
 }
 
 test "a pour into an empty cell is all yours, and is reborn only once a star has thrown it out" {
-  var cell = cloud_of(poured(5_000_000))
+  var cell = cloud(poured(5_000_000))
   expect cell.form_stars()
   expect your_figures(cell) == [3_000_000, 2_000_000, 0] and cell.reborn() == 0
 
@@ -281,7 +270,7 @@ test "a pour into an empty cell is all yours, and is reborn only once a star has
 }
 
 test "a pour into a rich cloud has its share of the stars, the planets and the remnants" {
-  var cell = cloud_of(Matter { hydrogen: 2_900_000, oxygen: 100_000 })
+  var cell = cloud(Matter { hydrogen: 2_900_000, oxygen: 100_000 })
   cell.add_cold_gas(poured(2_000_000))
   expect cell.form_stars() and cell.yours() == 2_000_000
   expect is_about(your_figures(cell) + [cell.your_planets()], [1_200_000, 800_000, 0, 480_000])
@@ -311,7 +300,7 @@ test "pouring on old stars doesn't make them yours, nor their planets" {
 }
 
 test "a blast carries your gas next door, where the part that's used is reborn" {
-  var cell = cloud_of(Matter { hydrogen: 2_900_000, oxygen: 100_000 }), neighbor = Cell()
+  var cell = cloud(Matter { hydrogen: 2_900_000, oxygen: 100_000 }), neighbor = Cell()
   burn(edit cell, poured(2_000_000))
   neighbor.add_hot_gas(cell.blow_out(45))
   expect neighbor.gas() == 131_849 and is_about([neighbor.your_gas()], [52_740])
@@ -324,7 +313,7 @@ test "a blast carries your gas next door, where the part that's used is reborn" 
 }
 
 test "what's yours is exact for the heaviest cloud that there can be" {
-  var cell = cloud_of(poured(1_000_000_000_000_000))
+  var cell = cloud(poured(1_000_000_000_000_000))
   for _ in 0..20 {
     burn(edit cell, Matter {})
     age_by(edit cell, 15)
