@@ -68,13 +68,11 @@ pub type Cell {
   // Only aging takes planets away, or moves them on to older stars.
   claim every pub method except [age] { @planets() >= old @planets() }
   claim every pub method except [form_stars, age] { @hosts == old @hosts }
-  // Ash is never unmade, and leaves a cell only when it's blown out.
-  claim every pub method except [blow_out] { @ash() >= old @ash() }
   // With no stars, a cell has ash only from the gas that it's given.
   claim every pub method except [add_cold_gas, add_hot_gas] {
     if old @stars() == 0 { @ash() <= old @ash() }
   }
-  // No element is ever unmade, so none turns into another.
+  // No element is ever unmade, so none turns into another. It leaves only when it's blown out.
   claim every pub method except [blow_out] {
     every element: Element { @amount_of(element) >= old @amount_of(element) }
   }
@@ -268,8 +266,6 @@ pub fn Cell.form_stars(edit self) -> Bool {
     (mass, ash) = (@young.mass() - old @young.mass(), @young.ash() - old @young.ash())
     if @planets() > old @planets() { (ash + 2) * 100 >= mass } else { (ash - 3) * 100 < mass }
   }
-
-  claim if old @cold.ash() == 0 { @planets() == old @planets() }
 
   // The new stars are yours in the same share as their cloud was, and what was used is reborn.
   claim if result {

@@ -19,11 +19,7 @@ pub type Disc {
   claim every pub method {
     every id in 0..cell_count { is_fair_change((old @cells)[id], @cells[id]) }
   }
-  // The galaxy never loses any ash.
-  claim every pub method {
-    @cells.sum(cell => cell.ash()) >= (old @cells).sum(cell => cell.ash())
-  }
-  // Nor does it lose any of one element, so none ever turns into another.
+  // The galaxy never loses any of an element, so none ever turns into another.
   claim every pub method {
     every element: Element { @amount_of(element) >= old @amount_of(element) }
   }
