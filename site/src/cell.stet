@@ -1,7 +1,7 @@
 // One cell of the galaxy, and all that can happen inside it.
 import ./matter { Element, Mass, Matter, Share, is_fair_share, marked_in, whole }
 
-part hosts
+part hosts, cell_claims
 
 // A cloud needs this many suns of cold gas before it can form stars.
 pub const enough_cold_gas = 1_000_000
@@ -44,56 +44,21 @@ pub type Cell {
   hosts: Hosts = Hosts {},
   your_hosts: Hosts = Hosts {},
 }
-  // No planet is left without a star.
-  claim @hosts.young <= @young.mass()
-    and @hosts.suns <= @suns.mass()
-    and @hosts.elders <= @elders.mass()
-  // Only a birth adds to the stars, or to the planets.
-  claim every pub method except [form_stars] {
-    @stars() <= old @stars() and @planets() <= old @planets()
-  }
-  // A star keeps its planets for life, so only a birth adds to the stars that have none.
-  claim every pub method except [form_stars] { @barren() <= old @barren() }
-  // Stars only grow older, so none can form out of what others throw off.
-  claim every pub method except [form_stars] {
-    @giants.mass() <= old @giants.mass()
-      and @young.mass() <= old @young.mass()
-      and @young.mass() + @suns.mass() <= old @young.mass() + old @suns.mass()
-      and @stars() - @giants.mass() <= old @stars() - old @giants.mass()
-  }
-  // Remnants last forever, and come only from stars that have died.
-  claim every pub method {
-    0 <= @remnants.mass() - old @remnants.mass() <= max(old @stars() - @stars(), 0)
-  }
+  // These have to stand under the type to cover every method. cell_claims.stet spells them out.
+  claim @has_no_part_over_its_whole()
+  claim every pub method { @has_remnants_of(old self) }
+  claim every pub method except [form_stars] { @has_had_no_birth_since(old self) }
   // Only aging takes planets away, or moves them on to older stars.
   claim every pub method except [age] { @planets() >= old @planets() }
   claim every pub method except [form_stars, age] { @hosts == old @hosts }
-  // With no stars, a cell has ash only from the gas that it's given.
+  // Ash and what's yours come and go with gas. Stars make ash, and nothing makes used gas fresh.
+  claim every pub method except [blow_out] { @has_every_element_of(old self) }
   claim every pub method except [add_cold_gas, add_hot_gas] {
-    if old @stars() == 0 { @ash() <= old @ash() }
+    @has_new_ash_only_from_stars(old self)
   }
-  // No element is ever unmade, so none turns into another. It leaves only when it's blown out.
-  claim every pub method except [blow_out] {
-    every element: Element { @amount_of(element) >= old @amount_of(element) }
-  }
-  // A part is never more than its whole. Matter's own rule covers gas, stars and remnants.
-  claim @reborn() <= @your_stars() and @your_planets() <= min(@your_stars(), @planets())
-  claim @your_hosts.is_within(@hosts) and @your_hosts.is_within(@yours_by_age())
-  // What's yours comes and goes only with gas, and nothing in a cell makes it fresh again.
   claim every pub method except [add_cold_gas, add_hot_gas, blow_out] { @yours() == old @yours() }
   claim every pub method except [add_cold_gas, add_hot_gas, blow_out, form_stars] {
     @your_fresh_gas() == old @your_fresh_gas()
-  }
-  // Only a birth adds to your stars, to those with planets or without, or to those that are reborn.
-  claim every pub method except [form_stars] {
-    @your_stars() <= old @your_stars()
-      and @reborn() <= old @reborn()
-      and @your_stars() - @reborn() <= old @your_stars() - old @reborn()
-      and @your_barren() <= old @your_barren()
-  }
-  // Your planets fall by no more than the cell's do.
-  claim every pub method except [form_stars] {
-    0 <= old @your_planets() - @your_planets() <= old @planets() - @planets()
   }
 
 pub fn Cell.new() -> Cell { Cell {} }
@@ -121,29 +86,6 @@ pub fn Cell.your_planets(self) -> Int { @your_hosts.mass() }
 // How much of your stars had been used by other stars before they were born.
 pub fn Cell.reborn(self) -> Int { @giants.used + @young.used + @suns.used + @elders.used }
 
-// The stars with no planets, apart from giants.
-spec fn Cell.barren(self) -> Int { @stars() - @giants.mass() - @planets() }
-
-spec fn Cell.yours_by_age(self) -> Hosts {
-  Hosts { young: @young.yours, suns: @suns.yours, elders: @elders.yours }
-}
-
-spec fn Cell.your_barren(self) -> Int { @your_stars() - @giants.yours - @your_planets() }
-
-pub spec fn Cell.in_stars(self, element: Element) -> Int {
-  @giants.amount_of(element)
-    + @young.amount_of(element)
-    + @suns.amount_of(element)
-    + @elders.amount_of(element)
-}
-
-pub spec fn Cell.amount_of(self, element: Element) -> Int {
-  @cold.amount_of(element)
-    + @hot.amount_of(element)
-    + @in_stars(element)
-    + @remnants.amount_of(element)
-}
-
 pub fn Cell.mass(self) -> Int { @gas() + @stars() + @remnants.mass() }
 
 pub fn Cell.ash(self) -> Int {
@@ -154,10 +96,6 @@ pub fn Cell.ash(self) -> Int {
     + @suns.ash()
     + @elders.ash()
     + @remnants.ash()
-}
-
-pub spec fn Cell.is_alike_but_for_hot_gas(self, other: Cell) -> Bool {
-  self == Cell { ..other, hot: @hot }
 }
 
 pub fn Cell.add_cold_gas(edit self, gas: Matter) {
@@ -189,18 +127,6 @@ pub fn Cell.chill(edit self) {
   @cold.add(replace(edit @hot, Matter {}))
 }
 
-// All that was hot is now cold, down to each element and what's yours, and nothing else is changed.
-pub spec fn Cell.is_chilled_from(self, before: Cell) -> Bool {
-  (cold, hot) = (before.cold, before.hot)
-  self == Cell { ..before, cold: @cold, hot: Matter {} }
-    and @cold.hydrogen == cold.hydrogen + hot.hydrogen
-    and @cold.yours == cold.yours + hot.yours
-    and @cold.used == cold.used + hot.used
-    and every element: Element {
-      @cold.amount_of(element) == cold.amount_of(element) + hot.amount_of(element)
-    }
-}
-
 // While giants shine, their light holds up the rest of their cloud.
 pub fn Cell.can_form_stars(self) -> Bool { @cold.mass() >= enough_cold_gas and @giants.mass() == 0 }
 
@@ -211,9 +137,6 @@ pub fn Cell.cloud_richness(self) -> Int {
 
   @cold.ash() * 10_000 / max(@cold.mass(), 1)
 }
-
-// The birth and all that the viewer is told about it are claimed against this one rule.
-pub spec fn Cell.has_ash_for_planets(self) -> Bool { @cold.ash() * 100 >= @cold.mass() }
 
 // The share of a cloud that a birth sets aside. Heavy clouds collapse more completely.
 fn birth_share(cold_mass: Int) -> Share {
@@ -364,64 +287,4 @@ pub fn Cell.age(edit self) {
   @your_hosts.follow(aging)
   proof stays_within(old @your_hosts, old @hosts, @your_hosts, @hosts, aging)
   proof stays_within(old @your_hosts, old @yours_by_age(), @your_hosts, @yours_by_age(), aging)
-}
-
-// ## Following your gas changes nothing
-
-fn Cell.disowned(self) -> Cell {
-  Cell {
-    cold: @cold.disowned(),
-    hot: @hot.disowned(),
-    giants: @giants.disowned(),
-    young: @young.disowned(),
-    suns: @suns.disowned(),
-    elders: @elders.disowned(),
-    remnants: @remnants.disowned(),
-    hosts: @hosts,
-  }
-}
-
-pub type Change =
-  | add_cold_gas(Matter)
-  | add_hot_gas(Matter)
-  | blow_out(Share)
-  | chill
-  | form_stars
-  | explode
-  | age
-
-// Whatever happens to a cell, it ends up just as it would have if nothing in it were yours. This is
-// only here to be proved.
-pub fn is_unaffected_by_yours(cell: Cell, change: Change) -> Bool {
-  claim result
-
-  var followed = cell, plain = cell.disowned()
-  match change {
-    :add_cold_gas(gas) => {
-      followed.add_cold_gas(gas)
-      plain.add_cold_gas(gas.disowned())
-    }
-    :add_hot_gas(gas) => {
-      followed.add_hot_gas(gas)
-      plain.add_hot_gas(gas.disowned())
-    }
-    :blow_out(share) => if followed.blow_out(share).disowned() != plain.blow_out(share) {
-      return false
-    }
-    :chill => {
-      followed.chill()
-      plain.chill()
-    }
-    :form_stars => if followed.form_stars() != plain.form_stars() { return false }
-    :explode => {
-      followed.explode()
-      plain.explode()
-    }
-    :age => {
-      followed.age()
-      plain.age()
-    }
-  }
-
-  followed.disowned() == plain
 }

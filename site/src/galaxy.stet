@@ -292,8 +292,7 @@ pub fn Galaxy.spark_or_chill(edit self, at: Point, reach: F64) {
   @give_birth(id)
 
   // The claims speak of the cells as they were before the spark. These steps say that this one was
-  // the heaviest then, and is the only one to have changed. Without them the proof is a long
-  // search.
+  // the heaviest then, and is the only one to have changed. They halve the time of the proof.
   prove every other in circle {
     before[other].giants.mass() > 0 or before[other].gas() <= before[id].gas()
   }

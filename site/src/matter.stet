@@ -27,9 +27,6 @@ pub fn Matter.mass(self) -> Int { @hydrogen + @ash() }
 
 pub fn Matter.fresh(self) -> Int { @yours - @used }
 
-// The same matter, with nothing in it that's yours.
-pub fn Matter.disowned(self) -> Matter { Matter { ..self, yours: 0, used: 0 } }
-
 pub fn Matter.amount_of(self, element: Element) -> Mass {
   match element {
     :oxygen => @oxygen
