@@ -4,6 +4,7 @@ import widgets/tooltips
 import ./controls
 import ./help
 import ./intent
+import ./keys
 import ./lens
 import ./pointer
 import ./readout
@@ -66,7 +67,7 @@ view Page() {
   <main
     class="dark"
     class.zoomed={lens.zoom > 1.2}
-    on.keydown={help.press(event)}
+    on.keydown={keys.press(event)}
     // A pinch on a trackpad comes as the wheel with Ctrl, and would magnify the page.
     on.wheel={if event.ctrl { event.prevent_default() }}
   >
