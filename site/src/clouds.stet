@@ -39,7 +39,7 @@ pub fn light_at(at: Vec2, maps: Maps, wisps: Wisps, exposure: Exposure) -> Rgb {
   light = starlight(here, wisp) * exposure.starlight
     + gas_light(here, wisp) * exposure.gas
     + ash_light(here, wisp) * exposure.ash
-    + soil_light(here, wisp) * exposure.planets
+    + planets_light(here, wisp) * exposure.planets
   if not exposure.shows_yours() { return light }
 
   yours = maps.sample_yours(at + wisp * 1.1)
@@ -58,8 +58,8 @@ fn starlight(here: Sample, wisp: Vec2) -> Rgb {
   glow * (dust_color * -dust).map(exp) + mist(here, wisp)
 }
 
-// All cold gas is a faint haze, and a cloud that's unusually thick glows. It's blue while it's
-// fresh, and then takes its ash's color.
+// All cold gas is a faint haze, and a cloud that's unusually thick glows. It's blue while it has
+// little ash, and then takes its ash's color.
 fn mist(here: Sample, wisp: Vec2) -> Rgb {
   gas = here.cold + here.hot * 0.4 - 0.2
   thickness = sqrt(smoothstep(1, 7, gas)) * smoothstep(1, 2.2, gas) / (1 + here.aged * here.aged)
@@ -85,25 +85,31 @@ fn ash_light(here: Sample, wisp: Vec2) -> Rgb {
   ash_color(here, wisp) * (glow * here.presence() * exp(wisp.y * 0.6))
 }
 
-// Mixing the three colors evenly would give gray. So they're marbled, and an element gets more room
-// where it makes up more of the ash than it does in the rest of the galaxy.
+// Mixing the three colors evenly would give gray. An element gets more room where it makes up more
+// of the ash than it does in the rest of the galaxy.
 fn ash_color(here: Sample, wisp: Vec2) -> Rgb {
-  bids = here.blend * (swirl_of(wisp) * 0.4).map(exp) + 0.0001
-  room = (bids / bids.max_abs_component()).map(amount => amount.powi(12))
-  (oxygen * room.x + carbon * room.y + iron * room.z) / (room.x + room.y + room.z)
+  marbled((oxygen, carbon, iron), swirled(here.blend, wisp, 0.4) + 0.0001, 12)
 }
 
-// Three amounts that take turns at being the largest.
-fn swirl_of(wisp: Vec2) -> Vec3 {
-  vec3(wisp.x, wisp.y * -0.87 - wisp.x * 0.5, wisp.y * 0.87 - wisp.x * 0.5)
+// Three amounts, stirred so that they take turns at being the largest.
+fn swirled(amounts: Vec3, wisp: Vec2, strength: F32) -> Vec3 {
+  swirl = vec3(wisp.x, wisp.y * -0.87 - wisp.x * 0.5, wisp.y * 0.87 - wisp.x * 0.5)
+  amounts * (swirl * strength).map(exp)
+}
+
+// The color with the highest bid gets most of the room, and the more so the greater the
+// `sharpness`.
+inline fn marbled(colors: (Rgb, Rgb, Rgb), bids: Vec3, sharpness: Size) -> Rgb {
+  room = (bids / bids.max_abs_component()).map(amount => amount.powi(sharpness))
+  (colors.0 * room.x + colors.1 * room.y + colors.2 * room.z) / (room.x + room.y + room.z)
 }
 
 // The gas that planets could be made from, with a line where it becomes rich enough. Only the cold
 // gas's ash counts, as it does in a birth.
-fn soil_light(here: Sample, wisp: Vec2) -> Rgb {
+fn planets_light(here: Sample, wisp: Vec2) -> Rgb {
   richness = here.cloud_richness
 
-  // Poor gas brightens as it gathers ash, but even a fresh cloud has to show.
+  // Poor gas brightens as it gathers ash, but even a cloud with none has to show.
   poor = poor_gas * max(min(richness, 1), min(here.cold, 1) * 0.3)
   color = poor.mix(rich_gas * 0.32, smoothstep(0.97, 1.03, richness))
   glow = 0.025 + here.heat().powi(4) * 1.5 + smoothstep(1.4, 6, here.cold) * 0.5
@@ -123,10 +129,7 @@ fn ghost(here: Sample, wisp: Vec2) -> Rgb {
 // room where there's more of it.
 fn your_light(here: Sample, yours: Yours, wisp: Vec2) -> Rgb {
   amounts = vec3(yours.fresh, yours.used, yours.stars)
-  bids = amounts * (swirl_of(wisp) * 2.2).map(exp) + 1e-9
-  room = (bids / bids.max_abs_component()).map(amount => amount.powi(3))
-  color =
-    (fresh_gas * room.x + used_gas * room.y + your_starlight * room.z) / (room.x + room.y + room.z)
+  color = marbled((fresh_gas, used_gas, your_starlight), swirled(amounts, wisp, 2.2) + 1e-9, 3)
 
   // One tap spreads until it's a hundred times as thin, and a long pour is a hundred times as
   // thick.

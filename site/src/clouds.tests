@@ -13,7 +13,7 @@ fn gas(suns: Int, ash: Int = 0) -> Matter {
 
 fn in_gas_view(cell: Cell) -> Rgb { gas_light(sample_amid(cell), Vec2.zero()) }
 
-fn in_planets_view(cell: Cell) -> Rgb { soil_light(sample_amid(cell), Vec2.zero()) }
+fn in_planets_view(cell: Cell) -> Rgb { planets_light(sample_amid(cell), Vec2.zero()) }
 
 // Hot gas has more red than green, and only gas that's ready has much less.
 fn cyan_in(light: Rgb) -> F32 { light.g - light.r }
@@ -72,7 +72,7 @@ test "a cloud that can be sparked but makes no planets is plainly purple" (
   here = sample_amid(cloud(gas(tenths * 100_000, ash)))
 
   // The view keeps a fortieth of the starlight, and is drawn over the night sky.
-  light = soil_light(here, Vec2.zero()) + starlight(here, Vec2.zero()) / 40
+  light = planets_light(here, Vec2.zero()) + starlight(here, Vec2.zero()) / 40
   expect light.b > light.r > light.g and light.b > sky.night.b
 }
 

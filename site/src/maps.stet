@@ -14,7 +14,7 @@ const map_radius: F32 = F32(ring_count) + 4
 // Spots of this strength add up to 1.0 where they overlap.
 const spot_strength: F32 = 0.48
 
-pub type Maps { matter: Texture, ash: Texture, soil: Texture, yours: Texture, usual_ash: Vec3 }
+pub type Maps { matter: Texture, ash: Texture, outlook: Texture, yours: Texture, usual_ash: Vec3 }
 
 pub fn Maps.new(
   edit frame: Frame,
@@ -25,7 +25,7 @@ pub fn Maps.new(
   Maps {
     matter: draw_map(edit frame, patches, turns, matter_in),
     ash: draw_map(edit frame, patches, turns, ash_in),
-    soil: draw_map(edit frame, patches, turns, soil_in),
+    outlook: draw_map(edit frame, patches, turns, outlook_in),
     yours: if exposure.shows_yours() {
       draw_map(edit frame, patches, turns, yours_in)
     } else {
@@ -41,7 +41,8 @@ fn matter_in(patch: Patch) -> Rgba {
 
 fn ash_in(patch: Patch) -> Rgba { rgba(patch.oxygen, patch.carbon, patch.iron, 1) }
 
-fn soil_in(patch: Patch) -> Rgba { rgba(patch.cloud_richness, patch.burning, 0, 1) }
+// What a spark would come to: planets for the Planets view, or for the Gas view no birth at all.
+fn outlook_in(patch: Patch) -> Rgba { rgba(patch.cloud_richness, patch.burning, 0, 1) }
 
 fn yours_in(patch: Patch) -> Rgba {
   rgba(patch.your_fresh_gas, patch.your_used_gas, patch.your_stars, 1)
@@ -76,10 +77,10 @@ pub data Sample {
   blend: Vec3,
 }
 
-// `drift` makes the clouds ragged. It leaves the soil where it is, since the viewer aims by that.
+// `drift` makes the clouds ragged. It leaves the outlook where it is, since the viewer aims by it.
 pub fn Maps.sample(self, at: Vec2, drift: Vec2) -> Sample {
   (here, drifted) = (uv_of(at), uv_of(at + drift))
-  Sample(@matter.sample(drifted), @ash.sample(drifted), @soil.sample(here), @usual_ash)
+  Sample(@matter.sample(drifted), @ash.sample(drifted), @outlook.sample(here), @usual_ash)
 }
 
 // What's yours at one place, in a Patch's units.
@@ -91,16 +92,16 @@ pub fn Maps.sample_yours(self, at: Vec2) -> Yours { Yours(@yours.sample(uv_of(at
 
 fn uv_of(at: Vec2) -> Vec2 { at / (2 * map_radius) + 0.5 }
 
-fn Sample.new(matter: Rgba, spots_of_ash: Rgba, spots_of_soil: Rgba, usual_ash: Vec3) -> Sample {
-  (ash, soil) = (mean_of(spots_of_ash), mean_of(spots_of_soil))
+fn Sample.new(matter: Rgba, spots_of_ash: Rgba, spots_of_outlook: Rgba, usual_ash: Vec3) -> Sample {
+  (ash, outlook) = (mean_of(spots_of_ash), mean_of(spots_of_outlook))
   Sample {
     cold: matter.r,
     hot: matter.g,
     young: matter.b,
     aged: matter.a,
     richness: ash.x + ash.y + ash.z,
-    cloud_richness: soil.x,
-    burning: soil.y,
+    cloud_richness: outlook.x,
+    burning: outlook.y,
     blend: ash / (usual_ash + 0.004),
   }
 }

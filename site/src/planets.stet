@@ -61,8 +61,8 @@ pub fn draw(
       patch = tiles.items()[system.cell].shown
 
       // Systems are brightest where stars are being born, or a rich galaxy would have no arms.
-      freshness = 0.12 + smoothstep(0, 0.09, patch.young) + smoothstep(5, 20, pixels) * 0.5
-      light.with_alpha(system.presence(patch) * min(freshness, 1) * exposure)
+      brightness = 0.12 + smoothstep(0, 0.09, patch.young) + smoothstep(5, 20, pixels) * 0.5
+      light.with_alpha(system.presence(patch) * min(brightness, 1) * exposure)
     },
   )
 }

@@ -12,7 +12,7 @@ pub type Age = young | sun | elder
 
 const ages_in_a_cell: [Age; 6] = [:young, :young, :young, :sun, :sun, :elder]
 
-const your_light: Rgb = rgb(4, 2.4, 0.45)
+const your_star_color: Rgb = rgb(4, 2.4, 0.45)
 
 // Stars of a low `rank`, which is from 0.0 to 1.0, are the first to light up.
 pub data Star { cell: u32, orbit: Orbit, age: Age, rank: F32, light: Rgb }
@@ -72,7 +72,7 @@ pub fn draw(
     if presence == 0 and yours == 0 { return none }
 
     // In the Yours view, your stars are gold and all the others are a faint gray.
-    in_yours = (ghost_light * (presence * 0.07) + your_light * yours) * star.light.g
+    in_yours = (ghost_light * (presence * 0.07) + your_star_color * yours) * star.light.g
     light = (star.light * (presence * exposure.starlight) + in_yours * exposure.yours) * strength
     Spot { at: stage.to_screen(star.orbit.place(turns)), radius, light: light.opaque() }
   })
