@@ -1,5 +1,5 @@
 // One cell of the galaxy, and all that can happen inside it.
-import ./matter { Element, Mass, Matter, Share, is_fair_share, marked_in, whole }
+import ./matter { Element, Mass, Matter, Share, carried_in, is_fair_share, whole }
 
 part hosts, cell_claims
 

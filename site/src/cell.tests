@@ -331,7 +331,7 @@ fn Gas.move(edit self, share: F64, edit to: Gas) {
   self = Gas { fresh: @fresh * (1.0 - share), used: @used * (1.0 - share) }
 }
 
-// What's yours in a cell, by the ticket's words. Each birth leaves one brood that was made of fresh
+// What's yours in a cell, by README.md's rules. Each birth leaves one brood that was made of fresh
 // gas, and one that was made of used gas.
 data Model {
   cold: Gas = Gas {},

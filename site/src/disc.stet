@@ -56,7 +56,7 @@ pub fn Disc.new() -> Disc {
 
 pub type Temperature = cold | hot
 
-// Brings fresh hydrogen from outside the galaxy.
+// Brings new hydrogen from outside the galaxy.
 pub fn Disc.supply(
   edit self,
   id: CellId,

@@ -1,4 +1,4 @@
-// The galaxy's life: when clouds collapse, when giants explode, and where fresh gas arrives.
+// The galaxy's life: when clouds collapse, when giants explode, and where new gas arrives.
 // Time goes in ticks of a million years.
 import random
 import ./cell { enough_cold_gas }
@@ -57,7 +57,7 @@ pub type Galaxy {
   claim every pub method except [tick, pour] { @disc.supplied == old @disc.supplied }
   // Only a pour is yours.
   claim every pub method except [pour] { @disc.poured == old @disc.poured }
-  // No other tool touches hot gas.
+  // Only time and a tap of Spark touch hot gas, so pouring and holding Spark down chill nothing.
   claim every pub method except [tick, spark_or_chill] { @has_hot_gas_of(old self) }
 
 pub spec fn Galaxy.has_hot_gas_of(self, before: Galaxy) -> Bool {
@@ -116,10 +116,10 @@ pub fn Galaxy.tick(edit self, conditions: Conditions = Conditions {}) {
 
 fn Galaxy.age_cells(edit self, has_infall: Bool) {
   for ring in 0..ring_count {
-    (first, fresh_gas) = (rings.first_cell(ring), infall(ring))
+    (first, new_gas) = (rings.first_cell(ring), infall(ring))
     for slot in @age % ticks_between_agings..rings.cells_in(ring) by ticks_between_agings {
       @disc.age(first + slot)
-      if has_infall { @disc.supply(first + slot, fresh_gas, :cold) }
+      if has_infall { @disc.supply(first + slot, new_gas, :cold) }
     }
   }
 }

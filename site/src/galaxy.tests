@@ -369,7 +369,7 @@ test "a tap does nothing where its circle has no gas, or lies beyond the rim" {
   expect is_alike(galaxy, before)
 }
 
-// What a tap does, by the ticket's words, looking at every cell in the galaxy.
+// What a tap does, by README.md's rules, looking at every cell in the galaxy.
 fn tap_slowly(edit galaxy: Galaxy, at: Point, reach: F64) {
   var best: CellId? = none, most = 0, nearest = 0.0
   for id in 0..cell_count {

@@ -89,7 +89,7 @@ test "a drag with another button moves the camera, and uses no tool" (steps: Ste
 }
 
 test "nothing comes of a press once the hand has let go, and the next is as usual" (steps: Steps) {
-  var hand = Hand(), fresh = Hand()
+  var hand = Hand(), new_hand = Hand()
   stale = PointerEvent { id: 1, touch: each(false, true), button: each(0, 2) }
   moved = PointerEvent { ..stale, x: 90.0, time_stamp: 300.0 }
   hand.press(stale)
@@ -100,7 +100,7 @@ test "nothing comes of a press once the hand has let go, and the next is as usua
   expect hand.take_work(400.0) == Work {}
 
   next = PointerEvent { id: each(1, 2), touch: stale.touch, time_stamp: 500.0 }
-  expect drag(edit hand, next, steps) == drag(edit fresh, next, steps)
+  expect drag(edit hand, next, steps) == drag(edit new_hand, next, steps)
 }
 
 test "a pointer that was let go of can't end another's press" {
@@ -114,7 +114,7 @@ test "a pointer that was let go of can't end another's press" {
 }
 
 test "a press that closes a panel does nothing else, and the next is as usual" (steps: Steps) {
-  var hand = Hand(), fresh = Hand()
+  var hand = Hand(), new_hand = Hand()
   start = PointerEvent { touch: each(false, true), button: each(0, 2) }
   outcome = drag(edit hand, start, steps, closes_panel: true)
   expect outcome.taps.is_empty() and outcome.held.is_empty() and outcome.panned == Vec2.zero()
@@ -125,7 +125,7 @@ test "a press that closes a panel does nothing else, and the next is as usual" (
     hand.press(start)
   }
 
-  expect drag(edit hand, start, steps) == drag(edit fresh, start, steps)
+  expect drag(edit hand, start, steps) == drag(edit new_hand, start, steps)
 }
 
 test "a finger that joins one that closed a panel does nothing either" (steps: Steps) {
@@ -159,7 +159,7 @@ test "a press is stray just if it's within half a second and 30 pixels of a butt
   steps: Steps,
 ) {
   (dx, dy, time) = each((x, y, delay), (18, -24, 500), (18, -24, 501), (19, -24, 0))
-  var hand = Hand(), fresh = Hand()
+  var hand = Hand(), new_hand = Hand()
   hand.note(Landing { uncovered_by: Release { at: vec2(100, 200), time: 7000.0 } })
   start = PointerEvent {
     x: F64(100 + dx),
@@ -170,7 +170,7 @@ test "a press is stray just if it's within half a second and 30 pixels of a butt
   }
 
   // The right button uses no tool, and so has nothing to lose.
-  (outcome, usual) = (drag(edit hand, start, steps), drag(edit fresh, start, steps))
+  (outcome, usual) = (drag(edit hand, start, steps), drag(edit new_hand, start, steps))
   is_stray = time <= 500 and dx * dx + dy * dy <= 900
   expect outcome == if is_stray { Outcome { ..usual, taps: [], held: [] } } else { usual }
 }
@@ -190,11 +190,11 @@ test "the third of three quick clicks is stray too, and a pinch that begins ther
 test "a finger does nothing while another is off the canvas, but a mouse is as usual" (
   steps: Steps,
 ) {
-  var hand = Hand(), fresh = Hand()
+  var hand = Hand(), new_hand = Hand()
   start = PointerEvent { touch: each(false, true) }
   hand.note(Landing { finger: :first })
   hand.note(Landing { finger: :another })
-  (outcome, usual) = (drag(edit hand, start, steps), drag(edit fresh, start, steps))
+  (outcome, usual) = (drag(edit hand, start, steps), drag(edit new_hand, start, steps))
   expect outcome == if start.touch { Outcome { ..usual, taps: [], held: [] } } else { usual }
 
   hand.note(Landing { finger: :first })

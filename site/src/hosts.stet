@@ -20,21 +20,21 @@ fn Hosts.follow(edit self, aging: Aging) {
 
   // Most cells have none.
   if @mass() == 0 { return }
-  swollen = marked_in(aging.swollen, swelling_share, @suns)
-  matured = marked_in(aging.matured, maturing_share, @young)
-  @elders -= marked_in(aging.dead, dying_share, @elders)
-  @elders += marked_in(aging.new_elders, elder_share, swollen)
+  swollen = carried_in(aging.swollen, swelling_share, @suns)
+  matured = carried_in(aging.matured, maturing_share, @young)
+  @elders -= carried_in(aging.dead, dying_share, @elders)
+  @elders += carried_in(aging.new_elders, elder_share, swollen)
   @suns += matured - swollen
   @young -= matured
 }
 
 spec fn Hosts.has_followed(self, before: Hosts, aging: Aging) -> Bool {
-  dead = marked_in(aging.dead, dying_share, before.elders)
-  swollen = marked_in(aging.swollen, swelling_share, before.suns)
-  matured = marked_in(aging.matured, maturing_share, before.young)
+  dead = carried_in(aging.dead, dying_share, before.elders)
+  swollen = carried_in(aging.swollen, swelling_share, before.suns)
+  matured = carried_in(aging.matured, maturing_share, before.young)
   @young == before.young - matured
     and @suns == before.suns + matured - swollen
-    and @elders == before.elders - dead + marked_in(aging.new_elders, elder_share, swollen)
+    and @elders == before.elders - dead + carried_in(aging.new_elders, elder_share, swollen)
 }
 
 // Some stars that are among others stay among them, and lose no more than they do.

@@ -51,11 +51,11 @@ pub fn Matter.add(edit self, more: Matter) {
   @used += more.used
 }
 
-// A share of some matter has been set aside, and weighs `part`. This is how many of the matter's
-// `marked` suns go with it. Each element of a part is rounded down by itself, so it may be a few
-// suns short of its share.
-pub fn marked_in(part: Size, share: Share, marked: Mass) -> Mass {
-  min(marked * share / whole, part)
+// A share of some matter has been set aside, and weighs `part`. Of some `subset` of the matter's
+// suns, such as yours or those with planets, this is how many go with it. Each element of a part is
+// rounded down by itself, so it may be a few suns short of its share.
+pub fn carried_in(part: Size, share: Share, subset: Mass) -> Mass {
+  min(subset * share / whole, part)
 }
 
 // Takes out the same share of every element, rounded down. What rounding leaves stays behind.
@@ -70,7 +70,7 @@ pub fn Matter.set_aside(edit self, share: Share) -> Matter {
   // What's yours is well mixed, and none of it is lost or invented.
   claim @yours + result.yours == old @yours and @used + result.used == old @used
   claim result.is_well_mixed(old self, share)
-  claim result.yours == marked_in(result.mass(), share, old @yours)
+  claim result.yours == carried_in(result.mass(), share, old @yours)
   claim never panics
 
   var part = Matter {
@@ -82,8 +82,8 @@ pub fn Matter.set_aside(edit self, share: Share) -> Matter {
 
   // Most matter is nobody's, and this is the galaxy's hottest code.
   if @yours > 0 {
-    part.yours = marked_in(part.mass(), share, @yours)
-    part.used = marked_in(part.mass(), share, @used)
+    part.yours = carried_in(part.mass(), share, @yours)
+    part.used = carried_in(part.mass(), share, @used)
     @yours -= part.yours
     @used -= part.used
   }
@@ -102,12 +102,12 @@ pub spec fn Matter.is_well_mixed(self, from: Matter, share: Share) -> Bool {
     and is_fair_share(@used, from.used, share, @mass(), from.mass())
 }
 
-// A `share` of `all` the suns has moved on, and weighs `part`. Of those that were `marked`, the
-// number that `moved` has to be exact if all or none were, and otherwise within four of that share.
-pub spec fn is_fair_share(moved: Int, marked: Int, share: Share, part: Int, all: Int) -> Bool {
-  if marked == 0 { return moved == 0 }
-  if marked == all { return moved == part }
-  (moved - marked * share / whole).abs() <= 4
+// A `share` of `all` the suns has moved on, and weighs `part`. The number that `moved` out of some
+// `subset` has to be exact if that was all or none of them, and otherwise within four of its share.
+pub spec fn is_fair_share(moved: Int, subset: Int, share: Share, part: Int, all: Int) -> Bool {
+  if subset == 0 { return moved == 0 }
+  if subset == all { return moved == part }
+  (moved - subset * share / whole).abs() <= 4
 }
 
 // Burns a share of the hydrogen into one heavy element.

@@ -9,7 +9,7 @@ import ./rings { Rotation }
 // How far a layer is carried along its orbit before it starts afresh, in ring widths.
 const layer_life = 44.0
 
-// A fresh layer is already stretched as if it had come this far, so that it trails like the arms.
+// A new layer is already stretched as if it had come this far, so that it trails like the arms.
 const head_start = 8.0
 
 data Layer { traveled: F32, shift: Vec2, weight: F32 }

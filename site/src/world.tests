@@ -160,7 +160,7 @@ fn run_until(edit world: World, age: Int) {
   while world.galaxy.age < age { world.step(0.1) }
 }
 
-test "one tap is followed for ten minutes, and the galaxy goes on as it did before it could be" {
+test "one tap leads to known figures, and is still all accounted for after ten minutes" {
   set_time_limit(2m)
   var world = World(:spiral, 2)
   world.tap(Brush { tool: :pour, at: Point { x: 55.0, y: 0.0 }, reach: 6.0 })

@@ -95,7 +95,7 @@ test "a click chills only if it has lit nothing, however slow it is, and the nex
   mouse.tap(tab, pixel_of(ready_spot))
   expect ledger_soon(tab).stars == 3_790_824_523
 
-  // The two places are far apart, so this adds as many stars as it would in a fresh galaxy.
+  // The two places are far apart, so this adds as many stars as it would in the first galaxy.
   mouse.tap(tab, pixel_of(hot_spot), held: held)
   expect ledger_soon(tab).stars - 3_790_824_523 == 3_788_624_486 - 3_788_354_041
 }

@@ -130,8 +130,8 @@ test "the other views show cold and hot gas, ash, and where there's enough for p
   expect hot.r > 150 and hot.r > hot.b + 40
 
   switch_to(tab, "Ash")
-  (fresh_ash, old_ash) = (color_around(tab, hottest), color_around(tab, Point.zero()))
-  expect fresh_ash.g > 100 and fresh_ash.g > fresh_ash.r + 30
+  (new_ash, old_ash) = (color_around(tab, hottest), color_around(tab, Point.zero()))
+  expect new_ash.g > 100 and new_ash.g > new_ash.r + 30
   expect old_ash.r > 200 and old_ash.r > old_ash.b + 30
 
   expect colors_in_a_circle(tab, Point.zero(), 20.0, 60)
@@ -189,7 +189,7 @@ test "a cloud that has just been sparked is no longer shown as ready to spark" {
   expect burning.r > burning.g + 20
 }
 
-test "fresh gas leaves a dark patch in the ash" {
+test "poured gas leaves a dark patch in the ash" {
   set_time_limit(6m)
   (tab, at) = (open_galaxy(), Point { x: 0.0, y: -14.0 })
   switch_to(tab, "Ash")
