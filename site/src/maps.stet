@@ -41,7 +41,8 @@ fn matter_in(patch: Patch) -> Rgba {
 
 fn ash_in(patch: Patch) -> Rgba { rgba(patch.oxygen, patch.carbon, patch.iron, 1) }
 
-// What a spark would come to: planets for the Planets view, or for the Gas view no birth at all.
+// The outlook for a birth. The Planets view shows whether it would make planets, and the Gas view
+// whether giants prevent it.
 fn outlook_in(patch: Patch) -> Rgba { rgba(patch.cloud_richness, patch.burning, 0, 1) }
 
 fn yours_in(patch: Patch) -> Rgba {
